@@ -1,0 +1,56 @@
+// The manager's routes, which say who belongs to the camp.
+import error
+import json { Json }
+import server/http { Request, Response, Staff }
+import server/verbs { Verbs }
+import ../state { database, Person, Rate, Role, Terms }
+
+pub fn add_routes(edit router: http.Router<Text>) { router.write("POST /people", enroll) }
+
+type RoleName = coach | pacemaker
+
+data PersonView is Json { id: Text, name: Text, role: RoleName, shillings_per_km: Int? = none }
+
+fn person_view(id: Str, person: Person) -> PersonView {
+  match person.role {
+    :coach => PersonView { id, name: person.name, role: :coach }
+    :pacemaker(terms) => PersonView {
+      id,
+      name: person.name,
+      role: :pacemaker,
+      shillings_per_km: terms.rate,
+    }
+  }
+}
+
+data Enrollment is Json { name: Text, role: RoleName, shillings_per_km: Rate? = none }
+
+// Enrolling a pacemaker again changes their rate.
+fn enroll(manager: Staff<Text>, request: Request, enrollment: Enrollment) -> Response {
+  database.write(request, manager, (state, tx) => {
+    member = tx.members.by_name(enrollment.name)
+      else fail error.not_found("nobody has joined under that name")
+    role = enrollment.role_after(state.people.get(member.id)?.role)
+    person = Person { name: member.name, role }
+    state.people.put(member.id, person)
+    http.json_of(200, person_view(member.id, person))
+  })
+}
+
+// A role is for good. Otherwise someone could record results as a coach, and use them as a
+// pacemaker.
+fn Enrollment.role_after(self, current: Role?) -> Role {
+  match (@role, current) {
+    (:coach, none | some(:coach)) => {
+      if @shillings_per_km is not none { fail error.bad_request("a coach has no rate") }
+      :coach
+    }
+    (:pacemaker, none) => :pacemaker(Terms { rate: @rate() })
+    (:pacemaker, some(:pacemaker(terms))) => :pacemaker(Terms { ..terms, rate: @rate() })
+    else => fail error.conflict("they already have another role", code: "other_role")
+  }
+}
+
+fn Enrollment.rate(self) -> Rate {
+  error.check_field("shillings_per_km", @shillings_per_km, "is needed for a pacemaker")
+}

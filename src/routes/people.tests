@@ -1,0 +1,35 @@
+import server/scenarios
+import ../scenes { join, log_in, refusal, with_server }
+
+with scenarios
+
+test "the manager enrolls a pacemaker, and changes their rate" {
+  with_server(() => {
+    (manager, _) = (log_in("manager"), join("kip"))
+    first = manager.post("/people", `{"name":"kip","role":"pacemaker","shillings_per_km":100}`)
+    expect first.text_at("role") == "pacemaker" and first.int_at("shillings_per_km") == 100
+
+    again = manager.post("/people", `{"name":"Kip","role":"pacemaker","shillings_per_km":150}`)
+    expect again.text_at("id") == first.text_at("id") and again.int_at("shillings_per_km") == 150
+  })
+}
+
+test "an enrollment needs the manager, an account, and a rate that suits the role" {
+  with_server(() => {
+    (manager, ann) = (log_in("manager"), join("ann"))
+    expect ann.post("/people", `{"name":"ann","role":"coach"}`).status() == 403
+    expect manager.post("/people", `{"name":"nobody","role":"coach"}`).status() == 404
+    expect manager.post("/people", `{"name":"ann","role":"pacemaker"}`).status() == 400
+    expect manager.post("/people", `{"name":"ann","role":"coach","shillings_per_km":1}`).status()
+      == 400
+  })
+}
+
+test "a coach can't become a pacemaker" {
+  with_server(() => {
+    (manager, _) = (log_in("manager"), join("ann"))
+    expect manager.post("/people", `{"name":"ann","role":"coach"}`).status() == 200
+    reply = manager.post("/people", `{"name":"ann","role":"pacemaker","shillings_per_km":1}`)
+    expect refusal(reply) == "409 other_role"
+  })
+}

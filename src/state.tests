@@ -1,0 +1,26 @@
+// These tests break each rule in `State.rules` on purpose. The routes never do, so nothing else
+// would notice if a rule were weakened or removed.
+
+fn camp() -> State {
+  var state = State {}
+  state.people.put("ann", Person { name: "ann", role: :coach })
+  state.people.put("kip", pacemaker(rate: 100))
+  state
+}
+
+fn pacemaker(rate: Rate) -> Person { Person { name: "kip", role: :pacemaker(Terms { rate }) } }
+
+fn is_allowed(user_id: Str, make_edit: fn(edit State)) -> Bool {
+  before = camp()
+  role = if user_id == "manager" { access.manager_role } else { 0 }
+  var after = copy before, tx = saved_state.fake_tx(user_id, Moment.epoch(), role)
+  make_edit(edit after)
+  saved_state.run_rules(before, after, edit tx)
+  tx.broken_rule is none
+}
+
+test "only the manager enrolls people and sets rates" {
+  expect is_allowed("manager", state => state.people.put("kip", pacemaker(rate: 200)))
+  expect not is_allowed("kip", state => state.people.put("kip", pacemaker(rate: 200)))
+  expect not is_allowed("ann", state => state.people.put("new", pacemaker(rate: 100)))
+}
