@@ -1,0 +1,17 @@
+// Values for the tests that need no server.
+import ./plan { Meters, Pace, Plan, Rep }
+import ./workout { Leeway, PaceLeeway, Workout }
+
+pub const morning = Moment.from_seconds(1_800_000_000)
+
+// Reps at one pace with 90 s of rest, and relief every lap.
+pub fn intervals(count: Size, meters: Meters, pace: Pace) -> Plan {
+  reps = List.filled(count, Rep { meters, pace, rest_seconds: 90 })
+  Plan { place: "kamariny", starts_at: morning, relief_every: 400, reps }
+}
+
+// 3 x 1000 m.
+pub fn workout_at(pace: Pace, leeway: PaceLeeway = 3, id: Str = "workout") -> Workout {
+  wanted = intervals(3, 1_000, pace)
+  Workout { id, coach: "ann", athlete: "Faith", wanted, leeway: Leeway { pace: leeway } }
+}

@@ -1,0 +1,95 @@
+// What a coach asks for, and which plans will do for it.
+import json { Json }
+import ./plan { fastest_pace, Pace, Plan, Rest, slowest_pace }
+
+pub type PaceLeeway = Int where 0 <= it <= 120
+pub type StartLeeway = Int where 0 <= it <= 120
+
+// How far a group's plan may be from the workout, either way.
+pub data Leeway is Json {
+  pace: PaceLeeway = 3,
+  rest_seconds: Rest = 15,
+  start_minutes: StartLeeway = 15,
+}
+
+pub data Workout { id: Text, coach: Text, athlete: Text, wanted: Plan, leeway: Leeway }
+
+// Whether the plan suits this workout in all but its paces, which a group can still agree on.
+pub fn Workout.matches(self, plan: Plan) -> Bool {
+  claim if result { @has_distances_of(plan) }
+
+  if plan.place != @wanted.place or plan.relief_every != @wanted.relief_every { return false }
+  if (plan.starts_at - @wanted.starts_at).abs() > @leeway.start_minutes * 1m { return false }
+  if plan.reps.size != @wanted.reps.size { return false }
+  for i, rep in plan.reps {
+    invariant every j in 0..i { plan.reps[j].meters == @wanted.reps[j].meters }
+
+    wanted = @wanted.reps[i]
+    if rep.meters != wanted.meters { return false }
+    is_last = i == plan.reps.size - 1
+    if not is_last and (rep.rest_seconds - wanted.rest_seconds).abs() > @leeway.rest_seconds {
+      return false
+    }
+  }
+
+  true
+}
+
+pub fn Workout.has_distances_of(self, plan: Plan) -> Bool {
+  plan.reps.size == @wanted.reps.size
+    and every i in 0..plan.reps.size { plan.reps[i].meters == @wanted.reps[i].meters }
+}
+
+pub fn Workout.allows_paces_of(self, plan: Plan) -> Bool {
+  plan.reps.size == @wanted.reps.size
+    and every i in 0..plan.reps.size { @allows_pace(i, plan.reps[i].pace) }
+}
+
+pub fn Workout.allows_pace(self, rep: Int, pace: Int) -> Bool {
+  @wanted.reps.get(rep) is some(wanted)
+    and wanted.pace - @leeway.pace <= pace <= wanted.pace + @leeway.pace
+}
+
+// The pace at which these workouts would run one rep together: the mean of their targets, or the
+// nearest to it that they all allow.
+pub fn shared_pace(workouts: [Workout], rep: Size) -> Pace? {
+  require not workouts.is_empty() and every workout in workouts { rep < workout.wanted.reps.size }
+  claim if result is some(pace) {
+    every workout in workouts { workout.allows_pace(rep, pace) }
+  }
+
+  // They're never kept apart if some pace would suit them all.
+  claim every pace: Pace {
+    if every workout in workouts { workout.allows_pace(rep, pace) } { result is not none }
+  }
+
+  var fastest: Int = fastest_pace, slowest: Int = slowest_pace, total = 0
+  for at, workout in workouts {
+    invariant every pace: Pace {
+      (fastest <= pace <= slowest) == every i in 0..at { workouts[i].allows_pace(rep, pace) }
+    }
+
+    target = workout.wanted.reps[rep].pace
+    fastest = max(fastest, target - workout.leeway.pace)
+    slowest = min(slowest, target + workout.leeway.pace)
+    total += target
+  }
+
+  if fastest > slowest { return none }
+  mean = total.ceil_div(workouts.size)  // A fraction goes to the slower pace.
+  Pace(mean.clamp(fastest, slowest))
+}
+
+// The plan with each rep at the workouts' shared pace, or none if some rep has none.
+pub fn with_shared_paces(plan: Plan, workouts: [Workout]) -> Plan? {
+  require not workouts.is_empty() and every workout in workouts { workout.has_distances_of(plan) }
+  claim if result is some(agreed) {
+    every workout in workouts {
+      workout.has_distances_of(agreed) and workout.allows_paces_of(agreed)
+    }
+  }
+
+  var agreed = plan
+  for i in 0..plan.reps.size { agreed.reps[i].pace = try shared_pace(workouts, i) }
+  agreed
+}

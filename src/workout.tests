@@ -1,0 +1,46 @@
+import ./samples { intervals, workout_at }
+
+fn matches_after(change: fn(edit Plan)) -> Bool {
+  workout = workout_at(180)
+  var plan = copy workout.wanted
+  change(edit plan)
+  workout.matches(plan)
+}
+
+test "a plan needs the same place, relief points and distances" {
+  expect matches_after(plan => plan.reps[0].pace = 300)
+  expect not matches_after(plan => plan.place = "moiben road")
+  expect not matches_after(plan => plan.relief_every = 200)
+  expect not matches_after(plan => plan.reps[2].meters = 1_001)
+  expect not matches_after(plan => plan.reps.truncate(2))
+}
+
+test "the start and the rests may move by the leeway, and no further" {
+  sign = each(-1, 1)
+  expect matches_after(plan => plan.starts_at += 15m * sign)
+  expect not matches_after(plan => plan.starts_at += (15m + 1s) * sign)
+  expect matches_after(plan => plan.reps[1].rest_seconds += 15 * sign)
+  expect not matches_after(plan => plan.reps[1].rest_seconds += 16 * sign)
+  expect matches_after(plan => plan.reps[2].rest_seconds = 0)
+}
+
+test "the shared pace is the mean, or the nearest that everyone allows" {
+  expect shared_pace([workout_at(180)], 0) == 180
+  expect shared_pace([workout_at(180), workout_at(184)], 0) == 182
+  expect shared_pace([workout_at(180), workout_at(181)], 0) == 181
+  expect shared_pace([workout_at(180, leeway: 0), workout_at(190, leeway: 10)], 0) == 180
+  expect shared_pace([workout_at(180), workout_at(186)], 0) == 183
+  expect shared_pace([workout_at(180), workout_at(187)], 0) is none
+  expect shared_pace([workout_at(90, leeway: 120)], 0) == 90
+}
+
+test "each rep has its own pace, and one that can't be shared keeps workouts apart" {
+  plan = intervals(3, 1_000, 180)
+  var finisher = workout_at(180)
+  finisher.wanted.reps[2].pace = 176
+  agreed = with_shared_paces(plan, [workout_at(180), finisher]) else panic("they can share")
+  expect agreed.reps.map(rep => rep.pace) == [180, 180, 178]
+
+  finisher.wanted.reps[2].pace = 170
+  expect with_shared_paces(plan, [workout_at(180), finisher]) is none
+}
