@@ -1,4 +1,28 @@
 // Who may do what. Every test of who the caller is belongs here.
+import error
+import server/http { SignedIn }
+import ./state { State }
 
 // The account role of the camp's manager. Coaches and pacemakers are in `State.people`.
 pub const manager_role = 1
+
+fn is_manager(caller: SignedIn<Text>) -> Bool { caller.role >= manager_role }
+
+// Everyone in the camp may read the board.
+pub fn require_camp_member(state: State, caller: SignedIn<Text>) {
+  if not is_manager(caller) and state.role(caller.id) is none {
+    fail error.forbidden("the manager hasn't enrolled you", code: "not_enrolled")
+  }
+}
+
+pub check Coach { pub id: Text }
+
+pub fn coach(state: State, caller: SignedIn<Text>) -> Coach {
+  claim succeeds == (state.role(caller.id) == some(:coach))
+
+  if state.role(caller.id) is not some(:coach) {
+    fail error.forbidden("only a coach may do that", code: "not_a_coach")
+  }
+
+  Coach { id: caller.id }
+}

@@ -1,4 +1,5 @@
 // Helpers for the tests that run the real server on a simulated network, disk and clock.
+import json
 import server/scenarios { Reply, TestClient, anonymous, as_user }
 import ./main
 
@@ -17,3 +18,34 @@ pub fn log_in(name: Str) -> TestClient { send_password("/login", name) }
 
 // The status and the error code, as in "409 taken".
 pub fn refusal(reply: Reply) -> Text { "{reply.status()} {reply.text_at("error")}" }
+
+fn enroll(enrollment: Str) {
+  expect log_in("manager").post("/people", enrollment).status() == 200
+}
+
+pub fn coach(name: Str) -> TestClient {
+  client = join(name)
+  enroll(json.object().put("name", name).put("role", "coach").finish())
+  client
+}
+
+// They're paid 100 shillings a kilometer.
+pub fn pacemaker(name: Str) -> TestClient {
+  client = join(name)
+  enroll(
+    json.object().put("name", name).put("role", "pacemaker").put("shillings_per_km", 100).finish()
+  )
+  client
+}
+
+// 3 x 1000 m with 90 s of rest, on the day after the server starts. `start` is in UTC.
+pub fn workout_json(pace: Int, start: Str = "03:30") -> Text {
+  rep = json.object().put("meters", 1_000).put("pace", pace).put("rest_seconds", 90).finish()
+  `{"athlete":"Faith","place":"Kamariny","starts_at":"2027-03-02TSTART:00Z","reps":[REP,REP,REP]}`
+    .replace("START", start)
+    .replace("REP", rep)
+}
+
+pub fn post_at(coach: TestClient, pace: Int) -> Reply {
+  coach.post("/workouts", workout_json(pace))
+}

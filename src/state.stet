@@ -1,7 +1,9 @@
 // The stored data, and the rules that every change to it has to pass.
+import error
 import server/saved_state { Tx }
 import server/store
 import ./access
+import ./group { Group }
 
 // Shillings for each kilometer that a pacemaker leads.
 pub type Rate = Int where 0 <= it <= 100_000
@@ -10,20 +12,40 @@ pub data Terms { rate: Rate }
 pub type Role = coach | pacemaker(Terms)
 pub data Person { name: Text, role: Role }
 
+pub data GroupIndexes { start: store.Index<Moment>, coach: store.Index<(Text, Moment)> }
+
+pub GroupIndexes is store.Indexes<Text, Group> {
+  fn add_keys(edit self, _id: Text, group: Group) {
+    @start.add(group.plan.starts_at)
+    for workout in group.workouts { @coach.add((workout.coach, group.plan.starts_at)) }
+  }
+}
+
 pub type State {
   pub people: store.Table<Text, Person> = store.Table(),  // by account id
+  pub groups: store.Table<Text, Group, store.InMemory, GroupIndexes> = store.Table(),
 }
 
 pub State is store.Tables
 
 pub const database = saved_state.Database<State>.new()
 
+pub fn State.role(self, id: Str) -> Role? { @people.get(id)?.role }
+
+pub fn State.name_of(self, id: Str) -> Text {
+  @people.get(id)?.name else panic("people are never removed")
+}
+
+pub fn State.group(self, id: Str) -> Group {
+  @groups.get(id) else fail error.not_found("there's no such group")
+}
+
 pub State is saved_state.Stored {
   keeps_members = true
 
   // The routes refuse these changes themselves. The rules are for the day that one has a bug.
   fn rules(before: State, after: State, edit tx: Tx) {
-    State { people } = after  // A new table won't compile until it's listed here.
+    State { people, groups: _ } = after  // A new table won't compile until it's listed here.
 
     is_manager = tx.role >= access.manager_role
     tx.guard_rule(

@@ -1,5 +1,6 @@
 // What a coach asks for, and which plans will do for it.
 import json { Json }
+import unicode
 import ./plan { fastest_pace, Pace, Plan, Rest, slowest_pace }
 
 pub type PaceLeeway = Int where 0 <= it <= 120
@@ -18,7 +19,8 @@ pub data Workout { id: Text, coach: Text, athlete: Text, wanted: Plan, leeway: L
 pub fn Workout.matches(self, plan: Plan) -> Bool {
   claim if result { @has_distances_of(plan) }
 
-  if plan.place != @wanted.place or plan.relief_every != @wanted.relief_every { return false }
+  if unicode.name_key(plan.place) != unicode.name_key(@wanted.place) { return false }
+  if plan.relief_every != @wanted.relief_every { return false }
   if (plan.starts_at - @wanted.starts_at).abs() > @leeway.start_minutes * 1m { return false }
   if plan.reps.size != @wanted.reps.size { return false }
   for i, rep in plan.reps {
@@ -48,6 +50,15 @@ pub fn Workout.allows_paces_of(self, plan: Plan) -> Bool {
 pub fn Workout.allows_pace(self, rep: Int, pace: Int) -> Bool {
   @wanted.reps.get(rep) is some(wanted)
     and wanted.pace - @leeway.pace <= pace <= wanted.pace + @leeway.pace
+}
+
+// How far the plan's paces are from the targets, over all the reps.
+pub fn Workout.pace_difference(self, plan: Plan) -> Int {
+  require plan.reps.size == @wanted.reps.size
+
+  var total = 0
+  for i, rep in plan.reps { total += (rep.pace - @wanted.reps[i].pace).abs() }
+  total
 }
 
 // The pace at which these workouts would run one rep together: the mean of their targets, or the

@@ -1,0 +1,30 @@
+// Workouts that are run together, to one plan.
+import server/store
+import ./plan { Plan }
+import ./workout { with_shared_paces, Workout }
+
+pub const max_workouts = 30
+
+// A group keeps the start and the rests of its first workout. Only its paces move as others come.
+pub type Group { pub readonly plan: Plan, pub readonly workouts: List<Workout> }
+  // Every athlete runs the distances that their coach posted, at paces that the coach allowed.
+  // allow(slow-guard): a group has at most 30 workouts of 100 reps
+  claim every workout in @workouts {
+    workout.wanted.reps.size == @plan.reps.size and every i, rep in @plan.reps {
+      rep.meters == workout.wanted.reps[i].meters
+        and (rep.pace - workout.wanted.reps[i].pace).abs() <= workout.leeway.pace
+    }
+  }
+
+pub Group is store.Row, Equal
+
+pub fn Group.new(take first: Workout) -> Group { Group { plan: first.wanted, workouts: [first] } }
+
+// The group as it would be with one more workout, or none if that doesn't fit.
+pub fn Group.joined_by(self, workout: Workout) -> Group? {
+  claim if result is some(joined) { joined.workouts == @workouts + [workout] }
+
+  if @workouts.size >= max_workouts or not workout.matches(@plan) { return none }
+  workouts = @workouts + [workout]
+  Group { plan: try with_shared_paces(@plan, workouts), workouts }
+}

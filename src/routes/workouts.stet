@@ -1,0 +1,54 @@
+// Posting workouts, and seeing the groups that they form.
+import json { Json }
+import unicode
+import server/http { Created, Reply, Request, Response, SignedIn }
+import server/verbs { Verbs }
+import ../access
+import ../board
+import ../plan { Plan, ReliefSpacing, Reps }
+import ../state { database }
+import ../workout { Leeway, Workout }
+import ./views { group_view, GroupView }
+
+pub fn add_routes(edit router: http.Router<Text>) {
+  router.write("POST /workouts", post_workout)
+  router.read("GET /groups/:id", show_group)
+}
+
+type Name = Text
+  where it.size <= 200 and not unicode.trim(it).is_empty(), "must be 1 to 200 bytes, and not blank"
+
+data NewWorkout is Json {
+  athlete: Name,
+  place: Name,
+  starts_at: Moment,
+  relief_every_meters: ReliefSpacing = 400,
+  reps: Reps,
+  leeway: Leeway = Leeway {},
+}
+
+data Posted is Json { id: Text, group: GroupView }
+
+fn post_workout(caller: SignedIn<Text>, request: Request, new: NewWorkout) -> Response {
+  database.write(request, caller, (state, tx) => {
+    coach = access.coach(state, caller)
+    wanted = Plan {
+      place: unicode.trim(new.place),
+      starts_at: new.starts_at,
+      relief_every: new.relief_every_meters,
+      reps: new.reps,
+    }
+
+    id = tx.new_id()
+    workout = Workout { id, coach: coach.id, athlete: new.athlete, wanted, leeway: new.leeway }
+    group_id = board.post_workout(edit state, workout, tx.new_id(), tx.now)
+    Created(Posted { id, group: group_view(state, group_id, state.group(group_id)) }).respond()
+  })
+}
+
+fn show_group(caller: SignedIn<Text>, request: Request, id: Str) -> GroupView {
+  database.read(request, state => {
+    access.require_camp_member(state, caller)
+    group_view(state, id, state.group(id))
+  })
+}

@@ -1,0 +1,89 @@
+import tasks
+import server/scenarios { anonymous, wait }
+import ../scenes { coach, join, pacemaker, post_at, refusal, with_server, workout_json }
+
+with scenarios
+
+test "close workouts share a group and a pace, and a distant one gets its own" {
+  with_server(() => {
+    (ann, bo) = (coach("ann"), coach("bo"))
+    first = post_at(ann, 180)
+    expect first.int_at("group.meters") == 3_000 and first.int_at("group.reps.0.pace") == 180
+
+    second = post_at(bo, 184)
+    expect second.text_at("group.id") == first.text_at("group.id")
+    expect post_at(bo, 187).text_at("group.id") != first.text_at("group.id")
+
+    group = ann.get("/groups/{first.text_at("group.id")}")
+    expect group.int_at("workouts.size") == 2 and group.text_at("workouts.1.coach") == "bo"
+    expect group.int_at("reps.2.pace") == 182
+  })
+}
+
+test "a workout joins the group whose pace is nearest" {
+  with_server(() => {
+    ann = coach("ann")
+    (_, slower) = (post_at(ann, 180), post_at(ann, 188))
+    expect post_at(ann, 185).text_at("group.id") == slower.text_at("group.id")
+  })
+}
+
+test "a place is the same however it's capitalized, and the group keeps its start" {
+  with_server(() => {
+    ann = coach("ann")
+    first = post_at(ann, 180)
+    second = ann.post("/workouts", workout_json(180, "03:45").replace("Kamariny", " KAMARINY"))
+    expect second.text_at("group.id") == first.text_at("group.id")
+    expect second.text_at("group.starts_at") == "2027-03-02T03:30:00.000Z"
+  })
+}
+
+test "nobody joins a group that has started" {
+  with_server(() => {
+    ann = coach("ann")
+    first = post_at(ann, 180)
+    wait(18h + 31m)
+    late = ann.post("/workouts", workout_json(180, "03:40"))
+    expect late.text_at("group.id") != first.text_at("group.id")
+  })
+}
+
+test "workouts that are posted at once end up within every range" {
+  with_server(() => {
+    (ann, paces) = (coach("ann"), [176, 180, 184])
+    replies = simulate(only: [], () => tasks.map_index(3, i => post_at(ann, paces[i])))
+    groups = replies.map(reply => reply.text_at("group.id"))
+    expect Set.of(groups).size == 2
+    for i, id in groups {
+      expect (ann.get("/groups/{id}").int_at("reps.0.pace") - paces[i]).abs() <= 3
+    }
+  })
+}
+
+test "a workout that can't be run is refused" {
+  with_server(() => {
+    (ann, good) = (coach("ann"), workout_json(180))
+    bad = [
+      good.replace("2027-03-02", "2027-02-28"),
+      good.replace("2027-03-02", "9999-12-31"),
+      good.replace("Faith", " "),
+      good.replace(`"pace":180`, `"pace":0`),
+      good.replace(`"meters":1000`, `"meters":0`),
+      good.replace(`"meters":1000`, `"meters":40000`),
+      `{"athlete":"Faith","place":"Kamariny","starts_at":"2027-03-02T03:30:00Z","reps":[]}`,
+    ]
+
+    for body in bad { expect ann.post("/workouts", body).status() == 400 }
+  })
+}
+
+test "only coaches post, and only the camp reads" {
+  with_server(() => {
+    (ann, kip, stranger) = (coach("ann"), pacemaker("kip"), join("stranger"))
+    expect refusal(post_at(kip, 180)) == "403 not_a_coach"
+    path = "/groups/{post_at(ann, 180).text_at("group.id")}"
+    expect kip.get(path).status() == 200
+    expect refusal(stranger.get(path)) == "403 not_enrolled"
+    expect anonymous().get(path).status() == 401
+  })
+}
