@@ -1,6 +1,7 @@
 // Who may do what. Every test of who the caller is belongs here.
 import error
 import server/http { SignedIn }
+import ./group { Group }
 import ./state { State }
 
 // The account role of the camp's manager. Coaches and pacemakers are in `State.people`.
@@ -25,4 +26,10 @@ pub fn coach(state: State, caller: SignedIn<Text>) -> Coach {
   }
 
   Coach { id: caller.id }
+}
+
+pub fn Coach.require_owner(self, group: Group, workout_id: Str) {
+  if not group.workouts.any(workout => workout.id == workout_id and workout.coach == @id) {
+    fail error.forbidden("that's another coach's workout", code: "not_yours")
+  }
 }

@@ -1,6 +1,7 @@
 // The changes that coaches make to the board. These take a plain State and the time, so that tests
 // can call them with no server.
 import error
+import ./access { Coach }
 import ./group { Group }
 import ./state { State }
 import ./workout { Workout }
@@ -36,7 +37,7 @@ fn best_group(state: State, workout: Workout, now: Moment) -> (Text, Group)? {
   var best: (Text, Group)? = none, least_difference = 0
   for row in state.groups.all_by(it => it.start).from(start - leeway).through(start + leeway) {
     group = row.value()
-    if group.plan.starts_at <= now { continue }
+    if group.has_started(now) { continue }
     joined = group.joined_by(workout) else continue
     difference = workout.pace_difference(group.plan)
     if best is none or difference < least_difference {
@@ -46,4 +47,19 @@ fn best_group(state: State, workout: Workout, now: Moment) -> (Text, Group)? {
   }
 
   best
+}
+
+// A group goes with its last workout.
+pub fn withdraw_workout(edit state: State, coach: Coach, workout_id: Str, now: Moment) {
+  (group_id, group) = state.groups.find(it => it.workout, workout_id)
+    else fail error.not_found("there's no such workout")
+  coach.require_owner(group, workout_id)
+  if group.has_started(now) {
+    fail error.conflict("its group has started", code: "started")
+  }
+
+  match group.without(workout_id) {
+    some(left) => state.groups.put(group_id, left)
+    none => state.groups.remove(group_id)
+  }
 }

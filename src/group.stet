@@ -28,3 +28,17 @@ pub fn Group.joined_by(self, workout: Workout) -> Group? {
   workouts = @workouts + [workout]
   Group { plan: try with_shared_paces(@plan, workouts), workouts }
 }
+
+// The group as it would be without this workout, or none if nobody would be left.
+pub fn Group.without(self, workout_id: Str) -> Group? {
+  claim if result is some(left) {
+    left.workouts == @workouts.filter(workout => workout.id != workout_id)
+  }
+
+  workouts = @workouts.filter(workout => workout.id != workout_id)
+  if workouts.is_empty() { return none }
+  plan = with_shared_paces(@plan, workouts) else panic("those who stay already share a pace")
+  Group { plan, workouts }
+}
+
+pub fn Group.has_started(self, now: Moment) -> Bool { @plan.starts_at <= now }

@@ -4,6 +4,7 @@ import server/saved_state { Tx }
 import server/store
 import ./access
 import ./group { Group }
+import ./workout { Workout }
 
 // Shillings for each kilometer that a pacemaker leads.
 pub type Rate = Int where 0 <= it <= 100_000
@@ -12,12 +13,19 @@ pub data Terms { rate: Rate }
 pub type Role = coach | pacemaker(Terms)
 pub data Person { name: Text, role: Role }
 
-pub data GroupIndexes { start: store.Index<Moment>, coach: store.Index<(Text, Moment)> }
+pub data GroupIndexes {
+  start: store.Index<Moment>,
+  coach: store.Index<(Text, Moment)>,
+  workout: store.Index<Text>,
+}
 
 pub GroupIndexes is store.Indexes<Text, Group> {
   fn add_keys(edit self, _id: Text, group: Group) {
     @start.add(group.plan.starts_at)
-    for workout in group.workouts { @coach.add((workout.coach, group.plan.starts_at)) }
+    for workout in group.workouts {
+      @coach.add((workout.coach, group.plan.starts_at))
+      @workout.add_unique(workout.id)
+    }
   }
 }
 
@@ -45,12 +53,24 @@ pub State is saved_state.Stored {
 
   // The routes refuse these changes themselves. The rules are for the day that one has a bug.
   fn rules(before: State, after: State, edit tx: Tx) {
-    State { people, groups: _ } = after  // A new table won't compile until it's listed here.
+    State { people, groups } = after  // A new table won't compile until it's listed here.
 
     is_manager = tx.role >= access.manager_role
     tx.guard_rule(
       "only the manager enrolls people and sets rates",
       is_manager or people.all_changes(before.people, (_, _, _) => false),
     )
+
+    tx.guard_rule(
+      "only its coach posts or withdraws a workout",
+      groups.all_changes(before.groups, (_, old_group, new_group) => {
+        workouts_of_others(old_group, tx.user_id) == workouts_of_others(new_group, tx.user_id)
+      }),
+    )
   }
+}
+
+fn workouts_of_others(group: Group?, coach: Str) -> List<Workout> {
+  found = group else return []
+  found.workouts.filter(workout => workout.coach != coach)
 }

@@ -1,10 +1,13 @@
 // These tests break each rule in `State.rules` on purpose. The routes never do, so nothing else
 // would notice if a rule were weakened or removed.
 
+import ./samples { workout_at }
+
 fn camp() -> State {
   var state = State {}
   state.people.put("ann", Person { name: "ann", role: :coach })
   state.people.put("kip", pacemaker(rate: 100))
+  state.groups.put("group", Group(workout_at(180)))
   state
 }
 
@@ -23,4 +26,10 @@ test "only the manager enrolls people and sets rates" {
   expect is_allowed("manager", state => state.people.put("kip", pacemaker(rate: 200)))
   expect not is_allowed("kip", state => state.people.put("kip", pacemaker(rate: 200)))
   expect not is_allowed("ann", state => state.people.put("new", pacemaker(rate: 100)))
+}
+
+test "only its coach posts or withdraws a workout" {
+  expect is_allowed("ann", state => state.groups.remove("group"))
+  expect not is_allowed("bo", state => state.groups.remove("group"))
+  expect not is_allowed("bo", state => state.groups.put("new", Group(workout_at(180, id: "new"))))
 }

@@ -1,4 +1,4 @@
-// Posting workouts, and seeing the groups that they form.
+// Posting and withdrawing workouts, and seeing the groups that they form.
 import json { Json }
 import unicode
 import server/http { Created, Reply, Request, Response, SignedIn }
@@ -8,10 +8,13 @@ import ../board
 import ../plan { Plan, ReliefSpacing, Reps }
 import ../state { database }
 import ../workout { Leeway, Workout }
+import ./paging { listing, Listing, Wanted }
 import ./views { group_view, GroupView }
 
 pub fn add_routes(edit router: http.Router<Text>) {
   router.write("POST /workouts", post_workout)
+  router.write("DELETE /workouts/:id", withdraw_workout)
+  router.read("GET /groups", list_groups)
   router.read("GET /groups/:id", show_group)
 }
 
@@ -43,6 +46,23 @@ fn post_workout(caller: SignedIn<Text>, request: Request, new: NewWorkout) -> Re
     workout = Workout { id, coach: coach.id, athlete: new.athlete, wanted, leeway: new.leeway }
     group_id = board.post_workout(edit state, workout, tx.new_id(), tx.now)
     Created(Posted { id, group: group_view(state, group_id, state.group(group_id)) }).respond()
+  })
+}
+
+fn withdraw_workout(caller: SignedIn<Text>, request: Request, id: Str) -> Response {
+  database.write(request, caller, (state, tx) => {
+    coach = access.coach(state, caller)
+    board.withdraw_workout(edit state, coach, id, tx.now)
+    http.empty(204)
+  })
+}
+
+fn list_groups(caller: SignedIn<Text>, request: Request, wanted: Wanted) -> Listing<GroupView> {
+  since = wanted.earliest_start(Clock.now())
+  database.read(request, state => {
+    access.require_camp_member(state, caller)
+    groups = state.groups.all_by(it => it.start).from(since)
+    listing(groups.page(wanted.cursor, wanted.limit, (id, group) => group_view(state, id, group)))
   })
 }
 

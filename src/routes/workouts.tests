@@ -87,3 +87,43 @@ test "only coaches post, and only the camp reads" {
     expect anonymous().get(path).status() == 401
   })
 }
+
+test "a withdrawal gives the others their pace back, and the last one ends the group" {
+  with_server(() => {
+    (ann, bo) = (coach("ann"), coach("bo"))
+    (first, second) = (post_at(ann, 180), post_at(bo, 184))
+    path = "/groups/{first.text_at("group.id")}"
+    expect refusal(bo.delete("/workouts/{first.text_at("id")}")) == "403 not_yours"
+    expect ann.delete("/workouts/{first.text_at("id")}").status() == 204
+    expect ann.get(path).int_at("reps.0.pace") == 184
+    expect bo.delete("/workouts/{second.text_at("id")}").status() == 204
+    expect ann.get(path).status() == 404
+  })
+}
+
+test "a workout can't be withdrawn once its group has started" {
+  with_server(() => {
+    ann = coach("ann")
+    id = post_at(ann, 180).text_at("id")
+    wait(19h)
+    expect refusal(ann.delete("/workouts/{id}")) == "409 started"
+  })
+}
+
+test "groups are listed by their start, in pages, and old ones only on request" {
+  with_server(() => {
+    ann = coach("ann")
+    for start in ["05:00", "03:00", "04:00"] { _ = ann.post("/workouts", workout_json(180, start)) }
+    first = ann.get("/groups?limit=2")
+    expect first.int_at("items.size") == 2
+    expect first.text_at("items.0.starts_at") == "2027-03-02T03:00:00.000Z"
+
+    second = ann.get("/groups?limit=2&cursor={first.text_at("next")}")
+    expect second.text_at("items.0.starts_at") == "2027-03-02T05:00:00.000Z"
+    expect second.json_at("next") == "null"
+
+    wait(48h)
+    expect ann.get("/groups").int_at("items.size") == 0
+    expect ann.get("/groups?since=2027-03-02T04:00:00Z").int_at("items.size") == 2
+  })
+}

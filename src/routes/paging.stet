@@ -1,0 +1,19 @@
+// How every list is sent: a page at a time, with a cursor for the next.
+import json { Json }
+import server/http
+import server/store
+
+type PageSize = Int where 1 <= it <= 50
+
+// Without `since`, a list of groups begins with those that started in the last few hours, since
+// they may still be running.
+pub data Wanted is http.Query { since: Moment? = none, cursor: Text = "", limit: PageSize = 20 }
+
+pub fn Wanted.earliest_start(self, now: Moment) -> Moment { @since else (now - 6h) }
+
+pub data Listing<T> { items: List<T>, next: Text? }
+pub Listing<T: Json> is Json { writes_null = true }
+
+pub fn listing<T: Owned>(take page: store.Page<T>) -> Listing<T> {
+  Listing { items: take page.items, next: take page.next }
+}
