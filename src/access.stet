@@ -16,6 +16,18 @@ pub fn require_camp_member(state: State, caller: SignedIn<Text>) {
   }
 }
 
+// A pacemaker's terms, results and pay are for them, the coaches and the manager.
+pub fn may_see_person(state: State, caller: SignedIn<Text>, id: Str) -> Bool {
+  caller.id == id or is_manager(caller) or state.role(caller.id) == some(:coach)
+}
+
+pub fn require_may_see_pacemaker(state: State, caller: SignedIn<Text>, id: Str) {
+  require_camp_member(state, caller)
+  if not may_see_person(state, caller, id) {
+    fail error.forbidden("that's another pacemaker's record", code: "not_yours")
+  }
+}
+
 pub check Coach { pub id: Text }
 
 pub fn coach(state: State, caller: SignedIn<Text>) -> Coach {

@@ -12,12 +12,14 @@ import server/saved_state
 import ./access
 import ./routes/accounts
 import ./routes/people
+import ./routes/results
 import ./routes/workouts
 import ./state { database }
 
 fn add_routes(edit router: http.Router<Text>) {
   accounts.add_routes(edit router)
   people.add_routes(edit router)
+  results.add_routes(edit router)
   workouts.add_routes(edit router)
   router.health("/healthz", () => true)
 }

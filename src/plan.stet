@@ -26,3 +26,6 @@ pub type ReliefSpacing = Int where 100 <= it <= max_meters
 pub data Plan { place: Text, starts_at: Moment, relief_every: ReliefSpacing, reps: List<Rep> }
 
 pub fn Plan.meters(self) -> Int { @reps.sum(rep => rep.meters) }
+
+// A distance that's run without a break, at one pace.
+pub data Effort { starts_at: Moment, meters: Meters, pace: Pace }

@@ -49,3 +49,14 @@ pub fn workout_json(pace: Int, start: Str = "03:30") -> Text {
 pub fn post_at(coach: TestClient, pace: Int) -> Reply {
   coach.post("/workouts", workout_json(pace))
 }
+
+pub fn id_of(client: TestClient) -> Text { client.get("/me").text_at("id") }
+
+// A race that was run a few days before the server started.
+pub fn record_race(coach: TestClient, runner: TestClient, meters: Int, seconds: Int) -> Reply {
+  race = json.object()
+    .put("run_at", "2027-02-20T07:00:00Z")
+    .put("meters", meters)
+    .put("seconds", seconds)
+  coach.post("/pacemakers/{id_of(runner)}/results", race.finish())
+}

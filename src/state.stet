@@ -2,6 +2,7 @@
 import error
 import server/saved_state { Tx }
 import server/store
+import ./ability { Run }
 import ./access
 import ./group { Group }
 import ./workout { Workout }
@@ -32,6 +33,7 @@ pub GroupIndexes is store.Indexes<Text, Group> {
 pub type State {
   pub people: store.Table<Text, Person> = store.Table(),  // by account id
   pub groups: store.Table<Text, Group, store.InMemory, GroupIndexes> = store.Table(),
+  pub results: store.Table<(Text, Text), Run> = store.Table(),  // by pacemaker and id
 }
 
 pub State is store.Tables
@@ -44,6 +46,11 @@ pub fn State.name_of(self, id: Str) -> Text {
   @people.get(id)?.name else panic("people are never removed")
 }
 
+pub fn State.terms_of(self, id: Str) -> Terms {
+  some(:pacemaker(terms)) = @role(id) else fail error.not_found("there's no such pacemaker")
+  terms
+}
+
 pub fn State.group(self, id: Str) -> Group {
   @groups.get(id) else fail error.not_found("there's no such group")
 }
@@ -53,7 +60,7 @@ pub State is saved_state.Stored {
 
   // The routes refuse these changes themselves. The rules are for the day that one has a bug.
   fn rules(before: State, after: State, edit tx: Tx) {
-    State { people, groups } = after  // A new table won't compile until it's listed here.
+    State { people, groups, results } = after  // A new table won't compile until it's listed here.
 
     is_manager = tx.role >= access.manager_role
     tx.guard_rule(
@@ -66,6 +73,12 @@ pub State is saved_state.Stored {
       groups.all_changes(before.groups, (_, old_group, new_group) => {
         workouts_of_others(old_group, tx.user_id) == workouts_of_others(new_group, tx.user_id)
       }),
+    )
+
+    is_coach = before.role(tx.user_id) == some(:coach)
+    tx.guard_rule(
+      "only a coach records or removes a result",
+      is_coach or results.all_changes(before.results, (_, _, _) => false),
     )
   }
 }

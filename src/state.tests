@@ -1,7 +1,7 @@
 // These tests break each rule in `State.rules` on purpose. The routes never do, so nothing else
 // would notice if a rule were weakened or removed.
 
-import ./samples { workout_at }
+import ./samples { morning, workout_at }
 
 fn camp() -> State {
   var state = State {}
@@ -32,4 +32,10 @@ test "only its coach posts or withdraws a workout" {
   expect is_allowed("ann", state => state.groups.remove("group"))
   expect not is_allowed("bo", state => state.groups.remove("group"))
   expect not is_allowed("bo", state => state.groups.put("new", Group(workout_at(180, id: "new"))))
+}
+
+test "only a coach records or removes a result" {
+  run = Run { at: morning, meters: 1_000, millis: 180_000 }
+  expect is_allowed("ann", state => state.results.put(("kip", "race"), run))
+  expect not is_allowed("kip", state => state.results.put(("kip", "race"), run))
 }

@@ -1,11 +1,17 @@
-// The manager's routes, which say who belongs to the camp.
+// Who belongs to the camp, and on what terms.
 import error
 import json { Json }
-import server/http { Request, Response, Staff }
+import server/http { Request, Response, SignedIn, Staff }
 import server/verbs { Verbs }
+import ../access
 import ../state { database, Person, Rate, Role, Terms }
+import ./paging { listing, Listing, Wanted }
 
-pub fn add_routes(edit router: http.Router<Text>) { router.write("POST /people", enroll) }
+pub fn add_routes(edit router: http.Router<Text>) {
+  router.write("POST /people", enroll)
+  router.read("GET /people", list)
+  router.read("GET /me", show_me)
+}
 
 type RoleName = coach | pacemaker
 
@@ -21,6 +27,23 @@ fn person_view(id: Str, person: Person) -> PersonView {
       shillings_per_km: terms.rate,
     }
   }
+}
+
+// A pacemaker finds only themselves here.
+fn list(caller: SignedIn<Text>, request: Request, wanted: Wanted) -> Listing<PersonView> {
+  database.read(request, state => {
+    access.require_camp_member(state, caller)
+    listing(state.people.all().page(wanted.cursor, wanted.limit, (id, person) => {
+      if access.may_see_person(state, caller, id) { person_view(id, person) } else { none }
+    }))
+  })
+}
+
+fn show_me(caller: SignedIn<Text>, request: Request) -> PersonView {
+  database.read(request, state => {
+    person = state.people.get(caller.id) else fail error.not_found("you aren't enrolled")
+    person_view(caller.id, person)
+  })
 }
 
 data Enrollment is Json { name: Text, role: RoleName, shillings_per_km: Rate? = none }

@@ -1,5 +1,5 @@
 import server/scenarios
-import ../scenes { join, log_in, refusal, with_server }
+import ../scenes { coach, join, log_in, pacemaker, refusal, with_server }
 
 with scenarios
 
@@ -31,5 +31,14 @@ test "a coach can't become a pacemaker" {
     expect manager.post("/people", `{"name":"ann","role":"coach"}`).status() == 200
     reply = manager.post("/people", `{"name":"ann","role":"pacemaker","shillings_per_km":1}`)
     expect refusal(reply) == "409 other_role"
+  })
+}
+
+test "coaches see everyone, and a pacemaker only themselves" {
+  with_server(() => {
+    (ann, kip, _) = (coach("ann"), pacemaker("kip"), pacemaker("tum"))
+    expect ann.get("/people").int_at("items.size") == 3
+    expect kip.get("/people").json_at("items") == "[{kip.get("/me").body}]"
+    expect join("stranger").get("/me").status() == 404
   })
 }

@@ -1,0 +1,55 @@
+// What a pacemaker's recent running shows that they can hold.
+import ./plan { Effort, max_meters, Meters, Pace }
+
+// How long a run counts as recent.
+pub const recent = 90 * 24h
+
+// A time outside these paces is a slip of the finger. They leave room either side of any target.
+const fastest_believable_pace = 80
+const slowest_believable_pace = 2_400
+
+pub type Millis = Int where 0 <= it <= slowest_believable_pace * max_meters
+
+// A race, a time trial or a stretch that was timed.
+pub data Run { at: Moment, meters: Meters, millis: Millis }
+
+pub fn believable_run(at: Moment, meters: Meters, millis: Int) -> Run? {
+  // Meters times seconds per kilometer is milliseconds.
+  if not (meters * fastest_believable_pace <= millis <= meters * slowest_believable_pace) {
+    return none
+  }
+
+  Run { at, meters, millis }
+}
+
+// They set out to lead this distance, and couldn't hold this pace.
+pub data Miss { at: Moment, meters: Meters, pace: Pace }
+
+pub data Form { runs: List<Run> = [], misses: List<Miss> = [] }
+
+// Ability is never extrapolated. It takes a recent run that was as long and as fast as the effort,
+// with no miss since then at anything as easy.
+pub fn Form.can_hold(self, effort: Effort) -> Bool {
+  claim result == any run in @runs {
+    run.meters >= effort.meters
+      and run.millis <= run.meters * effort.pace
+      and 0s <= effort.starts_at - run.at <= 90 * 24h
+      and every miss in @misses {
+        if miss.meters <= effort.meters and miss.pace >= effort.pace { miss.at < run.at }
+      }
+  }
+
+  last_miss = @misses.filter(miss => miss.counts_against(effort)).max_by(miss => miss.at)?.at
+  @runs.any(
+    run => run.vouches_for(effort) and (if last_miss is some(at) { at < run.at } else { true })
+  )
+}
+
+fn Run.vouches_for(self, effort: Effort) -> Bool {
+  is_recent = 0s <= effort.starts_at - @at <= recent
+  is_recent and @meters >= effort.meters and @millis <= @meters * effort.pace
+}
+
+fn Miss.counts_against(self, effort: Effort) -> Bool {
+  @meters <= effort.meters and @pace >= effort.pace
+}

@@ -1,0 +1,67 @@
+// Races and time trials, which coaches record to show what a pacemaker can do.
+import error
+import json { Json }
+import server/http { Created, Reply, Request, Response, SignedIn }
+import server/verbs { Verbs }
+import ../ability { Run }
+import ../access
+import ../plan { Meters }
+import ../state { database }
+import ./paging { listing, Listing, Wanted }
+import ./times { Seconds, seconds_of, timed_run }
+
+const max_results = 1_000  // for each pacemaker
+
+pub fn add_routes(edit router: http.Router<Text>) {
+  router.write("POST /pacemakers/:id/results", record)
+  router.read("GET /pacemakers/:id/results", list)
+  router.write("DELETE /pacemakers/:id/results/:result_id", remove)
+}
+
+data NewResult is Json { run_at: Moment, meters: Meters, seconds: Seconds }
+data ResultView is Json { id: Text, run_at: Moment, meters: Int, seconds: Seconds }
+
+fn result_view(id: Str, run: Run) -> ResultView {
+  ResultView { id, run_at: run.at, meters: run.meters, seconds: seconds_of(run.millis) }
+}
+
+fn record(caller: SignedIn<Text>, request: Request, id: Str, new: NewResult) -> Response {
+  database.write(request, caller, (state, tx) => {
+    _ = access.coach(state, caller)
+    _ = state.terms_of(id)
+    if new.run_at > tx.now {
+      fail error.with_field(error.bad_request("is in the future"), "run_at")
+    }
+
+    if state.results.count_under(id) >= max_results {
+      fail error.conflict("they have too many results, so remove old ones", code: "over_quota")
+    }
+
+    run = timed_run(new.run_at, new.meters, new.seconds)
+    result_id = tx.new_id()
+    state.results.insert((id, result_id), run)
+    Created(result_view(result_id, run)).respond()
+  })
+}
+
+// The last to be recorded comes first.
+fn list(caller: SignedIn<Text>, request: Request, id: Str, wanted: Wanted) -> Listing<ResultView> {
+  database.read(request, state => {
+    access.require_may_see_pacemaker(state, caller, id)
+    _ = state.terms_of(id)
+    results = state.results.all().under(id).reversed()
+    listing(results.page(wanted.cursor, wanted.limit, ((_, result_id), run) => {
+      if wanted.since is some(since) and run.at < since { return none }
+      result_view(result_id, run)
+    }))
+  })
+}
+
+fn remove(caller: SignedIn<Text>, request: Request, id: Str, result_id: Str) -> Response {
+  database.write(request, caller, (state, _) => {
+    _ = access.coach(state, caller)
+    if not state.results.has((id, result_id)) { fail error.not_found("there's no such result") }
+    state.results.remove((id, result_id))
+    http.empty(204)
+  })
+}

@@ -1,0 +1,36 @@
+import server/scenarios
+import ../scenes { coach, id_of, pacemaker, record_race, refusal, with_server }
+
+with scenarios
+
+test "a coach records a result and removes it" {
+  with_server(() => {
+    (ann, kip) = (coach("ann"), pacemaker("kip"))
+    path = "/pacemakers/{id_of(kip)}/results"
+    id = ann.post(path, `{"run_at":"2027-02-20T07:00:00Z","meters":1500,"seconds":228.45}`)
+      .text_at("id")
+    expect kip.get(path).json_at("items.0.seconds") == "228.45"
+    expect kip.get("{path}?since=2027-02-21T00:00:00Z").int_at("items.size") == 0
+    expect ann.delete("{path}/{id}").status() == 204
+    expect ann.delete("{path}/{id}").status() == 404
+    expect ann.get(path).int_at("items.size") == 0
+  })
+}
+
+test "a result has to be a pacemaker's, in the past, and believable" {
+  with_server(() => {
+    (ann, kip) = (coach("ann"), pacemaker("kip"))
+    expect record_race(ann, ann, 1_000, 180).status() == 404
+    expect record_race(ann, kip, 1_000, 18).text_at("field") == "seconds"
+    future = `{"run_at":"2027-03-02T07:00:00Z","meters":1000,"seconds":180}`
+    expect ann.post("/pacemakers/{id_of(kip)}/results", future).text_at("field") == "run_at"
+  })
+}
+
+test "a pacemaker can't record results, or read another's" {
+  with_server(() => {
+    (kip, tum) = (pacemaker("kip"), pacemaker("tum"))
+    expect refusal(record_race(kip, kip, 1_000, 180)) == "403 not_a_coach"
+    expect refusal(tum.get("/pacemakers/{id_of(kip)}/results")) == "403 not_yours"
+  })
+}
