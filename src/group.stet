@@ -1,12 +1,17 @@
 // Workouts that are run together, to one plan.
 import server/store
+import ./lineup { Lineup }
 import ./plan { Plan }
 import ./workout { with_shared_paces, Workout }
 
 pub const max_workouts = 30
 
 // A group keeps the start and the rests of its first workout. Only its paces move as others come.
-pub type Group { pub readonly plan: Plan, pub readonly workouts: List<Workout> }
+pub type Group {
+  pub readonly plan: Plan,
+  pub readonly workouts: List<Workout>,
+  pub readonly lineups: List<Lineup>,
+}
   // Every athlete runs the distances that their coach posted, at paces that the coach allowed.
   // allow(slow-guard): a group has at most 30 workouts of 100 reps
   claim every workout in @workouts {
@@ -16,9 +21,16 @@ pub type Group { pub readonly plan: Plan, pub readonly workouts: List<Workout> }
     }
   }
 
+  // Each rep has a lineup of its own length.
+  claim @lineups.size == @plan.reps.size
+    and every i, rep in @plan.reps { @lineups[i].meters == rep.meters }
+
 pub Group is store.Row, Equal
 
-pub fn Group.new(take first: Workout) -> Group { Group { plan: first.wanted, workouts: [first] } }
+pub fn Group.new(take first: Workout) -> Group {
+  lineups = first.wanted.reps.map(rep => Lineup(rep.meters))
+  Group { plan: first.wanted, workouts: [first], lineups }
+}
 
 // The group as it would be with one more workout, or none if that doesn't fit.
 pub fn Group.joined_by(self, workout: Workout) -> Group? {
@@ -26,7 +38,7 @@ pub fn Group.joined_by(self, workout: Workout) -> Group? {
 
   if @workouts.size >= max_workouts or not workout.matches(@plan) { return none }
   workouts = @workouts + [workout]
-  Group { plan: try with_shared_paces(@plan, workouts), workouts }
+  Group { plan: try with_shared_paces(@plan, workouts), workouts, lineups: @lineups }
 }
 
 // The group as it would be without this workout, or none if nobody would be left.
@@ -38,7 +50,7 @@ pub fn Group.without(self, workout_id: Str) -> Group? {
   workouts = @workouts.filter(workout => workout.id != workout_id)
   if workouts.is_empty() { return none }
   plan = with_shared_paces(@plan, workouts) else panic("those who stay already share a pace")
-  Group { plan, workouts }
+  Group { plan, workouts, lineups: @lineups }
 }
 
 pub fn Group.has_started(self, now: Moment) -> Bool { @plan.starts_at <= now }

@@ -29,3 +29,10 @@ pub fn Plan.meters(self) -> Int { @reps.sum(rep => rep.meters) }
 
 // A distance that's run without a break, at one pace.
 pub data Effort { starts_at: Moment, meters: Meters, pace: Pace }
+
+// A place in a rep, in meters from its start.
+pub type Point = Int where 0 <= it <= max_meters
+
+pub data Span { from: Point, to: Point } where from < to
+
+pub fn Span.meters(self) -> Meters { @to - @from }

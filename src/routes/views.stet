@@ -2,10 +2,24 @@
 // to a stored row isn't sent by accident.
 import json { Json }
 import ../group { Group }
+import ../lineup { Piece }
 import ../state { State }
 
 data WorkoutView is Json { id: Text, athlete: Text, coach: Text }
-data RepView is Json { rep: Int, meters: Int, pace: Int, rest_seconds: Int }
+data LeaderView is Json { stretch_id: Text, pacemaker: Text }
+
+data PieceView { from: Int, to: Int, leader: LeaderView? }
+PieceView is Json { writes_null = true }
+
+data RepView is Json {
+  rep: Int,
+  meters: Int,
+  pace: Int,
+  rest_seconds: Int,
+  claimed_meters: Int,
+  uncovered_meters: Int,
+  stretches: List<PieceView>,
+}
 
 pub data GroupView is Json {
   id: Text,
@@ -13,26 +27,62 @@ pub data GroupView is Json {
   starts_at: Moment,
   relief_every_meters: Int,
   meters: Int,
+  claimed_meters: Int,
+  uncovered_meters: Int,
   workouts: List<WorkoutView>,
   reps: List<RepView>,
 }
 
 pub fn group_view(state: State, id: Str, group: Group) -> GroupView {
+  claim result.claimed_meters + result.uncovered_meters == result.meters
+  claim every workout in group.workouts {
+    result.meters == workout.wanted.reps.sum(rep => rep.meters)
+  }
+
   plan = group.plan
+  reps = List.filled_by(plan.reps.size, i => rep_view(state, group, i))
   GroupView {
     id,
     place: plan.place,
     starts_at: plan.starts_at,
     relief_every_meters: plan.relief_every,
     meters: plan.meters(),
+    claimed_meters: reps.sum(rep => rep.claimed_meters),
+    uncovered_meters: reps.sum(rep => rep.uncovered_meters),
     workouts: group.workouts.map(workout => {
       WorkoutView { id: workout.id, athlete: workout.athlete, coach: state.name_of(workout.coach) }
     }),
-    reps: List.filled_by(plan.reps.size, i => rep_view(group, i)),
+    reps,
   }
 }
 
-fn rep_view(group: Group, index: Int) -> RepView {
+fn rep_view(state: State, group: Group, index: Int) -> RepView {
+  require 0 <= index < group.plan.reps.size
+  claim result.meters == group.plan.reps[index].meters
+  claim result.claimed_meters + result.uncovered_meters == result.meters
+  claim result.stretches.sum(piece => piece.to - piece.from) == result.meters
+
   rep = group.plan.reps[index]
-  RepView { rep: index + 1, meters: rep.meters, pace: rep.pace, rest_seconds: rep.rest_seconds }
+  pieces = group.lineups[index].pieces()
+  RepView {
+    rep: index + 1,
+    meters: rep.meters,
+    pace: rep.pace,
+    rest_seconds: rep.rest_seconds,
+    claimed_meters: pieces
+      .filter(piece => piece.stretch is not none)
+      .sum(piece => piece.span.meters()),
+    uncovered_meters: pieces
+      .filter(piece => piece.stretch is none)
+      .sum(piece => piece.span.meters()),
+    stretches: pieces.map(piece => piece_view(state, piece)),
+  }
+}
+
+fn piece_view(state: State, piece: Piece) -> PieceView {
+  leader = piece.stretch.map(stretch => {
+    LeaderView { stretch_id: stretch.id, pacemaker: state.name_of(stretch.pacemaker) }
+  })
+
+  PieceView { from: piece.span.from, to: piece.span.to, leader }
 }

@@ -127,3 +127,12 @@ test "groups are listed by their start, in pages, and old ones only on request" 
     expect ann.get("/groups?since=2027-03-02T04:00:00Z").int_at("items.size") == 2
   })
 }
+
+test "a new group is all uncovered" {
+  with_server(() => {
+    posted = post_at(coach("ann"), 180)
+    expect posted.int_at("group.claimed_meters") == 0
+      and posted.int_at("group.uncovered_meters") == 3_000
+    expect posted.json_at("group.reps.1.stretches") == `[{"from":0,"to":1000,"leader":null}]`
+  })
+}

@@ -1,0 +1,75 @@
+// Who leads which part of one rep.
+import server/store
+import ./plan { Meters, Span }
+
+pub data Stretch { id: Text, pacemaker: Text, span: Span }
+
+pub type Lineup { pub readonly meters: Meters, pub readonly stretches: List<Stretch> = [] }
+  // The stretches are inside the rep and in running order, and no meter has two leaders.
+  claim every stretch in @stretches { stretch.span.to <= @meters }
+  claim every i in 1..@stretches.size { @stretches[i - 1].span.to <= @stretches[i].span.from }
+
+pub Lineup is store.Row, Equal
+
+pub fn Lineup.new(meters: Meters) -> Lineup { Lineup { meters } }
+
+// Returns false if the stretch runs past the rep, or someone already leads part of it.
+pub fn Lineup.add(edit self, take stretch: Stretch) -> Bool {
+  claim @meters == old @meters
+  claim if result {
+    @stretches.size == old @stretches.size + 1 and @stretches.has(old stretch)
+  }
+
+  claim if not result { @stretches == old @stretches }
+
+  span = stretch.span
+  at = @stretches.find_where(other => other.span.to > span.from) else @stretches.size
+  limit = @stretches.get(at)?.span.from else @meters
+  if span.to > limit { return false }
+  @stretches.insert(at, stretch)
+  true
+}
+
+// Part of a rep, which is uncovered if it has no stretch.
+pub data Piece { span: Span, stretch: Stretch? = none }
+
+// The whole rep in running order: each claimed stretch, and the gaps around them.
+pub fn Lineup.pieces(self) -> List<Piece> {
+  claim result.sum(piece => piece.span.to - piece.span.from) == @meters
+  claim result.size > 0 and result[0].span.from == 0 and result[result.size - 1].span.to == @meters
+  claim every i in 1..result.size { result[i - 1].span.to == result[i].span.from }
+  claim result.filter_map(piece => piece.stretch) == @stretches
+  claim every piece in result {
+    if piece.stretch is some(stretch) { stretch.span == piece.span }
+  }
+
+  var pieces = List<Piece>(), reached = 0
+  for at, stretch in @stretches {
+    invariant reached == if at == 0 { 0 } else { @stretches[at - 1].span.to }
+    invariant pieces.sum(piece => piece.span.to - piece.span.from) == reached
+    invariant pieces.is_empty() == (at == 0)
+    invariant if at > 0 {
+      pieces[0].span.from == 0 and pieces[pieces.size - 1].span.to == reached
+    }
+
+    invariant every i in 1..pieces.size { pieces[i - 1].span.to == pieces[i].span.from }
+    invariant pieces.filter_map(piece => piece.stretch) == @stretches[..at]
+
+    if reached < stretch.span.from {
+      pieces.push(Piece { span: Span { from: reached, to: stretch.span.from } })
+    }
+
+    pieces.push(Piece { span: stretch.span, stretch })
+    reached = stretch.span.to
+  }
+
+  if reached < @meters {
+    pieces.push(Piece { span: Span { from: reached, to: @meters } })
+  }
+
+  pieces
+}
+
+pub fn Lineup.gaps(self) -> List<Span> {
+  @pieces().filter(piece => piece.stretch is none).map(piece => piece.span)
+}

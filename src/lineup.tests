@@ -1,0 +1,31 @@
+fn stretch(from: Int, to: Int) -> Stretch {
+  Stretch { id: "{from}", pacemaker: "kip", span: Span { from, to } }
+}
+
+test "an empty rep is one gap" { expect Lineup(1_609).gaps() == [Span { from: 0, to: 1_609 }] }
+
+test "stretches may touch, and the gaps are what's left" {
+  var lineup = Lineup(1_609)
+  expect lineup.add(stretch(800, 1_200)) and lineup.add(stretch(400, 800))
+  expect lineup.gaps() == [Span { from: 0, to: 400 }, Span { from: 1_200, to: 1_609 }]
+  expect lineup.add(stretch(1_200, 1_609)) and lineup.add(stretch(0, 400))
+  expect lineup.gaps().is_empty()
+}
+
+type Mark = Int where 0 <= it <= 12
+
+test "a lineup agrees with a list of each meter's leader" (tries: List<(Mark, Mark)>) {
+  var lineup = Lineup(10), is_led = List.filled(10, false)
+  for (from, length) in tries {
+    to = from + length / 3 + 1
+    is_free = to <= 10 and not is_led[from..to].has(true)
+    expect lineup.add(stretch(from, to)) == is_free
+    if is_free {
+      for meter in from..to { is_led[meter] = true }
+    }
+
+    for meter, led in is_led {
+      expect lineup.gaps().any(gap => gap.from <= meter < gap.to) == not led
+    }
+  }
+}
