@@ -1,12 +1,14 @@
 // Workouts that are run together, to one plan.
 import server/store
-import ./lineup { Lineup }
-import ./plan { Plan }
+import ./lineup { Lineup, Stretch }
+import ./pacemaker { Pacemaker }
+import ./plan { Leg, Plan }
 import ./workout { with_shared_paces, Workout }
 
 pub const max_workouts = 30
 
-// A group keeps the start and the rests of its first workout. Only its paces move as others come.
+// A group keeps the start and the rests of its first workout. Only its paces move as others come
+// and go, and those are fixed while anyone has a stretch, since that was judged at the old pace.
 pub type Group {
   pub readonly plan: Plan,
   pub readonly workouts: List<Workout>,
@@ -35,10 +37,16 @@ pub fn Group.new(take first: Workout) -> Group {
 // The group as it would be with one more workout, or none if that doesn't fit.
 pub fn Group.joined_by(self, workout: Workout) -> Group? {
   claim if result is some(joined) { joined.workouts == @workouts + [workout] }
+  claim if result is some(joined) { joined.lineups == @lineups }
+  claim if result is some(joined) and @has_leaders() { joined.plan == @plan }
 
   if @workouts.size >= max_workouts or not workout.matches(@plan) { return none }
   workouts = @workouts + [workout]
-  Group { plan: try with_shared_paces(@plan, workouts), workouts, lineups: @lineups }
+  if not @has_leaders() {
+    return Group { plan: try with_shared_paces(@plan, workouts), workouts, lineups: @lineups }
+  }
+
+  if workout.allows_paces_of(@plan) { Group { ..self, workouts } } else { none }
 }
 
 // The group as it would be without this workout, or none if nobody would be left.
@@ -47,10 +55,44 @@ pub fn Group.without(self, workout_id: Str) -> Group? {
     left.workouts == @workouts.filter(workout => workout.id != workout_id)
   }
 
+  claim if result is some(left) { left.lineups == @lineups }
+  claim if result is some(left) and @has_leaders() { left.plan == @plan }
+
   workouts = @workouts.filter(workout => workout.id != workout_id)
   if workouts.is_empty() { return none }
+  if @has_leaders() { return Group { ..self, workouts } }
   plan = with_shared_paces(@plan, workouts) else panic("those who stay already share a pace")
   Group { plan, workouts, lineups: @lineups }
 }
 
 pub fn Group.has_started(self, now: Moment) -> Bool { @plan.starts_at <= now }
+
+fn Group.has_leaders(self) -> Bool { @lineups.any(lineup => not lineup.stretches.is_empty()) }
+
+pub type Refusal = not_at_relief_points | started | taken | beyond_ability | needs_recovery
+
+// Why this pacemaker can't have this leg, if they can't. Both offers and claims go by this.
+pub fn Group.refusal(self, pacemaker: Pacemaker, leg: Leg, now: Moment) -> Refusal? {
+  if not @plan.has_leg(leg) { return :not_at_relief_points }
+  effort = @plan.effort(leg)
+  if effort.starts_at <= now { return :started }
+  if not @lineups[leg.rep].has_room(leg.span) { return :taken }
+  if not pacemaker.form.can_hold(effort) { return :beyond_ability }
+  if not pacemaker.is_rested_for(effort) { return :needs_recovery }
+  none
+}
+
+// This is the only way that anyone gets a stretch.
+pub fn Group.assign(edit self, pacemaker: Pacemaker, leg: Leg, id: Str, now: Moment) {
+  claim @plan == old @plan and @workouts == old @workouts
+  claim succeeds == ((old self).refusal(pacemaker, leg, now) is none)
+  claim if fails { self == old self }
+  claim if succeeds {
+    @plan.has_leg(leg)
+      and pacemaker.form.can_hold(@plan.effort(leg))
+      and pacemaker.is_rested_for(@plan.effort(leg))
+  }
+
+  if @refusal(pacemaker, leg, now) is some(reason) { fail reason }
+  @lineups[leg.rep].add(Stretch { id, pacemaker: pacemaker.id, span: leg.span })
+}

@@ -13,21 +13,18 @@ pub Lineup is store.Row, Equal
 
 pub fn Lineup.new(meters: Meters) -> Lineup { Lineup { meters } }
 
-// Returns false if the stretch runs past the rep, or someone already leads part of it.
-pub fn Lineup.add(edit self, take stretch: Stretch) -> Bool {
+pub fn Lineup.has_room(self, span: Span) -> Bool {
+  span.to <= @meters
+    and @stretches.all(other => other.span.to <= span.from or span.to <= other.span.from)
+}
+
+pub fn Lineup.add(edit self, take stretch: Stretch) {
+  require @has_room(stretch.span)
   claim @meters == old @meters
-  claim if result {
-    @stretches.size == old @stretches.size + 1 and @stretches.has(old stretch)
-  }
+  claim @stretches.size == old @stretches.size + 1 and @stretches.has(old stretch)
 
-  claim if not result { @stretches == old @stretches }
-
-  span = stretch.span
-  at = @stretches.find_where(other => other.span.to > span.from) else @stretches.size
-  limit = @stretches.get(at)?.span.from else @meters
-  if span.to > limit { return false }
+  at = @stretches.find_where(other => other.span.to > stretch.span.from) else @stretches.size
   @stretches.insert(at, stretch)
-  true
 }
 
 // Part of a rep, which is uncovered if it has no stretch.

@@ -6,9 +6,11 @@ test "an empty rep is one gap" { expect Lineup(1_609).gaps() == [Span { from: 0,
 
 test "stretches may touch, and the gaps are what's left" {
   var lineup = Lineup(1_609)
-  expect lineup.add(stretch(800, 1_200)) and lineup.add(stretch(400, 800))
+  lineup.add(stretch(800, 1_200))
+  lineup.add(stretch(400, 800))
   expect lineup.gaps() == [Span { from: 0, to: 400 }, Span { from: 1_200, to: 1_609 }]
-  expect lineup.add(stretch(1_200, 1_609)) and lineup.add(stretch(0, 400))
+  lineup.add(stretch(1_200, 1_609))
+  lineup.add(stretch(0, 400))
   expect lineup.gaps().is_empty()
 }
 
@@ -19,8 +21,9 @@ test "a lineup agrees with a list of each meter's leader" (tries: List<(Mark, Ma
   for (from, length) in tries {
     to = from + length / 3 + 1
     is_free = to <= 10 and not is_led[from..to].has(true)
-    expect lineup.add(stretch(from, to)) == is_free
+    expect lineup.has_room(Span { from, to }) == is_free
     if is_free {
+      lineup.add(stretch(from, to))
       for meter in from..to { is_led[meter] = true }
     }
 

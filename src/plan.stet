@@ -30,9 +30,33 @@ pub fn Plan.meters(self) -> Int { @reps.sum(rep => rep.meters) }
 // A distance that's run without a break, at one pace.
 pub data Effort { starts_at: Moment, meters: Meters, pace: Pace }
 
+// Meters times seconds per kilometer is milliseconds, so no time is ever rounded.
+pub fn Effort.duration(self) -> Duration { Duration.from_ms(@meters * @pace) }
+
 // A place in a rep, in meters from its start.
 pub type Point = Int where 0 <= it <= max_meters
 
 pub data Span { from: Point, to: Point } where from < to
 
 pub fn Span.meters(self) -> Meters { @to - @from }
+
+// The part of a session that one pacemaker could lead. It never crosses a rest. Reps count from 0.
+pub data Leg { rep: Size, span: Span }
+
+// Whether the leg is in the plan, and begins and ends where pacemakers can relieve each other:
+// every `relief_every` meters from the rep's start, and at its end.
+pub fn Plan.has_leg(self, leg: Leg) -> Bool {
+  rep = @reps.get(leg.rep) else return false
+  Span { from, to } = leg.span
+  to <= rep.meters and from % @relief_every == 0 and (to % @relief_every == 0 or to == rep.meters)
+}
+
+// When a leg is run, and how hard, if the group keeps to the plan.
+pub fn Plan.effort(self, leg: Leg) -> Effort {
+  require leg.rep < @reps.size
+
+  pace = @reps[leg.rep].pace
+  earlier_reps = @reps[..leg.rep].sum(rep => rep.meters * rep.pace + rep.rest_seconds * 1_000)
+  starts_at = @starts_at + Duration.from_ms(earlier_reps + leg.span.from * pace)
+  Effort { starts_at, meters: leg.span.meters(), pace }
+}

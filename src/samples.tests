@@ -1,5 +1,7 @@
 // Values for the tests that need no server.
-import ./plan { Meters, Pace, Plan, Rep }
+import ./ability { Form, Run }
+import ./pacemaker { Pacemaker }
+import ./plan { Leg, Meters, Pace, Plan, Point, Rep, Span }
 import ./workout { Leeway, PaceLeeway, Workout }
 
 pub const morning = Moment.from_seconds(1_800_000_000)
@@ -14,4 +16,12 @@ pub fn intervals(count: Size, meters: Meters, pace: Pace) -> Plan {
 pub fn workout_at(pace: Pace, leeway: PaceLeeway = 3, id: Str = "workout") -> Workout {
   wanted = intervals(3, 1_000, pace)
   Workout { id, coach: "ann", athlete: "Faith", wanted, leeway: Leeway { pace: leeway } }
+}
+
+pub fn leg(rep: Size, from: Point, to: Point) -> Leg { Leg { rep, span: Span { from, to } } }
+
+// A pacemaker with one recent result, who needs 180 s of recovery for each kilometer.
+pub fn runner(id: Str, meters: Meters, pace: Pace) -> Pacemaker {
+  run = Run { at: morning - 48h, meters, millis: meters * pace }
+  Pacemaker { id, form: Form { runs: [run] }, recovery: 180 }
 }

@@ -1,0 +1,43 @@
+import ./samples { leg, morning, runner, workout_at }
+
+const night = morning - 8h
+
+// Kip leads the first lap.
+fn led_group() -> Group {
+  var group = Group(workout_at(180))
+  group.assign(runner("kip", 5_000, 180), leg(0, 0, 400), "first", night)
+  group
+}
+
+test "each refusal names its reason" {
+  (group, tum) = (led_group(), runner("tum", 600, 180))
+  expect group.refusal(tum, leg(0, 400, 1_000), night) is none
+  expect group.refusal(tum, leg(0, 400, 900), night) == :not_at_relief_points
+  expect group.refusal(tum, leg(0, 0, 400), night) == :taken
+  expect group.refusal(tum, leg(1, 0, 800), night) == :beyond_ability
+  expect group.refusal(tum, leg(0, 400, 800), morning + 72s) == :started
+  expect group.refusal(tum, leg(0, 400, 800), morning + 71s) is none
+
+  tired = Pacemaker { ..tum, duties: [group.plan.effort(leg(0, 0, 400))] }
+  expect group.refusal(tired, leg(0, 400, 800), night) == :needs_recovery
+}
+
+test "once a stretch is claimed, a workout joins at the group's pace or not at all" {
+  group = led_group()
+  expect group.joined_by(workout_at(183))?.plan == some(group.plan)
+  expect group.joined_by(workout_at(184)) is none
+}
+
+test "once a stretch is claimed, a withdrawal leaves the pace alone" {
+  group = led_group().joined_by(workout_at(183, id: "second")) else panic("it fits")
+  expect group.without("workout")?.plan == some(group.plan)
+}
+
+test "a group holds 30 workouts" {
+  var group = Group(workout_at(180))
+  for _ in 1..30 {
+    group = group.joined_by(workout_at(180)) else panic("there's room")
+  }
+
+  expect group.joined_by(workout_at(180)) is none
+}
