@@ -1,7 +1,7 @@
 // Who may do what. Every test of who the caller is belongs here.
 import error
 import server/http { SignedIn }
-import ./group { Group }
+import ./group { Duty, Group }
 import ./state { State }
 
 // The account role of the camp's manager. Coaches and pacemakers are in `State.people`.
@@ -43,5 +43,27 @@ pub fn coach(state: State, caller: SignedIn<Text>) -> Coach {
 pub fn Coach.require_owner(self, group: Group, workout_id: Str) {
   if not group.workouts.any(workout => workout.id == workout_id and workout.coach == @id) {
     fail error.forbidden("that's another coach's workout", code: "not_yours")
+  }
+}
+
+pub fn require_pacemaker(state: State, caller: SignedIn<Text>) {
+  if state.role(caller.id) is not some(:pacemaker(_)) {
+    fail error.forbidden("only a pacemaker may do that", code: "not_a_pacemaker")
+  }
+}
+
+fn is_in_charge_of(caller: SignedIn<Text>, group: Group) -> Bool {
+  is_manager(caller) or group.workouts.any(workout => workout.coach == caller.id)
+}
+
+// Once a stretch has started, its pacemaker can't take it back to avoid a bad split. A coach still
+// can, for someone who didn't turn up.
+pub fn require_may_release(caller: SignedIn<Text>, group: Group, duty: Duty, now: Moment) {
+  if duty.stretch.pacemaker == caller.id {
+    if duty.effort.starts_at <= now {
+      fail error.conflict("that stretch has started", code: "started")
+    }
+  } else if not is_in_charge_of(caller, group) {
+    fail error.forbidden("that isn't your stretch or your group", code: "not_yours")
   }
 }

@@ -1,8 +1,9 @@
 // Workouts that are run together, to one plan.
+import error
 import server/store
 import ./lineup { Lineup, Stretch }
 import ./pacemaker { Pacemaker }
-import ./plan { Leg, Plan }
+import ./plan { Effort, Leg, Plan }
 import ./workout { with_shared_paces, Workout }
 
 pub const max_workouts = 30
@@ -96,3 +97,30 @@ pub fn Group.assign(edit self, pacemaker: Pacemaker, leg: Leg, id: Str, now: Mom
   if @refusal(pacemaker, leg, now) is some(reason) { fail reason }
   @lineups[leg.rep].add(Stretch { id, pacemaker: pacemaker.id, span: leg.span })
 }
+
+// A claimed stretch, with its place in the plan.
+pub data Duty { rep: Size, stretch: Stretch, effort: Effort }
+
+// In running order.
+pub fn Group.duties(self) -> List<Duty> {
+  var duties = List<Duty>()
+  for rep, lineup in @lineups {
+    for stretch in lineup.stretches {
+      duties.push(Duty { rep, stretch, effort: @plan.effort(Leg { rep, span: stretch.span }) })
+    }
+  }
+
+  duties
+}
+
+pub fn Group.duties_of(self, pacemaker_id: Str) -> List<Duty> {
+  @duties().filter(duty => duty.stretch.pacemaker == pacemaker_id)
+}
+
+pub fn Group.duty(self, stretch_id: Str) -> Duty {
+  duties = @duties()
+  duties.first_where(duty => duty.stretch.id == stretch_id)
+    else fail error.not_found("there's no such stretch")
+}
+
+pub fn Group.release(edit self, duty: Duty) { @lineups[duty.rep].remove(duty.stretch.id) }

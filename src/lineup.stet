@@ -27,6 +27,14 @@ pub fn Lineup.add(edit self, take stretch: Stretch) {
   @stretches.insert(at, stretch)
 }
 
+pub fn Lineup.remove(edit self, stretch_id: Str) {
+  claim @meters == old @meters
+
+  if @stretches.find_where(stretch => stretch.id == stretch_id) is some(at) {
+    _ = @stretches.remove(at)
+  }
+}
+
 // Part of a rep, which is uncovered if it has no stretch.
 pub data Piece { span: Span, stretch: Stretch? = none }
 

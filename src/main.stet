@@ -13,6 +13,7 @@ import ./access
 import ./routes/accounts
 import ./routes/people
 import ./routes/results
+import ./routes/stretches
 import ./routes/workouts
 import ./state { database }
 
@@ -21,6 +22,7 @@ fn add_routes(edit router: http.Router<Text>) {
   people.add_routes(edit router)
   results.add_routes(edit router)
   workouts.add_routes(edit router)
+  stretches.add_routes(edit router)
   router.health("/healthz", () => true)
 }
 

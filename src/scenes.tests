@@ -60,3 +60,22 @@ pub fn record_race(coach: TestClient, runner: TestClient, meters: Int, seconds: 
     .put("seconds", seconds)
   coach.post("/pacemakers/{id_of(runner)}/results", race.finish())
 }
+
+// A pacemaker who has just run 5 km at 180 s per km.
+pub fn fit_pacemaker(name: Str, coach: TestClient) -> TestClient {
+  client = pacemaker(name)
+  expect record_race(coach, client, 5_000, 900).status() == 201
+  client
+}
+
+// Posts a workout, and returns the path of its group.
+pub fn group_at(coach: TestClient, pace: Int) -> Text {
+  "/groups/{post_at(coach, pace).text_at("group.id")}"
+}
+
+pub fn claim_leg(runner: TestClient, group: Str, rep: Int, from: Int, to: Int) -> Reply {
+  runner.post(
+    "{group}/stretches",
+    json.object().put("rep", rep).put("from", from).put("to", to).finish(),
+  )
+}

@@ -5,18 +5,21 @@ import server/store
 import ./ability { Run }
 import ./access
 import ./group { Group }
+import ./lineup { Stretch }
+import ./pacemaker { Recovery }
 import ./workout { Workout }
 
 // Shillings for each kilometer that a pacemaker leads.
 pub type Rate = Int where 0 <= it <= 100_000
 
-pub data Terms { rate: Rate }
+pub data Terms { rate: Rate, recovery: Recovery = 180 }
 pub type Role = coach | pacemaker(Terms)
 pub data Person { name: Text, role: Role }
 
 pub data GroupIndexes {
   start: store.Index<Moment>,
   coach: store.Index<(Text, Moment)>,
+  leader: store.Index<(Text, Moment)>,
   workout: store.Index<Text>,
 }
 
@@ -27,6 +30,8 @@ pub GroupIndexes is store.Indexes<Text, Group> {
       @coach.add((workout.coach, group.plan.starts_at))
       @workout.add_unique(workout.id)
     }
+
+    for stretch in stretches_in(group) { @leader.add((stretch.pacemaker, group.plan.starts_at)) }
   }
 }
 
@@ -75,6 +80,16 @@ pub State is saved_state.Stored {
       }),
     )
 
+    tx.guard_rule(
+      "a pacemaker gets a stretch only by claiming it",
+      groups.all_changes(before.groups, (_, old_group, new_group) => {
+        held = Set.of(stretches_in(old_group).map(stretch => (stretch.pacemaker, stretch.id)))
+        stretches_in(new_group).all(
+          stretch => stretch.pacemaker == tx.user_id or held.has((stretch.pacemaker, stretch.id))
+        )
+      }),
+    )
+
     is_coach = before.role(tx.user_id) == some(:coach)
     tx.guard_rule(
       "only a coach records or removes a result",
@@ -86,4 +101,9 @@ pub State is saved_state.Stored {
 fn workouts_of_others(group: Group?, coach: Str) -> List<Workout> {
   found = group else return []
   found.workouts.filter(workout => workout.coach != coach)
+}
+
+fn stretches_in(group: Group?) -> List<Stretch> {
+  found = group else return []
+  found.lineups.flat_map(lineup => copy lineup.stretches)
 }

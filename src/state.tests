@@ -1,7 +1,7 @@
 // These tests break each rule in `State.rules` on purpose. The routes never do, so nothing else
 // would notice if a rule were weakened or removed.
 
-import ./samples { morning, workout_at }
+import ./samples { leg, morning, runner, workout_at }
 
 fn camp() -> State {
   var state = State {}
@@ -38,4 +38,15 @@ test "only a coach records or removes a result" {
   run = Run { at: morning, meters: 1_000, millis: 180_000 }
   expect is_allowed("ann", state => state.results.put(("kip", "race"), run))
   expect not is_allowed("kip", state => state.results.put(("kip", "race"), run))
+}
+
+fn give_kip_a_lap(edit state: State) {
+  var group = state.group("group")
+  group.assign(runner("kip", 5_000, 180), leg(1, 0, 400), "lap", morning)
+  state.groups.put("group", group)
+}
+
+test "a pacemaker gets a stretch only by claiming it" {
+  expect is_allowed("kip", state => give_kip_a_lap(edit state))
+  expect not is_allowed("ann", state => give_kip_a_lap(edit state))
 }

@@ -1,0 +1,89 @@
+import tasks
+import server/scenarios { wait }
+import ../scenes {
+  claim_leg, coach, fit_pacemaker, group_at, pacemaker, refusal, with_server, workout_json,
+}
+
+with scenarios
+
+test "two pacemakers relieve each other, and the rest of the session stays uncovered" {
+  with_server(() => {
+    ann = coach("ann")
+    (kip, tum, group) = (fit_pacemaker("kip", ann), fit_pacemaker("tum", ann), group_at(ann, 180))
+    expect claim_leg(kip, group, 1, 0, 400).status() == 201
+    expect claim_leg(tum, group, 1, 400, 800).text_at("starts_at") == "2027-03-02T03:31:12.000Z"
+
+    shown = ann.get(group)
+    expect shown.int_at("claimed_meters") == 800 and shown.int_at("uncovered_meters") == 2_200
+    expect shown.text_at("reps.0.stretches.1.leader.pacemaker") == "tum"
+    expect shown.json_at("reps.0.stretches.2") == `{"from":800,"to":1000,"leader":null}`
+  })
+}
+
+test "a claim is refused with its reason" {
+  with_server(() => {
+    ann = coach("ann")
+    (kip, untested, group) = (fit_pacemaker("kip", ann), pacemaker("tum"), group_at(ann, 180))
+    expect refusal(claim_leg(ann, group, 1, 0, 400)) == "403 not_a_pacemaker"
+    expect refusal(claim_leg(untested, group, 1, 0, 400)) == "409 beyond_ability"
+    expect refusal(claim_leg(kip, group, 1, 0, 500)) == "400 not_at_relief_points"
+    expect refusal(claim_leg(kip, group, 4, 0, 400)) == "400 not_at_relief_points"
+    expect claim_leg(kip, group, 1, 400, 400).text_at("field") == "to"
+    expect claim_leg(kip, group, 1, 0, 1_000).status() == 201
+    expect refusal(claim_leg(kip, group, 1, 0, 400)) == "409 taken"
+    expect refusal(claim_leg(kip, group, 2, 0, 400)) == "409 needs_recovery"
+    wait(19h)
+    expect refusal(claim_leg(kip, group, 3, 0, 400)) == "409 started"
+  })
+}
+
+test "a result has to be recent on the day of the stretch" {
+  with_server(() => {
+    ann = coach("ann")
+    kip = fit_pacemaker("kip", ann)
+    in_june = ann.post("/workouts", workout_json(180).replace("03-02", "06-01")).text_at("group.id")
+    expect refusal(claim_leg(kip, "/groups/{in_june}", 1, 0, 400)) == "409 beyond_ability"
+  })
+}
+
+test "of two pacemakers who claim the same lap at once, one gets it" {
+  with_server(() => {
+    ann = coach("ann")
+    (rivals, group) = ([fit_pacemaker("kip", ann), fit_pacemaker("tum", ann)], group_at(ann, 180))
+    statuses = simulate(
+      only: [],
+      () => tasks.map_index(2, i => claim_leg(rivals[i], group, 1, 0, 400).status()),
+    )
+    expect statuses.sorted() == [201, 409]
+    expect ann.get(group).int_at("claimed_meters") == 400
+  })
+}
+
+test "a pacemaker who claims in two groups at once can't be in both" {
+  with_server(() => {
+    ann = coach("ann")
+    (kip, groups) = (fit_pacemaker("kip", ann), [group_at(ann, 180), group_at(ann, 200)])
+    statuses = simulate(
+      only: [],
+      () => tasks.map_index(2, i => claim_leg(kip, groups[i], 1, 0, 400).status()),
+    )
+    expect statuses.sorted() == [201, 409]
+  })
+}
+
+test "a pacemaker may give up a stretch until it starts, and its coach may clear it after" {
+  with_server(() => {
+    (ann, bo) = (coach("ann"), coach("bo"))
+    (kip, tum, group) = (fit_pacemaker("kip", ann), pacemaker("tum"), group_at(ann, 180))
+    first = "{group}/stretches/{claim_leg(kip, group, 1, 0, 400).text_at("id")}"
+    expect refusal(tum.delete(first)) == "403 not_yours"
+      and refusal(bo.delete(first)) == "403 not_yours"
+    expect kip.delete(first).status() == 204 and kip.delete(first).status() == 404
+
+    second = "{group}/stretches/{claim_leg(kip, group, 1, 0, 400).text_at("id")}"
+    wait(19h)
+    expect refusal(kip.delete(second)) == "409 started"
+    expect ann.delete(second).status() == 204
+    expect ann.get(group).int_at("uncovered_meters") == 3_000
+  })
+}
