@@ -98,6 +98,16 @@ pub fn Group.assign(edit self, pacemaker: Pacemaker, leg: Leg, id: Str, now: Mom
   @lineups[leg.rep].add(Stretch { id, pacemaker: pacemaker.id, span: leg.span })
 }
 
+// What nobody leads, in running order.
+pub fn Group.uncovered(self) -> List<Leg> {
+  var legs = List<Leg>()
+  for rep, lineup in @lineups {
+    for span in lineup.gaps() { legs.push(Leg { rep, span }) }
+  }
+
+  legs
+}
+
 // A claimed stretch, with its place in the plan.
 pub data Duty { rep: Size, stretch: Stretch, effort: Effort }
 

@@ -11,6 +11,7 @@ import server/members
 import server/saved_state
 import ./access
 import ./routes/accounts
+import ./routes/openings
 import ./routes/people
 import ./routes/results
 import ./routes/stretches
@@ -22,6 +23,7 @@ fn add_routes(edit router: http.Router<Text>) {
   people.add_routes(edit router)
   results.add_routes(edit router)
   workouts.add_routes(edit router)
+  openings.add_routes(edit router)
   stretches.add_routes(edit router)
   router.health("/healthz", () => true)
 }

@@ -51,6 +51,10 @@ pub fn Plan.has_leg(self, leg: Leg) -> Bool {
   to <= rep.meters and from % @relief_every == 0 and (to % @relief_every == 0 or to == rep.meters)
 }
 
+pub fn Plan.next_relief_point(self, rep: Size, after: Point) -> Point {
+  min((after / @relief_every + 1) * @relief_every, @reps[rep].meters)
+}
+
 // When a leg is run, and how hard, if the group keeps to the plan.
 pub fn Plan.effort(self, leg: Leg) -> Effort {
   require leg.rep < @reps.size

@@ -1,0 +1,64 @@
+// The stretches that have no leader, as pacemakers and as coaches see them.
+import json { Json }
+import server/http { Request, SignedIn }
+import server/verbs { Verbs }
+import ../access
+import ../claims
+import ../offers { offers }
+import ../plan { Effort, Leg, Plan }
+import ../state { database }
+import ./paging { listing, Listing, Wanted }
+
+pub fn add_routes(edit router: http.Router<Text>) {
+  router.read("GET /offers", list_offers)
+  router.read("GET /uncovered", list_uncovered)
+}
+
+data OpeningView is Json { rep: Int, from: Int, to: Int, pace: Int, starts_at: Moment }
+
+data Openings is Json {
+  group: Text,
+  place: Text,
+  starts_at: Moment,
+  relief_every_meters: Int,
+  stretches: List<OpeningView>,
+}
+
+// A group with no openings is left out of the list.
+fn openings(group_id: Str, plan: Plan, legs: [Leg]) -> Openings? {
+  if legs.is_empty() { return none }
+  Openings {
+    group: group_id,
+    place: plan.place,
+    starts_at: plan.starts_at,
+    relief_every_meters: plan.relief_every,
+    stretches: legs.map(leg => {
+      Effort { pace, starts_at, .. } = plan.effort(leg)
+      OpeningView { rep: leg.rep + 1, from: leg.span.from, to: leg.span.to, pace, starts_at }
+    }),
+  }
+}
+
+fn list_offers(caller: SignedIn<Text>, request: Request, wanted: Wanted) -> Listing<Openings> {
+  now = Clock.now()
+  database.read(request, state => {
+    access.require_pacemaker(state, caller)
+    pacemaker = claims.load_pacemaker(state, caller.id, now)
+    groups = state.groups.all_by(it => it.start).from(wanted.earliest_start(now))
+    listing(groups.page(wanted.cursor, wanted.limit, (id, group) => {
+      openings(id, group.plan, offers(group, pacemaker, now))
+    }))
+  })
+}
+
+// Lists the groups that the coach has a workout in.
+fn list_uncovered(caller: SignedIn<Text>, request: Request, wanted: Wanted) -> Listing<Openings> {
+  since = wanted.earliest_start(Clock.now())
+  database.read(request, state => {
+    coach = access.coach(state, caller)
+    groups = state.groups.all_by(it => it.coach).under(coach.id).from((coach.id, since))
+    listing(groups.page(wanted.cursor, wanted.limit, (id, group) => {
+      openings(id, group.plan, group.uncovered())
+    }))
+  })
+}
