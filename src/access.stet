@@ -67,3 +67,11 @@ pub fn require_may_release(caller: SignedIn<Text>, group: Group, duty: Duty, now
     fail error.forbidden("that isn't your stretch or your group", code: "not_yours")
   }
 }
+
+pub fn require_may_report(caller: SignedIn<Text>, group: Group, duty: Duty) {
+  claim if succeeds { caller.id != duty.stretch.pacemaker }
+
+  if duty.stretch.pacemaker == caller.id or not is_in_charge_of(caller, group) {
+    fail error.forbidden("a split is reported by one of the group's coaches", code: "not_yours")
+  }
+}

@@ -1,4 +1,4 @@
-// Taking stretches and giving them up.
+// Loading a pacemaker from the store, and giving them stretches.
 import error
 import ./ability { Form, recent }
 import ./group { Group, Refusal }
@@ -14,10 +14,14 @@ const longest_session = 7 * 24h
 // Gathers what decides which stretches this pacemaker may take from now on.
 pub fn load_pacemaker(state: State, id: Str, now: Moment) -> Pacemaker {
   form = Form { runs: state.results.all().under(id).values() }
-  var pacemaker = Pacemaker { id, form, recovery: state.terms_of(id).recovery }
+  terms = state.terms_of(id)
+  var pacemaker = Pacemaker { id, rate: terms.rate, form, recovery: terms.recovery }
   since = now - recent - longest_session
   for row in state.groups.all_by(it => it.leader).under(id).from((id, since)) {
-    for duty in row.value().duties_of(id) { pacemaker.duties.push(duty.effort) }
+    for duty in row.value().duties_of(id) {
+      pacemaker.duties.push(duty.effort)
+      if duty.stretch.split is some(split) { split.add_to(edit pacemaker.form, duty.effort) }
+    }
   }
 
   pacemaker

@@ -4,6 +4,7 @@ import server/store
 import ./lineup { Lineup, Stretch }
 import ./pacemaker { Pacemaker }
 import ./plan { Effort, Leg, Plan }
+import ./split { fee_for, Shillings, Split }
 import ./workout { with_shared_paces, Workout }
 
 pub const max_workouts = 30
@@ -95,7 +96,8 @@ pub fn Group.assign(edit self, pacemaker: Pacemaker, leg: Leg, id: Str, now: Mom
   }
 
   if @refusal(pacemaker, leg, now) is some(reason) { fail reason }
-  @lineups[leg.rep].add(Stretch { id, pacemaker: pacemaker.id, span: leg.span })
+  fee = fee_for(pacemaker.rate, leg.span.meters())
+  @lineups[leg.rep].add(Stretch { id, pacemaker: pacemaker.id, span: leg.span, fee })
 }
 
 // What nobody leads, in running order.
@@ -110,6 +112,12 @@ pub fn Group.uncovered(self) -> List<Leg> {
 
 // A claimed stretch, with its place in the plan.
 pub data Duty { rep: Size, stretch: Stretch, effort: Effort }
+
+// None until a split is reported. Pay is worked out from the split each time and never stored, so
+// a corrected split can't be paid twice.
+pub fn Duty.pay(self) -> Shillings? {
+  @stretch.split.map(split => split.pay(@effort, @stretch.fee))
+}
 
 // In running order.
 pub fn Group.duties(self) -> List<Duty> {
@@ -134,3 +142,7 @@ pub fn Group.duty(self, stretch_id: Str) -> Duty {
 }
 
 pub fn Group.release(edit self, duty: Duty) { @lineups[duty.rep].remove(duty.stretch.id) }
+
+pub fn Group.report(edit self, duty: Duty, split: Split) {
+  @lineups[duty.rep].report(duty.stretch.id, split)
+}

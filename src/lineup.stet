@@ -1,8 +1,10 @@
 // Who leads which part of one rep.
 import server/store
 import ./plan { Meters, Span }
+import ./split { Shillings, Split }
 
-pub data Stretch { id: Text, pacemaker: Text, span: Span }
+// The fee is fixed when the stretch is claimed.
+pub data Stretch { id: Text, pacemaker: Text, span: Span, fee: Shillings, split: Split? = none }
 
 pub type Lineup { pub readonly meters: Meters, pub readonly stretches: List<Stretch> = [] }
   // The stretches are inside the rep and in running order, and no meter has two leaders.
@@ -32,6 +34,14 @@ pub fn Lineup.remove(edit self, stretch_id: Str) {
 
   if @stretches.find_where(stretch => stretch.id == stretch_id) is some(at) {
     _ = @stretches.remove(at)
+  }
+}
+
+pub fn Lineup.report(edit self, stretch_id: Str, split: Split) {
+  claim @meters == old @meters
+
+  if @stretches.find_where(stretch => stretch.id == stretch_id) is some(at) {
+    @stretches[at].split = split
   }
 }
 

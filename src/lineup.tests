@@ -1,5 +1,5 @@
 fn stretch(from: Int, to: Int) -> Stretch {
-  Stretch { id: "{from}", pacemaker: "kip", span: Span { from, to } }
+  Stretch { id: "{from}", pacemaker: "kip", span: Span { from, to }, fee: 0 }
 }
 
 test "an empty rep is one gap" { expect Lineup(1_609).gaps() == [Span { from: 0, to: 1_609 }] }

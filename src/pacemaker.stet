@@ -1,13 +1,20 @@
 // All that decides whether one pacemaker may take on an effort.
 import ./ability { Form }
 import ./plan { Effort }
+import ./split { Rate }
 
 // Seconds of rest for each kilometer led. It's never 0, or stretches could be chained into one
 // that's beyond the pacemaker's ability.
 pub type Recovery = Int where 30 <= it <= 3_600
 
 // `duties` are the efforts that they've already claimed, in any group and in any order.
-pub data Pacemaker { id: Text, form: Form, recovery: Recovery, duties: List<Effort> = [] }
+pub data Pacemaker {
+  id: Text,
+  rate: Rate,
+  form: Form,
+  recovery: Recovery,
+  duties: List<Effort> = [],
+}
 
 // Whether the effort leaves their recovery whole, both after earlier duties and before later ones.
 pub fn Pacemaker.is_rested_for(self, effort: Effort) -> Bool {

@@ -3,7 +3,7 @@ import ./samples { morning }
 // He leads a kilometer from `morning` for 180 s, and then needs 120 s.
 fn kip() -> Pacemaker {
   duty = Effort { starts_at: morning, meters: 1_000, pace: 180 }
-  Pacemaker { id: "kip", form: Form {}, recovery: 120, duties: [duty] }
+  Pacemaker { id: "kip", rate: 100, form: Form {}, recovery: 120, duties: [duty] }
 }
 
 // 400 m takes 60 s, and then 48 s of recovery.

@@ -23,5 +23,5 @@ pub fn leg(rep: Size, from: Point, to: Point) -> Leg { Leg { rep, span: Span { f
 // A pacemaker with one recent result, who needs 180 s of recovery for each kilometer.
 pub fn runner(id: Str, meters: Meters, pace: Pace) -> Pacemaker {
   run = Run { at: morning - 48h, meters, millis: meters * pace }
-  Pacemaker { id, form: Form { runs: [run] }, recovery: 180 }
+  Pacemaker { id, rate: 100, form: Form { runs: [run] }, recovery: 180 }
 }

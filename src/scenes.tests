@@ -79,3 +79,12 @@ pub fn claim_leg(runner: TestClient, group: Str, rep: Int, from: Int, to: Int) -
     json.object().put("rep", rep).put("from", from).put("to", to).finish(),
   )
 }
+
+// Claims a whole rep, and returns the path of the stretch.
+pub fn lead_rep(runner: TestClient, group: Str, rep: Int) -> Text {
+  "{group}/stretches/{claim_leg(runner, group, rep, 0, 1_000).text_at("id")}"
+}
+
+pub fn report(coach: TestClient, stretch: Str, seconds: Int) -> Reply {
+  coach.put("{stretch}/split", json.object().put("seconds", seconds).finish())
+}

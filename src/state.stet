@@ -7,10 +7,8 @@ import ./access
 import ./group { Group }
 import ./lineup { Stretch }
 import ./pacemaker { Recovery }
+import ./split { Rate }
 import ./workout { Workout }
-
-// Shillings for each kilometer that a pacemaker leads.
-pub type Rate = Int where 0 <= it <= 100_000
 
 pub data Terms { rate: Rate, recovery: Recovery = 180 }
 pub type Role = coach | pacemaker(Terms)
@@ -90,6 +88,24 @@ pub State is saved_state.Stored {
       }),
     )
 
+    tx.guard_rule(
+      "nobody reports their own split",
+      groups.all_changes(before.groups, (_, old_group, new_group) => {
+        reported(old_group).filter(stretch => stretch.pacemaker == tx.user_id)
+          == reported(new_group).filter(stretch => stretch.pacemaker == tx.user_id)
+      }),
+    )
+
+    // This one has a message, since a withdrawal can reach it if the clock is set back.
+    tx.guard_rule(
+      "a reported stretch stays, with its fee",
+      groups.all_changes(before.groups, (_, old_group, new_group) => {
+        kept = Set.of(reported(new_group).map(stretch => (stretch.id, stretch.fee)))
+        reported(old_group).all(stretch => kept.has((stretch.id, stretch.fee)))
+      }),
+      message: "A split has been reported.",
+    )
+
     is_coach = before.role(tx.user_id) == some(:coach)
     tx.guard_rule(
       "only a coach records or removes a result",
@@ -106,4 +122,8 @@ fn workouts_of_others(group: Group?, coach: Str) -> List<Workout> {
 fn stretches_in(group: Group?) -> List<Stretch> {
   found = group else return []
   found.lineups.flat_map(lineup => copy lineup.stretches)
+}
+
+fn reported(group: Group?) -> List<Stretch> {
+  stretches_in(group).filter(stretch => stretch.split is not none)
 }

@@ -14,7 +14,10 @@ fn camp() -> State {
 fn pacemaker(rate: Rate) -> Person { Person { name: "kip", role: :pacemaker(Terms { rate }) } }
 
 fn is_allowed(user_id: Str, make_edit: fn(edit State)) -> Bool {
-  before = camp()
+  is_allowed_from(camp(), user_id, make_edit)
+}
+
+fn is_allowed_from(before: State, user_id: Str, make_edit: fn(edit State)) -> Bool {
   role = if user_id == "manager" { access.manager_role } else { 0 }
   var after = copy before, tx = saved_state.fake_tx(user_id, Moment.epoch(), role)
   make_edit(edit after)
@@ -49,4 +52,25 @@ fn give_kip_a_lap(edit state: State) {
 test "a pacemaker gets a stretch only by claiming it" {
   expect is_allowed("kip", state => give_kip_a_lap(edit state))
   expect not is_allowed("ann", state => give_kip_a_lap(edit state))
+}
+
+fn report_the_lap(edit state: State) {
+  var group = state.group("group")
+  group.report(group.duty("lap"), :timed(72_000))
+  state.groups.put("group", group)
+}
+
+test "nobody reports their own split" {
+  var before = camp()
+  give_kip_a_lap(edit before)
+  expect is_allowed_from(before, "ann", state => report_the_lap(edit state))
+  expect not is_allowed_from(before, "kip", state => report_the_lap(edit state))
+}
+
+test "a reported stretch stays" {
+  var before = camp()
+  give_kip_a_lap(edit before)
+  expect is_allowed_from(before, "ann", state => state.groups.remove("group"))
+  report_the_lap(edit before)
+  expect not is_allowed_from(before, "ann", state => state.groups.remove("group"))
 }

@@ -6,6 +6,7 @@ import ../access
 import ../claims
 import ../offers { offers }
 import ../plan { Effort, Leg, Plan }
+import ../split { fee_for, Rate }
 import ../state { database }
 import ./paging { listing, Listing, Wanted }
 
@@ -14,7 +15,7 @@ pub fn add_routes(edit router: http.Router<Text>) {
   router.read("GET /uncovered", list_uncovered)
 }
 
-data OpeningView is Json { rep: Int, from: Int, to: Int, pace: Int, starts_at: Moment }
+data OpeningView is Json { rep: Int, from: Int, to: Int, pace: Int, starts_at: Moment, fee: Int? }
 
 data Openings is Json {
   group: Text,
@@ -24,8 +25,8 @@ data Openings is Json {
   stretches: List<OpeningView>,
 }
 
-// A group with no openings is left out of the list.
-fn openings(group_id: Str, plan: Plan, legs: [Leg]) -> Openings? {
+// A group with no openings is left out of the list. Fees are shown if there's a rate.
+fn openings(group_id: Str, plan: Plan, legs: [Leg], rate: Rate? = none) -> Openings? {
   if legs.is_empty() { return none }
   Openings {
     group: group_id,
@@ -33,8 +34,9 @@ fn openings(group_id: Str, plan: Plan, legs: [Leg]) -> Openings? {
     starts_at: plan.starts_at,
     relief_every_meters: plan.relief_every,
     stretches: legs.map(leg => {
-      Effort { pace, starts_at, .. } = plan.effort(leg)
-      OpeningView { rep: leg.rep + 1, from: leg.span.from, to: leg.span.to, pace, starts_at }
+      Effort { starts_at, meters, pace } = plan.effort(leg)
+      fee = rate.map(per_km => fee_for(per_km, meters))
+      OpeningView { rep: leg.rep + 1, from: leg.span.from, to: leg.span.to, pace, starts_at, fee }
     }),
   }
 }
@@ -46,7 +48,7 @@ fn list_offers(caller: SignedIn<Text>, request: Request, wanted: Wanted) -> List
     pacemaker = claims.load_pacemaker(state, caller.id, now)
     groups = state.groups.all_by(it => it.start).from(wanted.earliest_start(now))
     listing(groups.page(wanted.cursor, wanted.limit, (id, group) => {
-      openings(id, group.plan, offers(group, pacemaker, now))
+      openings(id, group.plan, offers(group, pacemaker, now), pacemaker.rate)
     }))
   })
 }

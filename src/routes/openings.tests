@@ -25,7 +25,7 @@ test "a claim in one group takes away the offers that clash with it in another" 
     (kip, first, _) = (fit_pacemaker("kip", ann), group_at(ann, 180), group_at(ann, 200))
     _ = claim_leg(kip, first, 1, 0, 1_000)
     expect kip.get("/offers").json_at("items.1.stretches.0")
-      == `{"rep":2,"from":400,"to":1000,"pace":200,"starts_at":"2027-03-02T03:36:10.000Z"}`
+      == `{"rep":2,"from":400,"to":1000,"pace":200,"starts_at":"2027-03-02T03:36:10.000Z","fee":60}`
   })
 }
 

@@ -4,7 +4,8 @@ import json { Json }
 import server/http { Request, Response, SignedIn, Staff }
 import server/verbs { Verbs }
 import ../access
-import ../state { database, Person, Rate, Role, Terms }
+import ../split { Rate }
+import ../state { database, Person, Role, Terms }
 import ./paging { listing, Listing, Wanted }
 
 pub fn add_routes(edit router: http.Router<Text>) {

@@ -1,45 +1,26 @@
-// Claiming stretches, and giving them up.
+// Claiming stretches, giving them up, and reporting how they went.
 import error
 import json { Json }
 import server/http { Created, Reply, Request, Response, SignedIn }
 import server/verbs { Verbs }
 import ../access
 import ../claims
-import ../group { Duty }
-import ../plan { Leg, max_reps, Point, Span }
+import ../plan { Effort, Leg, max_reps, Point, Span }
+import ../split { Split }
 import ../state { database }
+import ./times { Seconds, timed_run }
+import ./views { stretch_view }
 
 pub fn add_routes(edit router: http.Router<Text>) {
   router.write("POST /groups/:id/stretches", claim_stretch)
   router.write("DELETE /groups/:id/stretches/:stretch_id", release)
+  router.write("PUT /groups/:id/stretches/:stretch_id/split", report_split)
 }
 
 // Clients count reps from 1.
 type RepNumber = Int where 1 <= it <= max_reps
 
 data NewStretch is Json { rep: RepNumber, from: Point, to: Point }
-
-data StretchView is Json {
-  id: Text,
-  group: Text,
-  rep: Int,
-  from: Int,
-  to: Int,
-  pace: Int,
-  starts_at: Moment,
-}
-
-fn stretch_view(group_id: Str, duty: Duty) -> StretchView {
-  StretchView {
-    id: duty.stretch.id,
-    group: group_id,
-    rep: duty.rep + 1,
-    from: duty.stretch.span.from,
-    to: duty.stretch.span.to,
-    pace: duty.effort.pace,
-    starts_at: duty.effort.starts_at,
-  }
-}
 
 fn claim_stretch(caller: SignedIn<Text>, request: Request, id: Str, new: NewStretch) -> Response {
   database.write(request, caller, (state, tx) => {
@@ -61,8 +42,45 @@ fn release(caller: SignedIn<Text>, request: Request, id: Str, stretch_id: Str) -
     var group = state.group(id)
     duty = group.duty(stretch_id)
     access.require_may_release(caller, group, duty, tx.now)
+    if duty.stretch.split is not none {
+      fail error.conflict("its split has been reported", code: "reported")
+    }
+
     group.release(duty)
     state.groups.put(id, group)
     http.empty(204)
+  })
+}
+
+data Report is Json { seconds: Seconds? = none, dropped_out: Bool = false }
+
+fn Report.split(self, effort: Effort) -> Split {
+  match (@seconds, @dropped_out) {
+    (some(seconds), false) => :timed(timed_run(effort.starts_at, effort.meters, seconds).millis)
+    (none, true) => :dropped_out
+    else => fail error.bad_request("send either seconds or dropped_out")
+  }
+}
+
+// A second report corrects the first.
+fn report_split(
+  caller: SignedIn<Text>,
+  request: Request,
+  id: Str,
+  stretch_id: Str,
+  report: Report,
+) -> Response {
+  database.write(request, caller, (state, tx) => {
+    access.require_camp_member(state, caller)
+    var group = state.group(id)
+    duty = group.duty(stretch_id)
+    access.require_may_report(caller, group, duty)
+    if duty.effort.starts_at > tx.now {
+      fail error.conflict("that stretch hasn't started", code: "not_started")
+    }
+
+    group.report(duty, report.split(duty.effort))
+    state.groups.put(id, group)
+    http.json_of(200, stretch_view(id, group.duty(stretch_id)))
   })
 }

@@ -1,7 +1,8 @@
 import tasks
 import server/scenarios { wait }
 import ../scenes {
-  claim_leg, coach, fit_pacemaker, group_at, pacemaker, refusal, with_server, workout_json,
+  claim_leg, coach, fit_pacemaker, group_at, lead_rep, log_in, pacemaker, refusal, report,
+  with_server, workout_json,
 }
 
 with scenarios
@@ -85,5 +86,52 @@ test "a pacemaker may give up a stretch until it starts, and its coach may clear
     expect refusal(kip.delete(second)) == "409 started"
     expect ann.delete(second).status() == 204
     expect ann.get(group).int_at("uncovered_meters") == 3_000
+  })
+}
+
+test "a split sets the pay from the fee that was claimed, and can be corrected" {
+  with_server(() => {
+    ann = coach("ann")
+    stretch = lead_rep(fit_pacemaker("kip", ann), group_at(ann, 180), 1)
+    _ = log_in("manager").post("/people", `{"name":"kip","role":"pacemaker","shillings_per_km":7}`)
+    wait(19h)
+    held = ann.put("{stretch}/split", `{"seconds":181.25}`)
+    expect held.text_at("verdict") == "held" and held.int_at("pay") == 100
+    expect held.json_at("seconds") == "181.25"
+    expect report(ann, stretch, 190).int_at("pay") == 50
+    expect ann.put("{stretch}/split", `{"dropped_out":true}`).int_at("pay") == 0
+    expect refusal(ann.delete(stretch)) == "409 reported"
+  })
+}
+
+test "a split comes from the group's coach or the manager, once the stretch has started" {
+  with_server(() => {
+    (ann, bo) = (coach("ann"), coach("bo"))
+    kip = fit_pacemaker("kip", ann)
+    stretch = lead_rep(kip, group_at(ann, 180), 1)
+    expect refusal(report(ann, stretch, 180)) == "409 not_started"
+    wait(19h)
+    for outsider in [kip, bo] {
+      expect refusal(report(outsider, stretch, 180)) == "403 not_yours"
+    }
+
+    for body in ["\{}", `{"seconds":18}`, `{"seconds":180,"dropped_out":true}`] {
+      expect ann.put("{stretch}/split", body).status() == 400
+    }
+
+    expect report(log_in("manager"), stretch, 180).status() == 200
+  })
+}
+
+test "splits change what a pacemaker may claim next" {
+  with_server(() => {
+    ann = coach("ann")
+    kip = fit_pacemaker("kip", ann)
+    stretch = lead_rep(kip, group_at(ann, 180), 1)
+    later = "/groups/{ann.post("/workouts", workout_json(177, "15:00")).text_at("group.id")}"
+    wait(19h)
+    expect refusal(claim_leg(kip, later, 1, 0, 1_000)) == "409 beyond_ability"
+    _ = report(ann, stretch, 177)
+    expect claim_leg(kip, later, 1, 0, 1_000).status() == 201
   })
 }

@@ -1,9 +1,11 @@
 // The replies that several routes share. They have types of their own, so that a field that's added
 // to a stored row isn't sent by accident.
 import json { Json }
-import ../group { Group }
+import ../group { Duty, Group }
 import ../lineup { Piece }
+import ../split { Verdict }
 import ../state { State }
+import ./times { Seconds, seconds_of }
 
 data WorkoutView is Json { id: Text, athlete: Text, coach: Text }
 data LeaderView is Json { stretch_id: Text, pacemaker: Text }
@@ -85,4 +87,35 @@ fn piece_view(state: State, piece: Piece) -> PieceView {
   })
 
   PieceView { from: piece.span.from, to: piece.span.to, leader }
+}
+
+// This has pay in it, so it isn't for other pacemakers.
+pub data StretchView is Json {
+  id: Text,
+  group: Text,
+  rep: Int,
+  from: Int,
+  to: Int,
+  pace: Int,
+  starts_at: Moment,
+  fee: Int,
+  verdict: Verdict?,
+  seconds: Seconds?,
+  pay: Int?,
+}
+
+pub fn stretch_view(group_id: Str, duty: Duty) -> StretchView {
+  StretchView {
+    id: duty.stretch.id,
+    group: group_id,
+    rep: duty.rep + 1,
+    from: duty.stretch.span.from,
+    to: duty.stretch.span.to,
+    pace: duty.effort.pace,
+    starts_at: duty.effort.starts_at,
+    fee: duty.stretch.fee,
+    verdict: duty.stretch.split.map(split => split.verdict(duty.effort)),
+    seconds: if duty.stretch.split is some(:timed(millis)) { seconds_of(millis) } else { none },
+    pay: duty.pay(),
+  }
 }

@@ -1,0 +1,40 @@
+import ./plan { Pace }
+import ./samples { morning, runner }
+
+const kilometer = Effort { starts_at: morning, meters: 1_000, pace: 180 }
+
+test "a split within 2% is paid in full, one outside it by half, and a drop-out not at all" {
+  expect Split.timed(each(176_400, 180_000, 183_600)).pay(kilometer, 101) == 101
+  expect Split.timed(each(176_390, 183_610)).pay(kilometer, 101) == 51
+  expect Split.dropped_out.pay(kilometer, 101) == 0
+}
+
+expect fee_for(100, 400) == 40 and fee_for(100, 195) == 20 and fee_for(100, 194) == 19
+
+// What someone who had run 5 km at 180 s per km can hold on the day after this split.
+fn can_hold_after(split: Split, meters: Meters, pace: Pace) -> Bool {
+  var form = runner("kip", 5_000, 180).form
+  split.add_to(edit form, kilometer)
+  form.can_hold(Effort { starts_at: morning + 24h, meters, pace })
+}
+
+test "a fast split raises the ability, at that distance" {
+  expect can_hold_after(:timed(175_000), 1_000, 175)
+  expect not can_hold_after(:timed(175_000), 1_001, 175)
+}
+
+test "a slow split lowers the ability to the pace that was run" {
+  expect not can_hold_after(:timed(190_000), each(1_000, 5_000), 189)
+  expect can_hold_after(:timed(190_000), each(1_000, 5_000), 190)
+  expect can_hold_after(:timed(190_000), 800, 180)
+  expect not can_hold_after(:timed(2_400_000), 1_000, 1_200)
+}
+
+test "a split that held the pace lowers nothing" {
+  expect can_hold_after(:timed(183_600), 5_000, 180)
+}
+
+test "dropping out rules out that pace at that distance" {
+  expect not can_hold_after(:dropped_out, 1_000, 180)
+  expect can_hold_after(:dropped_out, 1_000, 181) and can_hold_after(:dropped_out, 800, 180)
+}
