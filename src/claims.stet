@@ -1,7 +1,7 @@
-// Loading a pacemaker from the store, and giving them stretches.
+// Loading a pacemaker from the store, and giving them stretches or taking those away.
 import error
 import ./ability { Form, recent }
-import ./group { Group, Refusal }
+import ./group { Duty, Refusal }
 import ./pacemaker { Pacemaker }
 import ./plan { Leg }
 import ./state { State }
@@ -11,17 +11,26 @@ const max_upcoming_stretches = 1_000  // for each pacemaker
 // Groups are found by their start, and no stretch begins this long after that.
 const longest_session = 7 * 24h
 
+pub data Booking { group_id: Text, duty: Duty }
+
+// The pacemaker's stretches in the groups that start at `since` or later.
+pub fn bookings(state: State, id: Str, since: Moment) -> List<Booking> {
+  var found = List<Booking>()
+  for row in state.groups.all_by(it => it.leader).under(id).from((id, since)) {
+    for duty in row.value().duties_of(id) { found.push(Booking { group_id: row.key(), duty }) }
+  }
+
+  found
+}
+
 // Gathers what decides which stretches this pacemaker may take from now on.
 pub fn load_pacemaker(state: State, id: Str, now: Moment) -> Pacemaker {
   form = Form { runs: state.results.all().under(id).values() }
   terms = state.terms_of(id)
   var pacemaker = Pacemaker { id, rate: terms.rate, form, recovery: terms.recovery }
-  since = now - recent - longest_session
-  for row in state.groups.all_by(it => it.leader).under(id).from((id, since)) {
-    for duty in row.value().duties_of(id) {
-      pacemaker.duties.push(duty.effort)
-      if duty.stretch.split is some(split) { split.add_to(edit pacemaker.form, duty.effort) }
-    }
+  for Booking { duty, .. } in bookings(state, id, now - recent - longest_session) {
+    pacemaker.duties.push(duty.effort)
+    if duty.stretch.split is some(split) { split.add_to(edit pacemaker.form, duty.effort) }
   }
 
   pacemaker
@@ -59,5 +68,39 @@ fn error_for(reason: Refusal) -> error.Error {
     )
     :needs_recovery =>
       error.conflict("that's too close to another of your stretches", code: "needs_recovery")
+  }
+}
+
+// Uncovers the upcoming stretches that the pacemaker couldn't claim today, and returns them. Call
+// it after anything that can lower their ability or lengthen their recovery. Of two stretches that
+// are now too close, the earlier stays.
+pub fn release_unfit(edit state: State, id: Str, now: Moment) -> List<Booking> {
+  var pacemaker = load_pacemaker(state, id, now), unfit = List<Booking>()
+  pacemaker.duties.retain(duty => duty.starts_at <= now)
+  for booking in upcoming(state, id, now) {
+    effort = booking.duty.effort
+    if pacemaker.form.can_hold(effort) and pacemaker.is_rested_for(effort) {
+      pacemaker.duties.push(effort)
+    } else {
+      unfit.push(booking)
+    }
+  }
+
+  release(edit state, unfit)
+  unfit
+}
+
+// In running order. A reported stretch has been run, whatever the clock says.
+fn upcoming(state: State, id: Str, now: Moment) -> List<Booking> {
+  bookings(state, id, now - longest_session)
+    .filter(booking => booking.duty.effort.starts_at > now and booking.duty.stretch.split is none)
+    .sorted_by(booking => booking.duty.effort.starts_at)
+}
+
+fn release(edit state: State, released: [Booking]) {
+  for group_id, in_group in released.group_by(booking => copy booking.group_id) {
+    var group = state.group(group_id)
+    for booking in in_group { group.release(booking.duty) }
+    state.groups.put(group_id, group)
   }
 }

@@ -68,7 +68,12 @@ pub State is saved_state.Stored {
     is_manager = tx.role >= access.manager_role
     tx.guard_rule(
       "only the manager enrolls people and sets rates",
-      is_manager or people.all_changes(before.people, (_, _, _) => false),
+      is_manager
+        or people.all_changes(
+          before.people,
+          (id, old_person, new_person) => id == tx.user_id
+            and only_recovery_differs(old_person, new_person),
+        ),
     )
 
     tx.guard_rule(
@@ -112,6 +117,12 @@ pub State is saved_state.Stored {
       is_coach or results.all_changes(before.results, (_, _, _) => false),
     )
   }
+}
+
+fn only_recovery_differs(old_person: Person?, new_person: Person?) -> Bool {
+  (some(was), some(now)) = (old_person, new_person) else return false
+  (:pacemaker(old_terms), :pacemaker(new_terms)) = (was.role, now.role) else return false
+  now == Person { ..was, role: :pacemaker(Terms { ..old_terms, recovery: new_terms.recovery }) }
 }
 
 fn workouts_of_others(group: Group?, coach: Str) -> List<Workout> {

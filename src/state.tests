@@ -74,3 +74,9 @@ test "a reported stretch stays" {
   report_the_lap(edit before)
   expect not is_allowed_from(before, "ann", state => state.groups.remove("group"))
 }
+
+test "a pacemaker sets their own recovery" {
+  rested = Person { name: "kip", role: :pacemaker(Terms { rate: 100, recovery: 600 }) }
+  expect is_allowed("kip", state => state.people.put("kip", rested))
+  expect not is_allowed("ann", state => state.people.put("kip", rested))
+}

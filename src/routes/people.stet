@@ -4,19 +4,29 @@ import json { Json }
 import server/http { Request, Response, SignedIn, Staff }
 import server/verbs { Verbs }
 import ../access
+import ../claims
+import ../pacemaker { Recovery }
 import ../split { Rate }
 import ../state { database, Person, Role, Terms }
 import ./paging { listing, Listing, Wanted }
+import ./views { Released, stretch_views }
 
 pub fn add_routes(edit router: http.Router<Text>) {
   router.write("POST /people", enroll)
   router.read("GET /people", list)
   router.read("GET /me", show_me)
+  router.write("PUT /me/recovery", set_recovery)
 }
 
 type RoleName = coach | pacemaker
 
-data PersonView is Json { id: Text, name: Text, role: RoleName, shillings_per_km: Int? = none }
+data PersonView is Json {
+  id: Text,
+  name: Text,
+  role: RoleName,
+  shillings_per_km: Int? = none,
+  recovery_seconds_per_km: Int? = none,
+}
 
 fn person_view(id: Str, person: Person) -> PersonView {
   match person.role {
@@ -26,6 +36,7 @@ fn person_view(id: Str, person: Person) -> PersonView {
       name: person.name,
       role: :pacemaker,
       shillings_per_km: terms.rate,
+      recovery_seconds_per_km: terms.recovery,
     }
   }
 }
@@ -44,6 +55,18 @@ fn show_me(caller: SignedIn<Text>, request: Request) -> PersonView {
   database.read(request, state => {
     person = state.people.get(caller.id) else fail error.not_found("you aren't enrolled")
     person_view(caller.id, person)
+  })
+}
+
+data NewRecovery is Json { seconds_per_km: Recovery }
+
+fn set_recovery(caller: SignedIn<Text>, request: Request, new: NewRecovery) -> Response {
+  database.write(request, caller, (state, tx) => {
+    access.require_pacemaker(state, caller)
+    terms = Terms { ..state.terms_of(caller.id), recovery: new.seconds_per_km }
+    _ = state.people.update(caller.id, person => { person.role = :pacemaker(terms) })
+    released = stretch_views(claims.release_unfit(edit state, caller.id, tx.now))
+    http.json_of(200, Released { released })
   })
 }
 

@@ -1,5 +1,7 @@
 import server/scenarios
-import ../scenes { coach, join, log_in, pacemaker, refusal, with_server }
+import ../scenes {
+  coach, fit_pacemaker, group_at, join, lead_rep, log_in, pacemaker, refusal, with_server,
+}
 
 with scenarios
 
@@ -40,5 +42,21 @@ test "coaches see everyone, and a pacemaker only themselves" {
     expect ann.get("/people").int_at("items.size") == 3
     expect kip.get("/people").json_at("items") == "[{kip.get("/me").body}]"
     expect join("stranger").get("/me").status() == 404
+  })
+}
+
+test "a longer recovery uncovers the later of two stretches, and outlasts a new rate" {
+  with_server(() => {
+    ann = coach("ann")
+    (kip, group) = (fit_pacemaker("kip", ann), group_at(ann, 180))
+    _ = (lead_rep(kip, group, 3), lead_rep(kip, group, 1))
+    expect kip.put("/me/recovery", `{"seconds_per_km":0}`).status() == 400
+    expect kip.put("/me/recovery", `{"seconds_per_km":360}`).int_at("released.size") == 0
+
+    longer = kip.put("/me/recovery", `{"seconds_per_km":361}`)
+    expect longer.int_at("released.size") == 1 and longer.int_at("released.0.rep") == 3
+
+    _ = log_in("manager").post("/people", `{"name":"kip","role":"pacemaker","shillings_per_km":7}`)
+    expect kip.get("/me").int_at("recovery_seconds_per_km") == 361
   })
 }

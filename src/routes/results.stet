@@ -5,10 +5,12 @@ import server/http { Created, Reply, Request, Response, SignedIn }
 import server/verbs { Verbs }
 import ../ability { Run }
 import ../access
+import ../claims
 import ../plan { Meters }
 import ../state { database }
 import ./paging { listing, Listing, Wanted }
 import ./times { Seconds, seconds_of, timed_run }
+import ./views { Released, stretch_views }
 
 const max_results = 1_000  // for each pacemaker
 
@@ -58,10 +60,11 @@ fn list(caller: SignedIn<Text>, request: Request, id: Str, wanted: Wanted) -> Li
 }
 
 fn remove(caller: SignedIn<Text>, request: Request, id: Str, result_id: Str) -> Response {
-  database.write(request, caller, (state, _) => {
+  database.write(request, caller, (state, tx) => {
     _ = access.coach(state, caller)
     if not state.results.has((id, result_id)) { fail error.not_found("there's no such result") }
     state.results.remove((id, result_id))
-    http.empty(204)
+    released = stretch_views(claims.release_unfit(edit state, id, tx.now))
+    http.json_of(200, Released { released })
   })
 }

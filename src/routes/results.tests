@@ -1,5 +1,5 @@
 import server/scenarios
-import ../scenes { coach, id_of, pacemaker, record_race, refusal, with_server }
+import ../scenes { coach, group_at, id_of, lead_rep, pacemaker, record_race, refusal, with_server }
 
 with scenarios
 
@@ -11,7 +11,7 @@ test "a coach records a result and removes it" {
       .text_at("id")
     expect kip.get(path).json_at("items.0.seconds") == "228.45"
     expect kip.get("{path}?since=2027-02-21T00:00:00Z").int_at("items.size") == 0
-    expect ann.delete("{path}/{id}").status() == 204
+    expect ann.delete("{path}/{id}").status() == 200
     expect ann.delete("{path}/{id}").status() == 404
     expect ann.get(path).int_at("items.size") == 0
   })
@@ -32,5 +32,15 @@ test "a pacemaker can't record results, or read another's" {
     (kip, tum) = (pacemaker("kip"), pacemaker("tum"))
     expect refusal(record_race(kip, kip, 1_000, 180)) == "403 not_a_coach"
     expect refusal(tum.get("/pacemakers/{id_of(kip)}/results")) == "403 not_yours"
+  })
+}
+
+test "removing a result uncovers the stretches that rested on it" {
+  with_server(() => {
+    (ann, kip) = (coach("ann"), pacemaker("kip"))
+    (result, group) = (record_race(ann, kip, 1_000, 180).text_at("id"), group_at(ann, 180))
+    _ = (lead_rep(kip, group, 1), lead_rep(kip, group, 3))
+    expect ann.delete("/pacemakers/{id_of(kip)}/results/{result}").int_at("released.size") == 2
+    expect ann.get(group).int_at("uncovered_meters") == 3_000
   })
 }

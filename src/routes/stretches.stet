@@ -9,7 +9,7 @@ import ../plan { Effort, Leg, max_reps, Point, Span }
 import ../split { Split }
 import ../state { database }
 import ./times { Seconds, timed_run }
-import ./views { stretch_view }
+import ./views { stretch_view, stretch_views, StretchView }
 
 pub fn add_routes(edit router: http.Router<Text>) {
   router.write("POST /groups/:id/stretches", claim_stretch)
@@ -62,6 +62,8 @@ fn Report.split(self, effort: Effort) -> Split {
   }
 }
 
+data Reported is Json { stretch: StretchView, released: List<StretchView> }
+
 // A second report corrects the first.
 fn report_split(
   caller: SignedIn<Text>,
@@ -81,6 +83,7 @@ fn report_split(
 
     group.report(duty, report.split(duty.effort))
     state.groups.put(id, group)
-    http.json_of(200, stretch_view(id, group.duty(stretch_id)))
+    released = stretch_views(claims.release_unfit(edit state, duty.stretch.pacemaker, tx.now))
+    http.json_of(200, Reported { stretch: stretch_view(id, group.duty(stretch_id)), released })
   })
 }

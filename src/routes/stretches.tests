@@ -96,10 +96,10 @@ test "a split sets the pay from the fee that was claimed, and can be corrected" 
     _ = log_in("manager").post("/people", `{"name":"kip","role":"pacemaker","shillings_per_km":7}`)
     wait(19h)
     held = ann.put("{stretch}/split", `{"seconds":181.25}`)
-    expect held.text_at("verdict") == "held" and held.int_at("pay") == 100
-    expect held.json_at("seconds") == "181.25"
-    expect report(ann, stretch, 190).int_at("pay") == 50
-    expect ann.put("{stretch}/split", `{"dropped_out":true}`).int_at("pay") == 0
+    expect held.text_at("stretch.verdict") == "held" and held.int_at("stretch.pay") == 100
+    expect held.json_at("stretch.seconds") == "181.25"
+    expect report(ann, stretch, 190).int_at("stretch.pay") == 50
+    expect ann.put("{stretch}/split", `{"dropped_out":true}`).int_at("stretch.pay") == 0
     expect refusal(ann.delete(stretch)) == "409 reported"
   })
 }
@@ -133,5 +133,19 @@ test "splits change what a pacemaker may claim next" {
     expect refusal(claim_leg(kip, later, 1, 0, 1_000)) == "409 beyond_ability"
     _ = report(ann, stretch, 177)
     expect claim_leg(kip, later, 1, 0, 1_000).status() == 201
+  })
+}
+
+test "a slow split uncovers the later stretches that are now too hard, even in the same session" {
+  with_server(() => {
+    ann = coach("ann")
+    (kip, group) = (fit_pacemaker("kip", ann), group_at(ann, 180))
+    easy = "/groups/{ann.post("/workouts", workout_json(200, "15:00")).text_at("group.id")}"
+    (first, _, _) = (lead_rep(kip, group, 1), lead_rep(kip, group, 3), lead_rep(kip, easy, 1))
+    wait(18h + 34m)
+    reported = report(ann, first, 190)
+    expect reported.int_at("released.size") == 1 and reported.int_at("released.0.rep") == 3
+    expect ann.get(group).int_at("claimed_meters") == 1_000
+    expect ann.get(easy).int_at("claimed_meters") == 1_000
   })
 }

@@ -1,6 +1,7 @@
 // The replies that several routes share. They have types of their own, so that a field that's added
 // to a stored row isn't sent by accident.
 import json { Json }
+import ../claims { Booking }
 import ../group { Duty, Group }
 import ../lineup { Piece }
 import ../split { Verdict }
@@ -119,3 +120,10 @@ pub fn stretch_view(group_id: Str, duty: Duty) -> StretchView {
     pay: duty.pay(),
   }
 }
+
+pub fn stretch_views(bookings: [Booking]) -> List<StretchView> {
+  bookings.map(booking => stretch_view(booking.group_id, booking.duty))
+}
+
+// The stretches that a change has left uncovered.
+pub data Released is Json { released: List<StretchView> }
