@@ -1,5 +1,5 @@
 // What a pacemaker's recent running shows that they can hold.
-import ./plan { Effort, max_meters, Meters, Pace }
+import ./plan { Effort, fastest_pace, max_meters, Meters, Pace, slowest_pace }
 
 // How long a run counts as recent.
 pub const recent = 90 * 24h
@@ -43,6 +43,13 @@ pub fn Form.can_hold(self, effort: Effort) -> Bool {
   @runs.any(
     run => run.vouches_for(effort) and (if last_miss is some(at) { at < run.at } else { true })
   )
+}
+
+// The fastest pace that they can hold over this distance.
+pub fn Form.best_pace(self, meters: Meters, at: Moment) -> Pace? {
+  // Whoever can hold a pace can hold any slower one, so this is a binary search.
+  paces = List.filled_by(slowest_pace - fastest_pace + 1, i => Pace(fastest_pace + i))
+  paces.get(paces.partition_point(pace => not @can_hold(Effort { starts_at: at, meters, pace })))
 }
 
 fn Run.vouches_for(self, effort: Effort) -> Bool {

@@ -12,6 +12,7 @@ import server/saved_state
 import ./access
 import ./routes/accounts
 import ./routes/openings
+import ./routes/pacemakers
 import ./routes/people
 import ./routes/results
 import ./routes/stretches
@@ -21,6 +22,7 @@ import ./state { database }
 fn add_routes(edit router: http.Router<Text>) {
   accounts.add_routes(edit router)
   people.add_routes(edit router)
+  pacemakers.add_routes(edit router)
   results.add_routes(edit router)
   workouts.add_routes(edit router)
   openings.add_routes(edit router)

@@ -1,0 +1,69 @@
+// A pacemaker's ability, earnings and stretches.
+import json { Json }
+import server/http { Request, SignedIn }
+import server/verbs { Verbs }
+import ../access
+import ../claims
+import ../plan { Meters }
+import ../state { database }
+import ./paging { listing, Listing, Wanted }
+import ./views { stretch_view, StretchView }
+
+pub fn add_routes(edit router: http.Router<Text>) {
+  router.read("GET /pacemakers/:id", show)
+  router.read("GET /pacemakers/:id/stretches", list_stretches)
+}
+
+const usual_distances: [Meters] = [200, 400, 1_000, 2_000, 5_000, 10_000, 20_000, 30_000]
+
+data AbilityView is Json { meters: Int, pace: Int }
+
+// `earned` is the pay for reported stretches, and `pending` is the fees of the others.
+data PacemakerView is Json { name: Text, ability: List<AbilityView>, earned: Int, pending: Int }
+
+fn show(caller: SignedIn<Text>, request: Request, id: Str) -> PacemakerView {
+  now = Clock.now()
+  database.read(request, state => {
+    access.require_may_see_pacemaker(state, caller, id)
+    form = claims.load_pacemaker(state, id, now).form
+    var earned = 0, pending = 0
+    for booking in claims.bookings(state, id, since: Moment.epoch()) {
+      match booking.duty.pay() {
+        some(pay) => earned += pay
+        none => pending += booking.duty.stretch.fee
+      }
+    }
+
+    ability = usual_distances.filter_map(meters => AbilityView {
+      meters,
+      pace: try form.best_pace(meters, now),
+    })
+
+    PacemakerView { name: state.name_of(id), ability, earned, pending }
+  })
+}
+
+data Session is Json { group: Text, place: Text, starts_at: Moment, stretches: List<StretchView> }
+
+fn list_stretches(
+  caller: SignedIn<Text>,
+  request: Request,
+  id: Str,
+  wanted: Wanted,
+) -> Listing<Session> {
+  since = wanted.earliest_start(Clock.now())
+  database.read(request, state => {
+    access.require_may_see_pacemaker(state, caller, id)
+    _ = state.terms_of(id)
+    groups = state.groups.all_by(it => it.leader).under(id).from((id, since))
+    listing(groups.page(wanted.cursor, wanted.limit, (group_id, group) => {
+      stretches = group.duties_of(id).map(duty => stretch_view(group_id, duty))
+      Session {
+        group: group_id,
+        place: group.plan.place,
+        starts_at: group.plan.starts_at,
+        stretches,
+      }
+    }))
+  })
+}
