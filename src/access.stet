@@ -28,21 +28,19 @@ pub fn require_may_see_pacemaker(state: State, caller: SignedIn<Text>, id: Str) 
   }
 }
 
-pub check Coach { pub id: Text }
-
-pub fn coach(state: State, caller: SignedIn<Text>) -> Coach {
+pub fn require_coach(state: State, caller: SignedIn<Text>) {
   claim succeeds == (state.role(caller.id) == some(:coach))
 
   if state.role(caller.id) is not some(:coach) {
     fail error.forbidden("only a coach may do that", code: "not_a_coach")
   }
-
-  Coach { id: caller.id }
 }
 
-pub fn Coach.require_owner(self, group: Group, workout_id: Str) {
-  if not group.workouts.any(workout => workout.id == workout_id and workout.coach == @id) {
-    fail error.forbidden("that's another coach's workout", code: "not_yours")
+// The manager may too, since the coach may have left.
+pub fn require_may_withdraw(caller: SignedIn<Text>, group: Group, workout_id: Str) {
+  is_owner = group.workouts.any(workout => workout.id == workout_id and workout.coach == caller.id)
+  if not is_owner and not is_manager(caller) {
+    fail error.forbidden("that isn't your workout", code: "not_yours")
   }
 }
 

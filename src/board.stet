@@ -1,7 +1,6 @@
 // The changes that coaches make to the board. These take a plain State and the time, so that tests
 // can call them with no server.
 import error
-import ./access { Coach }
 import ./group { Group }
 import ./state { State }
 import ./workout { Workout }
@@ -50,10 +49,8 @@ fn best_group(state: State, workout: Workout, now: Moment) -> (Text, Group)? {
 }
 
 // A group goes with its last workout.
-pub fn withdraw_workout(edit state: State, coach: Coach, workout_id: Str, now: Moment) {
-  (group_id, group) = state.groups.find(it => it.workout, workout_id)
-    else fail error.not_found("there's no such workout")
-  coach.require_owner(group, workout_id)
+pub fn withdraw_workout(edit state: State, group_id: Str, workout_id: Str, now: Moment) {
+  group = state.group(group_id)
   if group.has_started(now) {
     fail error.conflict("its group has started", code: "started")
   }

@@ -90,6 +90,12 @@ pub fn release_unfit(edit state: State, id: Str, now: Moment) -> List<Booking> {
   unfit
 }
 
+pub fn release_upcoming(edit state: State, id: Str, now: Moment) -> List<Booking> {
+  released = upcoming(state, id, now)
+  release(edit state, released)
+  released
+}
+
 // In running order. A reported stretch has been run, whatever the clock says.
 fn upcoming(state: State, id: Str, now: Moment) -> List<Booking> {
   bookings(state, id, now - longest_session)

@@ -12,7 +12,9 @@ import ./workout { Workout }
 
 pub data Terms { rate: Rate, recovery: Recovery = 180 }
 pub type Role = coach | pacemaker(Terms)
-pub data Person { name: Text, role: Role }
+
+// Someone who has left stays here, so that their workouts and their pay still have a name.
+pub data Person { name: Text, role: Role, has_left: Bool = false }
 
 pub data GroupIndexes {
   start: store.Index<Moment>,
@@ -43,14 +45,19 @@ pub State is store.Tables
 
 pub const database = saved_state.Database<State>.new()
 
-pub fn State.role(self, id: Str) -> Role? { @people.get(id)?.role }
+// Someone who has left has none.
+pub fn State.role(self, id: Str) -> Role? {
+  person = try @people.get(id)
+  if person.has_left { none } else { person.role }
+}
 
 pub fn State.name_of(self, id: Str) -> Text {
   @people.get(id)?.name else panic("people are never removed")
 }
 
 pub fn State.terms_of(self, id: Str) -> Terms {
-  some(:pacemaker(terms)) = @role(id) else fail error.not_found("there's no such pacemaker")
+  some(:pacemaker(terms)) =
+    @people.get(id)?.role else fail error.not_found("there's no such pacemaker")
   terms
 }
 
@@ -77,8 +84,8 @@ pub State is saved_state.Stored {
     )
 
     tx.guard_rule(
-      "only its coach posts or withdraws a workout",
-      groups.all_changes(before.groups, (_, old_group, new_group) => {
+      "only its coach or the manager posts or withdraws a workout",
+      is_manager or groups.all_changes(before.groups, (_, old_group, new_group) => {
         workouts_of_others(old_group, tx.user_id) == workouts_of_others(new_group, tx.user_id)
       }),
     )

@@ -31,7 +31,8 @@ test "only the manager enrolls people and sets rates" {
   expect not is_allowed("ann", state => state.people.put("new", pacemaker(rate: 100)))
 }
 
-test "only its coach posts or withdraws a workout" {
+test "only its coach or the manager posts or withdraws a workout" {
+  expect is_allowed("manager", state => state.groups.remove("group"))
   expect is_allowed("ann", state => state.groups.remove("group"))
   expect not is_allowed("bo", state => state.groups.remove("group"))
   expect not is_allowed("bo", state => state.groups.put("new", Group(workout_at(180, id: "new"))))

@@ -57,8 +57,8 @@ fn list_offers(caller: SignedIn<Text>, request: Request, wanted: Wanted) -> List
 fn list_uncovered(caller: SignedIn<Text>, request: Request, wanted: Wanted) -> Listing<Openings> {
   since = wanted.earliest_start(Clock.now())
   database.read(request, state => {
-    coach = access.coach(state, caller)
-    groups = state.groups.all_by(it => it.coach).under(coach.id).from((coach.id, since))
+    access.require_coach(state, caller)
+    groups = state.groups.all_by(it => it.coach).under(caller.id).from((caller.id, since))
     listing(groups.page(wanted.cursor, wanted.limit, (id, group) => {
       openings(id, group.plan, group.uncovered())
     }))

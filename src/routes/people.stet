@@ -13,6 +13,7 @@ import ./views { Released, stretch_views }
 
 pub fn add_routes(edit router: http.Router<Text>) {
   router.write("POST /people", enroll)
+  router.write("DELETE /people/:id", dismiss)
   router.read("GET /people", list)
   router.read("GET /me", show_me)
   router.write("PUT /me/recovery", set_recovery)
@@ -24,16 +25,17 @@ data PersonView is Json {
   id: Text,
   name: Text,
   role: RoleName,
+  has_left: Bool,
   shillings_per_km: Int? = none,
   recovery_seconds_per_km: Int? = none,
 }
 
 fn person_view(id: Str, person: Person) -> PersonView {
+  view = PersonView { id, name: person.name, role: :coach, has_left: person.has_left }
   match person.role {
-    :coach => PersonView { id, name: person.name, role: :coach }
+    :coach => view
     :pacemaker(terms) => PersonView {
-      id,
-      name: person.name,
+      ..view,
       role: :pacemaker,
       shillings_per_km: terms.rate,
       recovery_seconds_per_km: terms.recovery,
@@ -72,7 +74,7 @@ fn set_recovery(caller: SignedIn<Text>, request: Request, new: NewRecovery) -> R
 
 data Enrollment is Json { name: Text, role: RoleName, shillings_per_km: Rate? = none }
 
-// Enrolling a pacemaker again changes their rate.
+// Enrolling a pacemaker again changes their rate, and enrolling someone who left brings them back.
 fn enroll(manager: Staff<Text>, request: Request, enrollment: Enrollment) -> Response {
   database.write(request, manager, (state, tx) => {
     member = tx.members.by_name(enrollment.name)
@@ -100,4 +102,17 @@ fn Enrollment.role_after(self, current: Role?) -> Role {
 
 fn Enrollment.rate(self) -> Rate {
   error.check_field("shillings_per_km", @shillings_per_km, "is needed for a pacemaker")
+}
+
+// A coach's workouts stay on the board, since their athletes may still run them.
+fn dismiss(manager: Staff<Text>, request: Request, id: Str) -> Response {
+  database.write(request, manager, (state, tx) => {
+    if not state.people.update(id, person => { person.has_left = true }) {
+      fail error.not_found("there's no such person")
+    }
+
+    tx.withhold_stored_responses(id)
+    released = stretch_views(claims.release_upcoming(edit state, id, tx.now))
+    http.json_of(200, Released { released })
+  })
 }

@@ -1,6 +1,7 @@
-import server/scenarios
+import server/scenarios { wait }
 import ../scenes {
-  coach, fit_pacemaker, group_at, join, lead_rep, log_in, pacemaker, refusal, with_server,
+  coach, fit_pacemaker, group_at, id_of, post_at, report, join, lead_rep, log_in, pacemaker,
+  refusal, with_server,
 }
 
 with scenarios
@@ -58,5 +59,32 @@ test "a longer recovery uncovers the later of two stretches, and outlasts a new 
 
     _ = log_in("manager").post("/people", `{"name":"kip","role":"pacemaker","shillings_per_km":7}`)
     expect kip.get("/me").int_at("recovery_seconds_per_km") == 361
+  })
+}
+
+test "a pacemaker who leaves loses their upcoming stretches, and is still paid for the others" {
+  with_server(() => {
+    (manager, ann) = (log_in("manager"), coach("ann"))
+    (kip, group) = (fit_pacemaker("kip", ann), group_at(ann, 180))
+    (first, _, id) = (lead_rep(kip, group, 1), lead_rep(kip, group, 3), id_of(kip))
+    wait(18h + 34m)
+    expect ann.delete("/people/{id}").status() == 403
+    expect manager.delete("/people/{id}").int_at("released.0.rep") == 3
+    expect refusal(kip.get("/offers")) == "403 not_a_pacemaker"
+    expect report(ann, first, 180).status() == 200
+    expect manager.get("/pacemakers/{id}").int_at("earned") == 100
+
+    _ = manager.post("/people", `{"name":"kip","role":"pacemaker","shillings_per_km":100}`)
+    expect kip.get("/offers").status() == 200
+  })
+}
+
+test "a coach who leaves loses their groups, and the manager can withdraw their workouts" {
+  with_server(() => {
+    (manager, ann) = (log_in("manager"), coach("ann"))
+    workout = "/workouts/{post_at(ann, 180).text_at("id")}"
+    expect manager.delete("/people/{id_of(ann)}").status() == 200
+    expect refusal(ann.delete(workout)) == "403 not_enrolled"
+    expect manager.delete(workout).status() == 204
   })
 }

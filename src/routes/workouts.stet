@@ -1,4 +1,5 @@
 // Posting and withdrawing workouts, and seeing the groups that they form.
+import error
 import json { Json }
 import unicode
 import server/http { Created, Reply, Request, Response, SignedIn }
@@ -34,7 +35,7 @@ data Posted is Json { id: Text, group: GroupView }
 
 fn post_workout(caller: SignedIn<Text>, request: Request, new: NewWorkout) -> Response {
   database.write(request, caller, (state, tx) => {
-    coach = access.coach(state, caller)
+    access.require_coach(state, caller)
     wanted = Plan {
       place: unicode.trim(new.place),
       starts_at: new.starts_at,
@@ -43,7 +44,7 @@ fn post_workout(caller: SignedIn<Text>, request: Request, new: NewWorkout) -> Re
     }
 
     id = tx.new_id()
-    workout = Workout { id, coach: coach.id, athlete: new.athlete, wanted, leeway: new.leeway }
+    workout = Workout { id, coach: caller.id, athlete: new.athlete, wanted, leeway: new.leeway }
     group_id = board.post_workout(edit state, workout, tx.new_id(), tx.now)
     Created(Posted { id, group: group_view(state, group_id, state.group(group_id)) }).respond()
   })
@@ -51,8 +52,11 @@ fn post_workout(caller: SignedIn<Text>, request: Request, new: NewWorkout) -> Re
 
 fn withdraw_workout(caller: SignedIn<Text>, request: Request, id: Str) -> Response {
   database.write(request, caller, (state, tx) => {
-    coach = access.coach(state, caller)
-    board.withdraw_workout(edit state, coach, id, tx.now)
+    access.require_camp_member(state, caller)
+    (group_id, group) =
+      state.groups.find(it => it.workout, id) else fail error.not_found("there's no such workout")
+    access.require_may_withdraw(caller, group, id)
+    board.withdraw_workout(edit state, group_id, id, tx.now)
     http.empty(204)
   })
 }
