@@ -1,0 +1,94 @@
+// Tests of the whole server: failures, every route as every kind of caller, and generated requests.
+import tasks
+import server/access_test { Customer }
+import server/request_search
+import server/scenarios { Reply, TestClient, wait }
+import ./scenes {
+  claim_leg, coach, fit_pacemaker, group_at, id_of, join, lead_rep, log_in, pacemaker, post_at,
+  record_race, report, with_server, workout_json,
+}
+
+with scenarios
+
+fn claim_once(runner: TestClient, group: Str, rep: Int) -> Reply {
+  claim_leg(runner.with_header("idempotency-key", "rep-{rep}"), group, rep, 0, 400)
+}
+
+// `simulate` runs this many times, with a crash, a power loss or a bad disk at each write in turn.
+test "whatever fails, an acknowledged claim is kept and a retry gets the same stretch" {
+  with_server(() => {
+    ann = coach("ann")
+    (kip, group) = (fit_pacemaker("kip", ann), group_at(ann, 180))
+    replies = simulate(() => tasks.map_index(3, i => claim_once(kip, group, i + 1)))
+    for i, reply in replies {
+      if reply.end is :status(201) { expect ann.get(group).contains(reply.text_at("id")) }
+      expect claim_once(kip, group, i + 1).status() == 201
+    }
+
+    expect ann.get(group).int_at("claimed_meters") == 1_200
+  })
+}
+
+test "whatever fails, a slow split and the release that it causes are saved together" {
+  with_server(() => {
+    ann = coach("ann")
+    (kip, group) = (fit_pacemaker("kip", ann), group_at(ann, 180))
+    (first, _, path) =
+      (lead_rep(kip, group, 1), lead_rep(kip, group, 3), "/pacemakers/{id_of(kip)}")
+    wait(18h + 31m)
+    reply = simulate(() => report(ann, first, 190))
+    pay = (ann.get(path).int_at("earned"), ann.get(path).int_at("pending"))
+    expect pay == (50, 0) or (pay == (0, 200) and reply.end is not :status(200))
+  })
+}
+
+// A coach, a pacemaker and one who has left, with a workout that's under way. Every write is sent
+// once, so that the tests below have a working request to copy.
+fn set_up(name: Str) -> Customer {
+  (manager, boss) = (log_in("manager"), coach("{name}-coach"))
+  (runner, spare) = (fit_pacemaker("{name}-runner", boss), pacemaker("{name}-spare"))
+  _ = runner.put("/me/recovery", `{"seconds_per_km":60}`)
+  _ = boss.delete("/workouts/{post_at(boss, 240).text_at("id")}")
+  _ = boss.delete(
+    "/pacemakers/{id_of(runner)}/results/{record_race(boss, runner, 400, 60).text_at("id")}"
+  )
+
+  starts_at = Clock.now() + 10s
+  workout =
+    workout_json(180).replace("2027-03-02T03:30:00Z", "{starts_at}").replace("Kamariny", name)
+  group = "/groups/{boss.post("/workouts", workout).text_at("group.id")}"
+  _ = runner.delete(lead_rep(runner, group, 2))
+  (first, _) = (lead_rep(runner, group, 1), lead_rep(runner, group, 3))
+  wait(20s)
+  expect boss.put("{first}/split", `{"seconds":180,"dropped_out":false}`).status() == 200
+  expect boss.put("{first}/split", `{"dropped_out":true}`).status() == 200
+  _ = record_race(boss, spare, 5_000, 900)
+  _ = lead_rep(spare, group, 2)
+  tomorrow = boss.post("/workouts", workout_json(200).replace("Kamariny", name))
+  _ = lead_rep(runner, "/groups/{tomorrow.text_at("group.id")}", 1)
+  expect manager.delete("/people/{id_of(spare)}").status() == 200
+  Customer {
+    people: [boss, runner],
+    staff: [manager],
+    refused: [
+      (boss, "POST DELETE /people/*"),
+      (boss, "POST /groups/:id/stretches"),
+      (runner, "POST DELETE /people/* /workouts/* /pacemakers/*"),
+      (runner, "PUT /groups/*"),
+      (spare, "/* except /join /login /logout /healthz /me"),
+      (join("{name}-stranger"), "/* except /join /login /logout /healthz"),
+    ],
+  }
+}
+
+// The camp shares one board, so this is about roles and strangers. The tests beside each route say
+// what one coach or pacemaker may do to another.
+test "each route refuses the roles that it isn't for" {
+  set_time_limit(5m)
+  access_test.run(with_server, set_up, [:shared("/*")])
+}
+
+test "no sequence of requests breaks a rule, panics or gets a 500" (seed: request_search.Seed) {
+  set_time_limit(5m)
+  request_search.run(with_server, seed, set_up)
+}
