@@ -1,6 +1,7 @@
 // Runs generated mornings on the server, and holds its replies to a plain model of README.md's
 // rules. The model uses none of the server's code, and counts time in milliseconds.
 import json { Json }
+import random
 import server/scenarios { kill, start, TestClient, wait }
 import ./scenes {
   claim_leg, coach, id_of, pacemaker, record_race, report, with_server, workout_json,
@@ -20,7 +21,20 @@ type Action =
   | pass_minutes(Pick)
   | crash
 
-type Actions = List<Action> where it.size <= 30
+// Mostly claims and splits, since those are what the rules are about.
+fn draw(edit rng: random.Rng) -> Action {
+  (runner, a, b, flag) = (rng.below(2), rng.below(9), rng.below(9), rng.below(2) == 0)
+  match rng.below(30) {
+    0..=2 => :post(a, flag)
+    3 => :withdraw(a)
+    4..=6 => :race(runner, a, b)
+    7..=18 => :take_laps(runner, a, b, flag)
+    19..=24 => :split(a, b)
+    25..=27 => :recovery(runner, a)
+    28 => :pass_minutes(a)
+    else => :crash
+  }
+}
 
 data ShownLeader is Json { stretch_id: Text }
 data ShownPiece is Json { from: Int, to: Int, leader: ShownLeader? }
@@ -224,16 +238,16 @@ const opening: List<Action> = [
   :pass_minutes(5),
 ]
 
-test "the server agrees with a plain model of the rules" (actions: Actions) with scenarios {
+test "the server agrees with a plain model of the rules" (seed: u32) with scenarios {
   set_time_limit(5m)
   with_server(() => {
     camp = Camp { ann: coach("ann"), runners: [pacemaker("kip"), pacemaker("tum")] }
     wait(18h + 26m + 30s)
-    var model = Model {}
+    var model = Model {}, rng = random.new(seed)
     for action in opening { model.act(camp, action) }
     expect model.led.size == 3
-    for action in actions {
-      model.act(camp, action)
+    for _ in 0..80 {
+      model.act(camp, draw(edit rng))
       model.compare(camp)
     }
   })
