@@ -8,6 +8,9 @@ SPEC.md is a short brief. These are the readings that the program takes, for the
   doesn't share with 6 x 1000 m.
 - **What is "recorded ability"?** Here it's never extrapolated: a stretch takes a recent run that
   was at least as long and at least as fast. A 30-minute 10 km doesn't earn a 400 m at 2:50 per km.
+- **How far should a bad split lower ability?** Here it caps that distance and longer ones at the
+  pace that was run, until a newer run. That's the safe side, but it's harsh on someone who only
+  misjudged an easy pace. A coach can lift it by recording a new result.
 - **Who sets the "required recovery"?** Here each pacemaker does, in seconds per kilometer led.
   Travel between two places isn't counted.
 - **Who pays, and how much?** Here the camp's manager sets each pacemaker's rate, and the service
@@ -23,3 +26,30 @@ SPEC.md is a short brief. These are the readings that the program takes, for the
    never drops out of my pay.
 6. Nobody vouches for themselves: a pacemaker can't record their own results or splits, or set
    their own rate.
+
+## Other rules
+- A group keeps the start, the rests and the spelling of the place from its first workout, even if
+  that one is withdrawn. A place's capitals don't matter, and nor does the rest after the last rep.
+- A workout joins the group whose paces are nearest its own. A tie goes to the earlier start, then
+  the older group. Groups never merge with each other, and nobody joins one that has started.
+- A mean pace is rounded to the slower second. A fee is rounded to the nearest shilling, and half a
+  fee is rounded up.
+- When a group's last workout is withdrawn, its stretches go too, unpaid.
+- Offers are alternatives, each as long as it can be. Any part of one between relief points can be
+  claimed, and a stretch can be claimed until it starts, even in a session that's under way.
+- Recovery and "started" go by the plan's timetable, and not by the splits.
+- A pacemaker can give up a stretch until it starts. The group's coaches and the manager can clear
+  it, unpaid, until its split is reported, which is how a no-show is recorded.
+- A split can be reported once its stretch has started, by any of the group's coaches. The last
+  report stands. Correcting one doesn't give back the stretches that it released.
+- Of two stretches that a longer recovery puts too close, the earlier stays. Nobody is notified of a
+  release: it shows in the reply, in the pacemaker's stretches and in the coach's uncovered list.
+- A result or a split outside 80 to 2,400 s per km is refused as a slip. A result can't be in the
+  future.
+- Nobody changes role. A pacemaker who is removed loses their upcoming stretches and keeps their
+  earnings. A removed coach's workouts stay. Enrolling someone again brings them back.
+- A workout starts within 366 days, and has up to 100 reps and 100 km, at 90 to 1,200 s per km, with
+  rests of up to an hour and relief points at least 100 m apart. Leeway is at most 120 s per km and
+  120 minutes.
+- A group holds 30 workouts, and the next starts another. A coach may be in 1,000 upcoming groups.
+  A pacemaker may have 1,000 results and 1,000 upcoming stretches.
