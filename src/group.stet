@@ -95,6 +95,14 @@ pub fn Group.assign(edit self, pacemaker: Pacemaker, leg: Leg, id: Str, now: Mom
       and pacemaker.is_rested_for(@plan.effort(leg))
   }
 
+  // What's added is the leg that was judged, for the pacemaker who was judged.
+  claim every rep, lineup in @lineups {
+    every stretch in lineup.stretches {
+      (old @lineups)[rep].stretches.has(stretch)
+        or (rep == leg.rep and stretch.span == leg.span and stretch.pacemaker == pacemaker.id)
+    }
+  }
+
   if @refusal(pacemaker, leg, now) is some(reason) { fail reason }
   fee = fee_for(pacemaker.rate, leg.span.meters())
   @lineups[leg.rep].add(Stretch { id, pacemaker: pacemaker.id, span: leg.span, fee })

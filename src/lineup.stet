@@ -24,6 +24,7 @@ pub fn Lineup.add(edit self, take stretch: Stretch) {
   require @has_room(stretch.span)
   claim @meters == old @meters
   claim @stretches.size == old @stretches.size + 1 and @stretches.has(old stretch)
+  claim every held in @stretches { held == old stretch or (old @stretches).has(held) }
 
   at = @stretches.find_where(other => other.span.to > stretch.span.from) else @stretches.size
   @stretches.insert(at, stretch)

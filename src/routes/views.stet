@@ -62,6 +62,7 @@ pub fn group_view(state: State, id: Str, group: Group) -> GroupView {
 fn rep_view(state: State, group: Group, index: Int) -> RepView {
   require 0 <= index < group.plan.reps.size
   claim result.meters == group.plan.reps[index].meters
+  claim result.pace == group.plan.reps[index].pace
   claim result.claimed_meters + result.uncovered_meters == result.meters
   claim result.stretches.sum(piece => piece.to - piece.from) == result.meters
 
