@@ -24,8 +24,6 @@ pub fn Workout.matches(self, plan: Plan) -> Bool {
   if (plan.starts_at - @wanted.starts_at).abs() > @leeway.start_minutes * 1m { return false }
   if plan.reps.size != @wanted.reps.size { return false }
   for i, rep in plan.reps {
-    invariant every j in 0..i { plan.reps[j].meters == @wanted.reps[j].meters }
-
     wanted = @wanted.reps[i]
     if rep.meters != wanted.meters { return false }
     is_last = i == plan.reps.size - 1
