@@ -46,8 +46,9 @@ SPEC.md is a short brief. These are the readings that the program takes, for the
   release: it shows in the reply, in the pacemaker's stretches and in the coach's uncovered list.
 - A result or a split outside 80 to 2,400 s per km is refused as a slip. A result can't be in the
   future.
-- Nobody changes role. A pacemaker who is removed loses their upcoming stretches and keeps their
-  earnings. A removed coach's workouts stay. Enrolling someone again brings them back.
+- Nobody changes role. The manager may be a coach too, but not a pacemaker. A pacemaker who is
+  removed loses their upcoming stretches and keeps their earnings. A removed coach's workouts stay.
+  Enrolling someone again brings them back.
 - A workout starts within 366 days, and has up to 100 reps and 100 km, at 90 to 1,200 s per km, with
   rests of up to an hour and relief points at least 100 m apart. Leeway is at most 120 s per km and
   120 minutes.

@@ -1,6 +1,7 @@
 // Who may do what. Every test of who the caller is belongs here.
 import error
 import server/http { SignedIn }
+import server/members { Member }
 import ./group { Duty, Group }
 import ./state { State }
 
@@ -47,6 +48,13 @@ pub fn require_may_withdraw(caller: SignedIn<Text>, group: Group, workout_id: St
 pub fn require_pacemaker(state: State, caller: SignedIn<Text>) {
   if state.role(caller.id) is not some(:pacemaker(_)) {
     fail error.forbidden("only a pacemaker may do that", code: "not_a_pacemaker")
+  }
+}
+
+// A manager who was a pacemaker too could set their own rate.
+pub fn require_may_be_paid(member: Member) {
+  if member.role >= manager_role {
+    fail error.conflict("the manager can't be a pacemaker", code: "other_role")
   }
 }
 

@@ -84,6 +84,11 @@ pub State is saved_state.Stored {
     )
 
     tx.guard_rule(
+      "nobody sets their own rate",
+      rate_of(people.get(tx.user_id)) == rate_of(before.people.get(tx.user_id)),
+    )
+
+    tx.guard_rule(
       "only its coach or the manager posts or withdraws a workout",
       is_manager or groups.all_changes(before.groups, (_, old_group, new_group) => {
         workouts_of_others(old_group, tx.user_id) == workouts_of_others(new_group, tx.user_id)
@@ -130,6 +135,10 @@ fn only_recovery_differs(old_person: Person?, new_person: Person?) -> Bool {
   (some(was), some(now)) = (old_person, new_person) else return false
   (:pacemaker(old_terms), :pacemaker(new_terms)) = (was.role, now.role) else return false
   now == Person { ..was, role: :pacemaker(Terms { ..old_terms, recovery: new_terms.recovery }) }
+}
+
+fn rate_of(person: Person?) -> Rate? {
+  if person?.role is some(:pacemaker(terms)) { terms.rate } else { none }
 }
 
 fn workouts_of_others(group: Group?, coach: Str) -> List<Workout> {

@@ -31,6 +31,10 @@ test "only the manager enrolls people and sets rates" {
   expect not is_allowed("ann", state => state.people.put("new", pacemaker(rate: 100)))
 }
 
+test "nobody sets their own rate" {
+  expect not is_allowed("manager", state => state.people.put("manager", pacemaker(rate: 100)))
+}
+
 test "only its coach or the manager posts or withdraws a workout" {
   expect is_allowed("manager", state => state.groups.remove("group"))
   expect is_allowed("ann", state => state.groups.remove("group"))

@@ -80,6 +80,7 @@ fn enroll(manager: Staff<Text>, request: Request, enrollment: Enrollment) -> Res
     member = tx.members.by_name(enrollment.name)
       else fail error.not_found("nobody has joined under that name")
     role = enrollment.role_after(state.people.get(member.id)?.role)
+    if role is :pacemaker(_) { access.require_may_be_paid(member) }
     person = Person { name: member.name, role }
     state.people.put(member.id, person)
     http.json_of(200, person_view(member.id, person))

@@ -37,6 +37,15 @@ test "a coach can't become a pacemaker" {
   })
 }
 
+test "the manager can't become a pacemaker, and so set their own rate" {
+  with_server(() => {
+    manager = log_in("manager")
+    reply = manager.post("/people", `{"name":"Manager","role":"pacemaker","shillings_per_km":9000}`)
+    expect refusal(reply) == "409 other_role"
+    expect manager.post("/people", `{"name":"manager","role":"coach"}`).status() == 200
+  })
+}
+
 test "coaches see everyone, and a pacemaker only themselves" {
   with_server(() => {
     (ann, kip, _) = (coach("ann"), pacemaker("kip"), pacemaker("tum"))
