@@ -3,13 +3,10 @@ import error
 import ./ability { Form, recent }
 import ./group { Duty, Refusal }
 import ./pacemaker { Pacemaker }
-import ./plan { Leg }
+import ./plan { Leg, longest_session }
 import ./state { State }
 
 const max_upcoming_stretches = 1_000  // for each pacemaker
-
-// Groups are found by their start, and no stretch begins this long after that.
-const longest_session = 7 * 24h
 
 pub data Booking { group_id: Text, duty: Duty }
 

@@ -21,6 +21,9 @@ pub type Reps = List<Rep>
   where 1 <= it.size <= max_reps and it.sum(rep => rep.meters) <= max_meters,
     "must be 1 to 100 reps, of at most 100 km in all"
 
+// No leg starts this long after its plan does. `starts_within_the_session` proves it.
+pub const longest_session = 7 * 24h
+
 pub type ReliefSpacing = Int where 100 <= it <= max_meters
 
 pub data Plan { place: Text, starts_at: Moment, relief_every: ReliefSpacing, reps: List<Rep> }
@@ -31,7 +34,11 @@ pub fn Plan.meters(self) -> Int { @reps.sum(rep => rep.meters) }
 pub data Effort { starts_at: Moment, meters: Meters, pace: Pace }
 
 // Meters times seconds per kilometer is milliseconds, so no time is ever rounded.
-pub fn Effort.duration(self) -> Duration { Duration.from_ms(@meters * @pace) }
+pub fn Effort.duration(self) -> Duration {
+  claim result.micros() * 1_000 == @meters * @pace * 1_000_000  // 1,000 m take `pace` seconds.
+
+  Duration.from_ms(@meters * @pace)
+}
 
 // A place in a rep, in meters from its start.
 pub type Point = Int where 0 <= it <= max_meters
@@ -46,9 +53,19 @@ pub data Leg { rep: Size, span: Span }
 // Whether the leg is in the plan, and begins and ends where pacemakers can relieve each other:
 // every `relief_every` meters from the rep's start, and at its end.
 pub fn Plan.has_leg(self, leg: Leg) -> Bool {
+  claim result
+    == (leg.rep < @reps.size
+      and @can_relieve_at(leg.rep, leg.span.from)
+      and @can_relieve_at(leg.rep, leg.span.to))
+
   rep = @reps.get(leg.rep) else return false
   Span { from, to } = leg.span
   to <= rep.meters and from % @relief_every == 0 and (to % @relief_every == 0 or to == rep.meters)
+}
+
+spec fn Plan.can_relieve_at(self, rep: Int, point: Int) -> Bool {
+  @reps.get(rep) is some(found)
+    and (point == found.meters or (point < found.meters and point % @relief_every == 0))
 }
 
 pub fn Plan.next_relief_point(self, rep: Size, after: Point) -> Point {
@@ -58,9 +75,49 @@ pub fn Plan.next_relief_point(self, rep: Size, after: Point) -> Point {
 // When a leg is run, and how hard, if the group keeps to the plan.
 pub fn Plan.effort(self, leg: Leg) -> Effort {
   require leg.rep < @reps.size
+  claim result.meters == leg.span.to - leg.span.from and result.pace == @reps[leg.rep].pace
+  claim result.starts_at >= @starts_at
 
   pace = @reps[leg.rep].pace
   earlier_reps = @reps[..leg.rep].sum(rep => rep.meters * rep.pace + rep.rest_seconds * 1_000)
   starts_at = @starts_at + Duration.from_ms(earlier_reps + leg.span.from * pace)
   Effort { starts_at, meters: leg.span.meters(), pace }
+}
+
+// The first leg starts with the plan, and each later one as the one before it ends, or after the
+// rest between their reps. That fixes every leg's start, without the sum that `effort` uses.
+pub proof fn timetable_joins_up(plan: Plan, leg: Leg, next: Leg) {
+  require leg.rep < plan.reps.size and next.rep < plan.reps.size
+  claim if leg.rep == 0 and leg.span.from == 0 { plan.effort(leg).starts_at == plan.starts_at }
+  claim if next.rep == leg.rep and next.span.from == leg.span.to {
+    plan.effort(next).starts_at == plan.effort(leg).starts_at + plan.effort(leg).duration()
+  }
+
+  claim if next.rep == leg.rep + 1
+      and leg.span.to == plan.reps[leg.rep].meters
+      and next.span.from == 0 {
+    plan.effort(next).starts_at
+      == plan.effort(leg).starts_at
+        + plan.effort(leg).duration()
+        + plan.reps[leg.rep].rest_seconds * 1s
+  }
+}
+
+// Whether the reps are no more, and no longer, than a coach may post.
+pub spec fn Plan.is_within_limits(self) -> Bool {
+  @reps.size <= max_reps and @reps.sum(rep => rep.meters) <= max_meters
+}
+
+// Groups are found by their start, so a search for stretches has to know how late one can be.
+pub proof fn starts_within_the_session(plan: Plan, leg: Leg) {
+  require plan.is_within_limits() and leg.rep < plan.reps.size
+  claim plan.effort(leg).starts_at - plan.starts_at < longest_session
+
+  time_is_bounded(plan.reps[..leg.rep])
+  prove plan.reps[..leg.rep].sum(rep => rep.meters) <= max_meters
+}
+
+proof fn time_is_bounded(reps: [Rep]) {
+  claim reps.sum(rep => rep.meters * rep.pace + rep.rest_seconds * 1_000)
+    <= reps.sum(rep => rep.meters) * slowest_pace + reps.size * 3_600_000
 }
