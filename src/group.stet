@@ -41,6 +41,9 @@ pub fn Group.joined_by(self, workout: Workout) -> Group? {
   claim if result is some(joined) { joined.workouts == @workouts + [workout] }
   claim if result is some(joined) { joined.lineups == @lineups }
   claim if result is some(joined) and @has_leaders() { joined.plan == @plan }
+  claim if result is some(joined) {
+    every duty: Duty { joined.has_duty(duty) == @has_duty(duty) }
+  }
 
   if @workouts.size >= max_workouts or not workout.matches(@plan) { return none }
   workouts = @workouts + [workout]
@@ -59,6 +62,9 @@ pub fn Group.without(self, workout_id: Str) -> Group? {
 
   claim if result is some(left) { left.lineups == @lineups }
   claim if result is some(left) and @has_leaders() { left.plan == @plan }
+  claim if result is some(left) {
+    every duty: Duty { left.has_duty(duty) == @has_duty(duty) }
+  }
 
   workouts = @workouts.filter(workout => workout.id != workout_id)
   if workouts.is_empty() { return none }
@@ -95,11 +101,13 @@ pub fn Group.assign(edit self, pacemaker: Pacemaker, leg: Leg, id: Str, now: Mom
       and pacemaker.is_rested_for(@plan.effort(leg))
   }
 
-  // What's added is the leg that was judged, for the pacemaker who was judged.
-  claim every rep, lineup in @lineups {
-    every stretch in lineup.stretches {
-      (old @lineups)[rep].stretches.has(stretch)
-        or (rep == leg.rep and stretch.span == leg.span and stretch.pacemaker == pacemaker.id)
+  // What's added is the leg that was judged, for the pacemaker who was judged, at their rate.
+  claim if succeeds {
+    fee = fee_for(pacemaker.rate, leg.span.to - leg.span.from)
+    stretch = Stretch { id, pacemaker: pacemaker.id, span: leg.span, fee }
+    added = Duty { rep: leg.rep, stretch, effort: @plan.effort(leg) }
+    every duty: Duty {
+      @has_duty(duty) == (duty == added or (old self).has_duty(duty))
     }
   }
 
@@ -121,6 +129,17 @@ pub fn Group.uncovered(self) -> List<Leg> {
 // A claimed stretch, with its place in the plan.
 pub data Duty { rep: Size, stretch: Stretch, effort: Effort }
 
+// Whether this is one of the group's stretches, at the time and the pace that its plan gives it.
+pub spec fn Group.has_duty(self, duty: Duty) -> Bool {
+  duty.rep < @lineups.size
+    and @lineups[duty.rep].stretches.has(duty.stretch)
+    and duty.effort == @plan.effort(Leg { rep: duty.rep, span: duty.stretch.span })
+}
+
+pub fn Duty.with_split(self, split: Split?) -> Duty {
+  Duty { ..self, stretch: Stretch { ..@stretch, split } }
+}
+
 // None until a split is reported. Pay is worked out from the split each time and never stored, so
 // a corrected split can't be paid twice.
 pub fn Duty.pay(self) -> Shillings? {
@@ -129,9 +148,19 @@ pub fn Duty.pay(self) -> Shillings? {
 
 // In running order.
 pub fn Group.duties(self) -> List<Duty> {
+  claim every duty: Duty { result.has(duty) == @has_duty(duty) }
+
   var duties = List<Duty>()
   for rep, lineup in @lineups {
-    for stretch in lineup.stretches {
+    invariant every duty: Duty { duties.has(duty) == (@has_duty(duty) and duty.rep < rep) }
+
+    for at, stretch in lineup.stretches {
+      invariant every duty: Duty {
+        duties.has(duty)
+          == (@has_duty(duty)
+            and (duty.rep < rep or (duty.rep == rep and lineup.stretches[..at].has(duty.stretch))))
+      }
+
       duties.push(Duty { rep, stretch, effort: @plan.effort(Leg { rep, span: stretch.span }) })
     }
   }
@@ -140,17 +169,47 @@ pub fn Group.duties(self) -> List<Duty> {
 }
 
 pub fn Group.duties_of(self, pacemaker_id: Str) -> List<Duty> {
+  claim every duty: Duty {
+    result.has(duty) == (@has_duty(duty) and duty.stretch.pacemaker == pacemaker_id)
+  }
+
   @duties().filter(duty => duty.stretch.pacemaker == pacemaker_id)
 }
 
 pub fn Group.duty(self, stretch_id: Str) -> Duty {
+  claim if succeeds { @has_duty(result) and result.stretch.id == stretch_id }
+  claim if fails {
+    every duty: Duty {
+      if @has_duty(duty) { duty.stretch.id != stretch_id }
+    }
+  }
+
   duties = @duties()
   duties.first_where(duty => duty.stretch.id == stretch_id)
     else fail error.not_found("there's no such stretch")
 }
 
-pub fn Group.release(edit self, duty: Duty) { @lineups[duty.rep].remove(duty.stretch.id) }
+// That stretch goes, and nothing else changes.
+pub fn Group.release(edit self, duty: Duty) {
+  claim @plan == old @plan and @workouts == old @workouts
+  claim if (old self).has_duty(duty) {
+    every other: Duty {
+      @has_duty(other) == ((old self).has_duty(other) and other != duty)
+    }
+  }
 
+  @lineups[duty.rep].remove(duty.stretch)
+}
+
+// That stretch gets the split, in place of any that it had, and nothing else changes.
 pub fn Group.report(edit self, duty: Duty, split: Split) {
-  @lineups[duty.rep].report(duty.stretch.id, split)
+  claim @plan == old @plan and @workouts == old @workouts
+  claim if (old self).has_duty(duty) {
+    every other: Duty {
+      @has_duty(other)
+        == (other == duty.with_split(split) or ((old self).has_duty(other) and other != duty))
+    }
+  }
+
+  @lineups[duty.rep].report(duty.stretch, split)
 }

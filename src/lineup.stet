@@ -23,26 +23,44 @@ pub fn Lineup.has_room(self, span: Span) -> Bool {
 pub fn Lineup.add(edit self, take stretch: Stretch) {
   require @has_room(stretch.span)
   claim @meters == old @meters
-  claim @stretches.size == old @stretches.size + 1 and @stretches.has(old stretch)
-  claim every held in @stretches { held == old stretch or (old @stretches).has(held) }
+  claim @stretches.size == old @stretches.size + 1
+  claim every other: Stretch {
+    @stretches.has(other) == (other == old stretch or (old @stretches).has(other))
+  }
 
   at = @stretches.find_where(other => other.span.to > stretch.span.from) else @stretches.size
   @stretches.insert(at, stretch)
 }
 
-pub fn Lineup.remove(edit self, stretch_id: Str) {
+pub fn Lineup.remove(edit self, stretch: Stretch) {
   claim @meters == old @meters
-
-  if @stretches.find_where(stretch => stretch.id == stretch_id) is some(at) {
-    _ = @stretches.remove(at)
+  claim every other: Stretch {
+    @stretches.has(other) == ((old @stretches).has(other) and other != stretch)
   }
+
+  proof no_meter_has_two_leaders(self)
+  if @stretches.find(stretch) is some(at) { _ = @stretches.remove(at) }
 }
 
-pub fn Lineup.report(edit self, stretch_id: Str, split: Split) {
+pub fn Lineup.report(edit self, stretch: Stretch, split: Split) {
   claim @meters == old @meters
+  claim every other: Stretch {
+    @stretches.has(other)
+      == (other == Stretch { ..stretch, split }
+        or ((old @stretches).has(other) and other != stretch))
+  }
 
-  if @stretches.find_where(stretch => stretch.id == stretch_id) is some(at) {
-    @stretches[at].split = split
+  proof no_meter_has_two_leaders(self)
+  at = @stretches.find(stretch) else panic("it's in the lineup")
+  @stretches[at].split = split
+}
+
+// The type's claim is only about neighbors, so that it's quick to test when a row is read.
+pub proof fn no_meter_has_two_leaders(lineup: Lineup) {
+  claim every later in 0..lineup.stretches.size {
+    every earlier in 0..later {
+      lineup.stretches[earlier].span.to <= lineup.stretches[later].span.from
+    }
   }
 }
 
