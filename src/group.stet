@@ -116,11 +116,36 @@ pub fn Group.assign(edit self, pacemaker: Pacemaker, leg: Leg, id: Str, now: Mom
   @lineups[leg.rep].add(Stretch { id, pacemaker: pacemaker.id, span: leg.span, fee })
 }
 
+pub spec fn Group.claimed_meters(self) -> Int { @lineups.sum(lineup => lineup.claimed_meters()) }
+
 // What nobody leads, in running order.
 pub fn Group.uncovered(self) -> List<Leg> {
+  claim result.sum(leg => leg.span.to - leg.span.from) + @claimed_meters() == @plan.meters()
+  claim every leg in result {
+    leg.rep < @lineups.size and leg.span.to <= @lineups[leg.rep].meters
+  }
+
+  claim every rep, lineup in @lineups {
+    every meter in 0..lineup.meters {
+      (any leg in result { leg.rep == rep and leg.span.covers(meter) })
+        == not lineup.has_leader_at(meter)
+    }
+  }
+
   var legs = List<Leg>()
   for rep, lineup in @lineups {
-    for span in lineup.gaps() { legs.push(Leg { rep, span }) }
+    invariant legs.sum(leg => leg.span.to - leg.span.from)
+        + @lineups[..rep].sum(done => done.claimed_meters())
+      == @plan.reps[..rep].sum(done => done.meters)
+    invariant every leg in legs { leg.rep < rep and leg.span.to <= @lineups[leg.rep].meters }
+    invariant every done in 0..rep {
+      every meter in 0..@lineups[done].meters {
+        (any leg in legs { leg.rep == done and leg.span.covers(meter) })
+          == not @lineups[done].has_leader_at(meter)
+      }
+    }
+
+    legs.append(lineup.gaps().map(span => Leg { rep, span }))
   }
 
   legs

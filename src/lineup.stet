@@ -77,6 +77,14 @@ pub fn Lineup.pieces(self) -> List<Piece> {
     if piece.stretch is some(stretch) { stretch.span == piece.span }
   }
 
+  claim result
+      .filter(piece => piece.stretch is not none)
+      .sum(piece => piece.span.to - piece.span.from)
+    == @claimed_meters()
+  claim every piece in result { piece.span.to <= @meters }
+  claim every meter in 0..@meters { has_gap_at(result, meter) == not @has_leader_at(meter) }
+
+  proof no_meter_has_two_leaders(self)
   var pieces = List<Piece>(), reached = 0
   for at, stretch in @stretches {
     invariant reached == if at == 0 { 0 } else { @stretches[at - 1].span.to }
@@ -88,6 +96,14 @@ pub fn Lineup.pieces(self) -> List<Piece> {
 
     invariant every i in 1..pieces.size { pieces[i - 1].span.to == pieces[i].span.from }
     invariant pieces.filter_map(piece => piece.stretch) == @stretches[..at]
+    invariant pieces
+        .filter(piece => piece.stretch is not none)
+        .sum(piece => piece.span.to - piece.span.from)
+      == @stretches[..at].sum(done => done.span.to - done.span.from)
+    invariant every piece in pieces { piece.span.to <= reached }
+    invariant every meter in 0..@meters {
+      has_gap_at(pieces, meter) == (meter < reached and not @has_leader_at(meter))
+    }
 
     if reached < stretch.span.from {
       pieces.push(Piece { span: Span { from: reached, to: stretch.span.from } })
@@ -104,6 +120,24 @@ pub fn Lineup.pieces(self) -> List<Piece> {
   pieces
 }
 
+spec fn has_gap_at(pieces: [Piece], meter: Int) -> Bool {
+  any piece in pieces { piece.stretch is none and piece.span.covers(meter) }
+}
+
+pub spec fn Lineup.claimed_meters(self) -> Int {
+  @stretches.sum(stretch => stretch.span.to - stretch.span.from)
+}
+
+pub spec fn Lineup.has_leader_at(self, meter: Int) -> Bool {
+  any stretch in @stretches { stretch.span.covers(meter) }
+}
+
 pub fn Lineup.gaps(self) -> List<Span> {
+  claim result.sum(gap => gap.to - gap.from) == @meters - @claimed_meters()
+  claim every gap in result { gap.to <= @meters }
+  claim every meter in 0..@meters {
+    (any gap in result { gap.covers(meter) }) == not @has_leader_at(meter)
+  }
+
   @pieces().filter(piece => piece.stretch is none).map(piece => piece.span)
 }

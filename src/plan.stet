@@ -47,6 +47,8 @@ pub data Span { from: Point, to: Point } where from < to
 
 pub fn Span.meters(self) -> Meters { @to - @from }
 
+pub spec fn Span.covers(self, meter: Int) -> Bool { @from <= meter < @to }
+
 // The part of a session that one pacemaker could lead. It never crosses a rest. Reps count from 0.
 pub data Leg { rep: Size, span: Span }
 

@@ -27,6 +27,18 @@ data Openings is Json {
 
 // A group with no openings is left out of the list. Fees are shown if there's a rate.
 fn openings(group_id: Str, plan: Plan, legs: [Leg], rate: Rate? = none) -> Openings? {
+  claim (result is none) == legs.is_empty()
+  claim if result is some(shown) {
+    shown.stretches.size == legs.size and every i, leg in legs {
+      OpeningView { rep, from, to, pace, starts_at, .. } = shown.stretches[i]
+      rep == leg.rep + 1
+        and from == leg.span.from
+        and to == leg.span.to
+        and pace == plan.reps[leg.rep].pace
+        and starts_at == plan.effort(leg).starts_at
+    }
+  }
+
   if legs.is_empty() { return none }
   Openings {
     group: group_id,

@@ -38,6 +38,9 @@ pub data GroupView is Json {
 
 pub fn group_view(state: State, id: Str, group: Group) -> GroupView {
   claim result.claimed_meters + result.uncovered_meters == result.meters
+  claim result.claimed_meters == group.claimed_meters()
+  claim result.reps.size == group.plan.reps.size
+  claim every i, rep in result.reps { rep == rep_view(state, group, i) }
   claim every workout in group.workouts {
     result.meters == workout.wanted.reps.sum(rep => rep.meters)
   }
@@ -59,12 +62,20 @@ pub fn group_view(state: State, id: Str, group: Group) -> GroupView {
   }
 }
 
+spec fn RepView.shows_gap_at(self, meter: Int) -> Bool {
+  any piece in @stretches { piece.leader is none and piece.from <= meter < piece.to }
+}
+
 fn rep_view(state: State, group: Group, index: Int) -> RepView {
   require 0 <= index < group.plan.reps.size
   claim result.meters == group.plan.reps[index].meters
   claim result.pace == group.plan.reps[index].pace
+  claim result.claimed_meters == group.lineups[index].claimed_meters()
   claim result.claimed_meters + result.uncovered_meters == result.meters
   claim result.stretches.sum(piece => piece.to - piece.from) == result.meters
+  claim every meter in 0..result.meters {
+    result.shows_gap_at(meter) == not group.lineups[index].has_leader_at(meter)
+  }
 
   rep = group.plan.reps[index]
   pieces = group.lineups[index].pieces()
@@ -84,6 +95,9 @@ fn rep_view(state: State, group: Group, index: Int) -> RepView {
 }
 
 fn piece_view(state: State, piece: Piece) -> PieceView {
+  claim result.from == piece.span.from and result.to == piece.span.to
+  claim result.leader?.stretch_id == piece.stretch?.id
+
   leader = piece.stretch.map(stretch => {
     LeaderView { stretch_id: stretch.id, pacemaker: state.name_of(stretch.pacemaker) }
   })
