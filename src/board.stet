@@ -11,6 +11,8 @@ const max_upcoming_groups = 1_000  // for each coach
 // Puts the workout in the group that suits it best, or else in a new one with the id `new_id`.
 // Returns the group's id.
 pub fn post_workout(edit state: State, workout: Workout, new_id: Str, now: Moment) -> Text {
+  proved require workout.wanted.is_within_limits()
+
   if not (now < workout.wanted.starts_at <= now + booking_horizon) {
     fail error.with_field(error.bad_request("must be in the coming year"), "starts_at")
   }

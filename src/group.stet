@@ -25,13 +25,29 @@ pub type Group {
     }
   }
 
+  // The same goes for the start, and for the rests between reps.
+  // allow(slow-guard): as above
+  claim every workout in @workouts {
+    (@plan.starts_at - workout.wanted.starts_at).abs() <= workout.leeway.start_minutes * 1m
+      and every i in 0..@plan.reps.size - 1 {
+        workout.wanted.reps.get(i) is some(wanted)
+          and (@plan.reps[i].rest_seconds - wanted.rest_seconds).abs()
+            <= workout.leeway.rest_seconds
+      }
+  }
+
   // Each rep has a lineup of its own length.
   claim @lineups.size == @plan.reps.size
     and every i, rep in @plan.reps { @lineups[i].meters == rep.meters }
 
+  // The search for a pacemaker's stretches relies on this, to know how long a session can last.
+  claim @plan.is_within_limits()
+
 pub Group is store.Row, Equal
 
 pub fn Group.new(take first: Workout) -> Group {
+  proved require first.wanted.is_within_limits()
+
   lineups = first.wanted.reps.map(rep => Lineup(rep.meters))
   Group { plan: first.wanted, workouts: [first], lineups }
 }

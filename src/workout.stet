@@ -98,6 +98,15 @@ pub fn with_shared_paces(plan: Plan, workouts: [Workout]) -> Plan? {
     }
   }
 
+  // Only the paces change.
+  claim if result is some(agreed) {
+    agreed.starts_at == plan.starts_at
+      and agreed.reps.size == plan.reps.size
+      and every i, rep in agreed.reps {
+        rep.meters == plan.reps[i].meters and rep.rest_seconds == plan.reps[i].rest_seconds
+      }
+  }
+
   var agreed = plan
   for i in 0..plan.reps.size { agreed.reps[i].pace = try shared_pace(workouts, i) }
   agreed
