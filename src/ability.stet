@@ -52,11 +52,11 @@ pub fn Form.best_pace(self, meters: Meters, at: Moment) -> Pace? {
   paces.get(paces.partition_point(pace => not @can_hold(Effort { starts_at: at, meters, pace })))
 }
 
-fn Run.vouches_for(self, effort: Effort) -> Bool {
+pub fn Run.vouches_for(self, effort: Effort) -> Bool {
   is_recent = 0s <= effort.starts_at - @at <= recent
   is_recent and @meters >= effort.meters and @millis <= @meters * effort.pace
 }
 
-fn Miss.counts_against(self, effort: Effort) -> Bool {
+pub fn Miss.counts_against(self, effort: Effort) -> Bool {
   @meters <= effort.meters and @pace >= effort.pace
 }

@@ -1,37 +1,11 @@
-// Loading a pacemaker from the store, and giving them stretches or taking those away.
+// Giving a pacemaker stretches, and taking them away.
 import error
-import ./ability { Form, recent }
-import ./group { Duty, Refusal }
-import ./pacemaker { Pacemaker }
-import ./plan { Leg, longest_session }
-import ./state { State }
+import ./group { Refusal }
+import ./loading { bookings_from, load_pacemaker }
+import ./plan { Leg }
+import ./state { Booking, State }
 
 const max_upcoming_stretches = 1_000  // for each pacemaker
-
-pub data Booking { group_id: Text, duty: Duty }
-
-// The pacemaker's stretches in the groups that start at `since` or later.
-pub fn bookings(state: State, id: Str, since: Moment) -> List<Booking> {
-  var found = List<Booking>()
-  for row in state.groups.all_by(it => it.leader).under(id).from((id, since)) {
-    for duty in row.value().duties_of(id) { found.push(Booking { group_id: row.key(), duty }) }
-  }
-
-  found
-}
-
-// Gathers what decides which stretches this pacemaker may take from now on.
-pub fn load_pacemaker(state: State, id: Str, now: Moment) -> Pacemaker {
-  form = Form { runs: state.results.all().under(id).values() }
-  terms = state.terms_of(id)
-  var pacemaker = Pacemaker { id, rate: terms.rate, form, recovery: terms.recovery }
-  for Booking { duty, .. } in bookings(state, id, now - recent - longest_session) {
-    pacemaker.duties.push(duty.effort)
-    if duty.stretch.split is some(split) { split.add_to(edit pacemaker.form, duty.effort) }
-  }
-
-  pacemaker
-}
 
 pub fn claim_stretch(
   edit state: State,
@@ -95,7 +69,7 @@ pub fn release_upcoming(edit state: State, id: Str, now: Moment) -> List<Booking
 
 // In running order. A reported stretch has been run, whatever the clock says.
 fn upcoming(state: State, id: Str, now: Moment) -> List<Booking> {
-  bookings(state, id, now - longest_session)
+  bookings_from(state, id, now)
     .filter(booking => booking.duty.effort.starts_at > now and booking.duty.stretch.split is none)
     .sorted_by(booking => booking.duty.effort.starts_at)
 }

@@ -1,6 +1,7 @@
 // Workouts that are run together, to one plan.
 import error
 import server/store
+import ./ability { Miss, Run }
 import ./lineup { Lineup, Stretch }
 import ./pacemaker { Pacemaker }
 import ./plan { Effort, Leg, Plan }
@@ -180,6 +181,9 @@ pub spec fn Group.has_duty(self, duty: Duty) -> Bool {
 pub fn Duty.with_split(self, split: Split?) -> Duty {
   Duty { ..self, stretch: Stretch { ..@stretch, split } }
 }
+
+pub fn Duty.run(self) -> Run? { (try @stretch.split).run(@effort) }
+pub fn Duty.miss(self) -> Miss? { (try @stretch.split).miss(@effort) }
 
 // None until a split is reported. Pay is worked out from the split each time and never stored, so
 // a corrected split can't be paid twice.

@@ -18,10 +18,7 @@ pub data Pacemaker {
 
 // Whether the effort leaves their recovery whole, both after earlier duties and before later ones.
 pub fn Pacemaker.is_rested_for(self, effort: Effort) -> Bool {
-  claim result == every duty in @duties {
-    micros_between(duty, effort) >= 1_000 * duty.meters * @recovery
-      or micros_between(effort, duty) >= 1_000 * effort.meters * @recovery
-  }
+  claim result == every duty in @duties { leaves_recovery(duty, effort, @recovery) }
 
   // Nobody is asked to lead two stretches at once, or to run straight from one into another.
   claim if result {
@@ -31,6 +28,12 @@ pub fn Pacemaker.is_rested_for(self, effort: Effort) -> Bool {
   }
 
   @duties.all(duty => @recovers_between(duty, effort) or @recovers_between(effort, duty))
+}
+
+// Whether the recovery from one of these efforts is over before the other starts.
+pub spec fn leaves_recovery(a: Effort, b: Effort, recovery: Recovery) -> Bool {
+  micros_between(a, b) >= 1_000 * a.meters * recovery
+    or micros_between(b, a) >= 1_000 * b.meters * recovery
 }
 
 // The time from the end of one effort to the start of another.

@@ -76,7 +76,8 @@ pub fn Plan.next_relief_point(self, rep: Size, after: Point) -> Point {
 
 // When a leg is run, and how hard, if the group keeps to the plan.
 pub fn Plan.effort(self, leg: Leg) -> Effort {
-  require leg.rep < @reps.size
+  require leg.rep < @reps.size <= max_reps
+  claim never panics
   claim result.meters == leg.span.to - leg.span.from and result.pace == @reps[leg.rep].pace
   claim result.starts_at >= @starts_at
 
@@ -89,7 +90,7 @@ pub fn Plan.effort(self, leg: Leg) -> Effort {
 // The first leg starts with the plan, and each later one as the one before it ends, or after the
 // rest between their reps. That fixes every leg's start, without the sum that `effort` uses.
 pub proof fn timetable_joins_up(plan: Plan, leg: Leg, next: Leg) {
-  require leg.rep < plan.reps.size and next.rep < plan.reps.size
+  require plan.is_within_limits() and leg.rep < plan.reps.size and next.rep < plan.reps.size
   claim if leg.rep == 0 and leg.span.from == 0 { plan.effort(leg).starts_at == plan.starts_at }
   claim if next.rep == leg.rep and next.span.from == leg.span.to {
     plan.effort(next).starts_at == plan.effort(leg).starts_at + plan.effort(leg).duration()

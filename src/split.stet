@@ -1,5 +1,5 @@
 // How a stretch went, and what that means for the pacemaker's pay and ability.
-import ./ability { Form, Millis, Miss, Run }
+import ./ability { Millis, Miss, Run }
 import ./plan { Effort, Meters, slowest_pace }
 
 pub type Split = timed(Millis) | dropped_out
@@ -49,23 +49,32 @@ pub fn Split.pay(self, effort: Effort, fee: Shillings) -> Shillings {
   (fee * @verdict(effort).percent_paid).ceil_div(100)
 }
 
-// Adds what this split shows to a pacemaker's form.
-pub fn Split.add_to(self, edit form: Form, effort: Effort) {
-  // Whoever fell short isn't given the same again on the strength of what they ran before.
-  claim if @verdict(effort) is :too_slow | :dropped_out
-      and every run in (old form).runs { run.at <= effort.starts_at } {
-    every later: Moment { not form.can_hold(Effort { ..effort, starts_at: later }) }
+// What this split adds to a pacemaker's results.
+pub fn Split.run(self, effort: Effort) -> Run? {
+  claim (result is none) == (self is :dropped_out)
+  claim if result is some(run) {
+    run.at == effort.starts_at and run.meters == effort.meters and self == :timed(run.millis)
+  }
+
+  :timed(millis) = self else return none
+  Run { at: effort.starts_at, meters: effort.meters, millis }
+}
+
+// What this split holds against them.
+pub fn Split.miss(self, effort: Effort) -> Miss? {
+  // A drop-out counts against its pace, and a slow split against any that's faster than was run.
+  claim if result is some(miss) { miss.at == effort.starts_at }
+  claim every wanted: Effort {
+    (result is some(miss) and miss.counts_against(wanted))
+      == (wanted.meters >= effort.meters and match self {
+        :dropped_out => wanted.pace <= effort.pace
+        :timed(millis) =>
+          100 * millis > 102 * effort.meters * effort.pace and wanted.pace * effort.meters < millis
+      })
   }
 
   Effort { starts_at: at, meters, pace } = effort
-  match self {
-    :dropped_out => form.misses.push(Miss { at, meters, pace })
-    :timed(millis) => {
-      form.runs.push(Run { at, meters, millis })
-      if @verdict(effort) is :too_slow {
-        // They've missed every pace that's faster than the one they ran.
-        form.misses.push(Miss { at, meters, pace: min(millis.ceil_div(meters) - 1, slowest_pace) })
-      }
-    }
-  }
+  :timed(millis) = self else return Miss { at, meters, pace }
+  if @verdict(effort) is not :too_slow { return none }
+  Miss { at, meters, pace: min(millis.ceil_div(meters) - 1, slowest_pace) }
 }

@@ -14,7 +14,8 @@ expect fee_for(100, 400) == 40 and fee_for(100, 195) == 20 and fee_for(100, 194)
 // What someone who had run 5 km at 180 s per km can hold on the day after this split.
 fn can_hold_after(split: Split, meters: Meters, pace: Pace) -> Bool {
   var form = runner("kip", 5_000, 180).form
-  split.add_to(edit form, kilometer)
+  if split.run(kilometer) is some(run) { form.runs.push(run) }
+  if split.miss(kilometer) is some(miss) { form.misses.push(miss) }
   form.can_hold(Effort { starts_at: morning + 24h, meters, pace })
 }
 

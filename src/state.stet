@@ -4,7 +4,7 @@ import server/saved_state { Tx }
 import server/store
 import ./ability { Run }
 import ./access
-import ./group { Group }
+import ./group { Duty, Group }
 import ./lineup { Stretch }
 import ./pacemaker { Recovery }
 import ./split { Rate }
@@ -25,13 +25,22 @@ pub data GroupIndexes {
 
 pub GroupIndexes is store.Indexes<Text, Group> {
   fn add_keys(edit self, _id: Text, group: Group) {
+    claim every duty: Duty {
+      if group.has_duty(duty) { @leader.has((duty.stretch.pacemaker, group.plan.starts_at)) }
+    }
+
     @start.add(group.plan.starts_at)
     for workout in group.workouts {
       @coach.add((workout.coach, group.plan.starts_at))
       @workout.add_unique(workout.id)
     }
 
-    for stretch in stretches_in(group) { @leader.add((stretch.pacemaker, group.plan.starts_at)) }
+    stretches = stretches_in(group)
+    for at, stretch in stretches {
+      invariant every i in 0..at { @leader.has((stretches[i].pacemaker, group.plan.starts_at)) }
+
+      @leader.add((stretch.pacemaker, group.plan.starts_at))
+    }
   }
 }
 
@@ -55,14 +64,23 @@ pub fn State.name_of(self, id: Str) -> Text {
   @people.get(id)?.name else panic("people are never removed")
 }
 
+// A pacemaker keeps their terms after they've left.
+pub fn State.terms(self, id: Str) -> Terms? {
+  if @people.get(id)?.role is some(:pacemaker(terms)) { terms } else { none }
+}
+
 pub fn State.terms_of(self, id: Str) -> Terms {
-  some(:pacemaker(terms)) =
-    @people.get(id)?.role else fail error.not_found("there's no such pacemaker")
-  terms
+  @terms(id) else fail error.not_found("there's no such pacemaker")
 }
 
 pub fn State.group(self, id: Str) -> Group {
   @groups.get(id) else fail error.not_found("there's no such group")
+}
+
+pub data Booking { group_id: Text, duty: Duty }
+
+pub spec fn State.has_booking(self, booking: Booking) -> Bool {
+  @groups.row(booking.group_id) is some(group) and group.has_duty(booking.duty)
 }
 
 pub State is saved_state.Stored {
@@ -147,6 +165,12 @@ fn workouts_of_others(group: Group?, coach: Str) -> List<Workout> {
 }
 
 fn stretches_in(group: Group?) -> List<Stretch> {
+  claim if group is some(found) {
+    every lineup in found.lineups {
+      every stretch in lineup.stretches { result.has(stretch) }
+    }
+  }
+
   found = group else return []
   found.lineups.flat_map(lineup => copy lineup.stretches)
 }

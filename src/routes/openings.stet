@@ -3,7 +3,7 @@ import json { Json }
 import server/http { Request, SignedIn }
 import server/verbs { Verbs }
 import ../access
-import ../claims
+import ../loading
 import ../offers { offers }
 import ../plan { Effort, Leg, Plan }
 import ../split { fee_for, Rate }
@@ -57,7 +57,7 @@ fn list_offers(caller: SignedIn<Text>, request: Request, wanted: Wanted) -> List
   now = Clock.now()
   database.read(request, state => {
     access.require_pacemaker(state, caller)
-    pacemaker = claims.load_pacemaker(state, caller.id, now)
+    pacemaker = loading.load_pacemaker(state, caller.id, now)
     groups = state.groups.all_by(it => it.start).from(wanted.earliest_start(now))
     listing(groups.page(wanted.cursor, wanted.limit, (id, group) => {
       openings(id, group.plan, offers(group, pacemaker, now), pacemaker.rate)

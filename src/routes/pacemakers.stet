@@ -3,7 +3,7 @@ import json { Json }
 import server/http { Request, SignedIn }
 import server/verbs { Verbs }
 import ../access
-import ../claims
+import ../loading
 import ../plan { Meters }
 import ../state { database }
 import ./paging { listing, Listing, Wanted }
@@ -25,9 +25,9 @@ fn show(caller: SignedIn<Text>, request: Request, id: Str) -> PacemakerView {
   now = Clock.now()
   database.read(request, state => {
     access.require_may_see_pacemaker(state, caller, id)
-    form = claims.load_pacemaker(state, id, now).form
+    form = loading.load_pacemaker(state, id, now).form
     var earned = 0, pending = 0
-    for booking in claims.bookings(state, id, since: Moment.epoch()) {
+    for booking in loading.bookings(state, id, since: Moment.epoch()) {
       match booking.duty.pay() {
         some(pay) => earned += pay
         none => pending += booking.duty.stretch.fee

@@ -1,11 +1,10 @@
 // The replies that several routes share. They have types of their own, so that a field that's added
 // to a stored row isn't sent by accident.
 import json { Json }
-import ../claims { Booking }
 import ../group { Duty, Group }
 import ../lineup { Piece }
 import ../split { Verdict }
-import ../state { State }
+import ../state { Booking, State }
 import ./times { Seconds, seconds_of }
 
 data WorkoutView is Json { id: Text, athlete: Text, coach: Text }

@@ -1,0 +1,137 @@
+// Finding a pacemaker's stretches and results in the store.
+import ./ability { Form, Miss, recent, Run }
+import ./fitness { has_miss, has_result, has_run, is_able, is_rested, leads }
+import ./group { Group }
+import ./pacemaker { Pacemaker }
+import ./plan { Effort, Leg, longest_session, starts_within_the_session }
+import ./state { Booking, State, Terms }
+
+// The groups that start at `since` or later, and in which the pacemaker has a stretch.
+fn groups_led(state: State, id: Text, since: Moment) -> List<(Text, Group)> {
+  claim every (group_id, group) in result { state.groups.row(group_id) == some(group) }
+  claim every booking: Booking {
+    if leads(state, id, booking)
+        and state.groups.row(booking.group_id) is some(group)
+        and group.plan.starts_at >= since {
+      result.any(row => row.0 == booking.group_id)
+    }
+  }
+
+  walk = state.groups.all_by(it => it.leader).under(id).from((id, since))
+  prove every booking: Booking {
+    if leads(state, id, booking) and state.groups.row(booking.group_id) is some(group) {
+      state.groups.rows_with(it => it.leader, (id, group.plan.starts_at)).has(booking.group_id)
+    }
+  }
+
+  rows = walk.to_list()
+  prove every group_id: Text {
+    if state.groups.row(group_id) is some(group)
+        and group.plan.starts_at >= since
+        and state.groups.rows_with(it => it.leader, (id, group.plan.starts_at)).has(group_id) {
+      rows.any(row => row.0 == group_id)
+    }
+  }
+
+  rows
+}
+
+// The pacemaker's stretches in the groups that start at `since` or later.
+pub fn bookings(state: State, id: Str, since: Moment) -> List<Booking> {
+  claim every booking in result { leads(state, id, booking) }
+  claim every booking: Booking {
+    if leads(state, id, booking)
+        and state.groups.row(booking.group_id) is some(group)
+        and group.plan.starts_at >= since {
+      result.has(booking)
+    }
+  }
+
+  var found = List<Booking>()
+  rows = groups_led(state, id, since)
+  for at, (group_id, group) in rows {
+    invariant every booking in found { leads(state, id, booking) }
+    invariant every booking: Booking {
+      if leads(state, id, booking) and rows[..at].any(row => row.0 == booking.group_id) {
+        found.has(booking)
+      }
+    }
+
+    found.append(group.duties_of(id).map(duty => Booking { group_id, duty }))
+  }
+
+  found
+}
+
+// The pacemaker's stretches that start at `since` or later, and perhaps a few from before.
+pub fn bookings_from(state: State, id: Str, since: Moment) -> List<Booking> {
+  claim every booking in result { leads(state, id, booking) }
+  claim every booking: Booking {
+    if leads(state, id, booking) and booking.duty.effort.starts_at >= since { result.has(booking) }
+  }
+
+  prove every booking: Booking {
+    if state.groups.row(booking.group_id) is some(group) and group.has_duty(booking.duty) {
+      booking.duty.effort.starts_at - group.plan.starts_at < longest_session
+    }
+  } by {
+    if state.groups.row(booking.group_id) is some(group) {
+      starts_within_the_session(group.plan, Leg {
+        rep: booking.duty.rep,
+        span: booking.duty.stretch.span,
+      })
+    }
+  }
+
+  bookings(state, id, since - longest_session)
+}
+
+fn results_of(state: State, id: Str) -> List<Run> {
+  claim every run: Run { result.has(run) == has_result(state, id, run) }
+
+  state.results.all().under(id).values()
+}
+
+// Gathers what decides which stretches this pacemaker may take from now on.
+pub fn load_pacemaker(state: State, id: Str, now: Moment) -> Pacemaker {
+  claim succeeds == (state.terms(id) is not none)
+  claim if succeeds {
+    result.id == id
+      and state.terms(id) == some(Terms { rate: result.rate, recovery: result.recovery })
+  }
+
+  // It leaves out old stretches, but that never changes an answer.
+  claim if succeeds {
+    every effort: Effort {
+      if effort.starts_at >= now { result.form.can_hold(effort) == is_able(state, id, effort) }
+    }
+  }
+
+  claim if succeeds {
+    every effort: Effort {
+      if effort.starts_at >= now {
+        result.is_rested_for(effort) == is_rested(state, id, result.recovery, effort)
+      }
+    }
+  }
+
+  terms = state.terms_of(id)
+  held = bookings_from(state, id, now - recent)
+  form = Form {
+    runs: results_of(state, id) + held.filter_map(booking => booking.duty.run()),
+    misses: held.filter_map(booking => booking.duty.miss()),
+  }
+
+  prove every run in form.runs { has_run(state, id, run) }
+  prove every run: Run {
+    if has_run(state, id, run) and run.at >= now - recent { form.runs.has(run) }
+  }
+
+  prove every miss in form.misses { has_miss(state, id, miss) }
+  prove every miss: Miss {
+    if has_miss(state, id, miss) and miss.at >= now - recent { form.misses.has(miss) }
+  }
+
+  duties = held.map(booking => booking.duty.effort)
+  Pacemaker { id, rate: terms.rate, form, recovery: terms.recovery, duties }
+}
