@@ -1,8 +1,10 @@
 // Giving a pacemaker stretches, and taking them away.
 import error
-import ./group { Refusal }
+import ./fitness { is_fit, leads, stays_able }
+import ./group { Duty, Refusal }
 import ./loading { bookings_from, load_pacemaker }
-import ./plan { Leg }
+import ./pacemaker { leaves_recovery }
+import ./plan { Leg, longest_session }
 import ./state { Booking, State }
 
 const max_upcoming_stretches = 1_000  // for each pacemaker
@@ -46,9 +48,36 @@ fn error_for(reason: Refusal) -> error.Error {
 // it after anything that can lower their ability or lengthen their recovery. Of two stretches that
 // are now too close, the earlier stays.
 pub fn release_unfit(edit state: State, id: Str, now: Moment) -> List<Booking> {
+  claim if succeeds { is_fit(state, id, now) }
+  claim if succeeds { lacks_only(state, old state, result) }
+  claim if succeeds {
+    every booking in result { leads(old state, id, booking) and booking.is_upcoming(now) }
+  }
+
   var pacemaker = load_pacemaker(state, id, now), unfit = List<Booking>()
-  pacemaker.duties.retain(duty => duty.starts_at <= now)
-  for booking in upcoming(state, id, now) {
+  held = bookings_from(state, id, now - longest_session)
+  pacemaker.duties =
+    held.filter(booking => not booking.is_upcoming(now)).map(booking => booking.duty.effort)
+  queue = upcoming(held, now)
+  for at, booking in queue {
+    invariant every gone in unfit { queue.has(gone) }
+    invariant every kept in held {
+      if not kept.is_upcoming(now) or (queue[..at].has(kept) and not unfit.has(kept)) {
+        pacemaker.duties.has(kept.duty.effort)
+      }
+    }
+
+    invariant every kept in queue[..at] {
+      unfit.has(kept)
+        or (pacemaker.form.can_hold(kept.duty.effort) and every other in held {
+          if other != kept
+              and (not other.is_upcoming(now)
+                or (queue[..at].has(other) and not unfit.has(other))) {
+            leaves_recovery(other.duty.effort, kept.duty.effort, pacemaker.recovery)
+          }
+        })
+    }
+
     effort = booking.duty.effort
     if pacemaker.form.can_hold(effort) and pacemaker.is_rested_for(effort) {
       pacemaker.duties.push(effort)
@@ -57,27 +86,69 @@ pub fn release_unfit(edit state: State, id: Str, now: Moment) -> List<Booking> {
     }
   }
 
+  spec before = state
   release(edit state, unfit)
+  proof stays_able(before, state, id)
   unfit
 }
 
 pub fn release_upcoming(edit state: State, id: Str, now: Moment) -> List<Booking> {
-  released = upcoming(state, id, now)
+  claim if succeeds { lacks_only(state, old state, result) }
+  claim if succeeds {
+    every booking: Booking {
+      result.has(booking) == (leads(old state, id, booking) and booking.is_upcoming(now))
+    }
+  }
+
+  released = upcoming(bookings_from(state, id, now), now)
   release(edit state, released)
   released
 }
 
-// In running order. A reported stretch has been run, whatever the clock says.
-fn upcoming(state: State, id: Str, now: Moment) -> List<Booking> {
-  bookings_from(state, id, now)
-    .filter(booking => booking.duty.effort.starts_at > now and booking.duty.stretch.split is none)
+// In running order.
+fn upcoming(held: [Booking], now: Moment) -> List<Booking> {
+  claim every booking: Booking {
+    result.has(booking) == (held.has(booking) and booking.is_upcoming(now))
+  }
+
+  held
+    .filter(booking => booking.is_upcoming(now))
     .sorted_by(booking => booking.duty.effort.starts_at)
 }
 
+// Whether these stretches have gone, and the others, the people and the results are as they were.
+pub spec fn lacks_only(state: State, was: State, released: [Booking]) -> Bool {
+  identical(state.people, was.people)
+    and identical(state.results, was.results)
+    and every booking: Booking {
+      state.has_booking(booking) == (was.has_booking(booking) and not released.has(booking))
+    }
+}
+
 fn release(edit state: State, released: [Booking]) {
-  for group_id, in_group in released.group_by(booking => copy booking.group_id) {
+  proved require every booking in released { state.has_booking(booking) }
+  claim if succeeds { lacks_only(state, old state, released) }
+
+  by_group = released.group_by(booking => copy booking.group_id)
+  for group_id, in_group in by_group {
+    invariant every booking: Booking {
+      state.has_booking(booking)
+        == ((old state).has_booking(booking)
+          and not (released.has(booking) and not _rest.has(booking.group_id)))
+    }
+
     var group = state.group(group_id)
-    for booking in in_group { group.release(booking.duty) }
+    spec was = group
+    for at, booking in in_group {
+      invariant group.plan == was.plan
+      invariant every duty: Duty {
+        group.has_duty(duty)
+          == (was.has_duty(duty) and not in_group[..at].has(Booking { group_id, duty }))
+      }
+
+      group.release(booking.duty)
+    }
+
     state.groups.put(group_id, group)
   }
 }

@@ -40,6 +40,48 @@ pub spec fn is_rested(state: State, id: Str, recovery: Recovery, effort: Effort)
   }
 }
 
+// Whether they can hold this stretch of theirs, with their recovery between it and every other.
+pub spec fn fits(state: State, id: Str, booking: Booking) -> Bool {
+  state.terms(id) is some(terms)
+    and is_able(state, id, booking.duty.effort)
+    and every other: Booking {
+      if leads(state, id, other) and other != booking {
+        leaves_recovery(other.duty.effort, booking.duty.effort, terms.recovery)
+      }
+    }
+}
+
+// Whether all of their upcoming stretches fit.
+pub spec fn is_fit(state: State, id: Str, now: Moment) -> Bool {
+  every booking: Booking {
+    if leads(state, id, booking) and booking.is_upcoming(now) { fits(state, id, booking) }
+  }
+}
+
+pub proof fn stays_able(before: State, after: State, id: Str) {
+  require every booking: Booking {
+    if booking.duty.stretch.split is not none {
+      leads(after, id, booking) == leads(before, id, booking)
+    }
+  }
+
+  require every run: Run {
+    if has_result(before, id, run) { has_result(after, id, run) }
+  }
+
+  claim every effort: Effort {
+    if is_able(before, id, effort) { is_able(after, id, effort) }
+  }
+
+  prove every run: Run {
+    if has_run(before, id, run) { has_run(after, id, run) }
+  }
+
+  prove every miss: Miss {
+    if has_miss(after, id, miss) { has_miss(before, id, miss) }
+  }
+}
+
 // Whoever fell short isn't given the same again on the strength of what they ran before.
 pub proof fn falling_short_counts(state: State, id: Str, booking: Booking, later: Moment) {
   require leads(state, id, booking)

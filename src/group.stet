@@ -237,10 +237,9 @@ pub fn Group.duty(self, stretch_id: Str) -> Duty {
 // That stretch goes, and nothing else changes.
 pub fn Group.release(edit self, duty: Duty) {
   claim @plan == old @plan and @workouts == old @workouts
-  claim if (old self).has_duty(duty) {
-    every other: Duty {
-      @has_duty(other) == ((old self).has_duty(other) and other != duty)
-    }
+  claim every other: Duty {
+    @has_duty(other)
+      == ((old self).has_duty(other) and (other.rep != duty.rep or other.stretch != duty.stretch))
   }
 
   @lineups[duty.rep].remove(duty.stretch)

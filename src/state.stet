@@ -79,6 +79,11 @@ pub fn State.group(self, id: Str) -> Group {
 
 pub data Booking { group_id: Text, duty: Duty }
 
+// A reported stretch has been run, whatever the clock says.
+pub fn Booking.is_upcoming(self, now: Moment) -> Bool {
+  @duty.effort.starts_at > now and @duty.stretch.split is none
+}
+
 pub spec fn State.has_booking(self, booking: Booking) -> Bool {
   @groups.row(booking.group_id) is some(group) and group.has_duty(booking.duty)
 }

@@ -1,4 +1,4 @@
-import server/scenarios { wait }
+import server/scenarios { move_clock, wait }
 import ../scenes {
   coach, fit_pacemaker, group_at, id_of, post_at, report, join, lead_rep, log_in, pacemaker,
   refusal, with_server,
@@ -68,6 +68,19 @@ test "a longer recovery uncovers the later of two stretches, and outlasts a new 
 
     _ = log_in("manager").post("/people", `{"name":"kip","role":"pacemaker","shillings_per_km":7}`)
     expect kip.get("/me").int_at("recovery_seconds_per_km") == 361
+  })
+}
+
+test "a reported stretch needs its recovery, even if the clock is set back" {
+  with_server(() => {
+    ann = coach("ann")
+    (kip, group) = (fit_pacemaker("kip", ann), group_at(ann, 180))
+    (first, _) = (lead_rep(kip, group, 1), lead_rep(kip, group, 3))
+    wait(18h + 34m)
+    expect report(ann, first, 180).int_at("released.size") == 0
+    move_clock(-1h)
+    longer = kip.put("/me/recovery", `{"seconds_per_km":361}`)
+    expect longer.int_at("released.size") == 1 and longer.int_at("released.0.rep") == 3
   })
 }
 
