@@ -1,8 +1,8 @@
 // The changes that coaches make to the board. These take a plain State and the time, so that tests
 // can call them with no server.
 import error
-import ./group { Group }
-import ./state { State }
+import ./group { Duty, Group }
+import ./state { Booking, State }
 import ./workout { Workout }
 
 const booking_horizon = 366 * 24h
@@ -12,6 +12,15 @@ const max_upcoming_groups = 1_000  // for each coach
 // Returns the group's id.
 pub fn post_workout(edit state: State, workout: Workout, new_id: Str, now: Moment) -> Text {
   proved require workout.wanted.is_within_limits()
+  claim if succeeds {
+    state.groups.row(result) is some(group) and group.workouts.has(workout)
+  }
+
+  claim if succeeds {
+    every booking: Booking {
+      state.has_booking(booking) == (old state).has_booking(booking)
+    }
+  }
 
   if not (now < workout.wanted.starts_at <= now + booking_horizon) {
     fail error.with_field(error.bad_request("must be in the coming year"), "starts_at")
@@ -34,9 +43,13 @@ pub fn post_workout(edit state: State, workout: Workout, new_id: Str, now: Momen
 // Finds the group whose paces are nearest the workout's, of those that it could join, and returns
 // it with the workout added. A tie goes to the earlier start, and then to the older group.
 fn best_group(state: State, workout: Workout, now: Moment) -> (Text, Group)? {
+  claim if result is some((id, joined)) { is_join(state, workout, id, joined) }
+
   (start, leeway) = (workout.wanted.starts_at, workout.leeway.start_minutes * 1m)
   var best: (Text, Group)? = none, least_difference = 0
   for row in state.groups.all_by(it => it.start).from(start - leeway).through(start + leeway) {
+    invariant if best is some((id, joined)) { is_join(state, workout, id, joined) }
+
     group = row.value()
     if group.has_started(now) { continue }
     joined = group.joined_by(workout) else continue
@@ -50,6 +63,12 @@ fn best_group(state: State, workout: Workout, now: Moment) -> (Text, Group)? {
   best
 }
 
+spec fn is_join(state: State, workout: Workout, id: Str, joined: Group) -> Bool {
+  state.groups.row(id) is some(group)
+    and joined.workouts == group.workouts + [workout]
+    and every duty: Duty { joined.has_duty(duty) == group.has_duty(duty) }
+}
+
 // A group goes with its last workout.
 pub fn withdraw_workout(edit state: State, group_id: Str, workout_id: Str, now: Moment) {
   group = state.group(group_id)
@@ -59,6 +78,13 @@ pub fn withdraw_workout(edit state: State, group_id: Str, workout_id: Str, now: 
 
   match group.without(workout_id) {
     some(left) => state.groups.put(group_id, left)
-    none => state.groups.remove(group_id)
+    none => {
+      // That can only be so if the clock has been set back.
+      if group.duties().any(duty => duty.stretch.split is not none) {
+        fail error.conflict("a split has been reported", code: "reported")
+      }
+
+      state.groups.remove(group_id)
+    }
   }
 }

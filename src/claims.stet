@@ -1,10 +1,11 @@
 // Giving a pacemaker stretches, and taking them away.
 import error
-import ./fitness { is_fit, leads, stays_able }
+import ./fitness { is_able, is_fit, is_rested, leads, stays_able }
 import ./group { Duty, Refusal }
 import ./loading { bookings_from, load_pacemaker }
 import ./pacemaker { leaves_recovery }
 import ./plan { Leg, longest_session }
+import ./split { fee_for }
 import ./state { Booking, State }
 
 const max_upcoming_stretches = 1_000  // for each pacemaker
@@ -16,15 +17,36 @@ pub fn claim_stretch(
   leg: Leg,
   stretch_id: Str,
   now: Moment,
-) {
+) -> Booking {
+  claim if succeeds {
+    Duty { rep, stretch, effort } = result.duty
+    (result.group_id == group_id and rep == leg.rep and stretch.span == leg.span)
+      and stretch.pacemaker == pacemaker_id
+      and result.is_upcoming(now)
+      and (old state).terms(pacemaker_id) is some(terms)
+      and stretch.fee == fee_for(terms.rate, effort.meters)
+      and is_able(old state, pacemaker_id, effort)
+      and is_rested(old state, pacemaker_id, terms.recovery, effort)
+  }
+
+  claim if succeeds {
+    every booking: Booking {
+      state.has_booking(booking) == (booking == result or (old state).has_booking(booking))
+    }
+  }
+
+  claim if succeeds and is_fit(old state, pacemaker_id, now) { is_fit(state, pacemaker_id, now) }
+
   pacemaker = load_pacemaker(state, pacemaker_id, now)
   if pacemaker.duties.count(duty => duty.starts_at > now) >= max_upcoming_stretches {
     fail error.conflict("you have too many upcoming stretches", code: "over_quota")
   }
 
   var group = state.group(group_id)
-  group.assign(pacemaker, leg, stretch_id, now) catch reason { fail error_for(reason) }
+  duty = group.assign(pacemaker, leg, stretch_id, now) catch reason { fail error_for(reason) }
   state.groups.put(group_id, group)
+  proof stays_able(old state, state, pacemaker_id)
+  Booking { group_id, duty }
 }
 
 fn error_for(reason: Refusal) -> error.Error {

@@ -51,11 +51,30 @@ pub spec fn fits(state: State, id: Str, booking: Booking) -> Bool {
     }
 }
 
-// Whether all of their upcoming stretches fit.
+// Whether all of their upcoming stretches fit. `State.rules` proves that every change keeps this.
 pub spec fn is_fit(state: State, id: Str, now: Moment) -> Bool {
+  opaque
   every booking: Booking {
     if leads(state, id, booking) and booking.is_upcoming(now) { fits(state, id, booking) }
   }
+}
+
+// Whether they have the same splits, and no new stretch, lost result or longer recovery.
+pub spec fn is_no_worse_off(before: State, after: State, id: Str) -> Bool {
+  (if before.terms(id) is some(was) {
+    after.terms(id) is some(terms) and terms.recovery <= was.recovery
+  })
+    and every booking: Booking {
+      if leads(after, id, booking) { leads(before, id, booking) }
+    }
+    and every booking: Booking {
+      if leads(before, id, booking) and booking.duty.stretch.split is not none {
+        leads(after, id, booking)
+      }
+    }
+    and every run: Run {
+      if has_result(before, id, run) { has_result(after, id, run) }
+    }
 }
 
 pub proof fn stays_able(before: State, after: State, id: Str) {
@@ -80,6 +99,22 @@ pub proof fn stays_able(before: State, after: State, id: Str) {
   prove every miss: Miss {
     if has_miss(after, id, miss) { has_miss(before, id, miss) }
   }
+}
+
+pub proof fn stays_fit(before: State, after: State, now: Moment) {
+  claim every id: Text {
+    if is_no_worse_off(before, after, id) and is_fit(before, id, now) { is_fit(after, id, now) }
+  } by {
+    stays_able(before, after, id)
+  }
+}
+
+pub proof fn new_camp_is_fit(id: Str, now: Moment) { claim is_fit(State {}, id, now) }
+
+// Nothing has to be released as time passes, since a stretch is judged as of its own start.
+pub proof fn stays_fit_over_time(state: State, id: Str, now: Moment, later: Moment) {
+  require is_fit(state, id, now) and now <= later
+  claim is_fit(state, id, later)
 }
 
 // Whoever fell short isn't given the same again on the strength of what they ran before.

@@ -108,7 +108,7 @@ pub fn Group.refusal(self, pacemaker: Pacemaker, leg: Leg, now: Moment) -> Refus
 }
 
 // This is the only way that anyone gets a stretch.
-pub fn Group.assign(edit self, pacemaker: Pacemaker, leg: Leg, id: Str, now: Moment) {
+pub fn Group.assign(edit self, pacemaker: Pacemaker, leg: Leg, id: Str, now: Moment) -> Duty {
   claim @plan == old @plan and @workouts == old @workouts
   claim succeeds == ((old self).refusal(pacemaker, leg, now) is none)
   claim if fails { self == old self }
@@ -121,16 +121,22 @@ pub fn Group.assign(edit self, pacemaker: Pacemaker, leg: Leg, id: Str, now: Mom
   // What's added is the leg that was judged, for the pacemaker who was judged, at their rate.
   claim if succeeds {
     fee = fee_for(pacemaker.rate, leg.span.to - leg.span.from)
-    stretch = Stretch { id, pacemaker: pacemaker.id, span: leg.span, fee }
-    added = Duty { rep: leg.rep, stretch, effort: @plan.effort(leg) }
+    result.rep == leg.rep
+      and result.stretch == Stretch { id, pacemaker: pacemaker.id, span: leg.span, fee }
+      and result.effort == @plan.effort(leg)
+  }
+
+  claim if succeeds {
     every duty: Duty {
-      @has_duty(duty) == (duty == added or (old self).has_duty(duty))
+      @has_duty(duty) == (duty == result or (old self).has_duty(duty))
     }
   }
 
   if @refusal(pacemaker, leg, now) is some(reason) { fail reason }
   fee = fee_for(pacemaker.rate, leg.span.meters())
-  @lineups[leg.rep].add(Stretch { id, pacemaker: pacemaker.id, span: leg.span, fee })
+  stretch = Stretch { id, pacemaker: pacemaker.id, span: leg.span, fee }
+  @lineups[leg.rep].add(stretch)
+  Duty { rep: leg.rep, stretch, effort: @plan.effort(leg) }
 }
 
 pub spec fn Group.claimed_meters(self) -> Int { @lineups.sum(lineup => lineup.claimed_meters()) }

@@ -5,7 +5,7 @@ const night = morning - 8h
 // Kip leads the first lap.
 fn led_group() -> Group {
   var group = Group(workout_at(180))
-  group.assign(runner("kip", 5_000, 180), leg(0, 0, 400), "first", night)
+  _ = group.assign(runner("kip", 5_000, 180), leg(0, 0, 400), "first", night)
   group
 }
 

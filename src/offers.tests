@@ -14,7 +14,7 @@ test "a rep is split into the longest stretches that the pacemaker can hold" {
 
 test "offers go around claimed stretches, recovery and the past" {
   var group = Group(workout_at(180)), kip = runner("kip", 5_000, 180)
-  group.assign(kip, leg(0, 0, 1_000), "first", night)
+  _ = group.assign(kip, leg(0, 0, 1_000), "first", night)
   kip.duties.push(group.plan.effort(leg(0, 0, 1_000)))
 
   // He has recovered at 360 s, and the second rep passes its relief points at 270, 342 and 414 s.
@@ -32,7 +32,7 @@ test "no leg that could be claimed is left out of the offers" (
   var group = Group(workout_at(180)), kip = runner("kip", reach, 180)
   laps = List.filled_by(9, i => leg(i / 3, i % 3 * 400, min(i % 3 * 400 + 400, 1_000)))
   for (lap, is_kips) in claimed {
-    group.assign(runner("tum", 5_000, 180), laps[lap], "{lap}", night) catch _ { continue }
+    _ = group.assign(runner("tum", 5_000, 180), laps[lap], "{lap}", night) catch _ { continue }
     if is_kips { kip.duties.push(group.plan.effort(laps[lap])) }
   }
 

@@ -4,6 +4,7 @@ import server/saved_state { Tx }
 import server/store
 import ./ability { Run }
 import ./access
+import ./fitness { is_fit, stays_fit }
 import ./group { Duty, Group }
 import ./lineup { Stretch }
 import ./pacemaker { Recovery }
@@ -136,14 +137,12 @@ pub State is saved_state.Stored {
       }),
     )
 
-    // This one has a message, since a withdrawal can reach it if the clock is set back.
     tx.guard_rule(
       "a reported stretch stays, with its fee",
       groups.all_changes(before.groups, (_, old_group, new_group) => {
         kept = Set.of(reported(new_group).map(stretch => (stretch.id, stretch.fee)))
         reported(old_group).all(stretch => kept.has((stretch.id, stretch.fee)))
       }),
-      message: "A split has been reported.",
     )
 
     is_coach = before.role(tx.user_id) == some(:coach)
@@ -151,6 +150,15 @@ pub State is saved_state.Stored {
       "only a coach records or removes a result",
       is_coach or results.all_changes(before.results, (_, _, _) => false),
     )
+
+    // Every upcoming stretch fits its pacemaker's ability and recovery, over all the groups. This
+    // never runs. A route that forgets `claims.release_unfit` fails `stet prove` here.
+    if not tx.skips_proof {
+      proof stays_fit(before, after, tx.now)
+      proved require every id: Text {
+        if is_fit(before, id, tx.now) { is_fit(after, id, tx.now) }
+      }
+    }
   }
 }
 

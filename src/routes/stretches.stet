@@ -30,9 +30,8 @@ fn claim_stretch(caller: SignedIn<Text>, request: Request, id: Str, new: NewStre
     }
 
     leg = Leg { rep: new.rep - 1, span: Span { from: new.from, to: new.to } }
-    stretch_id = tx.new_id()
-    claims.claim_stretch(edit state, caller.id, id, leg, stretch_id, tx.now)
-    Created(stretch_view(id, state.group(id).duty(stretch_id))).respond()
+    booking = claims.claim_stretch(edit state, caller.id, id, leg, tx.new_id(), tx.now)
+    Created(stretch_view(id, booking.duty)).respond()
   })
 }
 

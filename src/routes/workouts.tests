@@ -1,6 +1,9 @@
 import tasks
-import server/scenarios { anonymous, wait }
-import ../scenes { coach, join, pacemaker, post_at, refusal, with_server, workout_json }
+import server/scenarios { anonymous, move_clock, wait }
+import ../scenes {
+  coach, fit_pacemaker, join, lead_rep, pacemaker, post_at, refusal, report, with_server,
+  workout_json,
+}
 
 with scenarios
 
@@ -107,6 +110,18 @@ test "a workout can't be withdrawn once its group has started" {
     id = post_at(ann, 180).text_at("id")
     wait(19h)
     expect refusal(ann.delete("/workouts/{id}")) == "409 started"
+  })
+}
+
+test "a withdrawal can't take a reported stretch with it, even if the clock is set back" {
+  with_server(() => {
+    ann = coach("ann")
+    posted = post_at(ann, 180)
+    stretch = lead_rep(fit_pacemaker("kip", ann), "/groups/{posted.text_at("group.id")}", 1)
+    wait(19h)
+    expect report(ann, stretch, 180).status() == 200
+    move_clock(-1h)
+    expect refusal(ann.delete("/workouts/{posted.text_at("id")}")) == "409 reported"
   })
 }
 
