@@ -1,7 +1,11 @@
 // Who may do what. Every test of who the caller is belongs here.
+//
+// In a change, pass `tx.user_id` and not `caller.id`, since a proof doesn't know that they're
+// equal.
 import error
 import server/http { SignedIn }
 import server/members { Member }
+import server/saved_state { Tx }
 import ./group { Duty, Group }
 import ./state { State }
 
@@ -29,10 +33,15 @@ pub fn require_may_see_pacemaker(state: State, caller: SignedIn<Text>, id: Str) 
   }
 }
 
-pub fn require_coach(state: State, caller: SignedIn<Text>) {
-  claim succeeds == (state.role(caller.id) == some(:coach))
+// This only repeats a Staff route's own check, where the proof of `State.rules` can see it.
+pub fn require_manager(tx: Tx) {
+  if tx.role < manager_role { fail error.forbidden("only the manager may do that") }
+}
 
-  if state.role(caller.id) is not some(:coach) {
+pub fn require_coach(state: State, user_id: Str) {
+  claim succeeds == (state.role(user_id) == some(:coach))
+
+  if state.role(user_id) is not some(:coach) {
     fail error.forbidden("only a coach may do that", code: "not_a_coach")
   }
 }
@@ -45,15 +54,15 @@ pub fn require_may_withdraw(caller: SignedIn<Text>, group: Group, workout_id: St
   }
 }
 
-pub fn require_pacemaker(state: State, caller: SignedIn<Text>) {
-  if state.role(caller.id) is not some(:pacemaker(_)) {
+pub fn require_pacemaker(state: State, user_id: Str) {
+  if state.role(user_id) is not some(:pacemaker(_)) {
     fail error.forbidden("only a pacemaker may do that", code: "not_a_pacemaker")
   }
 }
 
 // A manager who was a pacemaker too could set their own rate.
-pub fn require_may_be_paid(member: Member) {
-  if member.role >= manager_role {
+pub fn require_may_be_paid(tx: Tx, member: Member) {
+  if member.id == tx.user_id or member.role >= manager_role {
     fail error.conflict("the manager can't be a pacemaker", code: "other_role")
   }
 }

@@ -92,12 +92,13 @@ pub spec fn State.has_booking(self, booking: Booking) -> Bool {
 pub State is saved_state.Stored {
   keeps_members = true
 
-  // The routes refuse these changes themselves. The rules are for the day that one has a bug.
+  // The routes refuse these changes themselves. Each rule is checked at every change, and one with
+  // a `proved require` is also proved of every route.
   fn rules(before: State, after: State, edit tx: Tx) {
     State { people, groups, results } = after  // A new table won't compile until it's listed here.
 
     is_manager = tx.role >= access.manager_role
-    tx.guard_rule(
+    kept_enrollment = tx.keeps_rule(
       "only the manager enrolls people and sets rates",
       is_manager
         or people.all_changes(
@@ -106,11 +107,23 @@ pub State is saved_state.Stored {
             and only_recovery_differs(old_person, new_person),
         ),
     )
+    proved require kept_enrollment
 
-    tx.guard_rule(
+    kept_own_rate = tx.keeps_rule(
       "nobody sets their own rate",
-      rate_of(people.get(tx.user_id)) == rate_of(before.people.get(tx.user_id)),
+      after.terms(tx.user_id)?.rate == before.terms(tx.user_id)?.rate,
     )
+    proved require kept_own_rate
+
+    // Otherwise a coach could record results, and then use them as a pacemaker.
+    kept_roles = tx.keeps_rule(
+      "nobody changes role or is forgotten",
+      people.all_changes(before.people, (_, old_person, new_person) => {
+        was = old_person else return true
+        new_person is some(now) and (now.role is :coach) == (was.role is :coach)
+      }),
+    )
+    proved require kept_roles
 
     tx.guard_rule(
       "only its coach or the manager posts or withdraws a workout",
@@ -146,10 +159,11 @@ pub State is saved_state.Stored {
     )
 
     is_coach = before.role(tx.user_id) == some(:coach)
-    tx.guard_rule(
+    kept_results = tx.keeps_rule(
       "only a coach records or removes a result",
       is_coach or results.all_changes(before.results, (_, _, _) => false),
     )
+    proved require kept_results
 
     // Every upcoming stretch fits its pacemaker's ability and recovery, over all the groups. This
     // never runs. A route that forgets `claims.release_unfit` fails `stet prove` here.
@@ -166,10 +180,6 @@ fn only_recovery_differs(old_person: Person?, new_person: Person?) -> Bool {
   (some(was), some(now)) = (old_person, new_person) else return false
   (:pacemaker(old_terms), :pacemaker(new_terms)) = (was.role, now.role) else return false
   now == Person { ..was, role: :pacemaker(Terms { ..old_terms, recovery: new_terms.recovery }) }
-}
-
-fn rate_of(person: Person?) -> Rate? {
-  if person?.role is some(:pacemaker(terms)) { terms.rate } else { none }
 }
 
 fn workouts_of_others(group: Group?, coach: Str) -> List<Workout> {

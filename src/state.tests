@@ -35,6 +35,16 @@ test "nobody sets their own rate" {
   expect not is_allowed("manager", state => state.people.put("manager", pacemaker(rate: 100)))
 }
 
+test "nobody changes role or is forgotten" {
+  expect not is_allowed("manager", state => state.people.put("ann", pacemaker(rate: 100)))
+  expect not is_allowed("manager", state => state.people.put("kip", Person {
+    name: "kip",
+    role: :coach,
+  }))
+
+  expect not is_allowed("manager", state => state.people.remove("kip"))
+}
+
 test "only its coach or the manager posts or withdraws a workout" {
   expect is_allowed("manager", state => state.groups.remove("group"))
   expect is_allowed("ann", state => state.groups.remove("group"))

@@ -56,7 +56,7 @@ fn openings(group_id: Str, plan: Plan, legs: [Leg], rate: Rate? = none) -> Openi
 fn list_offers(caller: SignedIn<Text>, request: Request, wanted: Wanted) -> Listing<Openings> {
   now = Clock.now()
   database.read(request, state => {
-    access.require_pacemaker(state, caller)
+    access.require_pacemaker(state, caller.id)
     pacemaker = loading.load_pacemaker(state, caller.id, now)
     groups = state.groups.all_by(it => it.start).from(wanted.earliest_start(now))
     listing(groups.page(wanted.cursor, wanted.limit, (id, group) => {
@@ -69,7 +69,7 @@ fn list_offers(caller: SignedIn<Text>, request: Request, wanted: Wanted) -> List
 fn list_uncovered(caller: SignedIn<Text>, request: Request, wanted: Wanted) -> Listing<Openings> {
   since = wanted.earliest_start(Clock.now())
   database.read(request, state => {
-    access.require_coach(state, caller)
+    access.require_coach(state, caller.id)
     groups = state.groups.all_by(it => it.coach).under(caller.id).from((caller.id, since))
     listing(groups.page(wanted.cursor, wanted.limit, (id, group) => {
       openings(id, group.plan, group.uncovered())

@@ -64,10 +64,10 @@ data NewRecovery is Json { seconds_per_km: Recovery }
 
 fn set_recovery(caller: SignedIn<Text>, request: Request, new: NewRecovery) -> Response {
   database.write(request, caller, (state, tx) => {
-    access.require_pacemaker(state, caller)
-    terms = Terms { ..state.terms_of(caller.id), recovery: new.seconds_per_km }
-    _ = state.people.update(caller.id, person => { person.role = :pacemaker(terms) })
-    released = stretch_views(claims.release_unfit(edit state, caller.id, tx.now))
+    access.require_pacemaker(state, tx.user_id)
+    terms = Terms { ..state.terms_of(tx.user_id), recovery: new.seconds_per_km }
+    _ = state.people.update(tx.user_id, person => { person.role = :pacemaker(terms) })
+    released = stretch_views(claims.release_unfit(edit state, tx.user_id, tx.now))
     http.json_of(200, Released { released })
   })
 }
@@ -77,10 +77,11 @@ data Enrollment is Json { name: Text, role: RoleName, shillings_per_km: Rate? = 
 // Enrolling a pacemaker again changes their rate, and enrolling someone who left brings them back.
 fn enroll(manager: Staff<Text>, request: Request, enrollment: Enrollment) -> Response {
   database.write(request, manager, (state, tx) => {
+    access.require_manager(tx)
     member = tx.members.by_name(enrollment.name)
       else fail error.not_found("nobody has joined under that name")
     role = enrollment.role_after(state.people.get(member.id)?.role)
-    if role is :pacemaker(_) { access.require_may_be_paid(member) }
+    if role is :pacemaker(_) { access.require_may_be_paid(tx, member) }
     person = Person { name: member.name, role }
     state.people.put(member.id, person)
     http.json_of(200, person_view(member.id, person))
@@ -108,6 +109,7 @@ fn Enrollment.rate(self) -> Rate {
 // A coach's workouts stay on the board, since their athletes may still run them.
 fn dismiss(manager: Staff<Text>, request: Request, id: Str) -> Response {
   database.write(request, manager, (state, tx) => {
+    access.require_manager(tx)
     if not state.people.update(id, person => { person.has_left = true }) {
       fail error.not_found("there's no such person")
     }

@@ -29,7 +29,7 @@ fn result_view(id: Str, run: Run) -> ResultView {
 
 fn record(caller: SignedIn<Text>, request: Request, id: Str, new: NewResult) -> Response {
   database.write(request, caller, (state, tx) => {
-    access.require_coach(state, caller)
+    access.require_coach(state, tx.user_id)
     _ = state.terms_of(id)
     if new.run_at > tx.now {
       fail error.with_field(error.bad_request("is in the future"), "run_at")
@@ -61,7 +61,7 @@ fn list(caller: SignedIn<Text>, request: Request, id: Str, wanted: Wanted) -> Li
 
 fn remove(caller: SignedIn<Text>, request: Request, id: Str, result_id: Str) -> Response {
   database.write(request, caller, (state, tx) => {
-    access.require_coach(state, caller)
+    access.require_coach(state, tx.user_id)
     if not state.results.has((id, result_id)) { fail error.not_found("there's no such result") }
     state.results.remove((id, result_id))
     released = stretch_views(claims.release_unfit(edit state, id, tx.now))

@@ -24,13 +24,14 @@ data NewStretch is Json { rep: RepNumber, from: Point, to: Point }
 
 fn claim_stretch(caller: SignedIn<Text>, request: Request, id: Str, new: NewStretch) -> Response {
   database.write(request, caller, (state, tx) => {
-    access.require_pacemaker(state, caller)
+    access.require_pacemaker(state, tx.user_id)
     if new.to <= new.from {
       fail error.with_field(error.bad_request("must be after from"), "to")
     }
 
     leg = Leg { rep: new.rep - 1, span: Span { from: new.from, to: new.to } }
-    booking = claims.claim_stretch(edit state, caller.id, id, leg, tx.new_id(), tx.now)
+    stretch_id = tx.new_id()
+    booking = claims.claim_stretch(edit state, tx.user_id, id, leg, stretch_id, tx.now)
     Created(stretch_view(id, booking.duty)).respond()
   })
 }

@@ -35,7 +35,7 @@ data Posted is Json { id: Text, group: GroupView }
 
 fn post_workout(caller: SignedIn<Text>, request: Request, new: NewWorkout) -> Response {
   database.write(request, caller, (state, tx) => {
-    access.require_coach(state, caller)
+    access.require_coach(state, tx.user_id)
     wanted = Plan {
       place: unicode.trim(new.place),
       starts_at: new.starts_at,
