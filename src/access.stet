@@ -67,26 +67,26 @@ pub fn require_may_be_paid(tx: Tx, member: Member) {
   }
 }
 
-fn is_in_charge_of(caller: SignedIn<Text>, group: Group) -> Bool {
-  is_manager(caller) or group.workouts.any(workout => workout.coach == caller.id)
+fn is_in_charge_of(tx: Tx, group: Group) -> Bool {
+  tx.role >= manager_role or group.workouts.any(workout => workout.coach == tx.user_id)
 }
 
 // Once a stretch has started, its pacemaker can't take it back to avoid a bad split. A coach still
 // can, for someone who didn't turn up.
-pub fn require_may_release(caller: SignedIn<Text>, group: Group, duty: Duty, now: Moment) {
-  if duty.stretch.pacemaker == caller.id {
-    if duty.effort.starts_at <= now {
+pub fn require_may_release(tx: Tx, group: Group, duty: Duty) {
+  if duty.stretch.pacemaker == tx.user_id {
+    if duty.effort.starts_at <= tx.now {
       fail error.conflict("that stretch has started", code: "started")
     }
-  } else if not is_in_charge_of(caller, group) {
+  } else if not is_in_charge_of(tx, group) {
     fail error.forbidden("that isn't your stretch or your group", code: "not_yours")
   }
 }
 
-pub fn require_may_report(caller: SignedIn<Text>, group: Group, duty: Duty) {
-  claim if succeeds { caller.id != duty.stretch.pacemaker }
+pub fn require_may_report(tx: Tx, group: Group, duty: Duty) {
+  claim if succeeds { tx.user_id != duty.stretch.pacemaker }
 
-  if duty.stretch.pacemaker == caller.id or not is_in_charge_of(caller, group) {
+  if duty.stretch.pacemaker == tx.user_id or not is_in_charge_of(tx, group) {
     fail error.forbidden("a split is reported by one of the group's coaches", code: "not_yours")
   }
 }

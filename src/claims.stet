@@ -5,7 +5,7 @@ import ./group { Duty, Refusal }
 import ./loading { bookings_from, load_pacemaker }
 import ./pacemaker { leaves_recovery }
 import ./plan { Leg, longest_session }
-import ./split { fee_for }
+import ./split { fee_for, Split }
 import ./state { Booking, State }
 
 const max_upcoming_stretches = 1_000  // for each pacemaker
@@ -64,6 +64,36 @@ fn error_for(reason: Refusal) -> error.Error {
     :needs_recovery =>
       error.conflict("that's too close to another of your stretches", code: "needs_recovery")
   }
+}
+
+// Saves the split, and returns the stretches that its pacemaker loses because of it.
+pub fn report_split(
+  edit state: State,
+  booking: Booking,
+  split: Split,
+  now: Moment,
+) -> List<Booking> {
+  proved require state.has_booking(booking)
+  spec id = booking.duty.stretch.pacemaker
+  spec reported = Booking { ..booking, duty: booking.duty.with_split(split) }
+  claim if succeeds { is_fit(state, id, now) and state.has_booking(reported) }
+  claim if succeeds {
+    every lost in result { leads(old state, id, lost) and lost.is_upcoming(now) }
+  }
+
+  claim if succeeds {
+    every other: Booking {
+      if other != reported {
+        state.has_booking(other)
+          == ((old state).has_booking(other) and other != booking and not result.has(other))
+      }
+    }
+  }
+
+  var group = state.group(booking.group_id)
+  group.report(booking.duty, split)
+  state.groups.put(booking.group_id, group)
+  release_unfit(edit state, booking.duty.stretch.pacemaker, now)
 }
 
 // Uncovers the upcoming stretches that the pacemaker couldn't claim today, and returns them. Call

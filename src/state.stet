@@ -4,6 +4,7 @@ import server/saved_state { Tx }
 import server/store
 import ./ability { Run }
 import ./access
+import ./fairness { keeps_reported, only_claims_and_reports }
 import ./fitness { is_fit, stays_fit }
 import ./group { Duty, Group }
 import ./lineup { Stretch }
@@ -165,9 +166,12 @@ pub State is saved_state.Stored {
     )
     proved require kept_results
 
-    // Every upcoming stretch fits its pacemaker's ability and recovery, over all the groups. This
-    // never runs. A route that forgets `claims.release_unfit` fails `stet prove` here.
+    // These are proved, and never run.
     if not tx.skips_proof {
+      proved require only_claims_and_reports(before, after, tx.user_id, tx.now)
+      proved require keeps_reported(before, after)
+
+      // A route that forgets `claims.release_unfit` fails here.
       proof stays_fit(before, after, tx.now)
       proved require every id: Text {
         if is_fit(before, id, tx.now) { is_fit(after, id, tx.now) }

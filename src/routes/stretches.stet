@@ -7,7 +7,7 @@ import ../access
 import ../claims
 import ../plan { Effort, Leg, max_reps, Point, Span }
 import ../split { Split }
-import ../state { database }
+import ../state { Booking, database }
 import ./times { Seconds, timed_run }
 import ./views { stretch_view, stretch_views, StretchView }
 
@@ -41,7 +41,7 @@ fn release(caller: SignedIn<Text>, request: Request, id: Str, stretch_id: Str) -
     access.require_camp_member(state, caller)
     var group = state.group(id)
     duty = group.duty(stretch_id)
-    access.require_may_release(caller, group, duty, tx.now)
+    access.require_may_release(tx, group, duty)
     if duty.stretch.split is not none {
       fail error.conflict("its split has been reported", code: "reported")
     }
@@ -74,16 +74,16 @@ fn report_split(
 ) -> Response {
   database.write(request, caller, (state, tx) => {
     access.require_camp_member(state, caller)
-    var group = state.group(id)
+    group = state.group(id)
     duty = group.duty(stretch_id)
-    access.require_may_report(caller, group, duty)
+    access.require_may_report(tx, group, duty)
     if duty.effort.starts_at > tx.now {
       fail error.conflict("that stretch hasn't started", code: "not_started")
     }
 
-    group.report(duty, report.split(duty.effort))
-    state.groups.put(id, group)
-    released = stretch_views(claims.release_unfit(edit state, duty.stretch.pacemaker, tx.now))
-    http.json_of(200, Reported { stretch: stretch_view(id, group.duty(stretch_id)), released })
+    split = report.split(duty.effort)
+    released = claims.report_split(edit state, Booking { group_id: id, duty }, split, tx.now)
+    stretch = stretch_view(id, duty.with_split(split))
+    http.json_of(200, Reported { stretch, released: stretch_views(released) })
   })
 }
