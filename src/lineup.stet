@@ -1,6 +1,6 @@
 // Who leads which part of one rep.
 import server/store
-import ./plan { Meters, Span }
+import ./plan { Meters, Point, Span }
 import ./split { Shillings, Split }
 
 // The fee is fixed when the stretch is claimed.
@@ -84,6 +84,8 @@ pub fn Lineup.pieces(self) -> List<Piece> {
   claim every piece in result { piece.span.to <= @meters }
   claim every meter in 0..@meters { has_gap_at(result, meter) == not @has_leader_at(meter) }
 
+  claim result == pieces_of(@stretches, @meters)
+
   proof no_meter_has_two_leaders(self)
   var pieces = List<Piece>(), reached = 0
   for at, stretch in @stretches {
@@ -101,6 +103,7 @@ pub fn Lineup.pieces(self) -> List<Piece> {
         .sum(piece => piece.span.to - piece.span.from)
       == @stretches[..at].sum(done => done.span.to - done.span.from)
     invariant every piece in pieces { piece.span.to <= reached }
+    invariant pieces == pieces_of(@stretches[..at], reached)
     invariant every meter in 0..@meters {
       has_gap_at(pieces, meter) == (meter < reached and not @has_leader_at(meter))
     }
@@ -118,6 +121,18 @@ pub fn Lineup.pieces(self) -> List<Piece> {
   }
 
   pieces
+}
+
+// The pieces up to `end`, which is at or after the end of the last stretch.
+pub spec fn pieces_of(stretches: [Stretch], end: Point) -> [Piece] {
+  last = stretches.last() else return gap_between(0, end)
+  pieces_of(stretches[..stretches.size - 1], last.span.from)
+    + [Piece { span: last.span, stretch: last }]
+    + gap_between(last.span.to, end)
+}
+
+spec fn gap_between(from: Point, to: Point) -> [Piece] {
+  if from < to { [Piece { span: Span { from, to } }] } else { [] }
 }
 
 spec fn has_gap_at(pieces: [Piece], meter: Int) -> Bool {

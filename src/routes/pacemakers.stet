@@ -5,7 +5,7 @@ import server/verbs { Verbs }
 import ../access
 import ../loading
 import ../plan { Meters }
-import ../state { database }
+import ../state { database, State }
 import ./paging { listing, Listing, Wanted }
 import ./views { stretch_view, StretchView }
 
@@ -16,34 +16,41 @@ pub fn add_routes(edit router: http.Router<Text>) {
 
 const usual_distances: [Meters] = [200, 400, 1_000, 2_000, 5_000, 10_000, 20_000, 30_000]
 
-data AbilityView is Json { meters: Int, pace: Int }
+pub data AbilityView is Json { meters: Int, pace: Int }
 
 // `earned` is the pay for reported stretches, and `pending` is the fees of the others.
-data PacemakerView is Json { name: Text, ability: List<AbilityView>, earned: Int, pending: Int }
+pub data PacemakerView is Json { name: Text, ability: List<AbilityView>, earned: Int, pending: Int }
 
 fn show(caller: SignedIn<Text>, request: Request, id: Str) -> PacemakerView {
   now = Clock.now()
-  database.read(request, state => {
-    access.require_may_see_pacemaker(state, caller, id)
-    form = loading.load_pacemaker(state, id, now).form
-    var earned = 0, pending = 0
-    for booking in loading.bookings(state, id, since: Moment.epoch()) {
-      match booking.duty.pay() {
-        some(pay) => earned += pay
-        none => pending += booking.duty.stretch.fee
-      }
-    }
-
-    ability = usual_distances.filter_map(meters => AbilityView {
-      meters,
-      pace: try form.best_pace(meters, now),
-    })
-
-    PacemakerView { name: state.name_of(id), ability, earned, pending }
-  })
+  database.read(request, state => summary(state, caller, id, now))
 }
 
-data Session is Json { group: Text, place: Text, starts_at: Moment, stretches: List<StretchView> }
+pub fn summary(state: State, caller: SignedIn<Text>, id: Str, now: Moment) -> PacemakerView {
+  access.require_may_see_pacemaker(state, caller, id)
+  form = loading.load_pacemaker(state, id, now).form
+  var earned = 0, pending = 0
+  for booking in loading.bookings(state, id, since: Moment.epoch()) {
+    match booking.duty.pay() {
+      some(pay) => earned += pay
+      none => pending += booking.duty.stretch.fee
+    }
+  }
+
+  ability = usual_distances.filter_map(meters => AbilityView {
+    meters,
+    pace: try form.best_pace(meters, now),
+  })
+
+  PacemakerView { name: state.name_of(id), ability, earned, pending }
+}
+
+pub data Session is Json {
+  group: Text,
+  place: Text,
+  starts_at: Moment,
+  stretches: List<StretchView>,
+}
 
 fn list_stretches(
   caller: SignedIn<Text>,
@@ -51,19 +58,22 @@ fn list_stretches(
   id: Str,
   wanted: Wanted,
 ) -> Listing<Session> {
-  since = wanted.earliest_start(Clock.now())
-  database.read(request, state => {
-    access.require_may_see_pacemaker(state, caller, id)
-    _ = state.terms_of(id)
-    groups = state.groups.all_by(it => it.leader).under(id).from((id, since))
-    listing(groups.page(wanted.cursor, wanted.limit, (group_id, group) => {
-      stretches = group.duties_of(id).map(duty => stretch_view(group_id, duty))
-      Session {
-        group: group_id,
-        place: group.plan.place,
-        starts_at: group.plan.starts_at,
-        stretches,
-      }
-    }))
-  })
+  now = Clock.now()
+  database.read(request, state => sessions(state, caller, id, wanted, now))
+}
+
+pub fn sessions(
+  state: State,
+  caller: SignedIn<Text>,
+  id: Str,
+  wanted: Wanted,
+  now: Moment,
+) -> Listing<Session> {
+  access.require_may_see_pacemaker(state, caller, id)
+  _ = state.terms_of(id)
+  groups = state.groups.all_by(it => it.leader).under(id).from((id, wanted.earliest_start(now)))
+  listing(groups.page(wanted.cursor, wanted.limit, (group_id, group) => {
+    stretches = group.duties_of(id).map(duty => stretch_view(group_id, duty))
+    Session { group: group_id, place: group.plan.place, starts_at: group.plan.starts_at, stretches }
+  }))
 }

@@ -6,8 +6,9 @@ import server/verbs { Verbs }
 import ../access
 import ../claims
 import ../pacemaker { Recovery }
+import ../privacy { is_outsider }
 import ../split { Rate }
-import ../state { database, Person, Role, Terms }
+import ../state { database, Person, Role, State, Terms }
 import ./paging { listing, Listing, Wanted }
 import ./views { Released, stretch_views }
 
@@ -43,14 +44,22 @@ fn person_view(id: Str, person: Person) -> PersonView {
   }
 }
 
-// A pacemaker finds only themselves here.
 fn list(caller: SignedIn<Text>, request: Request, wanted: Wanted) -> Listing<PersonView> {
-  database.read(request, state => {
-    access.require_camp_member(state, caller)
-    listing(state.people.all().page(wanted.cursor, wanted.limit, (id, person) => {
-      if access.may_see_person(state, caller, id) { person_view(id, person) } else { none }
-    }))
-  })
+  database.read(request, state => visible_people(state, caller, wanted))
+}
+
+fn visible_people(state: State, caller: SignedIn<Text>, wanted: Wanted) -> Listing<PersonView> {
+  // A pacemaker finds only themselves here.
+  claim if succeeds and is_outsider(state, caller) {
+    every shown in result.items {
+      state.people.row(caller.id) is some(person) and shown == person_view(caller.id, person)
+    }
+  }
+
+  access.require_camp_member(state, caller)
+  listing(state.people.all().page(wanted.cursor, wanted.limit, (id, person) => {
+    if access.may_see_person(state, caller, id) { person_view(id, person) } else { none }
+  }))
 }
 
 fn show_me(caller: SignedIn<Text>, request: Request) -> PersonView {

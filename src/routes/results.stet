@@ -7,7 +7,7 @@ import ../ability { Run }
 import ../access
 import ../claims
 import ../plan { Meters }
-import ../state { database }
+import ../state { database, State }
 import ./paging { listing, Listing, Wanted }
 import ./times { Seconds, seconds_of, timed_run }
 import ./views { Released, stretch_views }
@@ -21,7 +21,7 @@ pub fn add_routes(edit router: http.Router<Text>) {
 }
 
 data NewResult is Json { run_at: Moment, meters: Meters, seconds: Seconds }
-data ResultView is Json { id: Text, run_at: Moment, meters: Int, seconds: Seconds }
+pub data ResultView is Json { id: Text, run_at: Moment, meters: Int, seconds: Seconds }
 
 fn result_view(id: Str, run: Run) -> ResultView {
   ResultView { id, run_at: run.at, meters: run.meters, seconds: seconds_of(run.millis) }
@@ -46,17 +46,24 @@ fn record(caller: SignedIn<Text>, request: Request, id: Str, new: NewResult) -> 
   })
 }
 
-// The last to be recorded comes first.
 fn list(caller: SignedIn<Text>, request: Request, id: Str, wanted: Wanted) -> Listing<ResultView> {
-  database.read(request, state => {
-    access.require_may_see_pacemaker(state, caller, id)
-    _ = state.terms_of(id)
-    results = state.results.all().under(id).reversed()
-    listing(results.page(wanted.cursor, wanted.limit, ((_, result_id), run) => {
-      if wanted.since is some(since) and run.at < since { return none }
-      result_view(result_id, run)
-    }))
-  })
+  database.read(request, state => recorded(state, caller, id, wanted))
+}
+
+// The last to be recorded comes first.
+pub fn recorded(
+  state: State,
+  caller: SignedIn<Text>,
+  id: Str,
+  wanted: Wanted,
+) -> Listing<ResultView> {
+  access.require_may_see_pacemaker(state, caller, id)
+  _ = state.terms_of(id)
+  results = state.results.all().under(id).reversed()
+  listing(results.page(wanted.cursor, wanted.limit, ((_, result_id), run) => {
+    if wanted.since is some(since) and run.at < since { return none }
+    result_view(result_id, run)
+  }))
 }
 
 fn remove(caller: SignedIn<Text>, request: Request, id: Str, result_id: Str) -> Response {

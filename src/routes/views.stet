@@ -8,12 +8,12 @@ import ../state { Booking, State }
 import ./times { Seconds, seconds_of }
 
 data WorkoutView is Json { id: Text, athlete: Text, coach: Text }
-data LeaderView is Json { stretch_id: Text, pacemaker: Text }
+pub data LeaderView is Json { stretch_id: Text, pacemaker: Text }
 
-data PieceView { from: Int, to: Int, leader: LeaderView? }
-PieceView is Json { writes_null = true }
+pub data PieceView { from: Int, to: Int, leader: LeaderView? }
+pub PieceView is Json { writes_null = true }
 
-data RepView is Json {
+pub data RepView is Json {
   rep: Int,
   meters: Int,
   pace: Int,
@@ -65,7 +65,7 @@ spec fn RepView.shows_gap_at(self, meter: Int) -> Bool {
   any piece in @stretches { piece.leader is none and piece.from <= meter < piece.to }
 }
 
-fn rep_view(state: State, group: Group, index: Int) -> RepView {
+pub fn rep_view(state: State, group: Group, index: Int) -> RepView {
   require 0 <= index < group.plan.reps.size
   claim result.meters == group.plan.reps[index].meters
   claim result.pace == group.plan.reps[index].pace
@@ -76,8 +76,17 @@ fn rep_view(state: State, group: Group, index: Int) -> RepView {
     result.shows_gap_at(meter) == not group.lineups[index].has_leader_at(meter)
   }
 
+  claim result.rep == index + 1 and result.rest_seconds == group.plan.reps[index].rest_seconds
+  claim result.stretches.size == group.lineups[index].pieces().size
+    and every i, piece in group.lineups[index].pieces() { result.stretches[i].shows(state, piece) }
+
   rep = group.plan.reps[index]
   pieces = group.lineups[index].pieces()
+  prove every meter in 0..rep.meters {
+    group.lineups[index].has_leader_at(meter)
+      or any i in 0..pieces.size { pieces[i].stretch is none and pieces[i].span.covers(meter) }
+  }
+
   RepView {
     rep: index + 1,
     meters: rep.meters,
@@ -93,9 +102,17 @@ fn rep_view(state: State, group: Group, index: Int) -> RepView {
   }
 }
 
+spec fn PieceView.shows(self, state: State, piece: Piece) -> Bool {
+  @from == piece.span.from and @to == piece.span.to and match (@leader, piece.stretch) {
+    (some(leader), some(stretch)) => leader.stretch_id == stretch.id
+      and state.people.row(stretch.pacemaker)?.name == some(leader.pacemaker)
+    (none, none) => true
+    else => false
+  }
+}
+
 fn piece_view(state: State, piece: Piece) -> PieceView {
-  claim result.from == piece.span.from and result.to == piece.span.to
-  claim result.leader?.stretch_id == piece.stretch?.id
+  claim result.shows(state, piece)
 
   leader = piece.stretch.map(stretch => {
     LeaderView { stretch_id: stretch.id, pacemaker: state.name_of(stretch.pacemaker) }

@@ -1,0 +1,117 @@
+// Proves that a pacemaker's rate, results and pay don't reach other pacemakers by the replies that
+// are about them. Nothing calls this code. privacy.tests tries every route.
+import error
+import server/http { SignedIn }
+import ./group { Group }
+import ./lineup { Lineup, Piece, pieces_of, Stretch }
+import ./plan { Point }
+import ./routes/pacemakers
+import ./routes/paging { Wanted }
+import ./routes/results
+import ./routes/views { group_view, rep_view }
+import ./state { State }
+
+// Neither a coach nor the manager. This doesn't call access.stet, or a mistake there would change
+// the rule along with the code.
+pub spec fn is_outsider(state: State, caller: SignedIn<Text>) -> Bool {
+  caller.role == 0
+    and not (state.people.row(caller.id) is some(person)
+      and person.role is :coach
+      and not person.has_left)
+}
+
+// The routes under /pacemakers/:id.
+pub type Get = summary | sessions(Wanted) | results(Wanted)
+
+fn refusal_of(
+  state: State,
+  caller: SignedIn<Text>,
+  get: Get,
+  id: Str,
+  now: Moment,
+) -> error.Error? {
+  {
+    match get {
+      :summary => { _ = pacemakers.summary(state, caller, id, now) }
+      :sessions(wanted) => { _ = pacemakers.sessions(state, caller, id, wanted, now) }
+      :results(wanted) => { _ = results.recorded(state, caller, id, wanted) }
+    }
+  } catch refusal {
+    return refusal
+  }
+
+  none
+}
+
+// Asking for someone else's record is refused, in words that depend on nothing but one's own row.
+pub proof fn record_is_private(
+  state: State,
+  other: State,
+  caller: SignedIn<Text>,
+  get: Get,
+  id: Str,
+  now: Moment,
+) {
+  require is_outsider(state, caller) and caller.id != id
+  require state.people.row(caller.id) == other.people.row(caller.id)
+  claim refusal_of(state, caller, get, id, now) is not none
+  claim identical(refusal_of(state, caller, get, id, now), refusal_of(other, caller, get, id, now))
+}
+
+// A group looks the same whatever anyone's rate, results, fees and splits are.
+pub proof fn groups_hide_pay(state: State, other: State, id: Str, a: Group, b: Group) {
+  require have_same_names(state, other) and a.plan == b.plan and a.workouts == b.workouts
+  require every rep in 0..a.plan.reps.size { have_same_leaders(a.lineups[rep], b.lineups[rep]) }
+  claim if group_view(state, id, a) returns x and group_view(other, id, b) returns y { x == y }
+
+  prove every i in 0..a.plan.reps.size {
+    if rep_view(state, a, i) returns x and rep_view(other, b, i) returns y { x == y }
+  } by {
+    reps_hide_pay(state, other, a, b, i)
+  }
+}
+
+spec fn have_same_names(state: State, other: State) -> Bool {
+  every id: Text { state.people.row(id)?.name == other.people.row(id)?.name }
+}
+
+spec fn have_same_leaders(a: Lineup, b: Lineup) -> Bool {
+  a.stretches.map(stretch => without_pay(stretch))
+    == b.stretches.map(stretch => without_pay(stretch))
+}
+
+spec fn without_pay(stretch: Stretch) -> Stretch { Stretch { ..stretch, fee: 0, split: none } }
+
+spec fn piece_without_pay(piece: Piece) -> Piece {
+  Piece { span: piece.span, stretch: piece.stretch.map(stretch => without_pay(stretch)) }
+}
+
+proof fn reps_hide_pay(state: State, other: State, a: Group, b: Group, index: Int) {
+  require have_same_names(state, other) and a.plan == b.plan and 0 <= index < a.plan.reps.size
+  require have_same_leaders(a.lineups[index], b.lineups[index])
+  claim if rep_view(state, a, index) returns x and rep_view(other, b, index) returns y { x == y }
+
+  meters = a.plan.reps[index].meters
+  pieces_ignore_pay(a.lineups[index].stretches, meters)
+  pieces_ignore_pay(b.lineups[index].stretches, meters)
+  if rep_view(state, a, index) returns x and rep_view(other, b, index) returns y {
+    (first, second) = (a.lineups[index].pieces(), b.lineups[index].pieces())
+    prove first.map(piece => piece_without_pay(piece))
+      == second.map(piece => piece_without_pay(piece))
+    prove first.size == second.size
+    prove every i in 0..first.size { piece_without_pay(first[i]) == piece_without_pay(second[i]) }
+    prove x.claimed_meters == y.claimed_meters
+    prove every i in 0..first.size { x.stretches[i] == y.stretches[i] }
+  }
+}
+
+proof fn pieces_ignore_pay(stretches: [Stretch], end: Point) {
+  spec unpaid = stretches.map(stretch => without_pay(stretch))
+  claim pieces_of(stretches, end).map(piece => piece_without_pay(piece)) == pieces_of(unpaid, end)
+  claim stretches.sum(stretch => stretch.span.to - stretch.span.from)
+    == unpaid.sum(stretch => stretch.span.to - stretch.span.from)
+
+  if stretches.last() is some(last) {
+    pieces_ignore_pay(stretches[..stretches.size - 1], last.span.from)
+  }
+}
