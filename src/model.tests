@@ -7,7 +7,9 @@ pub data Leeway is Json { pace: Int, rest_seconds: Int, start_minutes: Int }
 pub data Plan { place: Text, at: Int, relief_every: Int, reps: List<Rep> }
 pub data Workout { id: Text = "", coach: Int, wanted: Plan, leeway: Leeway }
 pub data Group { id: Text, plan: Plan, workouts: List<Workout> }
-pub data Timed { runner: Int, at: Int, meters: Int, millis: Int }
+pub data Timed { id: Text = "", runner: Int, at: Int, meters: Int, millis: Int }
+
+pub type Outcome = took(Int) | dropped_out
 
 // A stretch that someone leads, or might. Reps count from 1.
 pub data Led {
@@ -19,7 +21,8 @@ pub data Led {
   to: Int,
   at: Int,
   pace: Int,
-  millis: Int? = none,
+  fee: Int = 0,
+  outcome: Outcome? = none,
 }
 
 pub data Runner { rate: Int = 100, recovery: Int = 180 }
@@ -31,6 +34,8 @@ pub data Model {
   led: List<Led> = [],
   runners: List<Runner> = [Runner {}, Runner {}],
 }
+
+pub const ninety_days = 90 * 86_400_000
 
 pub fn now() -> Int { Clock.now().ms() }
 
@@ -119,29 +124,34 @@ pub fn Model.leader_at(self, group: Str, rep: Int, meter: Int) -> Led? {
 }
 
 fn Led.rules_out(self, meters: Int, pace: Int) -> Bool {
-  millis = @millis else return false
-  @meters() <= meters and millis * 100 > @meters() * @pace * 102 and millis > @meters() * pace
+  @meters() <= meters and match @outcome {
+    some(:took(millis)) => millis * 100 > @meters() * @pace * 102 and millis > @meters() * pace
+    some(:dropped_out) => pace <= @pace
+    none => false
+  }
 }
 
-pub fn Model.is_able(self, runner: Int, meters: Int, pace: Int) -> Bool {
-  own = @led.filter(led => led.runner == runner)
-  splits = own.filter_map(led => Timed {
-    runner,
-    at: led.at,
-    meters: led.meters(),
-    millis: try led.millis,
+fn Model.runs(self) -> List<Timed> {
+  @races + @led.filter_map(led => {
+    some(:took(millis)) = led.outcome else return none
+    Timed { runner: led.runner, at: led.at, meters: led.meters(), millis }
   })
+}
 
-  (@races + splits).any(run => {
+pub fn Model.is_able(self, runner: Int, meters: Int, pace: Int, at: Int) -> Bool {
+  @runs().any(run => {
     run.runner == runner
+      and run.at <= at <= run.at + ninety_days
       and run.meters >= meters
       and run.millis <= run.meters * pace
-      and not own.any(led => led.at >= run.at and led.rules_out(meters, pace))
+      and not @led.any(
+        led => led.runner == runner and led.at >= run.at and led.rules_out(meters, pace)
+      )
   })
 }
 
 fn Model.can_hold(self, wanted: Led) -> Bool {
-  @is_able(wanted.runner, wanted.meters(), wanted.pace)
+  @is_able(wanted.runner, wanted.meters(), wanted.pace, wanted.at)
 }
 
 fn Model.is_rested(self, wanted: Led, others: [Led]) -> Bool {
@@ -188,25 +198,30 @@ pub fn Model.fee_for(self, wanted: Led) -> Int {
   (@runners[wanted.runner].rate * wanted.meters() * 2 + 1_000) / 2_000
 }
 
-pub fn Model.drop_unfit(edit self) {
-  var kept = List<Led>()
+// Returns the ids of the stretches that it drops, in running order.
+pub fn Model.drop_unfit(edit self) -> List<Text> {
+  var kept = List<Led>(), dropped = List<Text>()
   for led in @led.sorted_by(led => led.at) {
-    if led.at <= now() or (@can_hold(led) and @is_rested(led, kept)) { kept.push(led) }
+    if led.at <= now() or (@can_hold(led) and @is_rested(led, kept)) {
+      kept.push(led)
+    } else {
+      dropped.push(led.id)
+    }
   }
 
   @led = kept
+  dropped
 }
 
-pub fn Model.earned(self, runner: Int) -> Int {
-  @led.filter(led => led.runner == runner).sum(led => {
-    (millis, target, fee) = (led.millis else return 0, led.meters() * led.pace, @fee_for(led))
-    if (millis - target).abs() * 50 <= target { fee } else { (fee + 1) / 2 }
-  })
+pub fn Led.pay(self) -> Int? {
+  :took(millis) = try @outcome else return 0
+  target = @meters() * @pace
+  if (millis - target).abs() * 50 <= target { @fee } else { (@fee + 1) / 2 }
 }
 
 // The times at which an answer changes with no request.
 pub fn Model.deadlines(self) -> List<Int> {
-  var times = List<Int>()
+  var times = @runs().map(run => run.at + ninety_days)
   for group in @groups {
     for rep in 1..=group.plan.reps.size {
       for point in group.points(rep) { times.push(group.stretch(0, rep, point, point).at) }

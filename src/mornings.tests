@@ -1,14 +1,16 @@
 // Runs generated mornings on the server and on model.tests, and compares them after every step.
 import json { Json }
 import random
-import server/scenarios { kill, start, TestClient, wait }
-import ./model { Group, Led, Leeway, Model, now, Plan, Rep, Timed, Workout }
-import ./scenes { claim_leg, coach, id_of, pacemaker, record_race, refusal, with_server }
+import server/scenarios { kill, move_clock, Reply, start, TestClient, wait }
+import ./model { Group, Led, Leeway, Model, ninety_days, now, Outcome, Plan, Rep, Timed, Workout }
+import ./scenes { claim_leg, coach, id_of, log_in, pacemaker, refusal, with_server }
 
+const coach_names: List<Text> = ["ann", "bo"]
 const runner_names: List<Text> = ["kip", "tum"]
 
 // `reached` names the outcomes that have come up.
 data Camp {
+  manager: TestClient,
   coaches: List<TestClient>,
   runners: List<TestClient>,
   rng: random.Rng,
@@ -32,7 +34,7 @@ fn Camp.draw_workout(edit self) -> Workout {
   pace = @one_of([178, 180, 181, 184, 187])
   var reps = List<Rep>()
   for i, meters in distances {
-    rest_seconds = 60 + 30 * i + @one_of([0, 0, 0, 0, 0, 15, 16])
+    rest_seconds = 60 + 30 * i + @one_of([0, 0, 0, 0, 0, 0, 0, 0, 0, 15, 16])
     reps.push(Rep { meters, pace: pace - 2 * i + @one_of([0, 0, 1]), rest_seconds })
   }
 
@@ -42,12 +44,12 @@ fn Camp.draw_workout(edit self) -> Workout {
     else => "Kamariny"
   }
 
-  at = mark(@one_of([2, 2, 3, 4]))
+  at = mark(@one_of([1, 1, 2, 2, 3, 4, 8]))
   relief_every = @one_of([400, 400, 400, 400, 400, 400, 400, 500])
   leeway = Leeway {
-    pace: @one_of([0, 3, 3, 6, 10]),
+    pace: @one_of([0, 3, 6, 10, 10]),
     rest_seconds: @one_of([0, 15, 15, 30]),
-    start_minutes: @one_of([0, 5, 15, 15]),
+    start_minutes: @one_of([0, 5, 15, 30]),
   }
 
   Workout { coach: @rng.below(2), wanted: Plan { place, at, relief_every, reps }, leeway }
@@ -76,14 +78,12 @@ fn Camp.post(edit self) {
   }
 }
 
-// One of the latest, since most of the others are over.
-fn Camp.draw_group(edit self) -> Int? {
-  size = @model.groups.size
-  if size == 0 { none } else { size - 1 - @rng.below(min(size, 4)) }
-}
+// The index of one of the latest in a list, since most of the others no longer matter.
+fn Camp.draw_recent(edit self, size: Int) -> Int { size - 1 - @rng.below(min(size, 4)) }
 
 fn Camp.withdraw(edit self) {
-  age = @draw_group() else return
+  if @model.groups.is_empty() { return }
+  age = @draw_recent(@model.groups.size)
   group = @model.groups[age]
   workout = group.workouts[@rng.below(group.workouts.size)]
   status = @coaches[workout.coach].delete("/workouts/{workout.id}").status()
@@ -94,25 +94,62 @@ fn Camp.withdraw(edit self) {
   }
 }
 
-fn Camp.race(edit self, runner: Int, meters: Int, pace: Int) {
+fn Camp.results_path(self, runner: Int) -> Text { "/pacemakers/{id_of(@runners[runner])}/results" }
+
+fn Camp.race(edit self, runner: Int, meters: Int, pace: Int, at: Int) {
   seconds = meters * pace / 1_000
-  expect record_race(@coaches[0], @runners[runner], meters, seconds).status() == 201
-  @model.races.push(Timed { runner, at: 0, meters, millis: seconds * 1_000 })
+  body =
+    json.object().put("run_at", Moment.from_ms(at)).put("meters", meters).put("seconds", seconds)
+  id = @coaches[0].post(@results_path(runner), body.finish()).text_at("id")
+  @model.races.push(Timed { id, runner, at, meters, millis: seconds * 1_000 })
+}
+
+// It's from just now, from yesterday, or 90 days old at the start of one of the next sessions.
+fn Camp.draw_race(edit self) {
+  (runner, meters) = (@rng.below(2), @one_of([400, 600, 1_000, 1_400, 1_400]))
+  pace = @one_of([165, 170, 175, 180])
+  lapsing = mark(@one_of([1, 2, 3, 4])) - ninety_days
+  @race(runner, meters, pace, @one_of([mark(0), mark(-288), lapsing, lapsing]))
+}
+
+data Identified is Json { id: Text }
+
+fn released_by(reply: Reply) -> List<Text> {
+  json.decode<List<Identified>>(reply.json_at("released")).map(stretch => stretch.id)
+}
+
+fn Camp.expect_releases(edit self, reply: Reply, cause: Str) {
+  dropped = @model.drop_unfit()
+  expect released_by(reply) == dropped
+  if not dropped.is_empty() { @reached.add("released by {cause}") }
+}
+
+fn Camp.remove_result(edit self) {
+  if @model.races.size < 3 { return @draw_race() }
+  race = @model.races.remove(@draw_recent(@model.races.size))
+  @expect_releases(@coaches[1].delete("{@results_path(race.runner)}/{race.id}"), "a removed result")
 }
 
 fn Camp.take_stretch(edit self) {
-  group = @model.groups[@draw_group() else return]
+  current = @model.groups.filter(group => group.plan.at > now() - 480_000)
+  if current.is_empty() { return @post() }
+  group = current[@rng.below(current.size)]
   (runner, rep) = (@rng.below(2), 1 + @rng.below(group.plan.reps.size))
   points = group.points(rep)
   first = @rng.below(points.size - 1)
-  wanted = group.stretch(runner, rep, points[first], @one_of(points[first + 1..]))
-  reply = claim_leg(@runners[runner], "/groups/{group.id}", rep, wanted.from, wanted.to)
+  var wanted = group.stretch(runner, rep, points[first], @one_of(points[first + 1..]))
+
+  // A blind claim is mostly refused, so most of them take an offer.
+  offers = @model.offers(group, runner)
+  if not offers.is_empty() and @rng.below(3) > 0 { wanted = offers[@rng.below(offers.size)] }
+
+  reply = claim_leg(@runners[runner], "/groups/{group.id}", wanted.rep, wanted.from, wanted.to)
   if @model.refusal(wanted) is some(code) {
     expect refusal(reply) == "409 {code}"
     @reached.add(code)
   } else {
     expect reply.status() == 201
-    @model.led.push(Led { ..wanted, id: reply.text_at("id") })
+    @model.led.push(Led { ..wanted, id: reply.text_at("id"), fee: @model.fee_for(wanted) })
   }
 }
 
@@ -123,48 +160,116 @@ fn Camp.coach_of(self, led: Led) -> TestClient {
 
 fn Led.path(self) -> Text { "/groups/{@group}/stretches/{@id}" }
 
+// The model keeps them in running order, so this is one of the last to start, or the next.
+fn Camp.draw_stretch(edit self) -> Int {
+  @draw_recent(min(@model.led.count(led => led.at <= now()) + 1, @model.led.size))
+}
+
+// Its pacemaker gives it up, or its coach clears it.
+fn Camp.release_stretch(edit self) {
+  if @model.led.is_empty() { return }
+  (at, is_own) = (@draw_stretch(), @rng.below(2) == 0)
+  led = @model.led[at]
+  reply = if is_own {
+    @runners[led.runner].delete(led.path())
+  } else {
+    @coach_of(led).delete(led.path())
+  }
+
+  if is_own and led.at <= now() {
+    expect refusal(reply) == "409 started"
+  } else if led.outcome is not none {
+    expect refusal(reply) == "409 reported"
+  } else {
+    expect reply.status() == 204
+    @reached.add(if led.at <= now() { "no-show" } else { "given up" })
+    _ = @model.led.remove(at)
+  }
+}
+
+fn split_json(outcome: Outcome) -> Text {
+  :took(millis) = outcome else return `{"dropped_out":true}`
+  `{"seconds":TIME}`.replace("TIME", "{millis / 1_000}.{(millis % 1_000 / 10).zero_pad(2)}")
+}
+
 fn Camp.report_split(edit self) {
   if @model.led.is_empty() { return }
-  at = @rng.below(@model.led.size)
+  at = @draw_stretch()
   led = @model.led[at]
-  hundredths = led.meters() * led.pace * @one_of([97, 98, 100, 102, 103, 105, 110]) / 1_000
-  body = "\{\"seconds\":{hundredths / 100}.{(hundredths % 100).zero_pad(2)}}"
-  status = @coach_of(led).put("{led.path()}/split", body).status()
-  expect status == if led.at <= now() { 200 } else { 409 }
-  if status == 200 {
-    @model.led[at].millis = hundredths * 10
-    @reached.add("reported")
+  percent = @one_of([0, 0, 97, 98, 100, 102, 103, 105, 110])
+  outcome: Outcome = if percent == 0 {
+    :dropped_out
+  } else {
+    :took(led.meters() * led.pace * percent / 1_000 * 10)
+  }
+
+  reply = @coach_of(led).put("{led.path()}/split", split_json(outcome))
+  if led.at > now() {
+    expect refusal(reply) == "409 not_started"
+  } else {
+    @model.led[at].outcome = outcome
+    expect some(reply.int_at("stretch.pay")) == @model.led[at].pay()
+    @expect_releases(reply, if percent == 0 { "a drop-out" } else { "a split" })
   }
 }
 
 fn Camp.set_recovery(edit self) {
-  (runner, recovery) = (@rng.below(2), @one_of([30, 30, 130, 180, 330, 830]))
+  (runner, recovery) = (@rng.below(2), @one_of([30, 30, 60, 180, 330, 830]))
   body = json.object().put("seconds_per_km", recovery).finish()
-  expect @runners[runner].put("/me/recovery", body).status() == 200
   @model.runners[runner].recovery = recovery
+  @expect_releases(@runners[runner].put("/me/recovery", body), "recovery")
+}
+
+// Sometimes they leave the camp first, and this brings them back.
+fn Camp.set_rate(edit self) {
+  (runner, rate) = (@rng.below(2), @one_of([0, 7, 100, 333]))
+  if @rng.below(3) == 0 {
+    lost =
+      @model.led.filter(led => led.runner == runner and led.at > now()).sorted_by(led => led.at)
+    expect released_by(@manager.delete("/people/{id_of(@runners[runner])}"))
+      == lost.map(led => led.id)
+    @model.led.retain(led => not lost.has(led))
+    if not lost.is_empty() { @reached.add("released by leaving") }
+  }
+
+  body = json.object()
+    .put("name", runner_names[runner])
+    .put("role", "pacemaker")
+    .put("shillings_per_km", rate)
+  expect @manager.post("/people", body.finish()).status() == 200
+  @model.runners[runner].rate = rate
+}
+
+// The last morning's runs then lapse in the course of this one. Sessions don't last that long.
+fn Camp.skip_three_months(edit self) {
+  move_clock(90 * 24h - 30m)
+  @manager = log_in("manager")
+  @coaches = coach_names.map(name => log_in(name))
+  @runners = runner_names.map(name => log_in(name))
+  @race(0, 1_400, 180, mark(-288))
 }
 
 // Mostly claims and splits, since those are what the rules are about.
 fn Camp.act(edit self) {
-  match @rng.below(36) {
-    0..=5 => @post()
-    6 => @withdraw()
-    7..=9 => {
-      (runner, meters, pace) =
-        (@rng.below(2), @one_of([400, 600, 1_000, 1_400]), @one_of([170, 175, 180, 185]))
-      @race(runner, meters, pace)
-    }
-    10..=22 => @take_stretch()
-    23..=28 => @report_split()
-    29..=31 => @set_recovery()
-    32..=34 => wait(1m * @one_of([1, 3, 5, 8]))
+  match @rng.below(100) {
+    0..=13 => @post()
+    14..=16 => @withdraw()
+    17..=23 => @draw_race()
+    24..=28 => @remove_result()
+    29..=58 => @take_stretch()
+    59..=62 => @release_stretch()
+    63..=78 => @report_split()
+    79..=84 => @set_recovery()
+    85..=87 => @set_rate()
+    88..=97 => wait(1m * @one_of([1, 2, 3, 5]))
+    98 => @skip_three_months()
     else => {
       kill()
       start([])
     }
   }
 
-  @model.drop_unfit()
+  expect @model.drop_unfit().is_empty()
 }
 
 data Leader is Json { stretch_id: Text, pacemaker: Text }
@@ -178,14 +283,12 @@ data ShownRep is Json {
   stretches: List<Piece>,
 }
 
-data ShownWorkout is Json { id: Text }
-
 data ShownGroup is Json {
   id: Text,
   starts_at: Moment,
   claimed_meters: Int,
   uncovered_meters: Int,
-  workouts: List<ShownWorkout>,
+  workouts: List<Identified>,
   reps: List<ShownRep>,
 }
 
@@ -227,7 +330,7 @@ fn shown_group(model: Model, group: Group) -> ShownGroup {
     starts_at: Moment.from_ms(group.plan.at),
     claimed_meters: reps.sum(rep => rep.claimed_meters),
     uncovered_meters: reps.sum(rep => rep.uncovered_meters),
-    workouts: group.workouts.map(workout => ShownWorkout { id: workout.id }),
+    workouts: group.workouts.map(workout => Identified { id: workout.id }),
     reps,
   }
 }
@@ -259,6 +362,23 @@ fn listed<T: Json + Owned>(client: TestClient, path: Str) -> List<T> {
   json.decode<List<T>>(client.get("{path}?limit=50&since=2027-01-01T00:00:00Z").json_at("items"))
 }
 
+data Ability is Json { meters: Int, pace: Int }
+data Record is Json { ability: List<Ability>, earned: Int, pending: Int }
+
+fn Camp.compare_record(self, runner: Int) {
+  client = @runners[runner]
+  record = json.decode<Record>(client.get("/pacemakers/{id_of(client)}").body)
+  own = @model.led.filter(led => led.runner == runner)
+  expect record.earned == own.sum(led => led.pay() else 0)
+  expect record.pending == own.filter(led => led.outcome is none).sum(led => led.fee)
+  expect record.ability.map(best => best.meters)
+    == [200, 400, 1_000, 2_000].filter(meters => @model.is_able(runner, meters, 1_200, now()))
+  for Ability { meters, pace } in record.ability {
+    expect @model.is_able(runner, meters, pace, now())
+      and not @model.is_able(runner, meters, pace - 1, now())
+  }
+}
+
 fn Camp.compare(self) {
   groups = @model.groups.sorted_by(group => group.plan.at)
   expect listed<ShownGroup>(@coaches[0], "/groups")
@@ -270,7 +390,7 @@ fn Camp.compare(self) {
   }
 
   for runner, client in @runners {
-    expect client.get("/pacemakers/{id_of(client)}").int_at("earned") == @model.earned(runner)
+    @compare_record(runner)
     expect listed<Openings>(client, "/offers") == openings(groups, group => {
       @model.offers(group, runner).map(offer => offer.opening(@model.fee_for(offer)))
     })
@@ -286,13 +406,14 @@ fn Camp.wait_out_close_deadlines(self) {
 // Returns the outcomes that it reached.
 fn run_morning(seed: u32, steps: Int) -> Set<Text> {
   var camp = Camp {
-    coaches: [coach("ann"), coach("bo")],
+    manager: log_in("manager"),
+    coaches: coach_names.map(name => coach(name)),
     runners: runner_names.map(name => pacemaker(name)),
     rng: random.new(seed),
   }
 
-  camp.race(0, 1_400, 180)
-  camp.race(1, 600, 175)
+  camp.race(0, 1_400, 175, mark(-288))
+  camp.race(1, 1_000, 175, mark(-288))
   for _ in 0..steps {
     camp.wait_out_close_deadlines()
     camp.act()
@@ -312,9 +433,21 @@ test "the server agrees with a plain model of the rules" (seed: u32) with scenar
 test "a long morning reaches every outcome" with scenarios {
   set_time_limit(5m)
   with_server(() => {
-    expect run_morning(1, 250).keys().sorted() == [
-      "beyond_ability", "joined a led group", "merged", "needs_recovery", "reported", "started",
-      "taken", "withdrawn",
+    expect run_morning(2, 400).keys().sorted() == [
+      "beyond_ability",
+      "given up",
+      "joined a led group",
+      "merged",
+      "needs_recovery",
+      "no-show",
+      "released by a drop-out",
+      "released by a removed result",
+      "released by a split",
+      "released by leaving",
+      "released by recovery",
+      "started",
+      "taken",
+      "withdrawn",
     ]
   })
 }
