@@ -1,5 +1,8 @@
+import tasks
 import server/scenarios
-import ../scenes { coach, group_at, id_of, lead_rep, pacemaker, record_race, refusal, with_server }
+import ../scenes {
+  claim_leg, coach, group_at, id_of, lead_rep, pacemaker, record_race, refusal, with_server,
+}
 
 with scenarios
 
@@ -42,5 +45,28 @@ test "removing a result uncovers the stretches that rested on it" {
     _ = (lead_rep(kip, group, 1), lead_rep(kip, group, 3))
     expect ann.delete("/pacemakers/{id_of(kip)}/results/{result}").int_at("released.size") == 2
     expect ann.get(group).int_at("uncovered_meters") == 3_000
+  })
+}
+
+test "a claim doesn't outlast a result that's removed at the same time" {
+  with_server(() => {
+    (ann, kip) = (coach("ann"), pacemaker("kip"))
+    (result, group) = (record_race(ann, kip, 1_000, 180).text_at("id"), group_at(ann, 180))
+    path = "/pacemakers/{id_of(kip)}/results/{result}"
+    (claimed, removed) = simulate(
+      only: [],
+      () => tasks.all(() => claim_leg(kip, group, 1, 0, 400), () => ann.delete(path)),
+    )
+    expect claimed.status() == if removed.int_at("released.size") == 1 { 201 } else { 409 }
+    expect ann.get(group).int_at("claimed_meters") == 0
+  })
+}
+
+test "a pacemaker may have 1,000 results" {
+  with_server(() => {
+    (ann, kip, tum) = (coach("ann"), pacemaker("kip"), pacemaker("tum"))
+    for _ in 0..1_000 { expect record_race(ann, kip, 1_000, 180).status() == 201 }
+    expect refusal(record_race(ann, kip, 1_000, 180)) == "409 over_quota"
+    expect record_race(ann, tum, 1_000, 180).status() == 201
   })
 }
