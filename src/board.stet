@@ -48,8 +48,6 @@ fn best_group(state: State, workout: Workout, now: Moment) -> (Text, Group)? {
   (start, leeway) = (workout.wanted.starts_at, workout.leeway.start_minutes * 1m)
   var best: (Text, Group)? = none, least_difference = 0
   for row in state.groups.all_by(it => it.start).from(start - leeway).through(start + leeway) {
-    invariant if best is some((id, joined)) { is_join(state, workout, id, joined) }
-
     group = row.value()
     if group.has_started(now) { continue }
     joined = group.joined_by(workout) else continue

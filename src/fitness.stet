@@ -91,14 +91,6 @@ pub proof fn stays_able(before: State, after: State, id: Str) {
   claim every effort: Effort {
     if is_able(before, id, effort) { is_able(after, id, effort) }
   }
-
-  prove every run: Run {
-    if has_run(before, id, run) { has_run(after, id, run) }
-  }
-
-  prove every miss: Miss {
-    if has_miss(after, id, miss) { has_miss(before, id, miss) }
-  }
 }
 
 pub proof fn stays_fit(before: State, after: State, now: Moment) {

@@ -161,12 +161,6 @@ pub fn Group.uncovered(self) -> List<Leg> {
         + @lineups[..rep].sum(done => done.claimed_meters())
       == @plan.reps[..rep].sum(done => done.meters)
     invariant every leg in legs { leg.rep < rep and leg.span.to <= @lineups[leg.rep].meters }
-    invariant every done in 0..rep {
-      every meter in 0..@lineups[done].meters {
-        (any leg in legs { leg.rep == done and leg.span.covers(meter) })
-          == not @lineups[done].has_leader_at(meter)
-      }
-    }
 
     legs.append(lineup.gaps().map(span => Leg { rep, span }))
   }
@@ -203,8 +197,6 @@ pub fn Group.duties(self) -> List<Duty> {
 
   var duties = List<Duty>()
   for rep, lineup in @lineups {
-    invariant every duty: Duty { duties.has(duty) == (@has_duty(duty) and duty.rep < rep) }
-
     for at, stretch in lineup.stretches {
       invariant every duty: Duty {
         duties.has(duty)

@@ -38,7 +38,6 @@ pub fn Lineup.remove(edit self, stretch: Stretch) {
     @stretches.has(other) == ((old @stretches).has(other) and other != stretch)
   }
 
-  proof no_meter_has_two_leaders(self)
   if @stretches.find(stretch) is some(at) { _ = @stretches.remove(at) }
 }
 
@@ -50,7 +49,6 @@ pub fn Lineup.report(edit self, stretch: Stretch, split: Split) {
         or ((old @stretches).has(other) and other != stretch))
   }
 
-  proof no_meter_has_two_leaders(self)
   at = @stretches.find(stretch) else panic("it's in the lineup")
   @stretches[at].split = split
 }

@@ -17,6 +17,7 @@ fn groups_led(state: State, id: Text, since: Moment) -> List<(Text, Group)> {
     }
   }
 
+  // The index has each such group under the pacemaker and its start, and the walk misses no entry.
   walk = state.groups.all_by(it => it.leader).under(id).from((id, since))
   prove every booking: Booking {
     if leads(state, id, booking) and state.groups.row(booking.group_id) is some(group) {
@@ -122,12 +123,17 @@ pub fn load_pacemaker(state: State, id: Str, now: Moment) -> Pacemaker {
     misses: held.filter_map(booking => booking.duty.miss()),
   }
 
+  // The form has only what's saved, and all of that which is recent.
   prove every run in form.runs { has_run(state, id, run) }
+
+  // An older run can't vouch for anything from now on.
   prove every run: Run {
     if has_run(state, id, run) and run.at >= now - recent { form.runs.has(run) }
   }
 
   prove every miss in form.misses { has_miss(state, id, miss) }
+
+  // An older miss can only overrule an older run.
   prove every miss: Miss {
     if has_miss(state, id, miss) and miss.at >= now - recent { form.misses.has(miss) }
   }

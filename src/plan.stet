@@ -117,7 +117,6 @@ pub proof fn starts_within_the_session(plan: Plan, leg: Leg) {
   claim plan.effort(leg).starts_at - plan.starts_at < longest_session
 
   time_is_bounded(plan.reps[..leg.rep])
-  prove plan.reps[..leg.rep].sum(rep => rep.meters) <= max_meters
 }
 
 proof fn time_is_bounded(reps: [Rep]) {

@@ -100,7 +100,6 @@ proof fn reps_hide_pay(state: State, other: State, a: Group, b: Group, index: In
       == second.map(piece => piece_without_pay(piece))
     prove first.size == second.size
     prove every i in 0..first.size { piece_without_pay(first[i]) == piece_without_pay(second[i]) }
-    prove x.claimed_meters == y.claimed_meters
     prove every i in 0..first.size { x.stretches[i] == y.stretches[i] }
   }
 }
