@@ -31,6 +31,16 @@ test "a workout joins the group whose pace is nearest" {
   })
 }
 
+test "of two groups that are as near, a workout joins the earlier, and then the older" {
+  with_server(() => {
+    (ann, start) = (coach("ann"), each("03:30", "03:25"))
+    (older, newer) = (post_at(ann, 176), ann.post("/workouts", workout_json(184, start)))
+    expect older.text_at("group.id") != newer.text_at("group.id")
+    winner = if start == "03:25" { newer } else { older }
+    expect post_at(ann, 180).text_at("group.id") == winner.text_at("group.id")
+  })
+}
+
 test "a place is the same however it's capitalized, and the group keeps its start" {
   with_server(() => {
     ann = coach("ann")
