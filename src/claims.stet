@@ -112,6 +112,8 @@ pub fn release_unfit(edit state: State, id: Str, now: Moment) -> List<Booking> {
     held.filter(booking => not booking.is_upcoming(now)).map(booking => booking.duty.effort)
   queue = upcoming(held, now)
   for at, booking in queue {
+    // Each stretch that has been kept can be held, and leaves the recovery for all that have
+    // stayed.
     invariant every gone in unfit { queue.has(gone) }
     invariant every kept in held {
       if not kept.is_upcoming(now) or (queue[..at].has(kept) and not unfit.has(kept)) {

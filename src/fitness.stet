@@ -93,6 +93,7 @@ pub proof fn stays_able(before: State, after: State, id: Str) {
   }
 }
 
+// This settles the rule for everyone whom a change does no harm.
 pub proof fn stays_fit(before: State, after: State, now: Moment) {
   claim every id: Text {
     if is_no_worse_off(before, after, id) and is_fit(before, id, now) { is_fit(after, id, now) }

@@ -182,12 +182,24 @@ pub fn Duty.with_split(self, split: Split?) -> Duty {
   Duty { ..self, stretch: Stretch { ..@stretch, split } }
 }
 
-pub fn Duty.run(self) -> Run? { (try @stretch.split).run(@effort) }
-pub fn Duty.miss(self) -> Miss? { (try @stretch.split).miss(@effort) }
+pub fn Duty.run(self) -> Run? {
+  claim result == if @stretch.split is some(split) { split.run(@effort) } else { none }
+
+  (try @stretch.split).run(@effort)
+}
+
+pub fn Duty.miss(self) -> Miss? {
+  claim result == if @stretch.split is some(split) { split.miss(@effort) } else { none }
+
+  (try @stretch.split).miss(@effort)
+}
 
 // None until a split is reported. Pay is worked out from the split each time and never stored, so
 // a corrected split can't be paid twice.
 pub fn Duty.pay(self) -> Shillings? {
+  claim (result is none) == (@stretch.split is none)
+  claim if result is some(pay) { pay <= @stretch.fee }
+
   @stretch.split.map(split => split.pay(@effort, @stretch.fee))
 }
 

@@ -83,6 +83,8 @@ pub data Booking { group_id: Text, duty: Duty }
 
 // A reported stretch has been run, whatever the clock says.
 pub fn Booking.is_upcoming(self, now: Moment) -> Bool {
+  claim result == not (@duty.effort.starts_at <= now or @duty.stretch.split is not none)
+
   @duty.effort.starts_at > now and @duty.stretch.split is none
 }
 
