@@ -15,6 +15,8 @@ SPEC.md is a short brief. These are the readings that the program takes, for the
   Travel between two places isn't counted.
 - **Who pays, and how much?** Here the camp's manager sets each pacemaker's rate, and the service
   adds up what they've earned. It moves no money and doesn't divide the bill among athletes.
+- **May other pacemakers see who leads what?** Here they may, so they can infer something of
+  someone's ability from a claim, or from a stretch that's released after a bad split.
 
 ## What must always hold
 1. My athlete is never put in a group whose pace is outside the range that I allowed.
@@ -26,6 +28,7 @@ SPEC.md is a short brief. These are the readings that the program takes, for the
    never drops out of my pay.
 6. Nobody vouches for themselves: a pacemaker can't record their own results or splits, or set
    their own rate.
+7. Other pacemakers aren't told my rate, my results, my splits or my pay.
 
 ## Other rules
 - A group keeps the start, the rests and the spelling of the place from its first workout, even if

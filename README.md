@@ -84,23 +84,52 @@ unless you pass `since`. A refusal has an `error` code, such as `beyond_ability`
 
 ## What's proved, and what isn't
 
-Proved, for every input:
+The proofs take the store's word for how it saves and finds rows, and trust sign-in to name the
+caller. Most say nothing of a request that panics, which saves nothing.
 
-- No group has a pace outside any member's range, or distances other than theirs.
-- No stretch is offered or given unless the pacemaker's record shows that they can hold it, and it
-  leaves their recovery whole on both sides. Gathering that record from the store, and working out a
-  stretch's start, length and pace from the plan, are only tested.
-- A group's claimed and uncovered meters add up to each member's distance. A rep's stretches add up
-  to the rep, and no meter has two leaders. Which total a stretch is counted in is only tested.
-- One stretch's pay follows the rule above, and is never over its fee. Adding up earnings is only
-  tested.
+**Proved of every route that saves,** including any that's added later:
 
-Checked on every change, before it's saved:
+- Each upcoming stretch is one that its pacemaker's saved results and splits show they can hold, and
+  leaves their recovery whole on both sides, over all groups. A new camp starts that way, and no
+  change or passing of time breaks it. Nothing checks it as the server runs, and it doesn't cover a
+  stretch that becomes upcoming again because the clock is set back.
+- A stretch appears only when its pacemaker claims it, at their rate. Its leg, start, pace and fee
+  never change. Only someone else can report its split, and once they have, it's never removed.
+- Only the manager enrolls people and sets rates, and never their own. Only a coach records or
+  removes a result, and nobody changes role. These are also checked at each change.
+- Every group has its members' distances, and paces, rests and a start within each one's leeway. No
+  meter has two leaders.
 
-- Only the manager sets a rate, only a coach records a result, and nobody reports their own split.
-- A reported stretch is never removed, and its fee never changes.
+**Proved of the functions that the routes call.** That a route passes them the right things, and
+sends what they return, is only tested.
 
-Only tested: that close workouts do merge, that no stretch a pacemaker could take is missing from
-their offers, how splits change ability, the release of stretches that no longer fit, the list of
-uncovered stretches, and who may use each route. The tests include a plain model of the rules, callers
-who act at once, crashes and disk faults, and the largest group on the built server.
+- A pacemaker is loaded so that they're judged just as all of the saved data would judge them, and
+  they're offered nothing that they can't hold or aren't rested for.
+- A stretch's start, length and pace follow the plan's timetable, and a split counts for and against
+  ability as the rule above says.
+- The meters shown as uncovered, in a group and in `GET /uncovered`, are exactly those with no
+  leader. With the claimed ones, they add up to each member's distance.
+- Claiming, releasing or reporting a stretch leaves the others alone, except for that pacemaker's
+  upcoming ones that a report lists as released.
+- One stretch's pay follows the rule above, and is never over its fee.
+- A pacemaker who asks for another's record, results or stretches is refused in words that depend on
+  nobody else's data, and finds only themselves in `GET /people`. A group looks the same whatever
+  anyone's rate, results, fees and splits are.
+
+**Checked on every change, but not proved:** only its coach or the manager posts or withdraws a
+workout.
+
+**Only tested:**
+
+- That a valid request is accepted, and which group a workout joins, at what pace.
+- That no stretch a pacemaker could take is missing from their offers, and that none which still
+  fits is released.
+- The totals of earnings and pending fees, so that each stretch is paid once, and the ability that's
+  shown.
+- Which groups a list has, the quotas, and who may use each route, beyond what's above.
+- That the other replies, to offers and to writes, tell nothing of another pacemaker's rate, results
+  or pay. The board does show who has claimed what, and when a stretch is released, so others can
+  infer something of a pacemaker's ability. How long a reply takes isn't compared.
+
+The tests include a plain model of the rules, scenes that are played with and without a secret,
+callers who act at once, crashes and disk faults, and the largest group on the built server.
