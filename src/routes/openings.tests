@@ -1,5 +1,7 @@
-import server/scenarios
-import ../scenes { claim_leg, coach, fit_pacemaker, group_at, pacemaker, record_race, with_server }
+import server/scenarios { wait }
+import ../scenes {
+  claim_leg, coach, fit_pacemaker, group_at, id_of, pacemaker, record_race, with_server,
+}
 
 with scenarios
 
@@ -44,5 +46,28 @@ test "a coach sees what's uncovered in their own groups, until it's all claimed"
     _ = claim_leg(tum, group, 2, 0, 1_000)
     expect ann.get("/uncovered").int_at("items.size") == 0
     expect bo.get("/uncovered").int_at("items.size") == 1
+  })
+}
+
+test "a session that's still under way after six hours stays in every list" {
+  with_server(() => {
+    ann = coach("ann")
+    kip = fit_pacemaker("kip", ann)
+    ultra = `{"athlete":"Faith","place":"Moiben","starts_at":"2027-03-02T03:00:00Z","reps":[REP]}`.replace(
+      "REP",
+      `{"meters":100000,"pace":270}`,
+    )
+    id = ann.post("/workouts", ultra).text_at("group.id")
+    expect claim_leg(kip, "/groups/{id}", 1, 96_000, 100_000).status() == 201
+
+    wait(24h + 1m)  // It's 09:01, and they finish at 10:30.
+    lists = [
+      (ann, "/uncovered"),
+      (ann, "/groups"),
+      (kip, "/offers"),
+      (kip, "/pacemakers/{id_of(kip)}/stretches"),
+    ]
+
+    for (client, path) in lists { expect client.get(path).contains(id) }
   })
 }
