@@ -2,6 +2,7 @@
 import json { Json }
 import server/http
 import server/store
+import ../plan { Leg, Plan, starts_within_the_session }
 
 type PageSize = Int where 1 <= it <= 50
 
@@ -10,6 +11,15 @@ type PageSize = Int where 1 <= it <= 50
 pub data Wanted is http.Query { since: Moment? = none, cursor: Text = "", limit: PageSize = 20 }
 
 pub fn Wanted.earliest_start(self, now: Moment) -> Moment { @since else (now - 6h) }
+
+// Unless the caller passes `since`, no list hides a stretch that's still to be run.
+pub proof fn upcoming_legs_are_listed(wanted: Wanted, plan: Plan, leg: Leg, now: Moment) {
+  require wanted.since is none and plan.is_within_limits() and plan.has_leg(leg)
+  require plan.effort(leg).starts_at > now
+  claim plan.starts_at >= wanted.earliest_start(now)
+
+  starts_within_the_session(plan, leg)
+}
 
 pub data Listing<T> { items: List<T>, next: Text? }
 pub Listing<T: Json> is Json { writes_null = true }
