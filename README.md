@@ -60,9 +60,10 @@ Anyone can join, but sees nothing until the manager enrolls them.
 | `GET /pacemakers/:id` | themselves, coaches, manager | Their `ability`, the pay they've `earned`, and fees `pending` |
 | `GET /pacemakers/:id/results`, `/stretches` | the same | What's behind those |
 
-A list has `items` and `next`, and takes `limit` and `cursor`. Lists of groups begin six hours ago,
-unless you pass `since`. A refusal has an `error` code, such as `beyond_ability`, `needs_recovery` or
-`taken`. To retry a write safely, send an `Idempotency-Key` header.
+A list has `items` and `next`, and takes `limit` and `cursor`. A group is listed until six hours
+after it ends, or if you pass `since`, if it starts then or later. A refusal has an `error` code, such
+as `beyond_ability`, `needs_recovery` or `taken`. To retry a write safely, send an `Idempotency-Key`
+header.
 
 ## The rules
 

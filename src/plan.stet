@@ -87,6 +87,13 @@ pub fn Plan.effort(self, leg: Leg) -> Effort {
   Effort { starts_at, meters: leg.span.meters(), pace }
 }
 
+// When the last rep is finished, if the group keeps to the plan.
+pub fn Plan.ends_at(self) -> Moment {
+  rep = @reps.size - 1
+  last = @effort(Leg { rep, span: Span { from: 0, to: @reps[rep].meters } })
+  last.starts_at + last.duration()
+}
+
 // The first leg starts with the plan, and each later one as the one before it ends, or after the
 // rest between their reps. That fixes every leg's start, without the sum that `effort` uses.
 pub proof fn timetable_joins_up(plan: Plan, leg: Leg, next: Leg) {

@@ -60,6 +60,7 @@ fn list_offers(caller: SignedIn<Text>, request: Request, wanted: Wanted) -> List
     pacemaker = loading.load_pacemaker(state, caller.id, now)
     groups = state.groups.all_by(it => it.start).from(wanted.earliest_start(now))
     listing(groups.page(wanted.cursor, wanted.limit, (id, group) => {
+      if not wanted.includes(group.plan, now) { return none }
       openings(id, group.plan, offers(group, pacemaker, now), pacemaker.rate)
     }))
   })
@@ -67,11 +68,13 @@ fn list_offers(caller: SignedIn<Text>, request: Request, wanted: Wanted) -> List
 
 // Lists the groups that the coach has a workout in.
 fn list_uncovered(caller: SignedIn<Text>, request: Request, wanted: Wanted) -> Listing<Openings> {
-  since = wanted.earliest_start(Clock.now())
+  now = Clock.now()
   database.read(request, state => {
     access.require_coach(state, caller.id)
+    since = wanted.earliest_start(now)
     groups = state.groups.all_by(it => it.coach).under(caller.id).from((caller.id, since))
     listing(groups.page(wanted.cursor, wanted.limit, (id, group) => {
+      if not wanted.includes(group.plan, now) { return none }
       openings(id, group.plan, group.uncovered())
     }))
   })

@@ -49,7 +49,7 @@ test "a coach sees what's uncovered in their own groups, until it's all claimed"
   })
 }
 
-test "a session that's still under way after six hours stays in every list" {
+test "a long session stays in every list, until six hours after it ends" {
   with_server(() => {
     ann = coach("ann")
     kip = fit_pacemaker("kip", ann)
@@ -69,5 +69,10 @@ test "a session that's still under way after six hours stays in every list" {
     ]
 
     for (client, path) in lists { expect client.get(path).contains(id) }
+
+    wait(7h + 28m)
+    expect ann.get("/groups").contains(id)
+    wait(2m)
+    for (client, path) in lists { expect not client.get(path).contains(id) }
   })
 }

@@ -73,6 +73,7 @@ pub fn sessions(
   _ = state.terms_of(id)
   groups = state.groups.all_by(it => it.leader).under(id).from((id, wanted.earliest_start(now)))
   listing(groups.page(wanted.cursor, wanted.limit, (group_id, group) => {
+    if not wanted.includes(group.plan, now) { return none }
     stretches = group.duties_of(id).map(duty => stretch_view(group_id, duty))
     Session { group: group_id, place: group.plan.place, starts_at: group.plan.starts_at, stretches }
   }))

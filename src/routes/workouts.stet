@@ -62,11 +62,14 @@ fn withdraw_workout(caller: SignedIn<Text>, request: Request, id: Str) -> Respon
 }
 
 fn list_groups(caller: SignedIn<Text>, request: Request, wanted: Wanted) -> Listing<GroupView> {
-  since = wanted.earliest_start(Clock.now())
+  now = Clock.now()
   database.read(request, state => {
     access.require_camp_member(state, caller)
-    groups = state.groups.all_by(it => it.start).from(since)
-    listing(groups.page(wanted.cursor, wanted.limit, (id, group) => group_view(state, id, group)))
+    groups = state.groups.all_by(it => it.start).from(wanted.earliest_start(now))
+    listing(groups.page(wanted.cursor, wanted.limit, (id, group) => {
+      if not wanted.includes(group.plan, now) { return none }
+      group_view(state, id, group)
+    }))
   })
 }
 
