@@ -1,8 +1,8 @@
 import tasks
 import server/scenarios { wait }
 import ../scenes {
-  claim_leg, coach, fit_pacemaker, group_at, lead_rep, log_in, pacemaker, refusal, report,
-  with_server, workout_json,
+  claim_leg, coach, fit_pacemaker, group_at, id_of, lead_rep, log_in, pacemaker, post_at, refusal,
+  report, with_server, workout_json,
 }
 
 with scenarios
@@ -86,6 +86,28 @@ test "a pacemaker may give up a stretch until it starts, and its coach may clear
     expect refusal(kip.delete(second)) == "409 started"
     expect ann.delete(second).status() == 204
     expect ann.get(group).int_at("uncovered_meters") == 3_000
+  })
+}
+
+test "a group that loses its last leader goes back to its members' own pace" {
+  with_server(() => {
+    (ann, bo) = (coach("ann"), coach("bo"))
+    (kip, first) = (fit_pacemaker("kip", ann), post_at(ann, 180))
+    group = "/groups/{first.text_at("group.id")}"
+    stretch = lead_rep(kip, group, 1)
+    expect group_at(bo, 183) == group
+    expect ann.delete("/workouts/{first.text_at("id")}").status() == 204
+    expect bo.get(group).int_at("reps.0.pace") == 180
+
+    is_given_up = each(true, false)
+    _ = if is_given_up {
+      kip.delete(stretch)
+    } else {
+      log_in("manager").delete("/people/{id_of(kip)}")
+    }
+
+    expect bo.get(group).int_at("claimed_meters") == 0
+    expect bo.get(group).int_at("reps.0.pace") == 183
   })
 }
 
