@@ -101,6 +101,19 @@ pub fn Model.withdraw(edit self, age: Int, workout_id: Str) {
   }
 }
 
+// Until it starts, a group that nobody leads has its members' shared paces, however it came to have
+// no leader. Returns whether any pace moved.
+pub fn Model.settle_paces(edit self) -> Bool {
+  settled = @groups.map(group => {
+    if group.plan.at <= now() { return group }
+    @regrouped(group, group.workouts) else panic("they shared a pace before")
+  })
+
+  has_moved = settled != @groups
+  @groups = settled
+  has_moved
+}
+
 // Where pacemakers can change over, including both ends of the rep.
 pub fn Group.points(self, rep: Int) -> List<Int> {
   meters = @plan.reps[rep - 1].meters

@@ -269,6 +269,7 @@ fn Camp.act(edit self) {
     }
   }
 
+  if @model.settle_paces() { @reached.add("pace freed") }
   expect @model.drop_unfit().is_empty()
 }
 
@@ -433,13 +434,14 @@ test "the server agrees with a plain model of the rules" (seed: u32) with scenar
 test "a long morning reaches every outcome" with scenarios {
   set_time_limit(5m)
   with_server(() => {
-    expect run_morning(2, 400).keys().sorted() == [
+    expect run_morning(7, 400).keys().sorted() == [
       "beyond_ability",
       "given up",
       "joined a led group",
       "merged",
       "needs_recovery",
       "no-show",
+      "pace freed",
       "released by a drop-out",
       "released by a removed result",
       "released by a split",
