@@ -70,7 +70,7 @@ header.
 - **Groups.** Workouts merge if they have the same place, relief points and distances, and the plan
   is within everyone's `leeway`. That's `{"pace": 3, "rest_seconds": 15, "start_minutes": 15}` either
   way, unless the coach says otherwise. Each rep's pace is the mean of the targets, or the nearest
-  that all allow. It's fixed while anyone has a stretch in the group.
+  that all allow. It's fixed while anyone has a stretch in the group, and once the group has started.
 - **Stretches.** A stretch lies within one rep, between relief points. Those are every 400 m from the
   rep's start, unless the coach says otherwise, and at its end.
 - **Ability.** A stretch takes a result or a split from the 90 days before it that was at least as

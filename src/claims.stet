@@ -141,7 +141,7 @@ pub fn release_unfit(edit state: State, id: Str, now: Moment) -> List<Booking> {
   }
 
   spec before = state
-  release(edit state, unfit)
+  release(edit state, unfit, now)
   proof stays_able(before, state, id)
   unfit
 }
@@ -155,7 +155,7 @@ pub fn release_upcoming(edit state: State, id: Str, now: Moment) -> List<Booking
   }
 
   released = upcoming(bookings_from(state, id, now), now)
-  release(edit state, released)
+  release(edit state, released, now)
   released
 }
 
@@ -179,7 +179,7 @@ pub spec fn lacks_only(state: State, was: State, released: [Booking]) -> Bool {
     }
 }
 
-fn release(edit state: State, released: [Booking]) {
+fn release(edit state: State, released: [Booking], now: Moment) {
   proved require every booking in released { state.has_booking(booking) }
   claim if succeeds { lacks_only(state, old state, released) }
 
@@ -194,13 +194,12 @@ fn release(edit state: State, released: [Booking]) {
     var group = state.group(group_id)
     spec was = group
     for at, booking in in_group {
-      invariant group.plan == was.plan
       invariant every duty: Duty {
         group.has_duty(duty)
           == (was.has_duty(duty) and not in_group[..at].has(Booking { group_id, duty }))
       }
 
-      group.release(booking.duty)
+      group.release(booking.duty, now)
     }
 
     state.groups.put(group_id, group)

@@ -10,8 +10,8 @@ import ./workout { with_shared_paces, Workout }
 
 pub const max_workouts = 30
 
-// A group keeps the start and the rests of its first workout. Only its paces move as others come
-// and go, and those are fixed while anyone has a stretch, since that was judged at the old pace.
+// A group keeps the start and the rests of its first workout. Only its paces follow its members,
+// and those are fixed while anyone has a stretch, since that was judged at the old pace.
 pub type Group {
   pub readonly plan: Plan,
   pub readonly workouts: List<Workout>,
@@ -244,15 +244,21 @@ pub fn Group.duty(self, stretch_id: Str) -> Duty {
     else fail error.not_found("there's no such stretch")
 }
 
-// That stretch goes, and nothing else changes.
-pub fn Group.release(edit self, duty: Duty) {
-  claim @plan == old @plan and @workouts == old @workouts
+// That stretch goes. If it was the last, and the group is yet to start, its paces are free to move
+// again. Nothing else changes.
+pub fn Group.release(edit self, duty: Duty, now: Moment) {
+  claim @workouts == old @workouts and @plan.starts_at == old @plan.starts_at
+  claim every i, rep in @plan.reps { rep.rest_seconds == (old self).plan.reps[i].rest_seconds }
+  claim if @has_leaders() or (old self).has_started(now) { @plan == old @plan }
   claim every other: Duty {
     @has_duty(other)
       == ((old self).has_duty(other) and (other.rep != duty.rep or other.stretch != duty.stretch))
   }
 
   @lineups[duty.rep].remove(duty.stretch)
+  if not @has_leaders() and not @has_started(now) {
+    @plan = with_shared_paces(@plan, @workouts) else panic("its members already share a pace")
+  }
 }
 
 // That stretch gets the split, in place of any that it had, and nothing else changes.

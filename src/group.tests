@@ -41,3 +41,14 @@ test "a group holds 30 workouts" {
 
   expect group.joined_by(workout_at(180)) is none
 }
+
+test "the pace stays while anyone has a stretch, and once the group has started" {
+  var group = led_group().joined_by(workout_at(182, id: "second")) else panic("it fits")
+  second = group.assign(runner("tum", 5_000, 180), leg(1, 0, 400), "second", night)
+  group.release(group.duty("first"), night)
+  expect group.plan == led_group().plan
+
+  (now, pace) = each((morning - 1ms, 181), (morning, 180))
+  group.release(second, now)
+  expect group.plan.reps.all(rep => rep.pace == pace)
+}

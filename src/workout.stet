@@ -107,7 +107,7 @@ pub fn with_shared_paces(plan: Plan, workouts: [Workout]) -> Plan? {
       }
   }
 
-  var agreed = plan
+  var agreed = copy plan
   for i in 0..plan.reps.size { agreed.reps[i].pace = try shared_pace(workouts, i) }
   agreed
 }

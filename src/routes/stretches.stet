@@ -46,7 +46,7 @@ fn release(caller: SignedIn<Text>, request: Request, id: Str, stretch_id: Str) -
       fail error.conflict("its split has been reported", code: "reported")
     }
 
-    group.release(duty)
+    group.release(duty, tx.now)
     state.groups.put(id, group)
     http.empty(204)
   })
