@@ -22,6 +22,7 @@ test "a coach may be in 1,000 upcoming groups" {
   var state = State {}
   for hours in 1..=1_000 { post_at(edit state, morning + 1h * hours) }
   expect post_at(edit state, morning - 1h) fails error.Error { status: 409, .. }
+  expect post_at(edit state, morning + 1h + 1m) succeeds  // She's already in that group.
   expect post_at(edit state, morning - 1h, coach: "bo") succeeds
   expect post_at(edit state, morning + 90m, now: morning + 61m) succeeds
 }
