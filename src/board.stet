@@ -10,7 +10,13 @@ const max_upcoming_groups = 1_000  // for each coach
 
 // Puts the workout in the group that suits it best, or else in a new one with the id `new_id`.
 // Returns the group's id.
-pub fn post_workout(edit state: State, workout: Workout, new_id: Str, now: Moment) -> Text {
+pub fn post_workout(
+  edit state: State,
+  workout: Workout,
+  new_id: Str,
+  now: Moment,
+  max_groups: Int = max_upcoming_groups,
+) -> Text {
   proved require workout.wanted.is_within_limits()
   claim if succeeds {
     state.groups.row(result) is some(group) and group.workouts.has(workout)
@@ -27,7 +33,7 @@ pub fn post_workout(edit state: State, workout: Workout, new_id: Str, now: Momen
   }
 
   upcoming = state.groups.all_by(it => it.coach).under(workout.coach).after((workout.coach, now))
-  if upcoming.count() >= max_upcoming_groups {
+  if upcoming.count() >= max_groups {
     fail error.conflict("you have workouts in too many upcoming groups", code: "over_quota")
   }
 

@@ -26,3 +26,26 @@ test "a coach may be in 1,000 upcoming groups" {
   expect post_at(edit state, morning - 1h, coach: "bo") succeeds
   expect post_at(edit state, morning + 90m, now: morning + 61m) succeeds
 }
+
+type Slot = Int where 0 <= it <= 4
+
+// Workouts share a group just if they're for the same hour.
+test "a workout is refused just if it would put its coach in too many groups" (
+  posts: List<(Bool, Slot)>,
+) {
+  var state = State {}, booked = Set<(Text, Slot)>()
+  for i, (is_anns, slot) in posts.first_items(30) {
+    coach: Text = if is_anns { "ann" } else { "bo" }
+    var workout = Workout { ..workout_at(180, id: "{i}"), coach }
+    workout.wanted.starts_at = morning + 1h * slot
+    if booked.count(other => other.0 == coach and other.1 != slot) < 2 {
+      expect post_workout(edit state, workout, "{i}", night, max_groups: 2) succeeds
+      booked.add((coach, slot))
+    } else {
+      expect post_workout(edit state, workout, "{i}", night, max_groups: 2) fails error.Error {
+        status: 409,
+        ..,
+      }
+    }
+  }
+}
