@@ -68,7 +68,7 @@ pub fn require_may_be_paid(tx: Tx, member: Member) {
 }
 
 fn is_in_charge_of(tx: Tx, group: Group) -> Bool {
-  tx.role >= manager_role or group.workouts.any(workout => workout.coach == tx.user_id)
+  tx.role >= manager_role or group.has_coach(tx.user_id)
 }
 
 // Once a stretch has started, its pacemaker can't take it back to avoid a bad split. A coach still

@@ -32,12 +32,14 @@ pub fn post_workout(
     fail error.with_field(error.bad_request("must be in the coming year"), "starts_at")
   }
 
+  best = best_group(state, workout, now)
+  is_already_in = best is some((id, _)) and state.group(id).has_coach(workout.coach)
   upcoming = state.groups.all_by(it => it.coach).under(workout.coach).after((workout.coach, now))
-  if upcoming.count() >= max_groups {
+  if not is_already_in and upcoming.count() >= max_groups {
     fail error.conflict("you have workouts in too many upcoming groups", code: "over_quota")
   }
 
-  if best_group(state, workout, now) is some((id, joined)) {
+  if best is some((id, joined)) {
     state.groups.put(id, joined)
     return id
   }

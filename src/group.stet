@@ -92,6 +92,8 @@ pub fn Group.without(self, workout_id: Str) -> Group? {
 
 pub fn Group.has_started(self, now: Moment) -> Bool { @plan.starts_at <= now }
 
+pub fn Group.has_coach(self, id: Str) -> Bool { @workouts.any(workout => workout.coach == id) }
+
 fn Group.has_leaders(self) -> Bool { @lineups.any(lineup => not lineup.stretches.is_empty()) }
 
 pub type Refusal = not_at_relief_points | started | taken | beyond_ability | needs_recovery
