@@ -73,6 +73,7 @@ pub fn Group.joined_by(self, workout: Workout) -> Group? {
 
 // The group as it would be without this workout, or none if nobody would be left.
 pub fn Group.without(self, workout_id: Str) -> Group? {
+  claim (result is none) == every workout in @workouts { workout.id == workout_id }
   claim if result is some(left) {
     left.workouts == @workouts.filter(workout => workout.id != workout_id)
   }
@@ -199,7 +200,8 @@ pub fn Duty.miss(self) -> Miss? {
 // None until a split is reported. Pay is worked out from the split each time and never stored, so
 // a corrected split can't be paid twice.
 pub fn Duty.pay(self) -> Shillings? {
-  claim (result is none) == (@stretch.split is none)
+  claim result
+    == if @stretch.split is some(split) { some(split.pay(@effort, @stretch.fee)) } else { none }
   claim if result is some(pay) { pay <= @stretch.fee }
 
   @stretch.split.map(split => split.pay(@effort, @stretch.fee))
