@@ -3,6 +3,10 @@
 ## Open questions
 SPEC.md is a short brief. These are the readings that the program takes, for the owner to confirm.
 
+- **Does recovery start when a stretch was due to end, or when it did?** Here it goes by the plan's
+  timetable, even after a split is reported. So someone who finishes ten minutes late can be offered
+  a stretch in another group with ten minutes less rest than they need. Counting from the split
+  would close that, but would release more stretches, often for a few seconds.
 - **How similar must workouts be to merge?** Here they need the same place, relief points and
   distances. Each coach says how far the pace, the rests and the start may move. So 5 x 1000 m
   doesn't share with 6 x 1000 m.
@@ -10,11 +14,22 @@ SPEC.md is a short brief. These are the readings that the program takes, for the
   was at least as long and at least as fast. A 30-minute 10 km doesn't earn a 400 m at 2:50 per km.
 - **How far should a bad split lower ability?** Here it caps that distance and longer ones at the
   pace that was run, until a newer run. That's the safe side, but it's harsh on someone who only
-  misjudged an easy pace. A coach can lift it by recording a new result.
+  misjudged an easy pace. It's harsher on a scrap such as a mile's last 9 m, where a split that's
+  0.04 s slow caps every distance and can release their other stretches. A coach can lift it by
+  recording a new result. A drop-out is treated more gently: it leaves any distance open at 1 s per
+  km slower.
 - **Who sets the "required recovery"?** Here each pacemaker does, in seconds per kilometer led.
-  Travel between two places isn't counted.
+  Travel isn't counted, between two places or between two relief points on a road.
 - **Who pays, and how much?** Here the camp's manager sets each pacemaker's rate, and the service
   adds up what they've earned. It moves no money and doesn't divide the bill among athletes.
+- **Who may cancel a pacemaker's work or pay?** Here any of the group's coaches may clear a stretch
+  that has no split, even one that was run, or change a split to a drop-out, with no time limit.
+  Any coach can become one of those before the start, by posting a workout that joins the group.
+- **How are accounts controlled?** Here anyone can join under any free name, and the manager enrolls
+  by name, so they have to ask the person whether the account is theirs. No password can be changed
+  or reset. A new `MANAGER_NAME` adds a manager, but the old one keeps every manager's right, even
+  after `DELETE /people/:id`. A manager whom an early version let enroll as a pacemaker keeps the
+  rate that they set, and can only be removed.
 - **May other pacemakers see who leads what?** Here they may, so they can infer something of
   someone's ability from a claim, or from a stretch that's released after a bad split.
 
@@ -39,8 +54,10 @@ SPEC.md is a short brief. These are the readings that the program takes, for the
   fee is rounded up.
 - When a group's last workout is withdrawn, its stretches go too, unpaid.
 - Offers are alternatives, each as long as it can be. Any part of one between relief points can be
-  claimed, and a stretch can be claimed until it starts, even in a session that's under way.
-- Recovery and "started" go by the plan's timetable, and not by the splits.
+  claimed, unless the result behind it lapses before that part starts. A stretch can be claimed
+  until it starts, even in a session that's under way.
+- "Started" and "ended" go by the plan's timetable and the server's clock, and not by the splits. If
+  the clock is set back, a stretch with no split is upcoming again, and isn't judged afresh.
 - A pacemaker can give up a stretch until it starts. The group's coaches and the manager can clear
   it, unpaid, until its split is reported, which is how a no-show is recorded.
 - A split can be reported once its stretch has started, by any of the group's coaches. The last

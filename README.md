@@ -95,7 +95,7 @@ caller. Most say nothing of a request that panics, which saves nothing.
   change or passing of time breaks it. Nothing checks it as the server runs, and it doesn't cover a
   stretch that becomes upcoming again because the clock is set back.
 - A stretch appears only when its pacemaker claims it, at their rate. Its leg, start, pace and fee
-  never change. Only someone else can report its split, and once they have, it's never removed.
+  never change. They can't report its split themselves, and once it has one, it's never removed.
 - Only the manager enrolls people and sets rates, and never their own. Only a coach records or
   removes a result, and nobody changes role. These are also checked at each change.
 - Every group has its members' distances, and paces, rests and a start within each one's leeway. No
@@ -112,6 +112,8 @@ sends what they return, is only tested.
   leader. With the claimed ones, they add up to each member's distance.
 - Claiming, releasing or reporting a stretch leaves the others alone, except for that pacemaker's
   upcoming ones that a report lists as released.
+- A withdrawal keeps the group's other workouts.
+- Unless you pass `since`, a group with a stretch still to be run is never too old to be listed.
 - One stretch's pay follows the rule above, and is never over its fee.
 - A pacemaker who asks for another's record, results or stretches is refused in words that depend on
   nobody else's data, and finds only themselves in `GET /people`. A group looks the same whatever
@@ -122,12 +124,14 @@ workout.
 
 **Only tested:**
 
-- That a valid request is accepted, and which group a workout joins, at what pace.
-- That no stretch a pacemaker could take is missing from their offers, and that none which still
+- That a valid request is accepted, that a group's members have the same place and relief points,
+  and which group a workout joins, at what pace.
+- That each lap a pacemaker could claim is in one of their offers, and that no stretch which still
   fits is released.
 - The totals of earnings and pending fees, so that each stretch is paid once, and the ability that's
   shown.
-- Which groups a list has, the quotas, and who may use each route, beyond what's above.
+- Which groups a list has, the quotas, and who may use each route, beyond what's above. That
+  includes who may clear another's stretch or report their split.
 - That the other replies, to offers and to writes, tell nothing of another pacemaker's rate, results
   or pay. The board does show who has claimed what, and when a stretch is released, so others can
   infer something of a pacemaker's ability. How long a reply takes isn't compared.
