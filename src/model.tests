@@ -163,14 +163,20 @@ pub fn Model.is_able(self, runner: Int, meters: Int, pace: Int, at: Int) -> Bool
   })
 }
 
-fn Model.can_hold(self, wanted: Led) -> Bool {
+pub fn Model.can_hold(self, wanted: Led) -> Bool {
   @is_able(wanted.runner, wanted.meters(), wanted.pace, wanted.at)
+}
+
+// When it's over, for the purpose of resting before `next`.
+fn Led.end_before(self, next: Led) -> Int {
+  due = @at + @meters() * @pace
+  if @group != next.group and @outcome is some(:took(millis)) { max(due, @at + millis) } else { due }
 }
 
 fn Model.is_rested(self, wanted: Led, others: [Led]) -> Bool {
   others.filter(led => led.runner == wanted.runner).all(led => {
     (first, second) = if led.at < wanted.at { (led, wanted) } else { (wanted, led) }
-    first.at + first.meters() * (first.pace + @runners[wanted.runner].recovery) <= second.at
+    first.end_before(second) + first.meters() * @runners[wanted.runner].recovery <= second.at
   })
 }
 

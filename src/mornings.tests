@@ -192,25 +192,42 @@ fn split_json(outcome: Outcome) -> Text {
   `{"seconds":TIME}`.replace("TIME", "{millis / 1_000}.{(millis % 1_000 / 10).zero_pad(2)}")
 }
 
+// A percent of the target, to the hundredth of a second. 0 is a drop-out.
+fn Led.outcome_at(self, percent: Int) -> Outcome {
+  if percent == 0 { :dropped_out } else { :took(@meters() * @pace * percent / 1_000 * 10) }
+}
+
 fn Camp.report_split(edit self) {
   if @model.led.is_empty() { return }
   at = @draw_stretch()
-  led = @model.led[at]
   percent = @one_of([0, 0, 97, 98, 100, 102, 103, 105, 110])
-  outcome: Outcome = if percent == 0 {
-    :dropped_out
-  } else {
-    :took(led.meters() * led.pace * percent / 1_000 * 10)
-  }
+  @report(at, @model.led[at].outcome_at(percent))
+}
 
+fn Camp.report(edit self, at: Int, outcome: Outcome) {
+  led = @model.led[at]
   reply = @coach_of(led).put("{led.path()}/split", split_json(outcome))
   if led.at > now() {
     expect refusal(reply) == "409 not_started"
   } else {
     @model.led[at].outcome = outcome
     expect some(reply.int_at("stretch.pay")) == @model.led[at].pay()
-    @expect_releases(reply, if percent == 0 { "a drop-out" } else { "a split" })
+    released = released_by(reply)
+    if @model.led.any(other => released.has(other.id) and @model.can_hold(other)) {
+      @expect_releases(reply, "a late finish")
+    } else {
+      @expect_releases(reply, if outcome is :dropped_out { "a drop-out" } else { "a split" })
+    }
   }
+}
+
+// Waits for the next stretch that has no split, and reports anything from fast to very late.
+fn Camp.time_next_stretch(edit self) {
+  at = @model.led.find_where(led => led.outcome is none) else return @take_stretch()
+  wait(Duration.from_ms(max(@model.led[at].at + 1 - now(), 0)))
+  @wait_out_close_deadlines()
+  percent = @one_of([0, 90, 100, 102, 110, 150, 400, 1_000])
+  @report(at, @model.led[at].outcome_at(percent))
 }
 
 fn Camp.set_recovery(edit self) {
@@ -268,9 +285,17 @@ fn Camp.act(edit self) {
       start([])
     }
   }
+}
 
-  if @model.settle_paces() { @reached.add("pace freed") }
-  expect @model.drop_unfit().is_empty()
+// Here every stretch gets a split, so that they bear on each other far more often.
+fn Camp.act_with_a_stopwatch(edit self) {
+  match @rng.below(20) {
+    0..=2 => @post()
+    3..=4 => @race(@rng.below(2), 1_400, 175, now())
+    5..=14 => @take_stretch()
+    15..=18 => @time_next_stretch()
+    else => @report_split()
+  }
 }
 
 data Leader is Json { stretch_id: Text, pacemaker: Text }
@@ -405,7 +430,7 @@ fn Camp.wait_out_close_deadlines(self) {
 }
 
 // Returns the outcomes that it reached.
-fn run_morning(seed: u32, steps: Int) -> Set<Text> {
+fn run_morning(seed: u32, steps: Int, act: fn(edit Camp)) -> Set<Text> {
   var camp = Camp {
     manager: log_in("manager"),
     coaches: coach_names.map(name => coach(name)),
@@ -417,7 +442,9 @@ fn run_morning(seed: u32, steps: Int) -> Set<Text> {
   camp.race(1, 1_000, 175, mark(-288))
   for _ in 0..steps {
     camp.wait_out_close_deadlines()
-    camp.act()
+    act(edit camp)
+    if camp.model.settle_paces() { camp.reached.add("pace freed") }
+    expect camp.model.drop_unfit().is_empty()
     camp.wait_out_close_deadlines()
     camp.compare()
   }
@@ -427,14 +454,14 @@ fn run_morning(seed: u32, steps: Int) -> Set<Text> {
 
 test "the server agrees with a plain model of the rules" (seed: u32) with scenarios {
   set_time_limit(5m)
-  with_server(() => { _ = run_morning(seed, 120) })
+  with_server(() => { _ = run_morning(seed, 120, camp => camp.act()) })
 }
 
 // If a change to the steps fails this, try another seed before you shorten the list.
 test "a long morning reaches every outcome" with scenarios {
   set_time_limit(5m)
   with_server(() => {
-    expect run_morning(7, 400).keys().sorted() == [
+    expect run_morning(7, 400, camp => camp.act()).keys().sorted() == [
       "beyond_ability",
       "given up",
       "joined a led group",
@@ -451,5 +478,22 @@ test "a long morning reaches every outcome" with scenarios {
       "taken",
       "withdrawn",
     ]
+  })
+}
+
+test "the server agrees with the model on what splits lead to" (seed: u32) with scenarios {
+  set_time_limit(5m)
+  with_server(() => {
+    _ = run_morning(seed, 80, camp => camp.act_with_a_stopwatch())
+  })
+}
+
+test "a morning of splits reaches each kind of release" with scenarios {
+  set_time_limit(5m)
+  with_server(() => {
+    reached = run_morning(1, 200, camp => camp.act_with_a_stopwatch())
+    for cause in ["a drop-out", "a late finish", "a split"] {
+      expect reached.has("released by {cause}")
+    }
   })
 }
