@@ -26,7 +26,7 @@ pub fn claim_stretch(
       and (old state).terms(pacemaker_id) is some(terms)
       and stretch.fee == fee_for(terms.rate, effort.meters)
       and is_able(old state, pacemaker_id, effort)
-      and is_rested(old state, pacemaker_id, terms.recovery, effort)
+      and is_rested(old state, pacemaker_id, terms.recovery, result.commitment())
   }
 
   claim if succeeds {
@@ -38,12 +38,15 @@ pub fn claim_stretch(
   claim if succeeds and is_fit(old state, pacemaker_id, now) { is_fit(state, pacemaker_id, now) }
 
   pacemaker = load_pacemaker(state, pacemaker_id, now)
-  if pacemaker.duties.count(duty => duty.starts_at > now) >= max_upcoming_stretches {
+  if pacemaker.commitments.count(held => held.effort.starts_at > now) >= max_upcoming_stretches {
     fail error.conflict("you have too many upcoming stretches", code: "over_quota")
   }
 
   var group = state.group(group_id)
-  duty = group.assign(pacemaker, leg, stretch_id, now) catch reason { fail error_for(reason) }
+  duty = group.assign(group_id, pacemaker, leg, stretch_id, now) catch reason {
+    fail error_for(reason)
+  }
+
   state.groups.put(group_id, group)
   proof stays_able(old state, state, pacemaker_id)
   Booking { group_id, duty }
@@ -108,8 +111,8 @@ pub fn release_unfit(edit state: State, id: Str, now: Moment) -> List<Booking> {
 
   var pacemaker = load_pacemaker(state, id, now), unfit = List<Booking>()
   held = bookings_from(state, id, now - longest_session)
-  pacemaker.duties =
-    held.filter(booking => not booking.is_upcoming(now)).map(booking => booking.duty.effort)
+  pacemaker.commitments =
+    held.filter(booking => not booking.is_upcoming(now)).map(booking => booking.commitment())
   queue = upcoming(held, now)
   for at, booking in queue {
     // Each stretch that has been kept can be held, and leaves the recovery for all that have
@@ -117,7 +120,7 @@ pub fn release_unfit(edit state: State, id: Str, now: Moment) -> List<Booking> {
     invariant every gone in unfit { queue.has(gone) }
     invariant every kept in held {
       if not kept.is_upcoming(now) or (queue[..at].has(kept) and not unfit.has(kept)) {
-        pacemaker.duties.has(kept.duty.effort)
+        pacemaker.commitments.has(kept.commitment())
       }
     }
 
@@ -127,14 +130,14 @@ pub fn release_unfit(edit state: State, id: Str, now: Moment) -> List<Booking> {
           if other != kept
               and (not other.is_upcoming(now)
                 or (queue[..at].has(other) and not unfit.has(other))) {
-            leaves_recovery(other.duty.effort, kept.duty.effort, pacemaker.recovery)
+            leaves_recovery(other.commitment(), kept.commitment(), pacemaker.recovery)
           }
         })
     }
 
     effort = booking.duty.effort
-    if pacemaker.form.can_hold(effort) and pacemaker.is_rested_for(effort) {
-      pacemaker.duties.push(effort)
+    if pacemaker.form.can_hold(effort) and pacemaker.is_rested_for(booking.group_id, effort) {
+      pacemaker.commitments.push(booking.commitment())
     } else {
       unfit.push(booking)
     }

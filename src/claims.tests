@@ -21,7 +21,7 @@ test "a pacemaker may have 1,000 upcoming stretches" {
     workout.wanted.starts_at += 24h * day
     var group = Group(workout)
     for rep in 0..if day < 10 { 100 } else { 0 } {
-      _ = group.assign(runner("kip", 5_000, 180), leg(rep, 0, 100), "{day} {rep}", night)
+      _ = group.assign("{day}", runner("kip", 5_000, 180), leg(rep, 0, 100), "{day} {rep}", night)
     }
 
     state.groups.put("{day}", group)

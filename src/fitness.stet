@@ -2,7 +2,7 @@
 // It looks at every result and every group, with no index and no cut-off date, so keep it apart
 // from the code that loads a pacemaker.
 import ./ability { Miss, Run }
-import ./pacemaker { leaves_recovery, Recovery }
+import ./pacemaker { Commitment, leaves_recovery, Recovery }
 import ./plan { Effort }
 import ./state { Booking, State }
 
@@ -34,9 +34,9 @@ pub spec fn is_able(state: State, id: Str, effort: Effort) -> Bool {
   }
 }
 
-pub spec fn is_rested(state: State, id: Str, recovery: Recovery, effort: Effort) -> Bool {
+pub spec fn is_rested(state: State, id: Str, recovery: Recovery, wanted: Commitment) -> Bool {
   every booking: Booking {
-    if leads(state, id, booking) { leaves_recovery(booking.duty.effort, effort, recovery) }
+    if leads(state, id, booking) { leaves_recovery(booking.commitment(), wanted, recovery) }
   }
 }
 
@@ -46,7 +46,7 @@ pub spec fn fits(state: State, id: Str, booking: Booking) -> Bool {
     and is_able(state, id, booking.duty.effort)
     and every other: Booking {
       if leads(state, id, other) and other != booking {
-        leaves_recovery(other.duty.effort, booking.duty.effort, terms.recovery)
+        leaves_recovery(other.commitment(), booking.commitment(), terms.recovery)
       }
     }
 }

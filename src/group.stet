@@ -100,25 +100,33 @@ fn Group.has_leaders(self) -> Bool { @lineups.any(lineup => not lineup.stretches
 pub type Refusal = not_at_relief_points | started | taken | beyond_ability | needs_recovery
 
 // Why this pacemaker can't have this leg, if they can't. Both offers and claims go by this.
-pub fn Group.refusal(self, pacemaker: Pacemaker, leg: Leg, now: Moment) -> Refusal? {
+// `group_id` is this group's own.
+pub fn Group.refusal(self, group_id: Str, pacemaker: Pacemaker, leg: Leg, now: Moment) -> Refusal? {
   if not @plan.has_leg(leg) { return :not_at_relief_points }
   effort = @plan.effort(leg)
   if effort.starts_at <= now { return :started }
   if not @lineups[leg.rep].has_room(leg.span) { return :taken }
   if not pacemaker.form.can_hold(effort) { return :beyond_ability }
-  if not pacemaker.is_rested_for(effort) { return :needs_recovery }
+  if not pacemaker.is_rested_for(group_id, effort) { return :needs_recovery }
   none
 }
 
 // This is the only way that anyone gets a stretch.
-pub fn Group.assign(edit self, pacemaker: Pacemaker, leg: Leg, id: Str, now: Moment) -> Duty {
+pub fn Group.assign(
+  edit self,
+  group_id: Str,
+  pacemaker: Pacemaker,
+  leg: Leg,
+  id: Str,
+  now: Moment,
+) -> Duty {
   claim @plan == old @plan and @workouts == old @workouts
-  claim succeeds == ((old self).refusal(pacemaker, leg, now) is none)
+  claim succeeds == ((old self).refusal(group_id, pacemaker, leg, now) is none)
   claim if fails { self == old self }
   claim if succeeds {
     @plan.has_leg(leg)
       and pacemaker.form.can_hold(@plan.effort(leg))
-      and pacemaker.is_rested_for(@plan.effort(leg))
+      and pacemaker.is_rested_for(group_id, @plan.effort(leg))
   }
 
   // What's added is the leg that was judged, for the pacemaker who was judged, at their rate.
@@ -135,7 +143,7 @@ pub fn Group.assign(edit self, pacemaker: Pacemaker, leg: Leg, id: Str, now: Mom
     }
   }
 
-  if @refusal(pacemaker, leg, now) is some(reason) { fail reason }
+  if @refusal(group_id, pacemaker, leg, now) is some(reason) { fail reason }
   fee = fee_for(pacemaker.rate, leg.span.meters())
   stretch = Stretch { id, pacemaker: pacemaker.id, span: leg.span, fee }
   @lineups[leg.rep].add(stretch)

@@ -2,7 +2,7 @@
 import ./ability { Form, Miss, recent, Run }
 import ./fitness { has_miss, has_result, has_run, is_able, is_rested, leads }
 import ./group { Group }
-import ./pacemaker { Pacemaker }
+import ./pacemaker { Commitment, Pacemaker }
 import ./plan { Effort, Leg, longest_session, starts_within_the_session }
 import ./state { Booking, State, Terms }
 
@@ -109,9 +109,10 @@ pub fn load_pacemaker(state: State, id: Str, now: Moment) -> Pacemaker {
   }
 
   claim if succeeds {
-    every effort: Effort {
-      if effort.starts_at >= now {
-        result.is_rested_for(effort) == is_rested(state, id, result.recovery, effort)
+    every wanted: Commitment {
+      if wanted.effort.starts_at >= now and wanted.split is none {
+        result.is_rested_for(wanted.group_id, wanted.effort)
+          == is_rested(state, id, result.recovery, wanted)
       }
     }
   }
@@ -138,6 +139,6 @@ pub fn load_pacemaker(state: State, id: Str, now: Moment) -> Pacemaker {
     if has_miss(state, id, miss) and miss.at >= now - recent { form.misses.has(miss) }
   }
 
-  duties = held.map(booking => booking.duty.effort)
-  Pacemaker { id, rate: terms.rate, form, recovery: terms.recovery, duties }
+  commitments = held.map(booking => booking.commitment())
+  Pacemaker { id, rate: terms.rate, form, recovery: terms.recovery, commitments }
 }

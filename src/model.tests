@@ -170,7 +170,11 @@ pub fn Model.can_hold(self, wanted: Led) -> Bool {
 // When it's over, for the purpose of resting before `next`.
 fn Led.end_before(self, next: Led) -> Int {
   due = @at + @meters() * @pace
-  if @group != next.group and @outcome is some(:took(millis)) { max(due, @at + millis) } else { due }
+  if @group != next.group and @outcome is some(:took(millis)) {
+    max(due, @at + millis)
+  } else {
+    due
+  }
 }
 
 fn Model.is_rested(self, wanted: Led, others: [Led]) -> Bool {

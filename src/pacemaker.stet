@@ -1,44 +1,57 @@
 // All that decides whether one pacemaker may take on an effort.
 import ./ability { Form }
 import ./plan { Effort }
-import ./split { Rate }
+import ./split { Rate, Split }
 
 // Seconds of rest for each kilometer led. It's never 0, or stretches could be chained into one
 // that's beyond the pacemaker's ability.
 pub type Recovery = Int where 30 <= it <= 3_600
 
-// `duties` are the efforts that they've already claimed, in any group and in any order.
+// All that a stretch has to do with its pacemaker's recovery.
+pub data Commitment { group_id: Text, effort: Effort, split: Split? = none }
+
+// `commitments` are the stretches that they've already claimed, in any group and in any order.
 pub data Pacemaker {
   id: Text,
   rate: Rate,
   form: Form,
   recovery: Recovery,
-  duties: List<Effort> = [],
+  commitments: List<Commitment> = [],
 }
 
-// Whether the effort leaves their recovery whole, both after earlier duties and before later ones.
-pub fn Pacemaker.is_rested_for(self, effort: Effort) -> Bool {
-  claim result == every duty in @duties { leaves_recovery(duty, effort, @recovery) }
+// Whether an effort in this group leaves their recovery whole, both after their earlier stretches
+// and before their later ones.
+pub fn Pacemaker.is_rested_for(self, group_id: Str, effort: Effort) -> Bool {
+  spec wanted = Commitment { group_id, effort }
+  claim result == every held in @commitments { leaves_recovery(held, wanted, @recovery) }
 
   // Nobody is asked to lead two stretches at once, or to run straight from one into another.
   claim if result {
-    every duty in @duties {
-      micros_between(duty, effort) > 0 or micros_between(effort, duty) > 0
+    every held in @commitments {
+      micros_between(held, wanted) > 0 or micros_between(wanted, held) > 0
     }
   }
 
-  @duties.all(duty => @recovers_between(duty, effort) or @recovers_between(effort, duty))
+  @commitments.all(held => {
+    @recovers_between(held.effort, effort) or @recovers_between(effort, held.effort)
+  })
 }
 
-// Whether the recovery from one of these efforts is over before the other starts.
-pub spec fn leaves_recovery(a: Effort, b: Effort, recovery: Recovery) -> Bool {
-  micros_between(a, b) >= 1_000 * a.meters * recovery
-    or micros_between(b, a) >= 1_000 * b.meters * recovery
+// Whether the recovery from one of these stretches is over before the other starts.
+pub spec fn leaves_recovery(a: Commitment, b: Commitment, recovery: Recovery) -> Bool {
+  micros_between(a, b) >= 1_000 * a.effort.meters * recovery
+    or micros_between(b, a) >= 1_000 * b.effort.meters * recovery
 }
 
-// The time from the end of one effort to the start of another.
-spec fn micros_between(first: Effort, second: Effort) -> Int {
-  second.starts_at.micros() - (first.starts_at.micros() + 1_000 * first.meters * first.pace)
+// The time from the end of one stretch to the start of another.
+spec fn micros_between(first: Commitment, second: Commitment) -> Int {
+  since_start = second.effort.starts_at.micros() - first.effort.starts_at.micros()
+  by_timetable = since_start - 1_000 * first.effort.meters * first.effort.pace
+  if first.split is some(:timed(millis)) and first.group_id != second.group_id {
+    min(by_timetable, since_start - 1_000 * millis)
+  } else {
+    by_timetable
+  }
 }
 
 fn Pacemaker.recovers_between(self, first: Effort, second: Effort) -> Bool {

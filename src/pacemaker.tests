@@ -2,8 +2,14 @@ import ./samples { morning }
 
 // He leads a kilometer from `morning` for 180 s, and then needs 120 s.
 fn kip() -> Pacemaker {
-  duty = Effort { starts_at: morning, meters: 1_000, pace: 180 }
-  Pacemaker { id: "kip", rate: 100, form: Form {}, recovery: 120, duties: [duty] }
+  effort = Effort { starts_at: morning, meters: 1_000, pace: 180 }
+  Pacemaker {
+    id: "kip",
+    rate: 100,
+    form: Form {},
+    recovery: 120,
+    commitments: [Commitment { group_id: "first", effort }],
+  }
 }
 
 // 400 m takes 60 s, and then 48 s of recovery.
@@ -12,11 +18,11 @@ fn lap(after: Duration) -> Effort {
 }
 
 test "an effort waits for the recovery from an earlier duty" {
-  expect kip().is_rested_for(lap(300s))
-  expect not kip().is_rested_for(lap(each(0s, 60s, 180s, 300s - 1ms)))
+  expect kip().is_rested_for(each("first", "second"), lap(300s))
+  expect not kip().is_rested_for(each("first", "second"), lap(each(0s, 60s, 180s, 300s - 1ms)))
 }
 
 test "an effort leaves its own recovery before a later duty" {
-  expect kip().is_rested_for(lap(-108s))
-  expect not kip().is_rested_for(lap(each(-107s, -60s, -1s)))
+  expect kip().is_rested_for(each("first", "second"), lap(-108s))
+  expect not kip().is_rested_for(each("first", "second"), lap(each(-107s, -60s, -1s)))
 }

@@ -8,7 +8,7 @@ import ./fairness { keeps_reported, only_claims_and_reports }
 import ./fitness { is_fit, stays_fit }
 import ./group { Duty, Group }
 import ./lineup { Stretch }
-import ./pacemaker { Recovery }
+import ./pacemaker { Commitment, Recovery }
 import ./split { Rate }
 import ./workout { Workout }
 
@@ -86,6 +86,13 @@ pub fn Booking.is_upcoming(self, now: Moment) -> Bool {
   claim result == not (@duty.effort.starts_at <= now or @duty.stretch.split is not none)
 
   @duty.effort.starts_at > now and @duty.stretch.split is none
+}
+
+pub fn Booking.commitment(self) -> Commitment {
+  claim result.group_id == @group_id and result.effort == @duty.effort
+  claim result.split == @duty.stretch.split
+
+  Commitment { group_id: @group_id, effort: @duty.effort, split: @duty.stretch.split }
 }
 
 pub spec fn State.has_booking(self, booking: Booking) -> Bool {

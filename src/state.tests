@@ -60,7 +60,7 @@ test "only a coach records or removes a result" {
 
 fn give_kip_a_lap(edit state: State) {
   var group = state.group("group")
-  _ = group.assign(runner("kip", 5_000, 180), leg(1, 0, 400), "lap", morning)
+  _ = group.assign("group", runner("kip", 5_000, 180), leg(1, 0, 400), "lap", morning)
   state.groups.put("group", group)
 }
 

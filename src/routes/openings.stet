@@ -61,7 +61,7 @@ fn list_offers(caller: SignedIn<Text>, request: Request, wanted: Wanted) -> List
     groups = state.groups.all_by(it => it.start).from(wanted.earliest_start(now))
     listing(groups.page(wanted.cursor, wanted.limit, (id, group) => {
       if not wanted.includes(group.plan, now) { return none }
-      openings(id, group.plan, offers(group, pacemaker, now), pacemaker.rate)
+      openings(id, group.plan, offers(id, group, pacemaker, now), pacemaker.rate)
     }))
   })
 }
