@@ -3,10 +3,6 @@
 ## Open questions
 SPEC.md is a short brief. These are the readings that the program takes, for the owner to confirm.
 
-- **Does recovery start when a stretch was due to end, or when it did?** Here it goes by the plan's
-  timetable, even after a split is reported. So someone who finishes ten minutes late can be offered
-  a stretch in another group with ten minutes less rest than they need. Counting from the split
-  would close that, but would release more stretches, often for a few seconds.
 - **How similar must workouts be to merge?** Here they need the same place, relief points and
   distances. Each coach says how far the pace, the rests and the start may move. So 5 x 1000 m
   doesn't share with 6 x 1000 m.
@@ -36,7 +32,8 @@ SPEC.md is a short brief. These are the readings that the program takes, for the
 ## What must always hold
 1. My athlete is never put in a group whose pace is outside the range that I allowed.
 2. I'm never offered, or given, a stretch that my recent results don't show I can hold.
-3. I'm never offered, or given, a stretch that cuts into my recovery, before it or after it.
+3. I'm never offered, or given, a stretch that cuts into my recovery, before it or after it, also
+   when my split shows that I finished late in another group.
 4. Claimed and uncovered stretches add up to the workout's distance, to the meter, and no meter has
    two leaders.
 5. I'm paid once for a stretch, never above the fee that I claimed it for, and a reported stretch
@@ -56,12 +53,16 @@ SPEC.md is a short brief. These are the readings that the program takes, for the
 - Offers are alternatives, each as long as it can be. Any part of one between relief points can be
   claimed, unless the result behind it lapses before that part starts. A stretch can be claimed
   until it starts, even in a session that's under way.
-- "Started" and "ended" go by the plan's timetable and the server's clock, and not by the splits. If
-  the clock is set back, a stretch with no split is upcoming again, and isn't judged afresh.
+- Except for recovery, "started" and "ended" go by the plan's timetable and the server's clock, and
+  not by the splits. If the clock is set back, a stretch with no split is upcoming again, and isn't
+  judged afresh.
 - A pacemaker can give up a stretch until it starts. The group's coaches and the manager can clear
   it, unpaid, until its split is reported, which is how a no-show is recorded.
 - A split can be reported once its stretch has started, by any of the group's coaches. The last
-  report stands. Correcting one doesn't give back the stretches that it released.
+  report stands. Correcting one moves the end that recovery counts from, but doesn't give back the
+  stretches that it released.
+- Splits that an earlier version saved count by today's rules, but an upgrade releases nothing. A
+  stretch that no longer fits goes at its pacemaker's next split, removed result or new recovery.
 - Of two stretches that a longer recovery puts too close, the earlier stays. Nobody is notified of a
   release: it shows in the reply, in the pacemaker's stretches and in the coach's uncovered list.
 - A result or a split outside 80 to 2,400 s per km is refused as a slip. A result can't be in the

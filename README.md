@@ -77,9 +77,11 @@ header.
   long and as fast. After a slow split, older runs no longer count for that distance or more, at any
   pace faster than was run. After a drop-out, that goes for the target pace and faster.
 - **Recovery.** After a stretch, a pacemaker rests for 180 s for each kilometer led, or for what they
-  set, from 30 to 3,600. That holds across groups.
-- **Changes.** If ability falls or recovery grows, the upcoming stretches that no longer fit are
-  uncovered, and the reply lists them as `released`.
+  set, from 30 to 3,600. That holds across groups. If their own split shows that they finished late,
+  whatever its verdict, the rest before a stretch in another group counts from then. Within one group
+  the timetable stands, as it does after a fast split, a drop-out or no split.
+- **Changes.** If ability falls, recovery grows or a split shows a late finish, the upcoming
+  stretches that no longer fit are uncovered, and the reply lists them as `released`.
 - **Pay.** The fee is the rate times the distance, fixed at the claim. A split within 2% of the target
   earns it all, one that's faster or slower earns half, and a drop-out earns nothing.
 

@@ -33,8 +33,17 @@ pub fn Pacemaker.is_rested_for(self, group_id: Str, effort: Effort) -> Bool {
   }
 
   @commitments.all(held => {
-    @recovers_between(held.effort, effort) or @recovers_between(effort, held.effort)
+    @recovers_between(held.effort, effort, held.delay_before(group_id))
+      or @recovers_between(effort, held.effort)
   })
+}
+
+// How late this stretch ended, as it bears on one in that group. Its own group was held up alike,
+// so there the timetable stands. A fast split buys no time.
+fn Commitment.delay_before(self, group_id: Str) -> Duration {
+  some(:timed(millis)) = @split else return 0s
+  delay = Duration.from_ms(millis) - @effort.duration()
+  if delay > 0s and @group_id != group_id { delay } else { 0s }
 }
 
 // Whether the recovery from one of these stretches is over before the other starts.
@@ -54,7 +63,7 @@ spec fn micros_between(first: Commitment, second: Commitment) -> Int {
   }
 }
 
-fn Pacemaker.recovers_between(self, first: Effort, second: Effort) -> Bool {
+fn Pacemaker.recovers_between(self, first: Effort, second: Effort, delay: Duration = 0s) -> Bool {
   second.starts_at - first.starts_at
-    >= first.duration() + Duration.from_ms(first.meters * @recovery)
+    >= first.duration() + delay + Duration.from_ms(first.meters * @recovery)
 }
