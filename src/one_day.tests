@@ -3,7 +3,7 @@ import json { Json }
 import time
 import server/scenarios { Reply, TestClient, wait }
 import ./plan { Rep }
-import ./scenes { claim_leg, coach, pacemaker, record_race, refusal, report, with_server }
+import ./scenes { claim_leg, coach, id_of, pacemaker, record_race, refusal, report, with_server }
 
 with scenarios
 
@@ -85,11 +85,72 @@ fn own_group_keeps_its_timetable(ann: TestClient, tum: TestClient) {
   expect ann.get(group).int_at("claimed_meters") == 2_000
 }
 
+data Ability is Json { meters: Int, pace: Int }
+
+// Their paces at 200, 400, 1,000, 2,000, 5,000 and 10,000 m.
+fn ability(runner: TestClient) -> List<Int> {
+  json.decode<List<Ability>>(runner.get("/pacemakers/{id_of(runner)}").json_at("ability"))
+    .map(best => best.pace)
+}
+
+const easy_5_km = Rep { meters: 5_000, pace: 240 }
+
+fn misjudged_jog_spares_a_far_faster_run(ann: TestClient) {
+  ron = raced("ron", ann, 10_000, 1_710)
+  jog = lead(ron, session(ann, "jog", at("09:00:00"), [easy_5_km]), 5_000)
+  hard = session(ann, "hard", at("09:00:00") + 24h, [Rep { meters: 5_000, pace: 180 }])
+  tomorrow = lead(ron, hard, 5_000)
+  wait_until("09:30:00")
+  for seconds in [1_230, 1_320] {
+    expect outcome(report(ann, jog, seconds)) == ("too_slow", 250, [])
+    expect ability(ron) == List.filled(6, 171)
+  }
+
+  expect outcome(report(ann, jog, 1_321)) == ("too_slow", 250, [tomorrow])
+  expect ability(ron) == [171, 171, 171, 171, 265, 265]
+}
+
+fn far_faster_is_compared_exactly(ann: TestClient) {
+  (eli, sam) = (raced("eli", ann, 10_000, 2_100), raced("sam", ann, 10_000, 2_101))
+  jogs = [
+    lead(eli, session(ann, "eli's", at("10:00:00"), [easy_5_km]), 5_000),
+    lead(sam, session(ann, "sam's", at("10:00:00"), [easy_5_km]), 5_000),
+  ]
+
+  expect ability(eli)[5] == 210 and ability(sam)[5] == 211
+  wait_until("10:30:00")
+  for jog in jogs {
+    expect outcome(report(ann, jog, 1_230)) == ("too_slow", 250, [])
+  }
+
+  expect ability(eli)[5] == 210 and ability(sam)[5] == 246
+}
+
+fn stopwatch_error_counts_against_nothing(ann: TestClient, tum: TestClient) {
+  mile = session(ann, "mile", at("11:00:00"), [Rep { meters: 1_609, pace: 180 }])
+  scrap = lead(tum, mile, to: 1_609, from: 1_600)
+  wait_until("11:10:00")
+  for body in [`{"seconds":1.7}`, `{"seconds":5}`] {
+    expect ann.put("{scrap}/split", body).text_at("stretch.verdict") == "too_slow"
+    expect ability(tum) == List.filled(6, 171)
+  }
+
+  short = lead(tum, session(ann, "short", at("12:00:00"), [Rep { meters: 200, pace: 180 }]), 200)
+  wait_until("12:01:00")
+  expect report(ann, short, 37).text_at("stretch.verdict") == "too_slow"
+  expect ability(tum) == List.filled(6, 171)
+  expect ann.put("{short}/split", `{"seconds":37.01}`).status() == 200
+  expect ability(tum) == List.filled(6, 186)
+}
+
 test "a day at the camp goes as the owner's cases say" {
   with_server(() => {
     ann = coach("ann")
     (kip, tum) = (raced("kip", ann, 21_000, 3_990), raced("tum", ann, 10_000, 1_710))
     late_finish_moves_recovery(ann, kip)
     own_group_keeps_its_timetable(ann, tum)
+    misjudged_jog_spares_a_far_faster_run(ann)
+    far_faster_is_compared_exactly(ann)
+    stopwatch_error_counts_against_nothing(ann, tum)
   })
 }
