@@ -136,9 +136,17 @@ pub fn Model.leader_at(self, group: Str, rep: Int, meter: Int) -> Led? {
   @led.first_where(led => led.group == group and led.rep == rep and led.from <= meter < led.to)
 }
 
-fn Led.rules_out(self, meters: Int, pace: Int) -> Bool {
+// Whether taking this long casts doubt on an older run.
+fn Led.casts_doubt_on(self, run: Timed, millis: Int) -> Bool {
+  target = @meters() * @pace
+  over = millis - target
+  if over * 50 <= target or over <= 1_000 or @meters() < 100 { return false }
+  over * 10 > target or run.millis + 30 * run.meters > @pace * run.meters
+}
+
+fn Led.rules_out(self, run: Timed, meters: Int, pace: Int) -> Bool {
   @meters() <= meters and match @outcome {
-    some(:took(millis)) => millis * 100 > @meters() * @pace * 102 and millis > @meters() * pace
+    some(:took(millis)) => @casts_doubt_on(run, millis) and millis > @meters() * pace
     some(:dropped_out) => pace <= @pace
     none => false
   }
@@ -158,7 +166,7 @@ pub fn Model.is_able(self, runner: Int, meters: Int, pace: Int, at: Int) -> Bool
       and run.meters >= meters
       and run.millis <= run.meters * pace
       and not @led.any(
-        led => led.runner == runner and led.at >= run.at and led.rules_out(meters, pace)
+        led => led.runner == runner and led.at >= run.at and led.rules_out(run, meters, pace)
       )
   })
 }

@@ -226,8 +226,12 @@ fn Camp.time_next_stretch(edit self) {
   at = @model.led.find_where(led => led.outcome is none) else return @take_stretch()
   wait(Duration.from_ms(max(@model.led[at].at + 1 - now(), 0)))
   @wait_out_close_deadlines()
-  percent = @one_of([0, 90, 100, 102, 110, 150, 400, 1_000])
-  @report(at, @model.led[at].outcome_at(percent))
+  led = @model.led[at]
+  if @rng.below(5) == 0 {
+    @report(at, :took(led.meters() * led.pace / 10 * 10 + @one_of([1_000, 1_010])))
+  } else {
+    @report(at, led.outcome_at(@one_of([0, 90, 102, 103, 110, 111, 150, 400, 1_000])))
+  }
 }
 
 fn Camp.set_recovery(edit self) {
@@ -287,11 +291,12 @@ fn Camp.act(edit self) {
   }
 }
 
-// Here every stretch gets a split, so that they bear on each other far more often.
+// Here every stretch gets a split, so that they bear on each other far more often. Many races are
+// about 30 s per km faster than the workouts.
 fn Camp.act_with_a_stopwatch(edit self) {
   match @rng.below(20) {
     0..=2 => @post()
-    3..=4 => @race(@rng.below(2), 1_400, 175, now())
+    3..=4 => @race(@rng.below(2), 1_400, @one_of([145, 150, 155, 175]), now())
     5..=14 => @take_stretch()
     15..=18 => @time_next_stretch()
     else => @report_split()
