@@ -35,7 +35,7 @@ pub fn Form.can_hold(self, effort: Effort) -> Bool {
       and run.millis <= run.meters * effort.pace
       and 0s <= effort.starts_at - run.at <= 90 * 24h
       and every miss in @misses {
-        if miss.meters <= effort.meters and miss.pace >= effort.pace { miss.at < run.at }
+        if miss.meters <= effort.meters and miss.pace >= effort.pace { not miss.overrules(run) }
       }
   }
 
@@ -60,3 +60,6 @@ pub fn Run.vouches_for(self, effort: Effort) -> Bool {
 pub fn Miss.counts_against(self, effort: Effort) -> Bool {
   @meters <= effort.meters and @pace >= effort.pace
 }
+
+// Whether the run no longer vouches for the efforts that this miss counts against.
+pub fn Miss.overrules(self, run: Run) -> Bool { run.at <= @at }

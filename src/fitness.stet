@@ -29,7 +29,7 @@ pub spec fn has_miss(state: State, id: Str, miss: Miss) -> Bool {
 pub spec fn is_able(state: State, id: Str, effort: Effort) -> Bool {
   any run: Run {
     has_run(state, id, run) and run.vouches_for(effort) and every miss: Miss {
-      if has_miss(state, id, miss) and miss.counts_against(effort) { miss.at < run.at }
+      if has_miss(state, id, miss) and miss.counts_against(effort) { not miss.overrules(run) }
     }
   }
 }

@@ -62,19 +62,41 @@ pub fn Split.run(self, effort: Effort) -> Run? {
 
 // What this split holds against them.
 pub fn Split.miss(self, effort: Effort) -> Miss? {
+  claim (result is not none) == @falls_short(effort)
+
   // A drop-out counts against its pace, and a slow split against any that's faster than was run.
-  claim if result is some(miss) { miss.at == effort.starts_at }
-  claim every wanted: Effort {
-    (result is some(miss) and miss.counts_against(wanted))
-      == (wanted.meters >= effort.meters and match self {
-        :dropped_out => wanted.pace <= effort.pace
-        :timed(millis) =>
-          100 * millis > 102 * effort.meters * effort.pace and wanted.pace * effort.meters < millis
-      })
+  claim if result is some(miss) {
+    miss.at == effort.starts_at and every wanted: Effort {
+      miss.counts_against(wanted)
+        == (wanted.meters >= effort.meters and match self {
+          :dropped_out => wanted.pace <= effort.pace
+          :timed(millis) => wanted.pace * effort.meters < millis
+        })
+    }
+  }
+
+  claim if result is some(miss) {
+    every run: Run {
+      miss.overrules(run) == (run.at <= effort.starts_at and not @is_excused_by(run, effort))
+    }
   }
 
   Effort { starts_at: at, meters, pace } = effort
   :timed(millis) = self else return Miss { at, meters, pace }
   if @verdict(effort) is not :too_slow { return none }
   Miss { at, meters, pace: min(millis.ceil_div(meters) - 1, slowest_pace) }
+}
+
+// A drop-out, or a slow split that's more than a thumb on the stopwatch could explain.
+pub spec fn Split.falls_short(self, effort: Effort) -> Bool {
+  :timed(millis) = self else return true
+  target = effort.meters * effort.pace
+  100 * millis > 102 * target and millis > target + 1_000 and effort.meters >= 100
+}
+
+// Whether, for someone who has done this run, the split was only a misjudged jog.
+pub spec fn Split.is_excused_by(self, run: Run, effort: Effort) -> Bool {
+  self is :timed(millis)
+    and 100 * millis <= 110 * effort.meters * effort.pace
+    and run.millis <= run.meters * (effort.pace - 30)
 }
