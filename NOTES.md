@@ -8,12 +8,6 @@ SPEC.md is a short brief. These are the readings that the program takes, for the
   doesn't share with 6 x 1000 m.
 - **What is "recorded ability"?** Here it's never extrapolated: a stretch takes a recent run that
   was at least as long and at least as fast. A 30-minute 10 km doesn't earn a 400 m at 2:50 per km.
-- **How far should a bad split lower ability?** Here it caps that distance and longer ones at the
-  pace that was run, until a newer run. That's the safe side, but it's harsh on someone who only
-  misjudged an easy pace. It's harsher on a scrap such as a mile's last 9 m, where a split that's
-  0.04 s slow caps every distance and can release their other stretches. A coach can lift it by
-  recording a new result. A drop-out is treated more gently: it leaves any distance open at 1 s per
-  km slower.
 - **Who sets the "required recovery"?** Here each pacemaker does, in seconds per kilometer led.
   Travel isn't counted, between two places or between two relief points on a road.
 - **Who pays, and how much?** Here the camp's manager sets each pacemaker's rate, and the service
@@ -31,7 +25,8 @@ SPEC.md is a short brief. These are the readings that the program takes, for the
 
 ## What must always hold
 1. My athlete is never put in a group whose pace is outside the range that I allowed.
-2. I'm never offered, or given, a stretch that my recent results don't show I can hold.
+2. I'm never offered, or given, a stretch that my recent results don't show I can hold. A split
+   that shows I really fell short keeps me from the same again.
 3. I'm never offered, or given, a stretch that cuts into my recovery, before it or after it, also
    when my split shows that I finished late in another group.
 4. Claimed and uncovered stretches add up to the workout's distance, to the meter, and no meter has
@@ -63,6 +58,9 @@ SPEC.md is a short brief. These are the readings that the program takes, for the
   stretches that it released.
 - Splits that an earlier version saved count by today's rules, but an upgrade releases nothing. A
   stretch that no longer fits goes at its pacemaker's next split, removed result or new recovery.
+- A coach can lift what a slow split or a drop-out holds against someone, by recording a newer
+  result. A drop-out leaves any distance open at 1 s per km slower. A result from the very moment
+  that a stretch starts counts as older than its split.
 - Of two stretches that a longer recovery puts too close, the earlier stays. Nobody is notified of a
   release: it shows in the reply, in the pacemaker's stretches and in the coach's uncovered list.
 - A result or a split outside 80 to 2,400 s per km is refused as a slip. A result can't be in the

@@ -76,6 +76,9 @@ header.
 - **Ability.** A stretch takes a result or a split from the 90 days before it that was at least as
   long and as fast. After a slow split, older runs no longer count for that distance or more, at any
   pace faster than was run. After a drop-out, that goes for the target pace and faster.
+- **Trifles.** A slow split counts against nothing if it's at most 1 s over its target, or if its
+  stretch is under 100 m. One that's at most 10% over doesn't count against a run that was at least
+  30 s per km faster than the target pace. Its verdict and pay are the same, and it's still a run.
 - **Recovery.** After a stretch, a pacemaker rests for 180 s for each kilometer led, or for what they
   set, from 30 to 3,600. That holds across groups. If their own split shows that they finished late,
   whatever its verdict, the rest before a stretch in another group counts from then. Within one group

@@ -22,13 +22,17 @@ pub fn believable_run(at: Moment, meters: Meters, millis: Int) -> Run? {
   Run { at, meters, millis }
 }
 
-// They set out to lead this distance, and couldn't hold this pace.
-pub data Miss { at: Moment, meters: Meters, pace: Pace }
+// It can be faster than any target.
+pub type SparedPace = Int where 0 <= it <= slowest_pace
+
+// They set out to lead this distance, and couldn't hold this pace. If there's a `spared_pace`, that
+// says nothing against a run which was as fast or faster.
+pub data Miss { at: Moment, meters: Meters, pace: Pace, spared_pace: SparedPace? = none }
 
 pub data Form { runs: List<Run> = [], misses: List<Miss> = [] }
 
 // Ability is never extrapolated. It takes a recent run that was as long and as fast as the effort,
-// with no miss since then at anything as easy.
+// and that no miss at anything as easy overrules.
 pub fn Form.can_hold(self, effort: Effort) -> Bool {
   claim result == any run in @runs {
     run.meters >= effort.meters
@@ -39,10 +43,18 @@ pub fn Form.can_hold(self, effort: Effort) -> Bool {
       }
   }
 
-  last_miss = @misses.filter(miss => miss.counts_against(effort)).max_by(miss => miss.at)?.at
-  @runs.any(
-    run => run.vouches_for(effort) and (if last_miss is some(at) { at < run.at } else { true })
-  )
+  // The latest miss that overrules one run mostly overrules the others too. Trying those first
+  // leaves at most one search of the misses for each spared pace, and not one for each run.
+  var found = List<Miss>()
+  for run in @runs {
+    invariant every miss in found { @misses.has(miss) and miss.counts_against(effort) }
+
+    if not run.vouches_for(effort) or found.any(miss => miss.overrules(run)) { continue }
+    against = @misses.filter(miss => miss.counts_against(effort) and miss.overrules(run))
+    found.push(against.max_by(miss => miss.at) else return true)
+  }
+
+  false
 }
 
 // The fastest pace that they can hold over this distance.
@@ -62,4 +74,6 @@ pub fn Miss.counts_against(self, effort: Effort) -> Bool {
 }
 
 // Whether the run no longer vouches for the efforts that this miss counts against.
-pub fn Miss.overrules(self, run: Run) -> Bool { run.at <= @at }
+pub fn Miss.overrules(self, run: Run) -> Bool {
+  run.at <= @at and not (@spared_pace is some(pace) and run.millis <= run.meters * pace)
+}

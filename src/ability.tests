@@ -33,6 +33,15 @@ test "a miss rules out anything as hard, until a later run" {
   expect Form { runs: [race(1h), race(48h)], misses: [miss] }.can_hold(effort(1_000, 185))
 }
 
+test "a run that one miss spares is still overruled by another, in any order" {
+  jog = Miss { at: morning - 24h, meters: 1_000, pace: 215, spared_pace: 180 }
+  collapse = Miss { at: morning - each(36h, 12h), meters: 1_000, pace: 250 }
+  runs: List<Run> = [Run { ..race(30h), millis: 1_000_000 }, race(48h)]
+  expect Form { runs, misses: [jog] }.can_hold(effort(1_000, 210))
+  misses: List<Miss> = each([jog, collapse], [collapse, jog])
+  expect not Form { runs, misses }.can_hold(effort(1_000, 210))
+}
+
 test "a time with a misplaced point isn't believed" {
   expect believable_run(morning, 1_000, 180_000) is not none
   expect believable_run(morning, 1_000, each(-1, 0, 18_000, 18_000_000, Int.max_value())) is none

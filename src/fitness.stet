@@ -110,14 +110,17 @@ pub proof fn stays_fit_over_time(state: State, id: Str, now: Moment, later: Mome
   claim is_fit(state, id, later)
 }
 
-// Whoever fell short isn't given the same again on the strength of what they ran before.
+// Whoever really fell short isn't given the same again on the strength of what they ran before.
 pub proof fn falling_short_counts(state: State, id: Str, booking: Booking, later: Moment) {
   require leads(state, id, booking)
   require booking.duty.stretch.split is some(split)
-    and split.verdict(booking.duty.effort) is :too_slow | :dropped_out
-  require every run: Run {
-    if has_run(state, id, run) { run.at <= booking.duty.effort.starts_at }
-  }
+    and split.falls_short(booking.duty.effort)
+    and every run: Run {
+      if has_run(state, id, run) and run.meters >= booking.duty.effort.meters {
+        run.at <= booking.duty.effort.starts_at
+          and not split.is_excused_by(run, booking.duty.effort)
+      }
+    }
 
   claim not is_able(state, id, Effort { ..booking.duty.effort, starts_at: later })
 

@@ -13,6 +13,14 @@ pub table Verdict | percent_paid: Int {
 
 const tolerance_percent = 2
 
+// A slow split that's this little over, or on a stretch shorter than this, may be the stopwatch's.
+const stopwatch_error_millis = 1_000
+const shortest_telling_meters = 100
+
+// A slow split that's this little over is a misjudged jog, to someone who has run this much faster.
+const misjudged_percent = 10
+const jog_margin = 30  // seconds per kilometer
+
 // Too fast is a fault too, since it spoils the athletes' workout.
 pub fn Split.verdict(self, effort: Effort) -> Verdict {
   :timed(millis) = self else return :dropped_out
@@ -84,7 +92,17 @@ pub fn Split.miss(self, effort: Effort) -> Miss? {
   Effort { starts_at: at, meters, pace } = effort
   :timed(millis) = self else return Miss { at, meters, pace }
   if @verdict(effort) is not :too_slow { return none }
-  Miss { at, meters, pace: min(millis.ceil_div(meters) - 1, slowest_pace) }
+
+  target = meters * pace
+  if millis - target <= stopwatch_error_millis or meters < shortest_telling_meters { return none }
+
+  is_near = (millis - target) * 100 <= target * misjudged_percent
+  Miss {
+    at,
+    meters,
+    pace: min(millis.ceil_div(meters) - 1, slowest_pace),
+    spared_pace: if is_near { pace - jog_margin } else { none },
+  }
 }
 
 // A drop-out, or a slow split that's more than a thumb on the stopwatch could explain.

@@ -39,3 +39,18 @@ test "dropping out rules out that pace at that distance" {
   expect not can_hold_after(:dropped_out, 1_000, 180)
   expect can_hold_after(:dropped_out, 1_000, 181) and can_hold_after(:dropped_out, 800, 180)
 }
+
+test "a slow split counts against nothing within 1 s, or under 100 m, though a drop-out does" {
+  (short, shorter) = (Effort { ..kilometer, meters: 100 }, Effort { ..kilometer, meters: 99 })
+  expect Split.timed(19_000).miss(short) is none and Split.timed(19_010).miss(short) is not none
+  expect Split.timed(200_000).miss(shorter) is none
+  expect Split.dropped_out.miss(shorter) is not none
+}
+
+test "a split within 10% spares a run that was 30 s per km faster, and a drop-out doesn't" {
+  fast = Run { at: morning - each(24h, 0s), meters: 5_000, millis: 750_000 }
+  expect Split.timed(198_000).miss(kilometer)?.overrules(fast) == false
+  expect Split.timed(198_000).miss(kilometer)?.overrules(Run { ..fast, millis: 750_010 }) == true
+  expect Split.timed(198_010).miss(kilometer)?.overrules(fast) == true
+  expect Split.dropped_out.miss(kilometer)?.overrules(fast) == true
+}
