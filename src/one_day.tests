@@ -3,7 +3,9 @@ import json { Json }
 import time
 import server/scenarios { Reply, TestClient, wait }
 import ./plan { Rep }
-import ./scenes { claim_leg, coach, id_of, pacemaker, record_race, refusal, report, with_server }
+import ./scenes {
+  claim_leg, coach, id_of, log_in, pacemaker, record_race, refusal, report, restart_as, with_server,
+}
 
 with scenarios
 
@@ -143,6 +145,22 @@ fn stopwatch_error_counts_against_nothing(ann: TestClient, tum: TestClient) {
   expect ability(tum) == List.filled(6, 186)
 }
 
+// What they get when they set Kip's rate, and when they read his pay.
+fn statuses(client: TestClient, kip: TestClient) -> (Int, Int) {
+  enrolled = client.post("/people", `{"name":"kip","role":"pacemaker","shillings_per_km":1}`)
+  (enrolled.status(), client.get("/pacemakers/{id_of(kip)}").status())
+}
+
+fn replaced_manager_loses_the_keys(kip: TestClient) {
+  old_token = log_in("manager")
+  for name in ["grace", "manager", ""] {
+    restart_as(name)
+    expect statuses(old_token, kip) == (403, 403)
+    expect statuses(log_in("manager"), kip) == (403, 403)
+    expect statuses(log_in("grace"), kip) == (200, 200)
+  }
+}
+
 test "a day at the camp goes as the owner's cases say" {
   with_server(() => {
     ann = coach("ann")
@@ -152,5 +170,6 @@ test "a day at the camp goes as the owner's cases say" {
     misjudged_jog_spares_a_far_faster_run(ann)
     far_faster_is_compared_exactly(ann)
     stopwatch_error_counts_against_nothing(ann, tum)
+    replaced_manager_loses_the_keys(kip)
   })
 }

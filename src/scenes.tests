@@ -1,12 +1,17 @@
 // Helpers for the tests that run the real server on a simulated network, disk and clock.
 import json
-import server/scenarios { Reply, TestClient, anonymous, as_user }
+import server/scenarios { Reply, TestClient, anonymous, as_user, start }
 import ./main
 
 // The server starts on Monday 2027-03-01, just after 09:00 UTC.
 pub fn with_server(scene: fn()) {
   settings: List<Text> = ["MANAGER_NAME=manager", "MANAGER_PASSWORD=manager password"]
   scenarios.run(main.main, settings: settings, scene)
+}
+
+// Restarts the server with this MANAGER_NAME, where "" is none.
+pub fn restart_as(name: Str) {
+  start(["MANAGER_NAME={name}", "MANAGER_PASSWORD={name} password"])
 }
 
 fn send_password(path: Str, name: Str) -> TestClient {
