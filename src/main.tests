@@ -5,7 +5,7 @@ import server/request_search
 import server/scenarios { Reply, TestClient, wait }
 import ./scenes {
   claim_leg, coach, fit_pacemaker, group_at, id_of, join, lead_rep, log_in, pacemaker, post_at,
-  record_race, report, with_server, workout_json,
+  record_race, report, restart_as, with_server, with_server_as, workout_json,
 }
 
 with scenarios
@@ -39,6 +39,13 @@ test "whatever fails, a slow split and the release that it causes are saved toge
     reply = simulate(() => report(ann, first, 190))
     pay = (ann.get(path).int_at("earned"), ann.get(path).int_at("pending"))
     expect pay == (50, 0) or (pay == (0, 200) and reply.end is not :status(200))
+  })
+}
+
+fn with_replaced_manager(scene: fn()) {
+  with_server_as("former", () => {
+    restart_as("manager")
+    scene()
   })
 }
 
@@ -77,6 +84,7 @@ fn set_up(name: Str) -> Customer {
       (runner, "PUT /groups/*"),
       (spare, "/* except /join /login /logout /healthz /me"),
       (join("{name}-stranger"), "/* except /join /login /logout /healthz"),
+      (log_in("former"), "/* except /join /login /logout /healthz"),
     ],
   }
 }
@@ -85,10 +93,10 @@ fn set_up(name: Str) -> Customer {
 // what one coach or pacemaker may do to another.
 test "each route refuses the roles that it isn't for" {
   set_time_limit(5m)
-  access_test.run(with_server, set_up, [:shared("/*")])
+  access_test.run(with_replaced_manager, set_up, [:shared("/*")])
 }
 
 test "no sequence of requests breaks a rule, panics or gets a 500" (seed: request_search.Seed) {
   set_time_limit(5m)
-  request_search.run(with_server, seed, set_up)
+  request_search.run(with_replaced_manager, seed, set_up)
 }

@@ -4,14 +4,19 @@ import server/scenarios { Reply, TestClient, anonymous, as_user, start }
 import ./main
 
 // The server starts on Monday 2027-03-01, just after 09:00 UTC.
-pub fn with_server(scene: fn()) {
-  settings: List<Text> = ["MANAGER_NAME=manager", "MANAGER_PASSWORD=manager password"]
-  scenarios.run(main.main, settings: settings, scene)
+pub fn with_server(scene: fn()) { with_server_as("manager", scene) }
+
+fn manager_settings(name: Str) -> List<Text> {
+  ["MANAGER_NAME={name}", "MANAGER_PASSWORD={name} password"]
+}
+
+pub fn with_server_as(name: Str, scene: fn()) {
+  scenarios.run(main.main, settings: manager_settings(name), scene)
 }
 
 // Restarts the server with this MANAGER_NAME, where "" is none.
 pub fn restart_as(name: Str) {
-  start(["MANAGER_NAME={name}", "MANAGER_PASSWORD={name} password"])
+  start(manager_settings(name))
 }
 
 fn send_password(path: Str, name: Str) -> TestClient {
