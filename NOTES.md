@@ -17,9 +17,8 @@ SPEC.md is a short brief. These are the readings that the program takes, for the
   Any coach can become one of those before the start, by posting a workout that joins the group.
 - **How are accounts controlled?** Here anyone can join under any free name, and the manager enrolls
   by name, so they have to ask the person whether the account is theirs. No password can be changed
-  or reset. A new `MANAGER_NAME` adds a manager, but the old one keeps every manager's right, even
-  after `DELETE /people/:id`. A manager whom an early version let enroll as a pacemaker keeps the
-  rate that they set, and can only be removed.
+  or reset. A manager whom an early version let enroll as a pacemaker keeps the rate that they set,
+  and can only be removed.
 - **May other pacemakers see who leads what?** Here they may, so they can infer something of
   someone's ability from a claim, or from a stretch that's released after a bad split.
 
@@ -36,6 +35,7 @@ SPEC.md is a short brief. These are the readings that the program takes, for the
 6. Nobody vouches for themselves: a pacemaker can't record their own results or splits, or set
    their own rate.
 7. Other pacemakers aren't told my rate, my results, my splits or my pay.
+8. Once a manager is replaced, they can do and see nothing as manager.
 
 ## Other rules
 - A group keeps the start, the rests and the spelling of the place from its first workout, even if

@@ -10,7 +10,12 @@ Coaches report splits, which update each pacemaker's ability and pay, and see wh
     MANAGER_NAME=manager MANAGER_PASSWORD='a long password' tmp/main
 
 It listens on 127.0.0.1:8080 and saves to data/. `HOST`, `PORT` and `DATA` change those, and `HOSTS`
-lists the names that it answers to. The two `MANAGER_` settings make the manager's account once.
+lists the names that it answers to.
+
+The two `MANAGER_` settings make the manager's account, if nobody has that name. To replace the
+manager, start with a new name. Every earlier manager is then an ordinary account for good, also on
+the tokens that they hold: a coach if they're enrolled as one, and otherwise not enrolled. What they
+did before stands. A start with no name, or with one that's taken, changes nothing.
 
 In another shell, with curl, python3 and GNU date:
 

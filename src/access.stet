@@ -4,7 +4,7 @@
 // equal.
 import error
 import server/http { SignedIn }
-import server/members { Member }
+import server/members { Member, NewMember }
 import server/saved_state { Tx }
 import ./group { Duty, Group }
 import ./state { State }
@@ -13,6 +13,10 @@ import ./state { State }
 pub const manager_role = 1
 
 fn is_manager(caller: SignedIn<Text>) -> Bool { caller.role >= manager_role }
+
+pub fn is_replaced_by(member: Member, successor: NewMember) -> Bool {
+  member.role >= manager_role and member.id != successor.id
+}
 
 // Everyone in the camp may read the board.
 pub fn require_camp_member(state: State, caller: SignedIn<Text>) {

@@ -10,6 +10,7 @@ import server/http
 import server/members
 import server/saved_state
 import ./access
+import ./manager
 import ./routes/accounts
 import ./routes/openings
 import ./routes/pacemakers
@@ -47,7 +48,7 @@ fn main() {
   // Check the settings first, since opening the data may upgrade it, and that can't be undone.
   http_config.validate(host)
   with saved_state.Store = database.open() {
-    members.add_admin_from_env("MANAGER_NAME", "MANAGER_PASSWORD", database, access.manager_role)
+    manager.appoint_from_env()
     cores.each(config.core_count(port), _ => {
       http.serve(
         host,

@@ -45,7 +45,7 @@ test "after any starts, the last account that one made is the only manager" (sta
     var coaches = Set<Text>()
     for Start { name: at, enrolls_manager_as_coach } in starts {
       (last, last_client) = managers[managers.size - 1]
-      if enrolls_manager_as_coach and not last.has('@') {
+      if enrolls_manager_as_coach {
         enrollment = `{"name":"NAME","role":"coach"}`.replace("NAME", last)
         expect last_client.post("/people", enrollment).status() == 200
         coaches.add(last)

@@ -15,9 +15,7 @@ pub fn with_server_as(name: Str, scene: fn()) {
 }
 
 // Restarts the server with this MANAGER_NAME, where "" is none.
-pub fn restart_as(name: Str) {
-  start(manager_settings(name))
-}
+pub fn restart_as(name: Str) { start(manager_settings(name)) }
 
 fn send_password(path: Str, name: Str) -> TestClient {
   as_user(name).with_login(anonymous().post(path, "name={name}&password={name}+password", :form))
