@@ -67,7 +67,8 @@ SPEC.md is a short brief. These are the readings that the program takes, for the
   future.
 - Nobody changes role. The manager may be a coach too, but not a pacemaker. A pacemaker who is
   removed loses their upcoming stretches and keeps their earnings. A removed coach's workouts stay.
-  Enrolling someone again brings them back.
+  Enrolling someone again brings them back. A replaced manager who was enrolled as a pacemaker is
+  removed in the same way.
 - A workout starts within 366 days, and has up to 100 reps and 100 km, at 90 to 1,200 s per km, with
   rests of up to an hour and relief points at least 100 m apart. Leeway is at most 120 s per km and
   120 minutes.

@@ -37,7 +37,7 @@ pub fn require_may_see_pacemaker(state: State, caller: SignedIn<Text>, id: Str) 
   }
 }
 
-// This only repeats a Staff route's own check, where the proof of `State.rules` can see it.
+// This only repeats what the library ensures, where the proof of `State.rules` can see it.
 pub fn require_manager(tx: Tx) {
   if tx.role < manager_role { fail error.forbidden("only the manager may do that") }
 }

@@ -149,7 +149,16 @@ pub fn release_unfit(edit state: State, id: Str, now: Moment) -> List<Booking> {
   unfit
 }
 
-pub fn release_upcoming(edit state: State, id: Str, now: Moment) -> List<Booking> {
+// Returns the stretches that they lose by leaving.
+pub fn remove_from_camp(edit state: State, id: Str, now: Moment) -> List<Booking> {
+  if not state.people.update(id, person => { person.has_left = true }) {
+    fail error.not_found("there's no such person")
+  }
+
+  release_upcoming(edit state, id, now)
+}
+
+fn release_upcoming(edit state: State, id: Str, now: Moment) -> List<Booking> {
   claim if succeeds { lacks_only(state, old state, result) }
   claim if succeeds {
     every booking: Booking {

@@ -2,6 +2,8 @@
 import server/members
 import server/saved_state { Draft }
 import ./access { manager_role }
+import ./claims
+import ./fitness { is_no_worse_off }
 import ./state { database }
 
 // If MANAGER_NAME is a new name, this makes its account, and in the same change makes every earlier
@@ -12,10 +14,19 @@ pub fn appoint_from_env() {
     "MANAGER_PASSWORD",
     database,
     manager_role,
-    (Draft { tx, .. }, successor) => {
+    (Draft { state, tx }, successor) => {
+      access.require_manager(tx)
+      spec before = state
       for member in tx.members.list().items {
+        invariant every id: Text { is_no_worse_off(before, state, id) }
+
         if not access.is_replaced_by(member, successor) { continue }
         members.set_role(edit tx, member.id, 0, members.allowed_by_app(), database)
+
+        // An early version let the manager enroll as a pacemaker, at a rate of their own choosing.
+        if state.role(member.id) is some(:pacemaker(_)) {
+          _ = claims.remove_from_camp(edit state, member.id, tx.now)
+        }
       }
     },
   )

@@ -1,7 +1,10 @@
-import server/scenarios { TestClient, wait }
+import server/scenarios { kill, run_command, TestClient, wait }
+import ./main
 import ./scenes {
-  coach, fit_pacemaker, id_of, lead_rep, log_in, post_at, report, restart_as, with_server,
+  coach, fit_pacemaker, group_at, id_of, lead_rep, log_in, manager_settings, post_at, record_race,
+  refusal, report, restart_as, with_server,
 }
+import ./state { Person, Terms }
 
 with scenarios
 
@@ -90,5 +93,52 @@ test "whatever fails in a start, the camp has one manager" {
     simulate(() => restart_as("grace"))
     restart_as("grace")
     expect camp.rights(old_token) == no_rights and camp.rights(log_in("grace")) == manager_rights
+  })
+}
+
+// Saves what early versions could: two managers, of whom the first is a pacemaker too.
+fn early_build() {
+  with saved_state.Store = database.open() {
+    members.add_admin_from_env_with(
+      "MANAGER_NAME",
+      "MANAGER_PASSWORD",
+      database,
+      manager_role,
+      (Draft { state, tx }, _) => {
+        first = tx.members.by_name("manager") else panic("the first start made them")
+        state.people.put(first.id, Person {
+          name: "manager",
+          role: :pacemaker(Terms { rate: 9_000 }),
+        })
+      },
+    )
+  }
+}
+
+fn either_build() -> u8 {
+  if Env.get("MANAGER_NAME") != "second" { return main.main() }
+  early_build() catch _ { return 1 }
+  0
+}
+
+test "every manager of an early version is replaced, and one who paced leaves the camp" {
+  scenarios.run(either_build, settings: manager_settings("manager"), () => {
+    kill()
+    expect run_command("MANAGER_NAME=second 'MANAGER_PASSWORD=second password'").exit_code == 0
+    restart_as("")
+    (ann, first) = (coach("ann"), log_in("manager"))
+    _ = record_race(ann, first, 5_000, 900)
+    group = group_at(ann, 180)
+    (led, _) = (lead_rep(first, group, 1), lead_rep(first, group, 3))
+    wait(18h + 34m)
+    expect report(log_in("second"), led, 180).status() == 200
+
+    restart_as("grace")
+    for replaced in [first, log_in("second")] {
+      expect refusal(replaced.get("/groups")) == "403 not_enrolled"
+    }
+
+    expect ann.get(group).int_at("claimed_meters") == 1_000
+    expect ann.get("/pacemakers/{id_of(first)}").int_at("earned") == 9_000
   })
 }

@@ -6,7 +6,7 @@ import ./main
 // The server starts on Monday 2027-03-01, just after 09:00 UTC.
 pub fn with_server(scene: fn()) { with_server_as("manager", scene) }
 
-fn manager_settings(name: Str) -> List<Text> {
+pub fn manager_settings(name: Str) -> List<Text> {
   ["MANAGER_NAME={name}", "MANAGER_PASSWORD={name} password"]
 }
 

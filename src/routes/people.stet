@@ -119,12 +119,8 @@ fn Enrollment.rate(self) -> Rate {
 fn dismiss(manager: Staff<Text>, request: Request, id: Str) -> Response {
   database.write(request, manager, (state, tx) => {
     access.require_manager(tx)
-    if not state.people.update(id, person => { person.has_left = true }) {
-      fail error.not_found("there's no such person")
-    }
-
+    released = stretch_views(claims.remove_from_camp(edit state, id, tx.now))
     tx.withhold_stored_responses(id)
-    released = stretch_views(claims.release_upcoming(edit state, id, tx.now))
     http.json_of(200, Released { released })
   })
 }
