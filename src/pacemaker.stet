@@ -1,5 +1,5 @@
 // All that decides whether one pacemaker may take on an effort.
-import ./ability { Form }
+import ./ability { Form, Millis }
 import ./plan { Effort }
 import ./split { Rate, Split }
 
@@ -33,17 +33,17 @@ pub fn Pacemaker.is_rested_for(self, group_id: Str, effort: Effort) -> Bool {
   }
 
   @commitments.all(held => {
-    @recovers_between(held.effort, effort, held.delay_before(group_id))
-      or @recovers_between(effort, held.effort)
+    @recovers_between(held.effort, held.millis_before(group_id), effort)
+      or @recovers_between(effort, effort.meters * effort.pace, held.effort)
   })
 }
 
-// How late this stretch ended, as it bears on one in that group. Its own group was held up alike,
+// How long this stretch took, as it bears on one in that group. Its own group was held up alike,
 // so there the timetable stands. A fast split buys no time.
-fn Commitment.delay_before(self, group_id: Str) -> Duration {
-  some(:timed(millis)) = @split else return 0s
-  delay = Duration.from_ms(millis) - @effort.duration()
-  if delay > 0s and @group_id != group_id { delay } else { 0s }
+fn Commitment.millis_before(self, group_id: Str) -> Millis {
+  target = @effort.meters * @effort.pace
+  some(:timed(millis)) = @split else return target
+  if millis > target and @group_id != group_id { millis } else { target }
 }
 
 // Whether the recovery from one of these stretches is over before the other starts.
@@ -63,7 +63,6 @@ spec fn micros_between(first: Commitment, second: Commitment) -> Int {
   }
 }
 
-fn Pacemaker.recovers_between(self, first: Effort, second: Effort, delay: Duration = 0s) -> Bool {
-  second.starts_at - first.starts_at
-    >= first.duration() + delay + Duration.from_ms(first.meters * @recovery)
+fn Pacemaker.recovers_between(self, first: Effort, took: Millis, second: Effort) -> Bool {
+  second.starts_at - first.starts_at >= Duration.from_ms(took + first.meters * @recovery)
 }

@@ -1,4 +1,3 @@
-import ./ability { Millis }
 import ./samples { morning }
 
 // He leads a kilometer from `morning` for 180 s, and then needs 120 s.
