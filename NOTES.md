@@ -1,26 +1,9 @@
 # Notes
 
 ## Open questions
-SPEC.md is a short brief. These are the readings that the program takes, for the owner to confirm.
-
-- **How similar must workouts be to merge?** Here they need the same place, relief points and
-  distances. Each coach says how far the pace, the rests and the start may move. So 5 x 1000 m
-  doesn't share with 6 x 1000 m.
-- **What is "recorded ability"?** Here it's never extrapolated: a stretch takes a recent run that
-  was at least as long and at least as fast. A 30-minute 10 km doesn't earn a 400 m at 2:50 per km.
-- **Who sets the "required recovery"?** Here each pacemaker does, in seconds per kilometer led.
-  Travel isn't counted, between two places or between two relief points on a road.
-- **Who pays, and how much?** Here the camp's manager sets each pacemaker's rate, and the service
-  adds up what they've earned. It moves no money and doesn't divide the bill among athletes.
-- **Who may cancel a pacemaker's work or pay?** Here any of the group's coaches may clear a stretch
-  that has no split, even one that was run, or change a split to a drop-out, with no time limit.
-  Any coach can become one of those before the start, by posting a workout that joins the group.
-- **How are accounts controlled?** Here anyone can join under any free name, and the manager enrolls
-  by name, so they have to ask the person whether the account is theirs. No password can be changed
-  or reset. A manager whom an early version let enroll as a pacemaker keeps the rate that they set,
-  and can only be removed.
-- **May other pacemakers see who leads what?** Here they may, so they can infer something of
-  someone's ability from a claim, or from a stretch that's released after a bad split.
+- **Should an upgrade take the rights of a manager who was replaced under an earlier version?** Here
+  it doesn't, since a start that makes no account changes nothing. So a camp that already has two
+  managers keeps both, until it's started once with a `MANAGER_NAME` that it has never had.
 
 ## What must always hold
 1. My athlete is never put in a group whose pace is outside the range that I allowed.
@@ -38,6 +21,8 @@ SPEC.md is a short brief. These are the readings that the program takes, for the
 8. Once a manager is replaced, they can do and see nothing as manager.
 
 ## Other rules
+- Workouts merge only if their distances are all the same, so 5 x 1000 m doesn't share with
+  6 x 1000 m.
 - A group keeps the start, the rests and the spelling of the place from its first workout, even if
   that one is withdrawn. A place's capitals don't matter, and nor does the rest after the last rep.
 - A workout joins the group whose paces are nearest its own. A tie goes to the earlier start, then
@@ -45,6 +30,13 @@ SPEC.md is a short brief. These are the readings that the program takes, for the
 - A mean pace is rounded to the slower second. A fee is rounded to the nearest shilling, and half a
   fee is rounded up.
 - When a group's last workout is withdrawn, its stretches go too, unpaid.
+- Ability is never extrapolated. A 30-minute 10 km doesn't earn a 400 m at 2:50 per km.
+- Each pacemaker sets their own recovery. Travel isn't counted, between two places or between two
+  relief points on a road.
+- The manager sets each pacemaker's rate, and the service adds up what they've earned. It moves no
+  money and doesn't divide the bill among athletes.
+- Pacemakers may see who leads what, so they can infer something of someone's ability from a claim,
+  or from a stretch that's released after a bad split.
 - Offers are alternatives, each as long as it can be. Any part of one between relief points can be
   claimed, unless the result behind it lapses before that part starts. A stretch can be claimed
   until it starts, even in a session that's under way.
@@ -53,6 +45,9 @@ SPEC.md is a short brief. These are the readings that the program takes, for the
   judged afresh.
 - A pacemaker can give up a stretch until it starts. The group's coaches and the manager can clear
   it, unpaid, until its split is reported, which is how a no-show is recorded.
+- Any of a group's coaches may clear a stretch that has no split, even one that was run, or change a
+  split to a drop-out, with no time limit. Any coach can become one of those before the start, by
+  posting a workout that joins the group.
 - A split can be reported once its stretch has started, by any of the group's coaches. The last
   report stands. Correcting one moves the end that recovery counts from, but doesn't give back the
   stretches that it released.
@@ -65,10 +60,13 @@ SPEC.md is a short brief. These are the readings that the program takes, for the
   release: it shows in the reply, in the pacemaker's stretches and in the coach's uncovered list.
 - A result or a split outside 80 to 2,400 s per km is refused as a slip. A result can't be in the
   future.
+- Anyone can join under any free name, and the manager enrolls by name, so they have to ask the
+  person whether the account is theirs. No password can be changed or reset.
 - Nobody changes role. The manager may be a coach too, but not a pacemaker. A pacemaker who is
   removed loses their upcoming stretches and keeps their earnings. A removed coach's workouts stay.
-  Enrolling someone again brings them back. A replaced manager who was enrolled as a pacemaker is
-  removed in the same way.
+  Enrolling someone again brings them back.
+- A manager whom an early version let enroll as a pacemaker keeps the rate that they set, and can
+  only be removed. Replacing them as manager removes them too.
 - A workout starts within 366 days, and has up to 100 reps and 100 km, at 90 to 1,200 s per km, with
   rests of up to an hour and relief points at least 100 m apart. Leeway is at most 120 s per km and
   120 minutes.

@@ -93,6 +93,13 @@ header.
 - **Pay.** The fee is the rate times the distance, fixed at the claim. A split within 2% of the target
   earns it all, one that's faster or slower earns half, and a drop-out earns nothing.
 
+## Limits
+
+- Recovery counts neither travel nor a delay by another pacemaker.
+- A group's coaches are trusted with its stretches and splits. They can clear a stretch that has no
+  split, or change a split, at any time, and any coach can join a group before it starts.
+- Passwords can't be changed.
+
 ## What's proved, and what isn't
 
 The proofs take the store's word for how it saves and finds rows, and trust sign-in to name the
@@ -101,9 +108,10 @@ caller. Most say nothing of a request that panics, which saves nothing.
 **Proved of every route that saves,** including any that's added later:
 
 - Each upcoming stretch is one that its pacemaker's saved results and splits show they can hold, and
-  leaves their recovery whole on both sides, over all groups. A new camp starts that way, and no
-  change or passing of time breaks it. Nothing checks it as the server runs, and it doesn't cover a
-  stretch that becomes upcoming again because the clock is set back.
+  leaves their recovery whole on both sides, over all groups, counting from a late finish in another
+  group. A new camp starts that way, and no change or passing of time breaks it. Nothing checks it
+  as the server runs. It doesn't cover a pacemaker who still holds a stretch that only an earlier
+  version's rules allowed, or one that becomes upcoming again because the clock is set back.
 - A stretch appears only when its pacemaker claims it, at their rate. Its leg, start, pace and fee
   never change. They can't report its split themselves, and once it has one, it's never removed.
 - Only the manager enrolls people and sets rates, and never their own. Only a coach records or
@@ -117,7 +125,8 @@ sends what they return, is only tested.
 - A pacemaker is loaded so that they're judged just as all of the saved data would judge them, and
   they're offered nothing that they can't hold or aren't rested for.
 - A stretch's start, length and pace follow the plan's timetable, and a split counts for and against
-  ability as the rule above says.
+  ability as the rules above say. So after a drop-out, or a slow split that's no trifle, older runs
+  don't get a pacemaker the same again.
 - The meters shown as uncovered, in a group and in `GET /uncovered`, are exactly those with no
   leader. With the claimed ones, they add up to each member's distance.
 - Claiming, releasing or reporting a stretch leaves the others alone, except for that pacemaker's
@@ -140,6 +149,7 @@ workout.
   fits is released.
 - The totals of earnings and pending fees, so that each stretch is paid once, and the ability that's
   shown.
+- That a replaced manager loses their rights.
 - Which groups a list has, the quotas, and who may use each route, beyond what's above. That
   includes who may clear another's stretch or report their split.
 - That the other replies, to offers and to writes, tell nothing of another pacemaker's rate, results
