@@ -86,8 +86,8 @@ header.
   30 s per km faster than the target pace. Its verdict and pay are the same, and it's still a run.
 - **Recovery.** After a stretch, a pacemaker rests for 180 s for each kilometer led, or for what they
   set, from 30 to 3,600. That holds across groups. If their own split shows that they finished late,
-  whatever its verdict, the rest before a stretch in another group counts from then. Within one group
-  the timetable stands, as it does after a fast split, a drop-out or no split.
+  whatever its verdict, the rest before a stretch in another group counts from then. Within one
+  group the timetable stands, as it does after a fast split, a drop-out or no split.
 - **Changes.** If ability falls, recovery grows or a split shows a late finish, the upcoming
   stretches that no longer fit are uncovered, and the reply lists them as `released`.
 - **Pay.** The fee is the rate times the distance, fixed at the claim. A split within 2% of the target
@@ -111,7 +111,7 @@ caller. Most say nothing of a request that panics, which saves nothing.
   leaves their recovery whole on both sides, over all groups, counting from a late finish in another
   group. A new camp starts that way, and no change or passing of time breaks it. Nothing checks it
   as the server runs. It doesn't cover a pacemaker who still holds a stretch that only an earlier
-  version's rules allowed, or one that becomes upcoming again because the clock is set back.
+  version's rules allowed, or a stretch that's upcoming again because the clock is set back.
 - A stretch appears only when its pacemaker claims it, at their rate. Its leg, start, pace and fee
   never change. They can't report its split themselves, and once it has one, it's never removed.
 - Only the manager enrolls people and sets rates, and never their own. Only a coach records or
