@@ -1,9 +1,7 @@
 # Notes
 
 ## Open questions
-- **Should an upgrade take the rights of a manager who was replaced under an earlier version?** Here
-  it doesn't, since a start that makes no account changes nothing. So a camp that already has two
-  managers keeps both, until it's started once with a `MANAGER_NAME` that it has never had.
+None.
 
 ## What must always hold
 1. My athlete is never put in a group whose pace is outside the range that I allowed.
@@ -65,6 +63,7 @@
 - Nobody changes role. The manager may be a coach too, but not a pacemaker. A pacemaker who is
   removed loses their upcoming stretches and keeps their earnings. A removed coach's workouts stay.
   Enrolling someone again brings them back.
+- An upgrade takes nobody's rights, even those of a manager who was replaced under an earlier version.
 - A manager whom an early version let enroll as a pacemaker keeps the rate that they set, and can
   only be removed. Replacing them as manager removes them too.
 - A workout starts within 366 days, and has up to 100 reps and 100 km, at 90 to 1,200 s per km, with

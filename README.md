@@ -17,6 +17,9 @@ manager, start with a new name. Every earlier manager is then an ordinary accoun
 the tokens that they hold: a coach if they're enrolled as one, and otherwise not enrolled. What they
 did before stands. A start with no name, or with one that's taken, changes nothing.
 
+An upgrade takes nobody's rights. If an earlier version left your camp with two managers, start once
+with a `MANAGER_NAME` that the camp has never had, and both lose theirs to the new account.
+
 In another shell, with curl, python3 and GNU date:
 
 ```sh
