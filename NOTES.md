@@ -4,30 +4,44 @@
 None.
 
 ## What must always hold
-1. My athlete is never put in a group whose pace is outside the range that I allowed.
+1. Every pace and rest that my athlete runs is within the leeway that I allowed.
 2. I'm never offered, or given, a stretch that my recent results don't show I can hold. A split
    that shows I really fell short keeps me from the same again.
 3. I'm never offered, or given, a stretch that cuts into my recovery, before it or after it, also
    when my split shows that I finished late in another group.
-4. Claimed and uncovered stretches add up to the workout's distance, to the meter, and no meter has
-   two leaders.
+4. My athlete's claimed and uncovered meters add up to exactly the distance that I posted, and no
+   meter has two leaders.
 5. I'm paid once for a stretch, never above the fee that I claimed it for, and a reported stretch
    never drops out of my pay.
 6. Nobody vouches for themselves: a pacemaker can't record their own results or splits, or set
    their own rate.
 7. Other pacemakers aren't told my rate, my results, my splits or my pay.
 8. Once a manager is replaced, they can do and see nothing as manager.
+9. Nobody is offered, or left holding, a meter that no athlete runs.
+10. Someone joining or leaving never changes the start, distance, pace or fee of a stretch that I
+    still hold.
 
 ## Other rules
-- Workouts merge only if their distances are all the same, so 5 x 1000 m doesn't share with
-  6 x 1000 m.
-- A group keeps the start, the rests and the spelling of the place from its first workout, even if
-  that one is withdrawn. A place's capitals don't matter, and nor does the rest after the last rep.
-- A workout joins the group whose paces are nearest its own. A tie goes to the earlier start, then
-  the older group. Groups never merge with each other, and nobody joins one that has started.
+- One workout is a *start* of another if both have the same distances up to its finish, and that's
+  one of the other's relief points, which include each rep's end. A workout can join a group if
+  either is a start of the other, and a group always has the distances of its longest workout.
+- A rep's pace is settled among the workouts that run some of it, and a rest has to suit only those
+  that run the rep after it. While anyone has a stretch, the paces are fixed: a newcomer has to allow
+  those that it would run, and the reps that it adds take its own targets.
+- A group keeps the start and the spelling of the place from its first workout, and the rest before
+  each rep from the workout that added that rep, even if they're withdrawn. A place's capitals don't
+  matter, and nor does the rest after the last rep.
+- A workout joins the group with which it would run the most meters in company. A tie goes to the
+  nearest paces over the reps that they'd share, then the earlier start, then the older group.
+  Groups never merge with each other, and nobody joins one that has started.
 - A mean pace is rounded to the slower second. A fee is rounded to the nearest shilling, and half a
   fee is rounded up.
-- When a group's last workout is withdrawn, its stretches go too, unpaid.
+- Withdrawing a group's longest workout shrinks it to the longest that's left. Each stretch that goes
+  past the new finish is removed whole and unpaid, and if none is left, the paces are settled afresh.
+  When the last workout is withdrawn, the group and its stretches go too. A withdrawal that would
+  remove a stretch with a split, which takes a clock that's set back, gets 409 `reported`.
+- A stretch that goes past an athlete's finish counts for them as far as that finish. A coach's
+  uncovered list stops at the finish of their longest workout in each group.
 - Ability is never extrapolated. A 30-minute 10 km doesn't earn a 400 m at 2:50 per km.
 - Each pacemaker sets their own recovery. Travel isn't counted, between two places or between two
   relief points on a road.
@@ -41,12 +55,13 @@ None.
 - Except for recovery, "started" and "ended" go by the plan's timetable and the server's clock, and
   not by the splits. If the clock is set back, a stretch with no split is upcoming again, and isn't
   judged afresh.
-- A pacemaker can give up a stretch until it starts. The group's coaches and the manager can clear
-  it, unpaid, until its split is reported, which is how a no-show is recorded.
-- Any of a group's coaches may clear a stretch that has no split, even one that was run, or change a
-  split to a drop-out, with no time limit. Any coach can become one of those before the start, by
-  posting a workout that joins the group.
-- A split can be reported once its stretch has started, by any of the group's coaches. The last
+- A stretch's coaches are those with a workout in its group that runs some of it.
+- A pacemaker can give up a stretch until it starts. Its coaches and the manager can clear it,
+  unpaid, until its split is reported, which is how a no-show is recorded.
+- Any of a stretch's coaches may clear it if it has no split, even if it was run, or change its split
+  to a drop-out, with no time limit. Any coach can become one of those before the start, by posting
+  a workout that joins the group.
+- A split can be reported once its stretch has started, by its coaches or the manager. The last
   report stands. Correcting one moves the end that recovery counts from, but doesn't give back the
   stretches that it released.
 - Splits that an earlier version saved count by today's rules, but an upgrade releases nothing. A
