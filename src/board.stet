@@ -75,22 +75,26 @@ spec fn is_join(state: State, workout: Workout, id: Str, joined: Group) -> Bool 
     and every duty: Duty { joined.has_duty(duty) == group.has_duty(duty) }
 }
 
-// A group goes with its last workout.
+// A group shrinks to its longest workout that's left, and goes with its last.
 pub fn withdraw_workout(edit state: State, group_id: Str, workout_id: Str, now: Moment) {
   group = state.group(group_id)
   if group.has_started(now) {
     fail error.conflict("its group has started", code: "started")
   }
 
-  match group.without(workout_id) {
-    some(left) => state.groups.put(group_id, left)
-    none => {
-      // That can only be so if the clock has been set back.
-      if group.duties().any(duty => duty.stretch.split is not none) {
-        fail error.conflict("a split has been reported", code: "reported")
-      }
+  left = group.without(workout_id)
 
-      state.groups.remove(group_id)
-    }
+  // There can only be a split by now if the clock has been set back.
+  loses_a_split = group.duties().any(duty => {
+    duty.stretch.split is not none and not (left is some(kept) and duty.is_within(kept.plan))
+  })
+
+  if loses_a_split {
+    fail error.conflict("a split has been reported", code: "reported")
+  }
+
+  match left {
+    some(kept) => state.groups.put(group_id, kept)
+    none => state.groups.remove(group_id)
   }
 }

@@ -10,30 +10,41 @@ import ./workout { with_shared_paces, Workout }
 
 pub const max_workouts = 30
 
-// A group keeps the start and the rests of its first workout. Only its paces follow its members,
-// and those are fixed while anyone has a stretch, since that was judged at the old pace.
+// A group has the distances of its longest workout, and the others step off along the way. It keeps
+// its start and its rests. Its paces follow its members, but are fixed while anyone has a stretch,
+// since that was judged at the old pace.
 pub type Group {
   pub readonly plan: Plan,
   pub readonly workouts: List<Workout>,
   pub readonly lineups: List<Lineup>,
 }
-  // Every athlete runs the distances that their coach posted, at paces that the coach allowed.
+  // Every athlete runs the distances that their coach posted, and finishes at a relief point.
   // allow(slow-guard): a group has at most 30 workouts of 100 reps
   claim every workout in @workouts {
-    workout.wanted.reps.size == @plan.reps.size and every i, rep in @plan.reps {
-      rep.meters == workout.wanted.reps[i].meters
-        and (rep.pace - workout.wanted.reps[i].pace).abs() <= workout.leeway.pace
+    workout.wanted.reps.size <= @plan.reps.size and every i, wanted in workout.wanted.reps {
+      wanted.meters == @plan.reps[i].meters
+        or (i == workout.wanted.reps.size - 1
+          and wanted.meters < @plan.reps[i].meters
+          and wanted.meters % @plan.relief_every == 0)
     }
   }
 
-  // The same goes for the start, and for the rests between reps.
+  // Some athlete runs every meter of the plan.
+  // allow(slow-guard): as above
+  claim any workout in @workouts {
+    workout.wanted.reps.size == @plan.reps.size
+      and every i, rep in @plan.reps { workout.wanted.reps[i].meters == rep.meters }
+  }
+
+  // The start, and each pace and rest that an athlete runs, are ones that their coach allowed.
   // allow(slow-guard): as above
   claim every workout in @workouts {
     (@plan.starts_at - workout.wanted.starts_at).abs() <= workout.leeway.start_minutes * 1m
-      and every i in 0..@plan.reps.size - 1 {
-        workout.wanted.reps.get(i) is some(wanted)
-          and (@plan.reps[i].rest_seconds - wanted.rest_seconds).abs()
-            <= workout.leeway.rest_seconds
+      and every i, wanted in workout.wanted.reps {
+        @plan.reps.get(i) is some(rep)
+          and (rep.pace - wanted.pace).abs() <= workout.leeway.pace
+          and (i == workout.wanted.reps.size - 1
+            or (rep.rest_seconds - wanted.rest_seconds).abs() <= workout.leeway.rest_seconds)
       }
   }
 
@@ -57,14 +68,14 @@ pub fn Group.new(take first: Workout) -> Group {
 pub fn Group.joined_by(self, workout: Workout) -> Group? {
   claim if result is some(joined) { joined.workouts == @workouts + [workout] }
   claim if result is some(joined) { joined.lineups == @lineups }
-  claim if result is some(joined) and @has_leaders() { joined.plan == @plan }
+  claim if result is some(joined) and has_leaders(@lineups) { joined.plan == @plan }
   claim if result is some(joined) {
     every duty: Duty { joined.has_duty(duty) == @has_duty(duty) }
   }
 
   if @workouts.size >= max_workouts or not workout.matches(@plan) { return none }
   workouts = @workouts + [workout]
-  if not @has_leaders() {
+  if not has_leaders(@lineups) {
     return Group { plan: try with_shared_paces(@plan, workouts), workouts, lineups: @lineups }
   }
 
@@ -78,24 +89,32 @@ pub fn Group.without(self, workout_id: Str) -> Group? {
     left.workouts == @workouts.filter(workout => workout.id != workout_id)
   }
 
-  claim if result is some(left) { left.lineups == @lineups }
-  claim if result is some(left) and @has_leaders() { left.plan == @plan }
+  // Just the stretches that go past the new finish are lost, and the others are as they were.
   claim if result is some(left) {
-    every duty: Duty { left.has_duty(duty) == @has_duty(duty) }
+    every duty: Duty {
+      left.has_duty(duty) == (@has_duty(duty) and duty.is_within(left.plan))
+    }
   }
 
   workouts = @workouts.filter(workout => workout.id != workout_id)
-  if workouts.is_empty() { return none }
-  if @has_leaders() { return Group { ..self, workouts } }
-  plan = with_shared_paces(@plan, workouts) else panic("those who stay already share a pace")
-  Group { plan, workouts, lineups: @lineups }
+  longest = try workouts.max_by(workout => workout.wanted.meters())
+  plan = @plan.resized_to(longest.wanted)
+  lineups = @lineups_for(plan)
+  if has_leaders(lineups) { return Group { plan, workouts, lineups } }
+  settled = with_shared_paces(plan, workouts) else panic("those who stay already share a pace")
+  Group { plan: settled, workouts, lineups }
+}
+
+// The lineups at this plan's distances, with the stretches that are within them.
+fn Group.lineups_for(self, plan: Plan) -> List<Lineup> {
+  List.filled_by(plan.reps.size, i => @lineups[i].resized_to(plan.reps[i].meters))
 }
 
 pub fn Group.has_started(self, now: Moment) -> Bool { @plan.starts_at <= now }
 
 pub fn Group.has_coach(self, id: Str) -> Bool { @workouts.any(workout => workout.coach == id) }
 
-fn Group.has_leaders(self) -> Bool { @lineups.any(lineup => not lineup.stretches.is_empty()) }
+fn has_leaders(lineups: [Lineup]) -> Bool { lineups.any(lineup => not lineup.stretches.is_empty()) }
 
 pub type Refusal = not_at_relief_points | started | taken | beyond_ability | needs_recovery
 
@@ -189,6 +208,8 @@ pub spec fn Group.has_duty(self, duty: Duty) -> Bool {
     and duty.effort == @plan.effort(Leg { rep: duty.rep, span: duty.stretch.span })
 }
 
+pub fn Duty.is_within(self, plan: Plan) -> Bool { @stretch.span.to <= plan.meters_in(@rep) }
+
 pub fn Duty.with_split(self, split: Split?) -> Duty {
   Duty { ..self, stretch: Stretch { ..@stretch, split } }
 }
@@ -261,14 +282,14 @@ pub fn Group.duty(self, stretch_id: Str) -> Duty {
 pub fn Group.release(edit self, duty: Duty, now: Moment) {
   claim @workouts == old @workouts and @plan.starts_at == old @plan.starts_at
   claim every i, rep in @plan.reps { rep.rest_seconds == (old self).plan.reps[i].rest_seconds }
-  claim if @has_leaders() or (old self).has_started(now) { @plan == old @plan }
+  claim if has_leaders(@lineups) or (old self).has_started(now) { @plan == old @plan }
   claim every other: Duty {
     @has_duty(other)
       == ((old self).has_duty(other) and (other.rep != duty.rep or other.stretch != duty.stretch))
   }
 
   @lineups[duty.rep].remove(duty.stretch)
-  if not @has_leaders() and not @has_started(now) {
+  if not has_leaders(@lineups) and not @has_started(now) {
     @plan = with_shared_paces(@plan, @workouts) else panic("its members already share a pace")
   }
 }

@@ -1,5 +1,5 @@
 import ./pacemaker { Commitment }
-import ./samples { leg, morning, runner, workout_at }
+import ./samples { leg, morning, runner, workout_at, workout_over }
 
 const night = morning - 8h
 
@@ -53,4 +53,41 @@ test "the pace stays while anyone has a stretch, and once the group has started"
   (now, pace) = each((morning - 1ms, 181), (morning, 180))
   group.release(second, now)
   expect group.plan.reps.all(rep => rep.pace == pace)
+}
+
+fn Group.paces(self) -> List<Int> { @plan.reps.map(rep => rep.pace) }
+
+test "a shorter workout has to allow only the fixed paces that it would run" {
+  var finisher = workout_at(180)
+  finisher.wanted.reps[2].pace = 160
+  var group = Group(finisher)
+  _ = group.assign("group", runner("kip", 5_000, 180), leg(0, 0, 400), "first", night)
+  expect group.joined_by(workout_over([1_000, 1_000], 183))?.plan == some(group.plan)
+  expect group.joined_by(workout_over([1_000, 1_000, 400], 183)) is none
+}
+
+// 3 x 1000 m at 184 with 1000 and 800 m at 180, and a stretch on each of these legs.
+fn mixed_group(legs: [Leg]) -> Group {
+  var group =
+    Group(workout_at(184, id: "long")).joined_by(workout_over([1_000, 800])) else panic("it fits")
+  for i, wanted in legs {
+    _ = group.assign("group", runner("kip", 5_000, 180), wanted, "{i}", night)
+  }
+
+  group
+}
+
+test "a group shrinks to the longest that's left, and loses each stretch that goes further" {
+  group = mixed_group([leg(1, 0, 400), leg(1, 400, 1_000), leg(2, 0, 400)])
+  left = group.without("long") else panic("one is left")
+  expect left.plan.reps.map(rep => rep.meters) == [1_000, 800] and left.paces() == [182, 182]
+  expect left.duties() == [group.duty("0")]
+
+  expect group.without("workout")?.duties() == some(group.duties())
+  expect group.without("workout")?.plan == some(group.plan)
+}
+
+test "a stretch that ends at the new finish stays, and with none left the paces are settled afresh" {
+  (to, paces) = each((800, [182, 182]), (1_000, [180, 180]))
+  expect mixed_group([leg(1, 400, to)]).without("long")?.paces() == some(copy paces[..])
 }

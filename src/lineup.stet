@@ -53,6 +53,16 @@ pub fn Lineup.report(edit self, stretch: Stretch, split: Split) {
   @stretches[at].split = split
 }
 
+// The lineup for a rep of this length. A stretch that goes past its end is left out whole.
+pub fn Lineup.resized_to(self, meters: Meters) -> Lineup {
+  claim result.meters == meters
+  claim every stretch: Stretch {
+    result.stretches.has(stretch) == (@stretches.has(stretch) and stretch.span.to <= meters)
+  }
+
+  Lineup { meters, stretches: @stretches.filter(stretch => stretch.span.to <= meters) }
+}
+
 // The type's claim is only about neighbors, so that it's quick to test when a row is read.
 pub proof fn no_meter_has_two_leaders(lineup: Lineup) {
   claim every later in 0..lineup.stretches.size {

@@ -43,13 +43,38 @@ fn Workout.allows(self, rep: Int, pace: Int) -> Bool {
   (pace - @wanted.reps[rep].pace).abs() <= @leeway.pace
 }
 
+pub fn Plan.meters(self) -> Int { @reps.sum(rep => rep.meters) }
+
+// Where pacemakers can change over, including both ends of the rep.
+pub fn Plan.points(self, rep: Int) -> List<Int> {
+  meters = @reps[rep - 1].meters
+  List.filled_by(meters.ceil_div(@relief_every), n => n * @relief_every) + [meters]
+}
+
+// The distances that someone would have run if they stepped off, for each place where they could.
+fn Plan.starts(self) -> List<List<Int>> {
+  var found = List<List<Int>>()
+  for rep in 1..=@reps.size {
+    for point in @points(rep)[1..] { found.push(@distances()[..rep - 1] + [point]) }
+  }
+
+  found
+}
+
+fn Plan.distances(self) -> List<Int> { @reps.map(rep => rep.meters) }
+
+// Whether it includes that meter of that rep.
+pub fn Plan.runs(self, rep: Int, meter: Int) -> Bool {
+  rep <= @reps.size and meter < @reps[rep - 1].meters
+}
+
 // In all but the paces.
 fn Workout.suits(self, plan: Plan) -> Bool {
   plan.place.lower_ascii() == @wanted.place.lower_ascii()
     and plan.relief_every == @wanted.relief_every
-    and plan.reps.map(rep => rep.meters) == @wanted.reps.map(rep => rep.meters)
+    and plan.starts().has(@wanted.distances())
     and (plan.at - @wanted.at).abs() <= @leeway.start_minutes * 60_000
-    and every i in 0..plan.reps.size - 1 {
+    and every i in 0..@wanted.reps.size - 1 {
       (plan.reps[i].rest_seconds - @wanted.reps[i].rest_seconds).abs() <= @leeway.rest_seconds
     }
 }
@@ -57,12 +82,21 @@ fn Workout.suits(self, plan: Plan) -> Bool {
 // The group with these workouts in place of its own, or none if they have no pace in common.
 fn Model.regrouped(self, group: Group, workouts: [Workout]) -> Group? {
   is_fixed = @led.any(led => led.group == group.id)
+  longest = try workouts.max_by(workout => workout.wanted.meters())
   var plan = group.plan
-  for i, rep in group.plan.reps {
-    paces: List<Int> = if is_fixed { [rep.pace] } else { List.filled_by(200, n => 100 + n) }
-    allowed = paces.filter(pace => workouts.all(workout => workout.allows(i, pace)))
-    mean = workouts.sum(workout => workout.wanted.reps[i].pace).ceil_div(workouts.size)
+  plan.reps.truncate(longest.wanted.reps.size)
+  for i, meters in longest.wanted.distances() {
+    runners = workouts.filter(workout => workout.wanted.runs(i + 1, 0))
+    paces: List<Int> = if is_fixed {
+      [plan.reps[i].pace]
+    } else {
+      List.filled_by(200, n => 100 + n)
+    }
+
+    allowed = paces.filter(pace => runners.all(workout => workout.allows(i, pace)))
+    mean = runners.sum(workout => workout.wanted.reps[i].pace).ceil_div(runners.size)
     plan.reps[i].pace = try allowed.min_by(pace => (pace - mean).abs())
+    plan.reps[i].meters = meters
   }
 
   Group { id: group.id, plan, workouts: copy workouts }
@@ -75,7 +109,7 @@ pub fn Model.post(edit self, workout: Workout, new_id: Str) -> Text {
     if group.plan.at <= now() or not workout.suits(group.plan) { continue }
     joined = @regrouped(group, group.workouts + [workout]) else continue
     apart = List.filled_by(
-      group.plan.reps.size,
+      min(group.plan.reps.size, workout.wanted.reps.size),
       i => (group.plan.reps[i].pace - workout.wanted.reps[i].pace).abs(),
     )
     choices.push((apart.sum(), group.plan.at, age, joined))
@@ -93,8 +127,11 @@ pub fn Model.post(edit self, workout: Workout, new_id: Str) -> Text {
 pub fn Model.withdraw(edit self, age: Int, workout_id: Str) {
   group = @groups[age]
   left = group.workouts.filter(workout => workout.id != workout_id)
+  @led.retain(led => {
+    led.group != group.id or left.any(workout => workout.wanted.runs(led.rep, led.to - 1))
+  })
+
   if left.is_empty() {
-    @led.retain(led => led.group != group.id)
     _ = @groups.remove(age)
   } else {
     @groups[age] = @regrouped(group, left) else panic("they shared a pace before")
@@ -112,12 +149,6 @@ pub fn Model.settle_paces(edit self) -> Bool {
   has_moved = settled != @groups
   @groups = settled
   has_moved
-}
-
-// Where pacemakers can change over, including both ends of the rep.
-pub fn Group.points(self, rep: Int) -> List<Int> {
-  meters = @plan.reps[rep - 1].meters
-  List.filled_by(meters.ceil_div(@plan.relief_every), n => n * @plan.relief_every) + [meters]
 }
 
 pub fn Group.stretch(self, runner: Int, rep: Int, from: Int, to: Int) -> Led {
@@ -212,7 +243,7 @@ pub fn Model.offers(self, group: Group, runner: Int) -> List<Led> {
   var offered = List<Led>()
   for rep in 1..=group.plan.reps.size {
     var reached = 0
-    points = group.points(rep)
+    points = group.plan.points(rep)
     for from in points {
       if from < reached { continue }
       choices = points.filter(to => to > from).map(to => group.stretch(runner, rep, from, to))
@@ -255,7 +286,7 @@ pub fn Model.deadlines(self) -> List<Int> {
   var times = @runs().map(run => run.at + ninety_days)
   for group in @groups {
     for rep in 1..=group.plan.reps.size {
-      for point in group.points(rep) { times.push(group.stretch(0, rep, point, point).at) }
+      for point in group.plan.points(rep) { times.push(group.stretch(0, rep, point, point).at) }
     }
   }
 

@@ -135,7 +135,7 @@ fn Camp.take_stretch(edit self) {
   if current.is_empty() { return @post() }
   group = current[@rng.below(current.size)]
   (runner, rep) = (@rng.below(2), 1 + @rng.below(group.plan.reps.size))
-  points = group.points(rep)
+  points = group.plan.points(rep)
   first = @rng.below(points.size - 1)
   var wanted = group.stretch(runner, rep, points[first], @one_of(points[first + 1..]))
 
@@ -328,7 +328,7 @@ data Openings is Json { group: Text, stretches: List<Opening> }
 
 fn pieces(model: Model, group: Group, rep: Int) -> List<Piece> {
   var found = List<Piece>()
-  points = group.points(rep)
+  points = group.plan.points(rep)
   for i in 1..points.size {
     leader = model.leader_at(group.id, rep, points[i - 1])
       .map(led => Leader { stretch_id: led.id, pacemaker: runner_names[led.runner] })

@@ -30,6 +30,28 @@ pub data Plan { place: Text, starts_at: Moment, relief_every: ReliefSpacing, rep
 
 pub fn Plan.meters(self) -> Int { @reps.sum(rep => rep.meters) }
 
+// Whether this plan has the other's distances up to its finish, and that's one of the other's
+// relief points. So only its last rep may be shorter, and a plan is a start of itself.
+pub fn Plan.is_start_of(self, other: Plan) -> Bool {
+  @reps.size <= other.reps.size and every i, rep in @reps {
+    rep.meters == other.reps[i].meters
+      or (i == @reps.size - 1
+        and rep.meters < other.reps[i].meters
+        and rep.meters % other.relief_every == 0)
+  }
+}
+
+// How far this plan goes in that rep, which is nowhere if it has finished by then.
+pub fn Plan.meters_in(self, rep: Size) -> Point {
+  if rep < @reps.size { @reps[rep].meters } else { 0 }
+}
+
+// This plan's paces and rests, over the other's distances.
+pub fn Plan.resized_to(self, other: Plan) -> Plan {
+  reps = List.filled_by(other.reps.size, i => Rep { ..@reps[i], meters: other.reps[i].meters })
+  Plan { place: @place, starts_at: @starts_at, relief_every: @relief_every, reps }
+}
+
 // A distance that's run without a break, at one pace.
 pub data Effort { starts_at: Moment, meters: Meters, pace: Pace }
 

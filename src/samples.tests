@@ -12,6 +12,16 @@ pub fn intervals(count: Size, meters: Meters, pace: Pace) -> Plan {
   Plan { place: "kamariny", starts_at: morning, relief_every: 400, reps }
 }
 
+// Reps of these lengths, with 90 s of rest and relief every lap.
+pub fn over(distances: [Meters], pace: Pace = 180) -> Plan {
+  reps = distances.map(meters => Rep { meters, pace, rest_seconds: 90 })
+  Plan { place: "kamariny", starts_at: morning, relief_every: 400, reps }
+}
+
+pub fn workout_over(distances: [Meters], pace: Pace = 180, id: Str = "workout") -> Workout {
+  Workout { ..workout_at(pace, id: id), wanted: over(distances, pace) }
+}
+
 // 3 x 1000 m.
 pub fn workout_at(pace: Pace, leeway: PaceLeeway = 3, id: Str = "workout") -> Workout {
   wanted = intervals(3, 1_000, pace)

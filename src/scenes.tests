@@ -46,12 +46,12 @@ pub fn pacemaker(name: Str) -> TestClient {
   client
 }
 
-// 3 x 1000 m with 90 s of rest, on the day after the server starts. `start` is in UTC.
-pub fn workout_json(pace: Int, start: Str = "03:30") -> Text {
+// Reps of 1000 m with 90 s of rest, on the day after the server starts. `start` is in UTC.
+pub fn workout_json(pace: Int, start: Str = "03:30", reps: Size = 3) -> Text {
   rep = json.object().put("meters", 1_000).put("pace", pace).put("rest_seconds", 90).finish()
-  `{"athlete":"Faith","place":"Kamariny","starts_at":"2027-03-02TSTART:00Z","reps":[REP,REP,REP]}`
+  `{"athlete":"Faith","place":"Kamariny","starts_at":"2027-03-02TSTART:00Z","reps":[REPS]}`
     .replace("START", start)
-    .replace("REP", rep)
+    .replace("REPS", List.filled(reps, rep).join(","))
 }
 
 pub fn post_at(coach: TestClient, pace: Int) -> Reply {

@@ -17,52 +17,42 @@ pub data Workout { id: Text, coach: Text, athlete: Text, wanted: Plan, leeway: L
 
 // Whether the plan suits this workout in all but its paces, which a group can still agree on.
 pub fn Workout.matches(self, plan: Plan) -> Bool {
-  claim if result { @has_distances_of(plan) }
+  claim if result { @wanted.is_start_of(plan) }
 
   if unicode.name_key(plan.place) != unicode.name_key(@wanted.place) { return false }
   if plan.relief_every != @wanted.relief_every { return false }
   if (plan.starts_at - @wanted.starts_at).abs() > @leeway.start_minutes * 1m { return false }
-  if plan.reps.size != @wanted.reps.size { return false }
-  for i, rep in plan.reps {
-    wanted = @wanted.reps[i]
-    if rep.meters != wanted.meters { return false }
-    is_last = i == plan.reps.size - 1
-    if not is_last and (rep.rest_seconds - wanted.rest_seconds).abs() > @leeway.rest_seconds {
-      return false
-    }
+  if not @wanted.is_start_of(plan) { return false }
+
+  // A rest only matters if they'd share the rep after it.
+  every i in 0..@shared_reps(plan) - 1 {
+    (plan.reps[i].rest_seconds - @wanted.reps[i].rest_seconds).abs() <= @leeway.rest_seconds
   }
-
-  true
 }
 
-pub fn Workout.has_distances_of(self, plan: Plan) -> Bool {
-  plan.reps.size == @wanted.reps.size
-    and every i in 0..plan.reps.size { plan.reps[i].meters == @wanted.reps[i].meters }
-}
+fn Workout.shared_reps(self, plan: Plan) -> Size { min(@wanted.reps.size, plan.reps.size) }
 
 pub fn Workout.allows_paces_of(self, plan: Plan) -> Bool {
-  plan.reps.size == @wanted.reps.size
-    and every i in 0..plan.reps.size { @allows_pace(i, plan.reps[i].pace) }
+  every i in 0..plan.reps.size { @allows_pace(i, plan.reps[i].pace) }
 }
 
-pub fn Workout.allows_pace(self, rep: Int, pace: Int) -> Bool {
-  @wanted.reps.get(rep) is some(wanted)
-    and wanted.pace - @leeway.pace <= pace <= wanted.pace + @leeway.pace
+// A workout has no say in a rep that it doesn't run.
+pub fn Workout.allows_pace(self, rep: Size, pace: Int) -> Bool {
+  wanted = @wanted.reps.get(rep) else return true
+  wanted.pace - @leeway.pace <= pace <= wanted.pace + @leeway.pace
 }
 
-// How far the plan's paces are from the targets, over all the reps.
+// How far the plan's paces are from the targets, over the reps that they share.
 pub fn Workout.pace_difference(self, plan: Plan) -> Int {
-  require plan.reps.size == @wanted.reps.size
-
   var total = 0
-  for i, rep in plan.reps { total += (rep.pace - @wanted.reps[i].pace).abs() }
+  for i in 0..@shared_reps(plan) { total += (plan.reps[i].pace - @wanted.reps[i].pace).abs() }
   total
 }
 
-// The pace at which these workouts would run one rep together: the mean of their targets, or the
-// nearest to it that they all allow.
+// The pace at which those of these workouts that run a rep would run it together: the mean of their
+// targets, or the nearest to it that they all allow.
 pub fn shared_pace(workouts: [Workout], rep: Size) -> Pace? {
-  require not workouts.is_empty() and every workout in workouts { rep < workout.wanted.reps.size }
+  require any workout in workouts { rep < workout.wanted.reps.size }
   claim if result is some(pace) {
     every workout in workouts { workout.allows_pace(rep, pace) }
   }
@@ -72,35 +62,35 @@ pub fn shared_pace(workouts: [Workout], rep: Size) -> Pace? {
     if every workout in workouts { workout.allows_pace(rep, pace) } { result is not none }
   }
 
-  var fastest: Int = fastest_pace, slowest: Int = slowest_pace, total = 0
+  var fastest: Int = fastest_pace, slowest: Int = slowest_pace, total = 0, runners = 0
   for at, workout in workouts {
     invariant every pace: Pace {
       (fastest <= pace <= slowest) == every i in 0..at { workouts[i].allows_pace(rep, pace) }
     }
 
-    target = workout.wanted.reps[rep].pace
+    target = workout.wanted.reps.get(rep)?.pace else continue
     fastest = max(fastest, target - workout.leeway.pace)
     slowest = min(slowest, target + workout.leeway.pace)
     total += target
+    runners += 1
   }
 
   if fastest > slowest { return none }
-  mean = total.ceil_div(workouts.size)  // A fraction goes to the slower pace.
+  mean = total.ceil_div(runners)  // A fraction goes to the slower pace.
   Pace(mean.clamp(fastest, slowest))
 }
 
 // The plan with each rep at the workouts' shared pace, or none if some rep has none.
 pub fn with_shared_paces(plan: Plan, workouts: [Workout]) -> Plan? {
-  require not workouts.is_empty() and every workout in workouts { workout.has_distances_of(plan) }
+  require any workout in workouts { workout.wanted.reps.size == plan.reps.size }
   claim if result is some(agreed) {
-    every workout in workouts {
-      workout.has_distances_of(agreed) and workout.allows_paces_of(agreed)
-    }
+    every workout in workouts { workout.allows_paces_of(agreed) }
   }
 
   // Only the paces change.
   claim if result is some(agreed) {
     agreed.starts_at == plan.starts_at
+      and agreed.relief_every == plan.relief_every
       and agreed.reps.size == plan.reps.size
       and every i, rep in agreed.reps {
         rep.meters == plan.reps[i].meters and rep.rest_seconds == plan.reps[i].rest_seconds

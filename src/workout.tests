@@ -1,4 +1,4 @@
-import ./samples { intervals, workout_at }
+import ./samples { intervals, workout_at, workout_over }
 
 fn matches_after(change: fn(edit Plan)) -> Bool {
   workout = workout_at(180)
@@ -7,12 +7,13 @@ fn matches_after(change: fn(edit Plan)) -> Bool {
   workout.matches(plan)
 }
 
-test "a plan needs the same place, relief points and distances" {
+test "a plan needs the same place and relief points, and distances that the workout is a start of" {
   expect matches_after(plan => plan.reps[0].pace = 300)
   expect not matches_after(plan => plan.place = "moiben road")
   expect not matches_after(plan => plan.relief_every = 200)
   expect not matches_after(plan => plan.reps[2].meters = 1_001)
   expect not matches_after(plan => plan.reps.truncate(2))
+  expect matches_after(plan => plan.reps.push(plan.reps[0]))
 }
 
 test "the start and the rests may move by the leeway, and no further" {
@@ -43,4 +44,16 @@ test "each rep has its own pace, and one that can't be shared keeps workouts apa
 
   finisher.wanted.reps[2].pace = 170
   expect with_shared_paces(plan, [workout_at(180), finisher]) is none
+}
+
+test "a pace is shared only among the workouts that run some of its rep" {
+  workouts = [workout_at(184), workout_over([1_000, 400], 180)]
+  expect shared_pace(workouts, 1) == 182 and shared_pace(workouts, 2) == 184
+}
+
+test "the rest at which a workout steps off needn't suit it" {
+  var plan = intervals(3, 1_000, 180)
+  plan.reps[1].rest_seconds = 600
+  expect workout_over([1_000, 1_000]).matches(plan)
+  expect not workout_over([1_000, 1_000, 400]).matches(plan)
 }

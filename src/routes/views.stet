@@ -40,9 +40,7 @@ pub fn group_view(state: State, id: Str, group: Group) -> GroupView {
   claim result.claimed_meters == group.claimed_meters()
   claim result.reps.size == group.plan.reps.size
   claim every i, rep in result.reps { rep == rep_view(state, group, i) }
-  claim every workout in group.workouts {
-    result.meters == workout.wanted.reps.sum(rep => rep.meters)
-  }
+  claim result.meters == group.plan.meters()
 
   plan = group.plan
   reps = List.filled_by(plan.reps.size, i => rep_view(state, group, i))

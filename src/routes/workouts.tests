@@ -135,6 +135,21 @@ test "a withdrawal can't take a reported stretch with it, even if the clock is s
   })
 }
 
+test "nor can a withdrawal shrink its group past a reported stretch" {
+  with_server(() => {
+    ann = coach("ann")
+    (long, short) = (post_at(ann, 180), ann.post("/workouts", workout_json(180, reps: 2)))
+    (group, rep) = ("/groups/{short.text_at("group.id")}", each(2, 3))
+    stretch = lead_rep(fit_pacemaker("kip", ann), group, rep)
+    wait(19h)
+    expect report(ann, stretch, 180).status() == 200
+    move_clock(-1h)
+    reply = ann.delete("/workouts/{long.text_at("id")}")
+    if rep == 3 { expect refusal(reply) == "409 reported" } else { expect reply.status() == 204 }
+    expect ann.get(group).int_at("claimed_meters") == 1_000
+  })
+}
+
 test "groups are listed by their start, in pages, and old ones only on request" {
   with_server(() => {
     ann = coach("ann")
