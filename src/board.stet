@@ -48,21 +48,24 @@ pub fn post_workout(
   new_id
 }
 
-// Finds the group whose paces are nearest the workout's, of those that it could join, and returns
-// it with the workout added. A tie goes to the earlier start, and then to the older group.
+// Finds the group with which the workout would run the most meters in company, of those that it
+// could join, and returns it with the workout added. A tie goes to the nearest paces, then to the
+// earlier start, and then to the older group.
 fn best_group(state: State, workout: Workout, now: Moment) -> (Text, Group)? {
+  proved require workout.wanted.is_within_limits()
   claim if result is some((id, joined)) { is_join(state, workout, id, joined) }
 
   (start, leeway) = (workout.wanted.starts_at, workout.leeway.start_minutes * 1m)
-  var best: (Text, Group)? = none, least_difference = 0
+  var best: (Text, Group)? = none, best_rank = (0, 0)
   for row in state.groups.all_by(it => it.start).from(start - leeway).through(start + leeway) {
     group = row.value()
     if group.has_started(now) { continue }
     joined = group.joined_by(workout) else continue
-    difference = workout.pace_difference(group.plan)
-    if best is none or difference < least_difference {
+    in_company = min(workout.wanted.meters(), group.plan.meters())
+    rank = (in_company, -workout.pace_difference(group.plan))
+    if best is none or rank > best_rank {
       best = (row.key(), joined)
-      least_difference = difference
+      best_rank = rank
     }
   }
 

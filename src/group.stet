@@ -66,20 +66,25 @@ pub fn Group.new(take first: Workout) -> Group {
 
 // The group as it would be with one more workout, or none if that doesn't fit.
 pub fn Group.joined_by(self, workout: Workout) -> Group? {
+  proved require workout.wanted.is_within_limits()
   claim if result is some(joined) { joined.workouts == @workouts + [workout] }
-  claim if result is some(joined) { joined.lineups == @lineups }
-  claim if result is some(joined) and has_leaders(@lineups) { joined.plan == @plan }
+  claim if result is some(joined) and has_leaders(@lineups) {
+    every i, rep in @plan.reps { joined.plan.reps.get(i)?.pace == some(rep.pace) }
+  }
+
   claim if result is some(joined) {
     every duty: Duty { joined.has_duty(duty) == @has_duty(duty) }
   }
 
   if @workouts.size >= max_workouts or not workout.matches(@plan) { return none }
   workouts = @workouts + [workout]
-  if not has_leaders(@lineups) {
-    return Group { plan: try with_shared_paces(@plan, workouts), workouts, lineups: @lineups }
+  plan = if @plan.is_start_of(workout.wanted) { @plan.resized_to(workout.wanted) } else { @plan }
+  lineups = @lineups_for(plan)
+  if not has_leaders(lineups) {
+    return Group { plan: try with_shared_paces(plan, workouts), workouts, lineups }
   }
 
-  if workout.allows_paces_of(@plan) { Group { ..self, workouts } } else { none }
+  if workout.allows_paces_of(plan) { Group { plan, workouts, lineups } } else { none }
 }
 
 // The group as it would be without this workout, or none if nobody would be left.
@@ -107,7 +112,10 @@ pub fn Group.without(self, workout_id: Str) -> Group? {
 
 // The lineups at this plan's distances, with the stretches that are within them.
 fn Group.lineups_for(self, plan: Plan) -> List<Lineup> {
-  List.filled_by(plan.reps.size, i => @lineups[i].resized_to(plan.reps[i].meters))
+  List.filled_by(plan.reps.size, i => {
+    meters = plan.reps[i].meters
+    if @lineups.get(i) is some(lineup) { lineup.resized_to(meters) } else { Lineup(meters) }
+  })
 }
 
 pub fn Group.has_started(self, now: Moment) -> Bool { @plan.starts_at <= now }

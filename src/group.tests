@@ -91,3 +91,21 @@ test "a stretch that ends at the new finish stays, and with none left the paces 
   (to, paces) = each((800, [182, 182]), (1_000, [180, 180]))
   expect mixed_group([leg(1, 400, to)]).without("long")?.paces() == some(copy paces[..])
 }
+
+test "a longer workout gives the rest before each rep that it adds, and the earlier rests stay" {
+  var short = workout_over([1_000, 800]), long = workout_over([1_000, 1_000, 1_000], 184)
+  short.wanted.reps[1].rest_seconds = 600
+  for edit rep in long.wanted.reps { rep.rest_seconds = 100 }
+  group = Group(short).joined_by(long) else panic("it fits")
+  expect group.plan.reps.map(rep => (rep.meters, rep.pace, rep.rest_seconds))
+    == [(1_000, 182, 90), (1_000, 182, 100), (1_000, 184, 100)]
+}
+
+test "in a led group, a longer workout leaves the stretches alone and fixes the paces that it adds" {
+  group = led_group()
+  longer = group.joined_by(workout_over(List.filled(4, 1_000), 183)) else panic("it fits")
+  expect longer.paces() == [180, 180, 180, 183] and longer.duties() == group.duties()
+  expect longer.joined_by(workout_over(List.filled(4, 1_000), 181))?.plan == some(longer.plan)
+  expect longer.joined_by(workout_over(List.filled(4, 1_000), 179)) is none
+  expect group.joined_by(workout_over(List.filled(4, 1_000), 184)) is none
+}

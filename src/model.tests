@@ -72,9 +72,9 @@ pub fn Plan.runs(self, rep: Int, meter: Int) -> Bool {
 fn Workout.suits(self, plan: Plan) -> Bool {
   plan.place.lower_ascii() == @wanted.place.lower_ascii()
     and plan.relief_every == @wanted.relief_every
-    and plan.starts().has(@wanted.distances())
+    and (plan.starts().has(@wanted.distances()) or @wanted.starts().has(plan.distances()))
     and (plan.at - @wanted.at).abs() <= @leeway.start_minutes * 60_000
-    and every i in 0..@wanted.reps.size - 1 {
+    and every i in 0..min(plan.reps.size, @wanted.reps.size) - 1 {
       (plan.reps[i].rest_seconds - @wanted.reps[i].rest_seconds).abs() <= @leeway.rest_seconds
     }
 }
@@ -86,6 +86,11 @@ fn Model.regrouped(self, group: Group, workouts: [Workout]) -> Group? {
   var plan = group.plan
   plan.reps.truncate(longest.wanted.reps.size)
   for i, meters in longest.wanted.distances() {
+    if i == plan.reps.size {
+      plan.reps[i - 1].rest_seconds = longest.wanted.reps[i - 1].rest_seconds
+      plan.reps.push(longest.wanted.reps[i])
+    }
+
     runners = workouts.filter(workout => workout.wanted.runs(i + 1, 0))
     paces: List<Int> = if is_fixed {
       [plan.reps[i].pace]
@@ -104,7 +109,7 @@ fn Model.regrouped(self, group: Group, workouts: [Workout]) -> Group? {
 
 // Returns the id of the group that it joins, which is `new_id` if it starts one.
 pub fn Model.post(edit self, workout: Workout, new_id: Str) -> Text {
-  var choices = List<(Int, Int, Int, Group)>()
+  var choices = List<(Int, Int, Int, Int, Group)>()
   for age, group in @groups {
     if group.plan.at <= now() or not workout.suits(group.plan) { continue }
     joined = @regrouped(group, group.workouts + [workout]) else continue
@@ -112,10 +117,12 @@ pub fn Model.post(edit self, workout: Workout, new_id: Str) -> Text {
       min(group.plan.reps.size, workout.wanted.reps.size),
       i => (group.plan.reps[i].pace - workout.wanted.reps[i].pace).abs(),
     )
-    choices.push((apart.sum(), group.plan.at, age, joined))
+    alone = max(workout.wanted.meters() - group.plan.meters(), 0)
+    choices.push((alone, apart.sum(), group.plan.at, age, joined))
   }
 
-  if choices.min_by(choice => (choice.0, choice.1, choice.2)) is some((_, _, age, joined)) {
+  if choices.min_by(choice => (choice.0, choice.1, choice.2, choice.3))
+      is some((_, _, _, age, joined)) {
     @groups[age] = joined
     return joined.id
   }

@@ -28,6 +28,8 @@ fn Camp.draw_workout(edit self) -> Workout {
   distances: List<Int> = match @rng.below(8) {
     0 => [1_000, 1_000]
     1 => [1_000, 1_205, 800]
+    2 => [1_000, 800]
+    3 => [1_000, 1_205, 400]
     else => [1_000, 1_205, 600]
   }
 
@@ -66,7 +68,14 @@ fn Camp.post(edit self) {
     .put("leeway", workout.leeway)
   reply = @coaches[workout.coach].post("/workouts", body.finish())
   group_id = reply.text_at("group.id")
-  is_merged = @model.groups.any(group => group.id == group_id)
+  joined = @model.groups.first_where(group => group.id == group_id)
+  is_merged = joined is not none
+  if joined is some(group) and workout.wanted.meters() != group.plan.meters() {
+    length = if workout.wanted.meters() > group.plan.meters() { "longer" } else { "shorter" }
+    state = if @model.led.any(led => led.group == group_id) { "a led" } else { "an unled" }
+    @reached.add("{length} joined {state} group")
+  }
+
   expect group_id == @model.post(
     Workout { ..workout, id: reply.text_at("id") },
     if is_merged { "a new group" } else { group_id },
@@ -89,8 +98,10 @@ fn Camp.withdraw(edit self) {
   status = @coaches[workout.coach].delete("/workouts/{workout.id}").status()
   expect status == if group.plan.at > now() { 204 } else { 409 }
   if status == 204 {
+    held = @model.led.size
     @model.withdraw(age, workout.id)
     @reached.add("withdrawn")
+    if group.workouts.size > 1 and @model.led.size < held { @reached.add("shrunk past a stretch") }
   }
 }
 
@@ -303,10 +314,22 @@ fn Camp.act_with_a_stopwatch(edit self) {
   }
 }
 
+// Here workouts come and go all the time, so that groups grow and shrink around their stretches.
+fn Camp.act_with_second_thoughts(edit self) {
+  match @rng.below(20) {
+    0..=7 => @post()
+    8..=12 => @withdraw()
+    13..=17 => @take_stretch()
+    18 => @release_stretch()
+    else => @report_split()
+  }
+}
+
 data Leader is Json { stretch_id: Text, pacemaker: Text }
 data Piece is Json { from: Int, to: Int, leader: Leader? }
 
 data ShownRep is Json {
+  meters: Int,
   pace: Int,
   rest_seconds: Int,
   claimed_meters: Int,
@@ -348,6 +371,7 @@ fn shown_group(model: Model, group: Group) -> ShownGroup {
     Rep { meters, pace, rest_seconds } = group.plan.reps[i]
     claimed_meters = led.filter(stretch => stretch.rep == i + 1).sum(stretch => stretch.meters())
     ShownRep {
+      meters,
       pace,
       rest_seconds,
       claimed_meters,
@@ -466,10 +490,11 @@ test "the server agrees with a plain model of the rules" (seed: u32) with scenar
 test "a long morning reaches every outcome" with scenarios {
   set_time_limit(5m)
   with_server(() => {
-    expect run_morning(7, 400, camp => camp.act()).keys().sorted() == [
+    expect run_morning(2, 400, camp => camp.act()).keys().sorted() == [
       "beyond_ability",
       "given up",
       "joined a led group",
+      "longer joined an unled group",
       "merged",
       "needs_recovery",
       "no-show",
@@ -479,6 +504,8 @@ test "a long morning reaches every outcome" with scenarios {
       "released by a split",
       "released by leaving",
       "released by recovery",
+      "shorter joined a led group",
+      "shorter joined an unled group",
       "started",
       "taken",
       "withdrawn",
@@ -499,6 +526,24 @@ test "a morning of splits reaches each kind of release" with scenarios {
     reached = run_morning(1, 200, camp => camp.act_with_a_stopwatch())
     for cause in ["a drop-out", "a late finish", "a split"] {
       expect reached.has("released by {cause}")
+    }
+  })
+}
+
+test "the server agrees with the model as groups grow and shrink" (seed: u32) with scenarios {
+  set_time_limit(5m)
+  with_server(() => {
+    _ = run_morning(seed, 60, camp => camp.act_with_second_thoughts())
+  })
+}
+
+test "a morning of second thoughts reaches each way to grow and shrink" with scenarios {
+  set_time_limit(5m)
+  with_server(() => {
+    reached = run_morning(1, 200, camp => camp.act_with_second_thoughts())
+    expect reached.has("shrunk past a stretch")
+    for length in ["longer", "shorter"] {
+      for state in ["a led", "an unled"] { expect reached.has("{length} joined {state} group") }
     }
   })
 }

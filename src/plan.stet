@@ -46,9 +46,17 @@ pub fn Plan.meters_in(self, rep: Size) -> Point {
   if rep < @reps.size { @reps[rep].meters } else { 0 }
 }
 
-// This plan's paces and rests, over the other's distances.
+// This plan's paces and rests, over the other's distances. Where the other adds a rep, it gives the
+// pace, and the rest before it.
 pub fn Plan.resized_to(self, other: Plan) -> Plan {
-  reps = List.filled_by(other.reps.size, i => Rep { ..@reps[i], meters: other.reps[i].meters })
+  reps = List.filled_by(other.reps.size, i => {
+    wanted = other.reps[i]
+    own = @reps.get(i) else return wanted
+    is_before_added = i + 1 == @reps.size and i + 1 < other.reps.size
+    rest_seconds = if is_before_added { wanted.rest_seconds } else { own.rest_seconds }
+    Rep { meters: wanted.meters, pace: own.pace, rest_seconds }
+  })
+
   Plan { place: @place, starts_at: @starts_at, relief_every: @relief_every, reps }
 }
 

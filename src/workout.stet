@@ -15,14 +15,15 @@ pub data Leeway is Json {
 
 pub data Workout { id: Text, coach: Text, athlete: Text, wanted: Plan, leeway: Leeway }
 
-// Whether the plan suits this workout in all but its paces, which a group can still agree on.
+// Whether this workout could share the plan, as far as the shorter of them goes. That leaves out
+// the paces, which a group can still agree on.
 pub fn Workout.matches(self, plan: Plan) -> Bool {
-  claim if result { @wanted.is_start_of(plan) }
+  claim if result { @wanted.is_start_of(plan) or plan.is_start_of(@wanted) }
 
   if unicode.name_key(plan.place) != unicode.name_key(@wanted.place) { return false }
   if plan.relief_every != @wanted.relief_every { return false }
   if (plan.starts_at - @wanted.starts_at).abs() > @leeway.start_minutes * 1m { return false }
-  if not @wanted.is_start_of(plan) { return false }
+  if not (@wanted.is_start_of(plan) or plan.is_start_of(@wanted)) { return false }
 
   // A rest only matters if they'd share the rep after it.
   every i in 0..@shared_reps(plan) - 1 {

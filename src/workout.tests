@@ -7,12 +7,15 @@ fn matches_after(change: fn(edit Plan)) -> Bool {
   workout.matches(plan)
 }
 
-test "a plan needs the same place and relief points, and distances that the workout is a start of" {
+test "a plan needs the same place and relief points, and one has to be a start of the other" {
   expect matches_after(plan => plan.reps[0].pace = 300)
   expect not matches_after(plan => plan.place = "moiben road")
   expect not matches_after(plan => plan.relief_every = 200)
   expect not matches_after(plan => plan.reps[2].meters = 1_001)
-  expect not matches_after(plan => plan.reps.truncate(2))
+  expect not matches_after(plan => plan.reps[2].meters = 900)
+  expect not matches_after(plan => plan.reps[1].meters = 800)
+  expect matches_after(plan => plan.reps[2].meters = 800)
+  expect matches_after(plan => plan.reps.truncate(2))
   expect matches_after(plan => plan.reps.push(plan.reps[0]))
 }
 

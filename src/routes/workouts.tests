@@ -1,11 +1,15 @@
 import tasks
-import server/scenarios { anonymous, move_clock, wait }
+import server/scenarios { anonymous, move_clock, TestClient, wait }
 import ../scenes {
   coach, fit_pacemaker, join, lead_rep, pacemaker, post_at, refusal, report, with_server,
   workout_json,
 }
 
 with scenarios
+
+fn group_of(coach: TestClient, pace: Int, reps: Size) -> Text {
+  coach.post("/workouts", workout_json(pace, reps: reps)).text_at("group.id")
+}
 
 test "close workouts share a group and a pace, and a distant one gets its own" {
   with_server(() => {
@@ -28,6 +32,15 @@ test "a workout joins the group whose pace is nearest" {
     ann = coach("ann")
     (_, slower) = (post_at(ann, 180), post_at(ann, 188))
     expect post_at(ann, 185).text_at("group.id") == slower.text_at("group.id")
+  })
+}
+
+test "company counts before pace, and meters that only the group would run don't count" {
+  with_server(() => {
+    ann = coach("ann")
+    (short, long) = (group_of(ann, 180, reps: 2), group_of(ann, 187, reps: 4))
+    (reps, winner) = each((2, short), (3, long), (5, long))
+    expect short != long and group_of(ann, 182, reps) == winner
   })
 }
 
