@@ -179,6 +179,15 @@ pub fn Group.assign(
 
 pub spec fn Group.claimed_meters(self) -> Int { @lineups.sum(lineup => lineup.claimed_meters()) }
 
+// How much of a member's workout has a leader.
+pub fn Group.claimed_meters_of(self, wanted: Plan) -> Int {
+  require wanted.reps.size <= @lineups.size
+
+  var total = 0
+  for i, rep in wanted.reps { total += @lineups[i].claimed_before(rep.meters) }
+  total
+}
+
 // What nobody leads, in running order.
 pub fn Group.uncovered(self) -> List<Leg> {
   claim result.sum(leg => leg.span.to - leg.span.from) + @claimed_meters() == @plan.meters()

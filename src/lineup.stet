@@ -151,6 +151,11 @@ pub spec fn Lineup.claimed_meters(self) -> Int {
   @stretches.sum(stretch => stretch.span.to - stretch.span.from)
 }
 
+// A stretch that goes past `end` counts as far as that.
+pub fn Lineup.claimed_before(self, end: Point) -> Int {
+  @stretches.sum(stretch => stretch.span.meters_before(end))
+}
+
 pub spec fn Lineup.has_leader_at(self, meter: Int) -> Bool {
   any stretch in @stretches { stretch.span.covers(meter) }
 }

@@ -337,12 +337,14 @@ data ShownRep is Json {
   stretches: List<Piece>,
 }
 
+data ShownWorkout is Json { id: Text, meters: Int, claimed_meters: Int, uncovered_meters: Int }
+
 data ShownGroup is Json {
   id: Text,
   starts_at: Moment,
   claimed_meters: Int,
   uncovered_meters: Int,
-  workouts: List<Identified>,
+  workouts: List<ShownWorkout>,
   reps: List<ShownRep>,
 }
 
@@ -365,6 +367,21 @@ fn pieces(model: Model, group: Group, rep: Int) -> List<Piece> {
   found
 }
 
+// Goes through the athlete's own reps, from each relief point to the next.
+fn shown_workout(model: Model, group: Group, workout: Workout) -> ShownWorkout {
+  var claimed_meters = 0, uncovered_meters = 0
+  for rep in 1..=workout.wanted.reps.size {
+    points = workout.wanted.points(rep)
+    for i in 1..points.size {
+      is_led = model.leader_at(group.id, rep, points[i - 1]) is not none
+      edit total = if is_led { claimed_meters } else { uncovered_meters }
+      total += points[i] - points[i - 1]
+    }
+  }
+
+  ShownWorkout { id: workout.id, meters: workout.wanted.meters(), claimed_meters, uncovered_meters }
+}
+
 fn shown_group(model: Model, group: Group) -> ShownGroup {
   led = model.led.filter(stretch => stretch.group == group.id)
   reps = List.filled_by(group.plan.reps.size, i => {
@@ -385,7 +402,7 @@ fn shown_group(model: Model, group: Group) -> ShownGroup {
     starts_at: Moment.from_ms(group.plan.at),
     claimed_meters: reps.sum(rep => rep.claimed_meters),
     uncovered_meters: reps.sum(rep => rep.uncovered_meters),
-    workouts: group.workouts.map(workout => Identified { id: workout.id }),
+    workouts: group.workouts.map(workout => shown_workout(model, group, workout)),
     reps,
   }
 }

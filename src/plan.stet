@@ -77,6 +77,8 @@ pub data Span { from: Point, to: Point } where from < to
 
 pub fn Span.meters(self) -> Meters { @to - @from }
 
+pub fn Span.meters_before(self, end: Point) -> Point { min(@to, end) - min(@from, end) }
+
 pub spec fn Span.covers(self, meter: Int) -> Bool { @from <= meter < @to }
 
 // The part of a session that one pacemaker could lead. It never crosses a rest. Reps count from 0.

@@ -5,9 +5,18 @@ import ../group { Duty, Group }
 import ../lineup { Piece }
 import ../split { Verdict }
 import ../state { Booking, State }
+import ../workout { Workout }
 import ./times { Seconds, seconds_of }
 
-data WorkoutView is Json { id: Text, athlete: Text, coach: Text }
+data WorkoutView is Json {
+  id: Text,
+  athlete: Text,
+  coach: Text,
+  meters: Int,
+  claimed_meters: Int,
+  uncovered_meters: Int,
+}
+
 pub data LeaderView is Json { stretch_id: Text, pacemaker: Text }
 
 pub data PieceView { from: Int, to: Int, leader: LeaderView? }
@@ -42,6 +51,15 @@ pub fn group_view(state: State, id: Str, group: Group) -> GroupView {
   claim every i, rep in result.reps { rep == rep_view(state, group, i) }
   claim result.meters == group.plan.meters()
 
+  // Each athlete's claimed and uncovered meters add up to the distance that their coach posted.
+  claim result.workouts.size == group.workouts.size and every i, workout in group.workouts {
+    shown = result.workouts[i]
+    shown.id == workout.id
+      and shown.meters == workout.wanted.reps.sum(rep => rep.meters)
+      and shown.claimed_meters == group.claimed_meters_of(workout.wanted)
+      and shown.claimed_meters + shown.uncovered_meters == shown.meters
+  }
+
   plan = group.plan
   reps = List.filled_by(plan.reps.size, i => rep_view(state, group, i))
   GroupView {
@@ -52,10 +70,20 @@ pub fn group_view(state: State, id: Str, group: Group) -> GroupView {
     meters: plan.meters(),
     claimed_meters: reps.sum(rep => rep.claimed_meters),
     uncovered_meters: reps.sum(rep => rep.uncovered_meters),
-    workouts: group.workouts.map(workout => {
-      WorkoutView { id: workout.id, athlete: workout.athlete, coach: state.name_of(workout.coach) }
-    }),
+    workouts: group.workouts.map(workout => workout_view(state, group, workout)),
     reps,
+  }
+}
+
+fn workout_view(state: State, group: Group, workout: Workout) -> WorkoutView {
+  (meters, claimed_meters) = (workout.wanted.meters(), group.claimed_meters_of(workout.wanted))
+  WorkoutView {
+    id: workout.id,
+    athlete: workout.athlete,
+    coach: state.name_of(workout.coach),
+    meters,
+    claimed_meters,
+    uncovered_meters: meters - claimed_meters,
   }
 }
 
