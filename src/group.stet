@@ -6,7 +6,7 @@ import ./lineup { Lineup, Stretch }
 import ./pacemaker { Pacemaker }
 import ./plan { Effort, Leg, Plan }
 import ./split { fee_for, Shillings, Split }
-import ./workout { with_shared_paces, Workout }
+import ./workout { longest, with_shared_paces, Workout }
 
 pub const max_workouts = 30
 
@@ -102,8 +102,7 @@ pub fn Group.without(self, workout_id: Str) -> Group? {
   }
 
   workouts = @workouts.filter(workout => workout.id != workout_id)
-  longest = try workouts.max_by(workout => workout.wanted.meters())
-  plan = @plan.resized_to(longest.wanted)
+  plan = @plan.resized_to((try longest(workouts)).wanted)
   lineups = @lineups_for(plan)
   if has_leaders(lineups) { return Group { plan, workouts, lineups } }
   settled = with_shared_paces(plan, workouts) else panic("those who stay already share a pace")
@@ -188,31 +187,34 @@ pub fn Group.claimed_meters_of(self, wanted: Plan) -> Int {
   total
 }
 
-// What nobody leads, in running order.
-pub fn Group.uncovered(self) -> List<Leg> {
-  claim result.sum(leg => leg.span.to - leg.span.from) + @claimed_meters() == @plan.meters()
+// What nobody leads of a member's workout, in running order.
+pub fn Group.uncovered(self, wanted: Plan) -> List<Leg> {
+  require wanted.is_start_of(@plan)
+  claim result.sum(leg => leg.span.to - leg.span.from) + @claimed_meters_of(wanted)
+    == wanted.meters()
   claim every leg in result {
-    leg.rep < @lineups.size and leg.span.to <= @lineups[leg.rep].meters
+    leg.rep < wanted.reps.size and leg.span.to <= wanted.reps[leg.rep].meters
   }
 
-  claim every rep, lineup in @lineups {
-    every meter in 0..lineup.meters {
-      (any leg in result { leg.rep == rep and leg.span.covers(meter) })
-        == not lineup.has_leader_at(meter)
+  claim every i, rep in wanted.reps {
+    every meter in 0..rep.meters {
+      (any leg in result { leg.rep == i and leg.span.covers(meter) })
+        == not @lineups[i].has_leader_at(meter)
     }
   }
 
   var legs = List<Leg>()
-  for rep, lineup in @lineups {
-    invariant legs.sum(leg => leg.span.to - leg.span.from)
-        + @lineups[..rep].sum(done => done.claimed_meters())
-      == @plan.reps[..rep].sum(done => done.meters)
-    invariant every leg in legs { leg.rep < rep and leg.span.to <= @lineups[leg.rep].meters }
-
-    legs.append(lineup.gaps().map(span => Leg { rep, span }))
+  for i, rep in wanted.reps {
+    legs.append(@lineups[i].gaps(rep.meters).map(span => Leg { rep: i, span }))
   }
 
   legs
+}
+
+// What nobody leads, as far as the finish of this coach's longest workout.
+pub fn Group.uncovered_for(self, coach: Str) -> List<Leg> {
+  own = @workouts.filter(workout => workout.coach == coach)
+  @uncovered((longest(own) else return []).wanted)
 }
 
 // A claimed stretch, with its place in the plan.

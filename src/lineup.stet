@@ -160,12 +160,16 @@ pub spec fn Lineup.has_leader_at(self, meter: Int) -> Bool {
   any stretch in @stretches { stretch.span.covers(meter) }
 }
 
-pub fn Lineup.gaps(self) -> List<Span> {
-  claim result.sum(gap => gap.to - gap.from) == @meters - @claimed_meters()
-  claim every gap in result { gap.to <= @meters }
-  claim every meter in 0..@meters {
+// What has no leader before `end`, cutting a gap there if need be.
+pub fn Lineup.gaps(self, end: Point) -> List<Span> {
+  require end <= @meters
+  claim result.sum(gap => gap.to - gap.from) == end - @claimed_before(end)
+  claim every gap in result { gap.to <= end }
+  claim every meter in 0..end {
     (any gap in result { gap.covers(meter) }) == not @has_leader_at(meter)
   }
 
-  @pieces().filter(piece => piece.stretch is none).map(piece => piece.span)
+  @pieces()
+    .filter(piece => piece.stretch is none and piece.span.from < end)
+    .map(piece => Span { from: piece.span.from, to: min(piece.span.to, end) })
 }

@@ -411,13 +411,18 @@ fn Led.opening(self, fee: Int?) -> Opening {
   Opening { rep: @rep, from: @from, to: @to, pace: @pace, starts_at: Moment.from_ms(@at), fee }
 }
 
-fn uncovered(model: Model, group: Group) -> List<Opening> {
+// The meters with no leader that any of the coach's athletes runs.
+fn uncovered(model: Model, group: Group, coach: Int) -> List<Opening> {
+  own = group.workouts.filter(workout => workout.coach == coach)
   var found = List<Opening>()
   for rep in 1..=group.plan.reps.size {
     for piece in pieces(model, group, rep) {
-      if piece.leader is none {
-        found.push(group.stretch(0, rep, piece.from, piece.to).opening(fee: none))
-      }
+      if piece.leader is not none { continue }
+      to = group.plan.points(rep).last_where(point => {
+        piece.from < point <= piece.to and own.any(workout => workout.wanted.runs(rep, point - 1))
+      }) else continue
+
+      found.push(group.stretch(0, rep, piece.from, to).opening(fee: none))
     }
   }
 
@@ -456,9 +461,8 @@ fn Camp.compare(self) {
   expect listed<ShownGroup>(@coaches[0], "/groups")
     == groups.map(group => shown_group(@model, group))
   for coach, client in @coaches {
-    own = groups.filter(group => group.workouts.any(workout => workout.coach == coach))
     expect listed<Openings>(client, "/uncovered")
-      == openings(own, group => uncovered(@model, group))
+      == openings(groups, group => uncovered(@model, group, coach))
   }
 
   for runner, client in @runners {

@@ -50,6 +50,10 @@ pub fn Workout.pace_difference(self, plan: Plan) -> Int {
   total
 }
 
+pub fn longest(workouts: [Workout]) -> read Workout? {
+  workouts.max_by(workout => workout.wanted.meters())
+}
+
 // The pace at which those of these workouts that run a rep would run it together: the mean of their
 // targets, or the nearest to it that they all allow.
 pub fn shared_pace(workouts: [Workout], rep: Size) -> Pace? {

@@ -66,7 +66,7 @@ fn list_offers(caller: SignedIn<Text>, request: Request, wanted: Wanted) -> List
   })
 }
 
-// Lists the groups that the coach has a workout in.
+// Lists the groups that the coach has a workout in, as far as their athletes run.
 fn list_uncovered(caller: SignedIn<Text>, request: Request, wanted: Wanted) -> Listing<Openings> {
   now = Clock.now()
   database.read(request, state => {
@@ -75,7 +75,7 @@ fn list_uncovered(caller: SignedIn<Text>, request: Request, wanted: Wanted) -> L
     groups = state.groups.all_by(it => it.coach).under(caller.id).from((caller.id, since))
     listing(groups.page(wanted.cursor, wanted.limit, (id, group) => {
       if not wanted.includes(group.plan, now) { return none }
-      openings(id, group.plan, group.uncovered())
+      openings(id, group.plan, group.uncovered_for(caller.id))
     }))
   })
 }

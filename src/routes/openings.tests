@@ -1,6 +1,7 @@
 import server/scenarios { wait }
 import ../scenes {
   claim_leg, coach, fit_pacemaker, group_at, id_of, pacemaker, record_race, with_server,
+  workout_json,
 }
 
 with scenarios
@@ -46,6 +47,21 @@ test "a coach sees what's uncovered in their own groups, until it's all claimed"
     _ = claim_leg(tum, group, 2, 0, 1_000)
     expect ann.get("/uncovered").int_at("items.size") == 0
     expect bo.get("/uncovered").int_at("items.size") == 1
+  })
+}
+
+test "a coach's uncovered list stops where their longest workout does" {
+  with_server(() => {
+    (ann, bo) = (coach("ann"), coach("bo"))
+    (kip, tum, group) = (fit_pacemaker("kip", ann), fit_pacemaker("tum", ann), group_at(bo, 180))
+    for reps in [1, 2, 1] { _ = ann.post("/workouts", workout_json(180, reps: reps)) }
+    _ = claim_leg(kip, group, 1, 0, 1_000)
+    expect ann.get("/uncovered").json_at("items.0.stretches")
+      == `[{"rep":2,"from":0,"to":1000,"pace":180,"starts_at":"2027-03-02T03:34:30.000Z"}]`
+
+    _ = claim_leg(tum, group, 2, 0, 1_000)
+    expect ann.get("/uncovered").int_at("items.size") == 0
+    expect bo.get("/uncovered").int_at("items.0.stretches.0.rep") == 3
   })
 }
 
