@@ -71,26 +71,46 @@ pub fn require_may_be_paid(tx: Tx, member: Member) {
   }
 }
 
-fn is_in_charge_of(tx: Tx, group: Group) -> Bool {
-  tx.role >= manager_role or group.has_coach(tx.user_id)
+// A coach is in charge of a stretch if one of their athletes runs some of it.
+fn is_in_charge_of(tx: Tx, group: Group, duty: Duty) -> Bool {
+  tx.role >= manager_role or group.workouts.any(workout => {
+    workout.coach == tx.user_id and duty.stretch.span.from < workout.wanted.meters_in(duty.rep)
+  })
+}
+
+spec fn has_athlete_on(coach: Str, group: Group, duty: Duty) -> Bool {
+  any workout in group.workouts {
+    workout.coach == coach
+      and workout.wanted.reps.get(duty.rep) is some(rep)
+      and any meter in 0..rep.meters { duty.stretch.span.covers(meter) }
+  }
 }
 
 // Once a stretch has started, its pacemaker can't take it back to avoid a bad split. A coach still
 // can, for someone who didn't turn up.
 pub fn require_may_release(tx: Tx, group: Group, duty: Duty) {
+  claim if duty.stretch.pacemaker != tx.user_id {
+    succeeds == (tx.role >= manager_role or has_athlete_on(tx.user_id, group, duty))
+  }
+
   if duty.stretch.pacemaker == tx.user_id {
     if duty.effort.starts_at <= tx.now {
       fail error.conflict("that stretch has started", code: "started")
     }
-  } else if not is_in_charge_of(tx, group) {
-    fail error.forbidden("that isn't your stretch or your group", code: "not_yours")
+  } else if not is_in_charge_of(tx, group, duty) {
+    fail error.forbidden(
+      "that isn't your stretch, or one that your athletes run",
+      code: "not_yours",
+    )
   }
 }
 
 pub fn require_may_report(tx: Tx, group: Group, duty: Duty) {
-  claim if succeeds { tx.user_id != duty.stretch.pacemaker }
+  claim succeeds
+    == (tx.user_id != duty.stretch.pacemaker
+      and (tx.role >= manager_role or has_athlete_on(tx.user_id, group, duty)))
 
-  if duty.stretch.pacemaker == tx.user_id or not is_in_charge_of(tx, group) {
-    fail error.forbidden("a split is reported by one of the group's coaches", code: "not_yours")
+  if duty.stretch.pacemaker == tx.user_id or not is_in_charge_of(tx, group, duty) {
+    fail error.forbidden("a split is reported by a coach whose athlete ran it", code: "not_yours")
   }
 }

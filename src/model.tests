@@ -174,6 +174,11 @@ pub fn Model.leader_at(self, group: Str, rep: Int, meter: Int) -> Led? {
   @led.first_where(led => led.group == group and led.rep == rep and led.from <= meter < led.to)
 }
 
+pub fn Model.coaches_of(self, led: Led) -> List<Int> {
+  group = @groups.first_where(group => group.id == led.group) else panic("it's on the board")
+  group.workouts.filter(workout => workout.wanted.runs(led.rep, led.from)).map(one => one.coach)
+}
+
 // Whether taking this long casts doubt on an older run.
 fn Led.casts_doubt_on(self, run: Timed, millis: Int) -> Bool {
   target = @meters() * @pace

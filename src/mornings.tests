@@ -164,9 +164,16 @@ fn Camp.take_stretch(edit self) {
   }
 }
 
+// One who may clear it or report its split, after checking that the others are refused.
 fn Camp.coach_of(self, led: Led) -> TestClient {
-  group = @model.groups.first_where(group => group.id == led.group) else panic("it's on the board")
-  @coaches[group.workouts[group.workouts.size - 1].coach]
+  in_charge = @model.coaches_of(led)
+  for coach, client in @coaches {
+    if in_charge.has(coach) { continue }
+    expect refusal(client.delete(led.path())) == "403 not_yours"
+    expect refusal(client.put("{led.path()}/split", split_json(:dropped_out))) == "403 not_yours"
+  }
+
+  @coaches[in_charge.last() else panic("some athlete runs it")]
 }
 
 fn Led.path(self) -> Text { "/groups/{@group}/stretches/{@id}" }

@@ -145,6 +145,32 @@ test "a split comes from the group's coach or the manager, once the stretch has 
   })
 }
 
+test "a coach clears or times a stretch only if one of their athletes runs some of it" {
+  with_server(() => {
+    (ann, bo) = (coach("ann"), coach("bo"))
+    (kip, group) = (fit_pacemaker("kip", ann), group_at(bo, 180))
+    for meters in ["800", "400"] {
+      short = workout_json(180, reps: 1).replace("1000", meters)
+      expect "/groups/{ann.post("/workouts", short).text_at("group.id")}" == group
+    }
+
+    (rep, from, is_anns) = each((1, 400, true), (1, 800, false), (2, 0, false))
+    stretch = "{group}/stretches/{claim_leg(kip, group, rep, from, 1_000).text_at("id")}"
+    wait(19h)
+    if not is_anns {
+      expect refusal(ann.delete(stretch)) == "403 not_yours"
+      expect refusal(ann.put("{stretch}/split", `{"dropped_out":true}`)) == "403 not_yours"
+    }
+
+    in_charge = if is_anns { ann } else { log_in("manager") }
+    if each(true, false) {
+      expect in_charge.delete(stretch).status() == 204
+    } else {
+      expect in_charge.put("{stretch}/split", `{"dropped_out":true}`).status() == 200
+    }
+  })
+}
+
 test "splits change what a pacemaker may claim next" {
   with_server(() => {
     ann = coach("ann")
