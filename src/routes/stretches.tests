@@ -72,6 +72,23 @@ test "a pacemaker who claims in two groups at once can't be in both" {
   })
 }
 
+test "a claim that races the longest workout's withdrawal leaves nobody past the finish" {
+  with_server(() => {
+    (ann, bo) = (coach("ann"), coach("bo"))
+    (kip, long) = (fit_pacemaker("kip", ann), post_at(bo, 180))
+    group = "/groups/{ann.post("/workouts", workout_json(180, reps: 2)).text_at("group.id")}"
+    statuses = simulate(only: [], () => tasks.map_index(3, i => match i {
+      0 => bo.delete("/workouts/{long.text_at("id")}").status()
+      1 => claim_leg(kip, group, 1, 0, 1_000).status()
+      else => claim_leg(kip, group, 3, 0, 400).status()
+    }))
+
+    expect statuses == [204, 201, 201] or statuses == [204, 201, 400]
+    expect ann.get(group).int_at("meters") == 2_000
+    expect kip.get("/pacemakers/{id_of(kip)}").int_at("pending") == 100
+  })
+}
+
 test "a pacemaker may give up a stretch until it starts, and its coach may clear it after" {
   with_server(() => {
     (ann, bo) = (coach("ann"), coach("bo"))
