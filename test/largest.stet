@@ -1,6 +1,6 @@
 // Runs the built server on the largest group that its limits allow: 30 workouts of 100 reps, and
-// 1,000 stretches, claimed by pacemakers who have 1,000 results each. Then kills it and reads the
-// group back.
+// 1,000 stretches, claimed by pacemakers who have 1,000 results each. Then kills it, reads the
+// group back, and shrinks it to one rep.
 //
 // It's started in an empty folder, with the program's path in PROGRAM and its address in URL.
 import exec
@@ -74,6 +74,10 @@ fn fit_pacemaker(name: Str, manager: web.Client, coach: web.Client) -> web.Clien
   client
 }
 
+fn withdraw(coach: web.Client, workout: Saved) {
+  _ = coach.request("/workouts/{workout.id}", web.Request { method: "DELETE" })
+}
+
 fn main() {
   var server = start_server()
   (manager, coach) = (sign_in("/login", "manager"), sign_in("/join", "ann"))
@@ -104,6 +108,15 @@ fn main() {
   group = coach.get_json<Group>("/groups/{id}")
   if group.workouts.size != 30 or group.claimed_meters != 100_000 or group.uncovered_meters != 0 {
     panic("the group isn't as it was saved")
+  }
+
+  withdraw(coach, group.workouts[0])
+  short = Workout { ..workout, reps: [workout.reps[0]] }
+  _ = coach.post_json<Posted>("/workouts", json.encode(short))
+  for long in group.workouts[1..] { withdraw(coach, long) }
+  left = coach.get_json<Group>("/groups/{id}")
+  if left.workouts.size != 1 or left.claimed_meters != 1_000 or left.uncovered_meters != 0 {
+    panic("the group should have just its first rep, and that rep's stretches")
   }
 
   if exec.stop(server, :term, 10s) is not :exited(0) { panic("the server didn't stop cleanly") }
