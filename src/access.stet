@@ -78,12 +78,9 @@ fn is_in_charge_of(tx: Tx, group: Group, duty: Duty) -> Bool {
   })
 }
 
+// Athletes all set off together, so one who runs any of a stretch runs its first meter.
 spec fn has_athlete_on(coach: Str, group: Group, duty: Duty) -> Bool {
-  any workout in group.workouts {
-    workout.coach == coach
-      and workout.wanted.reps.get(duty.rep) is some(rep)
-      and any meter in 0..rep.meters { duty.stretch.span.covers(meter) }
-  }
+  group.is_run_for(coach, duty.rep, duty.stretch.span.from)
 }
 
 // Once a stretch has started, its pacemaker can't take it back to avoid a bad split. A coach still

@@ -4,7 +4,7 @@ import server/store
 import ./ability { Miss, Run }
 import ./lineup { Lineup, Stretch }
 import ./pacemaker { Pacemaker }
-import ./plan { Effort, Leg, Plan }
+import ./plan { Effort, Leg, Plan, Rep, shorter_start_is_within, start_is_within_limits }
 import ./split { fee_for, Shillings, Split }
 import ./workout { longest, with_shared_paces, Workout }
 
@@ -94,6 +94,10 @@ pub fn Group.without(self, workout_id: Str) -> Group? {
     left.workouts == @workouts.filter(workout => workout.id != workout_id)
   }
 
+  claim if result is some(left) and has_leaders(left.lineups) {
+    every i, rep in left.plan.reps { @plan.reps.get(i)?.pace == some(rep.pace) }
+  }
+
   // Just the stretches that go past the new finish are lost, and the others are as they were.
   claim if result is some(left) {
     every duty: Duty {
@@ -102,11 +106,29 @@ pub fn Group.without(self, workout_id: Str) -> Group? {
   }
 
   workouts = @workouts.filter(workout => workout.id != workout_id)
-  plan = @plan.resized_to((try longest(workouts)).wanted)
+  wanted = (try longest(workouts)).wanted
+  proof @longest_goes_furthest(workouts, wanted)
+  plan = @plan.resized_to(wanted)
+  proof start_is_within_limits(plan, @plan)
   lineups = @lineups_for(plan)
   if has_leaders(lineups) { return Group { plan, workouts, lineups } }
   settled = with_shared_paces(plan, workouts) else panic("those who stay already share a pace")
+  proof start_is_within_limits(settled, @plan)
   Group { plan: settled, workouts, lineups }
+}
+
+proof fn Group.longest_goes_furthest(self, members: [Workout], wanted: Plan) {
+  require wanted.is_start_of(@plan) and every member in members {
+    @workouts.has(member)
+      and member.wanted.reps.sum(rep => rep.meters) <= wanted.reps.sum(rep => rep.meters)
+  }
+
+  claim every member in members {
+    member.wanted.reps.size <= wanted.reps.size
+      and every i, rep in member.wanted.reps { rep.meters <= wanted.reps[i].meters }
+  } by {
+    shorter_start_is_within(member.wanted, wanted, @plan)
+  }
 }
 
 // The lineups at this plan's distances, with the stretches that are within them.
@@ -181,10 +203,23 @@ pub spec fn Group.claimed_meters(self) -> Int { @lineups.sum(lineup => lineup.cl
 // How much of a member's workout has a leader.
 pub fn Group.claimed_meters_of(self, wanted: Plan) -> Int {
   require wanted.reps.size <= @lineups.size
+  claim result == claimed_over(@lineups, wanted.reps)
 
   var total = 0
-  for i, rep in wanted.reps { total += @lineups[i].claimed_before(rep.meters) }
+  for i, rep in wanted.reps {
+    invariant total == claimed_over(@lineups, wanted.reps[..i])
+
+    total += @lineups[i].claimed_before(rep.meters)
+  }
+
   total
+}
+
+pub spec fn claimed_over(lineups: [Lineup], reps: [Rep]) -> Int {
+  last = reps.last() else return 0
+  lineup = lineups.get(reps.size - 1) else return 0
+  claimed_over(lineups, reps[..reps.size - 1])
+    + lineup.stretches.sum(stretch => stretch.span.meters_before(last.meters))
 }
 
 // What nobody leads of a member's workout, in running order.
@@ -205,6 +240,11 @@ pub fn Group.uncovered(self, wanted: Plan) -> List<Leg> {
 
   var legs = List<Leg>()
   for i, rep in wanted.reps {
+    invariant legs.sum(leg => leg.span.to - leg.span.from)
+        + claimed_over(@lineups, wanted.reps[..i])
+      == wanted.reps[..i].sum(done => done.meters)
+    invariant every leg in legs { leg.rep < i and leg.span.to <= wanted.reps[leg.rep].meters }
+
     legs.append(@lineups[i].gaps(rep.meters).map(span => Leg { rep: i, span }))
   }
 
@@ -213,8 +253,23 @@ pub fn Group.uncovered(self, wanted: Plan) -> List<Leg> {
 
 // What nobody leads, as far as the finish of this coach's longest workout.
 pub fn Group.uncovered_for(self, coach: Str) -> List<Leg> {
+  claim every leg in result { @is_run_for(coach, leg.rep, leg.span.to - 1) }
+  claim every rep, lineup in @lineups {
+    every meter in 0..lineup.meters {
+      (any leg in result { leg.rep == rep and leg.span.covers(meter) })
+        == (@is_run_for(coach, rep, meter) and not lineup.has_leader_at(meter))
+    }
+  }
+
   own = @workouts.filter(workout => workout.coach == coach)
-  @uncovered((longest(own) else return []).wanted)
+  wanted = (longest(own) else return []).wanted
+  proof @longest_goes_furthest(own, wanted)
+  @uncovered(wanted)
+}
+
+// Whether one of the coach's athletes runs that meter of that rep.
+pub spec fn Group.is_run_for(self, coach: Str, rep: Int, meter: Int) -> Bool {
+  any workout in @workouts { workout.coach == coach and workout.runs(rep, meter) }
 }
 
 // A claimed stretch, with its place in the plan.
@@ -225,6 +280,11 @@ pub spec fn Group.has_duty(self, duty: Duty) -> Bool {
   duty.rep < @lineups.size
     and @lineups[duty.rep].stretches.has(duty.stretch)
     and duty.effort == @plan.effort(Leg { rep: duty.rep, span: duty.stretch.span })
+}
+
+pub proof fn every_led_meter_is_run(group: Group, duty: Duty) {
+  require group.has_duty(duty)
+  claim any workout in group.workouts { workout.runs(duty.rep, duty.stretch.span.to - 1) }
 }
 
 pub fn Duty.is_within(self, plan: Plan) -> Bool { @stretch.span.to <= plan.meters_in(@rep) }

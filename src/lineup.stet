@@ -169,7 +169,23 @@ pub fn Lineup.gaps(self, end: Point) -> List<Span> {
     (any gap in result { gap.covers(meter) }) == not @has_leader_at(meter)
   }
 
+  proof no_meter_has_two_leaders(self)
+  proof gaps_add_up(@stretches, @meters, end)
   @pieces()
     .filter(piece => piece.stretch is none and piece.span.from < end)
     .map(piece => Span { from: piece.span.from, to: min(piece.span.to, end) })
+}
+
+proof fn gaps_add_up(stretches: [Stretch], reached: Point, end: Point) {
+  require every i in 1..stretches.size { stretches[i - 1].span.to <= stretches[i].span.from }
+  require if stretches.last() is some(last) { last.span.to <= reached }
+  claim pieces_of(stretches, reached)
+        .filter(piece => piece.stretch is none and piece.span.from < end)
+        .sum(piece => min(piece.span.to, end) - piece.span.from)
+      + stretches.sum(stretch => stretch.span.meters_before(end))
+    == min(reached, end)
+
+  if stretches.last() is some(last) {
+    gaps_add_up(stretches[..stretches.size - 1], last.span.from, end)
+  }
 }

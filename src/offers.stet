@@ -12,6 +12,11 @@ pub fn offers(group_id: Str, group: Group, pacemaker: Pacemaker, now: Moment) ->
       and pacemaker.is_rested_for(group_id, group.plan.effort(leg))
   }
 
+  // Some athlete runs all of it.
+  claim every leg in result {
+    any workout in group.workouts { workout.runs(leg.rep, leg.span.to - 1) }
+  }
+
   var legs = List<Leg>()
   for index, rep in group.plan.reps {
     var from: Point = 0

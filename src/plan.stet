@@ -162,3 +162,39 @@ proof fn time_is_bounded(reps: [Rep]) {
   claim reps.sum(rep => rep.meters * rep.pace + rep.rest_seconds * 1_000)
     <= reps.sum(rep => rep.meters) * slowest_pace + reps.size * 3_600_000
 }
+
+// Of two starts of one plan, the one with fewer meters is nowhere longer than the other.
+pub proof fn shorter_start_is_within(short: Plan, long: Plan, plan: Plan) {
+  require short.is_start_of(plan) and long.is_start_of(plan)
+  require short.reps.sum(rep => rep.meters) <= long.reps.sum(rep => rep.meters)
+  claim short.reps.size <= long.reps.size
+  claim every i, rep in short.reps { rep.meters <= long.reps[i].meters }
+
+  meters_of_start(short, plan)
+  meters_of_start(long, plan)
+  if long.reps.size < short.reps.size {
+    prove plan.reps[..short.reps.size - 1]
+      == plan.reps[..long.reps.size] + plan.reps[long.reps.size..short.reps.size - 1]
+  }
+}
+
+pub proof fn start_is_within_limits(start: Plan, plan: Plan) {
+  require start.is_start_of(plan) and plan.is_within_limits()
+  claim start.is_within_limits()
+
+  meters_of_start(start, plan)
+  prove plan.reps == plan.reps[..start.reps.size] + plan.reps[start.reps.size..]
+}
+
+proof fn meters_of_start(start: Plan, plan: Plan) {
+  require start.is_start_of(plan)
+  claim if start.reps.last() is some(last) {
+    start.reps.sum(rep => rep.meters)
+      == plan.reps[..start.reps.size - 1].sum(rep => rep.meters) + last.meters
+  }
+
+  if start.reps.size > 0 {
+    prove start.reps[..start.reps.size - 1].map(rep => rep.meters)
+      == plan.reps[..start.reps.size - 1].map(rep => rep.meters)
+  }
+}

@@ -2,9 +2,9 @@
 // are about them. Nothing calls this code. privacy.tests tries every route.
 import error
 import server/http { SignedIn }
-import ./group { Group }
+import ./group { claimed_over, Group }
 import ./lineup { Lineup, Piece, pieces_of, Stretch }
-import ./plan { Point }
+import ./plan { Point, Rep }
 import ./routes/pacemakers
 import ./routes/paging { Wanted }
 import ./routes/results
@@ -69,6 +69,30 @@ pub proof fn groups_hide_pay(state: State, other: State, id: Str, a: Group, b: G
   } by {
     reps_hide_pay(state, other, a, b, i)
   }
+
+  prove every workout in a.workouts {
+    claimed_over(a.lineups, workout.wanted.reps) == claimed_over(b.lineups, workout.wanted.reps)
+  } by {
+    totals_ignore_pay(a.lineups, b.lineups, workout.wanted.reps)
+  }
+}
+
+proof fn totals_ignore_pay(a: [Lineup], b: [Lineup], reps: [Rep]) {
+  require a.size == b.size and every i in 0..a.size { have_same_leaders(a[i], b[i]) }
+  claim claimed_over(a, reps) == claimed_over(b, reps)
+
+  if reps.last() is some(last) and reps.size <= a.size {
+    totals_ignore_pay(a, b, reps[..reps.size - 1])
+    claimed_ignores_pay(a[reps.size - 1].stretches, last.meters)
+    claimed_ignores_pay(b[reps.size - 1].stretches, last.meters)
+  }
+}
+
+proof fn claimed_ignores_pay(stretches: [Stretch], end: Point) {
+  claim stretches.sum(stretch => stretch.span.meters_before(end))
+    == stretches
+      .map(stretch => without_pay(stretch))
+      .sum(stretch => stretch.span.meters_before(end))
 }
 
 spec fn have_same_names(state: State, other: State) -> Bool {

@@ -31,6 +31,10 @@ pub fn Workout.matches(self, plan: Plan) -> Bool {
   }
 }
 
+pub spec fn Workout.runs(self, rep: Int, meter: Int) -> Bool {
+  @wanted.reps.get(rep) is some(wanted) and meter < wanted.meters
+}
+
 fn Workout.shared_reps(self, plan: Plan) -> Size { min(@wanted.reps.size, plan.reps.size) }
 
 pub fn Workout.allows_paces_of(self, plan: Plan) -> Bool {
@@ -51,6 +55,13 @@ pub fn Workout.pace_difference(self, plan: Plan) -> Int {
 }
 
 pub fn longest(workouts: [Workout]) -> read Workout? {
+  claim (result is none) == workouts.is_empty()
+  claim if result is some(found) {
+    workouts.has(found) and every workout in workouts {
+      workout.wanted.reps.sum(rep => rep.meters) <= found.wanted.reps.sum(rep => rep.meters)
+    }
+  }
+
   workouts.max_by(workout => workout.wanted.meters())
 }
 
