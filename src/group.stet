@@ -117,6 +117,7 @@ pub fn Group.without(self, workout_id: Str) -> Group? {
   Group { plan: settled, workouts, lineups }
 }
 
+// No member runs a meter that the longest of them doesn't.
 proof fn Group.longest_goes_furthest(self, members: [Workout], wanted: Plan) {
   require wanted.is_start_of(@plan) and every member in members {
     @workouts.has(member)
@@ -206,15 +207,11 @@ pub fn Group.claimed_meters_of(self, wanted: Plan) -> Int {
   claim result == claimed_over(@lineups, wanted.reps)
 
   var total = 0
-  for i, rep in wanted.reps {
-    invariant total == claimed_over(@lineups, wanted.reps[..i])
-
-    total += @lineups[i].claimed_before(rep.meters)
-  }
-
+  for i, rep in wanted.reps { total += @lineups[i].claimed_before(rep.meters) }
   total
 }
 
+// The claimed meters of each rep's lineup, as far as that rep goes.
 pub spec fn claimed_over(lineups: [Lineup], reps: [Rep]) -> Int {
   last = reps.last() else return 0
   lineup = lineups.get(reps.size - 1) else return 0

@@ -172,10 +172,6 @@ pub proof fn shorter_start_is_within(short: Plan, long: Plan, plan: Plan) {
 
   meters_of_start(short, plan)
   meters_of_start(long, plan)
-  if long.reps.size < short.reps.size {
-    prove plan.reps[..short.reps.size - 1]
-      == plan.reps[..long.reps.size] + plan.reps[long.reps.size..short.reps.size - 1]
-  }
 }
 
 pub proof fn start_is_within_limits(start: Plan, plan: Plan) {
@@ -183,7 +179,6 @@ pub proof fn start_is_within_limits(start: Plan, plan: Plan) {
   claim start.is_within_limits()
 
   meters_of_start(start, plan)
-  prove plan.reps == plan.reps[..start.reps.size] + plan.reps[start.reps.size..]
 }
 
 proof fn meters_of_start(start: Plan, plan: Plan) {
@@ -191,10 +186,5 @@ proof fn meters_of_start(start: Plan, plan: Plan) {
   claim if start.reps.last() is some(last) {
     start.reps.sum(rep => rep.meters)
       == plan.reps[..start.reps.size - 1].sum(rep => rep.meters) + last.meters
-  }
-
-  if start.reps.size > 0 {
-    prove start.reps[..start.reps.size - 1].map(rep => rep.meters)
-      == plan.reps[..start.reps.size - 1].map(rep => rep.meters)
   }
 }
