@@ -46,7 +46,8 @@ api $ann /uncovered
 ## Routes
 
 Distances are in meters, paces in seconds per kilometer, pay in shillings, and times in RFC 3339.
-Anyone can join, but sees nothing until the manager enrolls them.
+Anyone can join, but sees nothing until the manager enrolls them. A stretch's coaches are those with
+a workout in its group that runs some of it.
 
 | Route | Who | What |
 |-|-|-|
@@ -56,12 +57,12 @@ Anyone can join, but sees nothing until the manager enrolls them.
 | `GET /people`, `/me` | the camp | Who is enrolled. A pacemaker sees only themselves |
 | `POST /workouts` | coach | `athlete`, `place`, `starts_at` and `reps`, and optionally `relief_every_meters` and `leeway` |
 | `DELETE /workouts/:id` | its coach, manager | Withdraw it, until its group starts |
-| `GET /groups`, `/groups/:id` | the camp | Each rep's pace, and its claimed and uncovered stretches |
-| `GET /uncovered` | coach | The stretches with no leader, in your groups |
+| `GET /groups`, `/groups/:id` | the camp | Each rep's pace, and its claimed and uncovered stretches. Each of the `workouts` has its own `meters`, `claimed_meters` and `uncovered_meters` |
+| `GET /uncovered` | coach | The stretches with no leader in your groups, as far as your longest workout in each goes |
 | `GET /offers` | pacemaker | The stretches that you could claim, with their fees |
 | `POST /groups/:id/stretches` | pacemaker | Claim `from` and `to` in a `rep`, counting reps from 1 |
-| `DELETE /groups/:id/stretches/:id` | its pacemaker, the group's coaches, manager | Uncover it |
-| `PUT /groups/:id/stretches/:id/split` | the group's coaches, manager | `seconds`, or `"dropped_out": true`. Send it again to correct it |
+| `DELETE /groups/:id/stretches/:id` | its pacemaker, its coaches, manager | Uncover it |
+| `PUT /groups/:id/stretches/:id/split` | its coaches, manager | `seconds`, or `"dropped_out": true`. Send it again to correct it |
 | `PUT /me/recovery` | pacemaker | `seconds_per_km` |
 | `POST /pacemakers/:id/results` | coach | A race or a time trial: `run_at`, `meters` and `seconds` |
 | `DELETE /pacemakers/:id/results/:id` | coach | Remove one |
@@ -75,10 +76,18 @@ header.
 
 ## The rules
 
-- **Groups.** Workouts merge if they have the same place, relief points and distances, and the plan
-  is within everyone's `leeway`. That's `{"pace": 3, "rest_seconds": 15, "start_minutes": 15}` either
-  way, unless the coach says otherwise. Each rep's pace is the mean of the targets, or the nearest
-  that all allow. It's fixed while anyone has a stretch in the group, and once the group has started.
+- **Groups.** Workouts merge if they have the same place and relief spacing, one is a start of the
+  other, and the plan is within everyone's `leeway`. That's
+  `{"pace": 3, "rest_seconds": 15, "start_minutes": 15}` either way, unless the coach says otherwise.
+  A start has the same distances up to its finish, which is one of the other's relief points. They
+  set off together, and each athlete steps off when they're done. A workout joins the group with
+  which it would run the most meters in company, and then the one whose paces are nearest.
+- **Paces and rests.** Each rep's pace is the mean of the targets of those who run some of it, or the
+  nearest that they all allow. It's fixed while anyone has a stretch in the group, and once the group
+  has started. A rest has to suit only those who run the rep after it. A newcomer that adds reps
+  gives their paces, and the rest before each.
+- **Withdrawing.** A group has the distances of its longest workout, and shrinks if that's withdrawn.
+  Each stretch that goes past the new finish is removed whole and unpaid.
 - **Stretches.** A stretch lies within one rep, between relief points. Those are every 400 m from the
   rep's start, unless the coach says otherwise, and at its end.
 - **Ability.** A stretch takes a result or a split from the 90 days before it that was at least as
@@ -99,8 +108,8 @@ header.
 ## Limits
 
 - Recovery counts neither travel nor a delay by another pacemaker.
-- A group's coaches are trusted with its stretches and splits. They can clear a stretch that has no
-  split, or change a split, at any time, and any coach can join a group before it starts.
+- A stretch's coaches are trusted with it. They can clear it if it has no split, or change its split,
+  at any time, and any coach can join a group before it starts.
 - Passwords can't be changed.
 
 ## What's proved, and what isn't
@@ -119,22 +128,26 @@ caller. Most say nothing of a request that panics, which saves nothing.
   never change. They can't report its split themselves, and once it has one, it's never removed.
 - Only the manager enrolls people and sets rates, and never their own. Only a coach records or
   removes a result, and nobody changes role. These are also checked at each change.
-- Every group has its members' distances, and paces, rests and a start within each one's leeway. No
-  meter has two leaders.
+- Every athlete's workout is a start of their group's plan, and the start time and each pace and rest
+  that they run are within their leeway. Some athlete runs every meter of the plan, so nobody holds a
+  meter that no athlete runs. No meter has two leaders.
 
 **Proved of the functions that the routes call.** That a route passes them the right things, and
 sends what they return, is only tested.
 
 - A pacemaker is loaded so that they're judged just as all of the saved data would judge them, and
-  they're offered nothing that they can't hold or aren't rested for.
+  they're offered nothing that they can't hold, aren't rested for, or that no athlete runs.
 - A stretch's start, length and pace follow the plan's timetable, and a split counts for and against
   ability as the rules above say. So after a drop-out, or a slow split that's no trifle, older runs
   don't get a pacemaker the same again.
-- The meters shown as uncovered, in a group and in `GET /uncovered`, are exactly those with no
-  leader. With the claimed ones, they add up to each member's distance.
+- The meters shown as uncovered in a group are exactly those with no leader, and in `GET /uncovered`,
+  those of them that one of the coach's athletes runs. Each workout's claimed meters are those that
+  are led before its finish, and with its uncovered ones they add up to the distance that was posted.
 - Claiming, releasing or reporting a stretch leaves the others alone, except for that pacemaker's
   upcoming ones that a report lists as released.
-- A withdrawal keeps the group's other workouts.
+- A join keeps every stretch as it was. A withdrawal keeps the group's other workouts, and loses just
+  the stretches that go past the new finish. Neither moves a pace while a stretch is left.
+- The manager, a stretch's coaches and nobody else may clear another's stretch or report their split.
 - Unless you pass `since`, a group with a stretch still to be run is never too old to be listed.
 - One stretch's pay follows the rule above, and is never over its fee.
 - A pacemaker who asks for another's record, results or stretches is refused in words that depend on
@@ -147,14 +160,13 @@ workout.
 **Only tested:**
 
 - That a valid request is accepted, that a group's members have the same place and relief points,
-  and which group a workout joins, at what pace.
+  and which group a workout joins, at what paces and with what rests.
 - That each lap a pacemaker could claim is in one of their offers, and that no stretch which still
   fits is released.
 - The totals of earnings and pending fees, so that each stretch is paid once, and the ability that's
   shown.
 - That a replaced manager loses their rights.
-- Which groups a list has, the quotas, and who may use each route, beyond what's above. That
-  includes who may clear another's stretch or report their split.
+- Which groups a list has, the quotas, and who may use each route, beyond what's above.
 - That the other replies, to offers and to writes, tell nothing of another pacemaker's rate, results
   or pay. The board does show who has claimed what, and when a stretch is released, so others can
   infer something of a pacemaker's ability. How long a reply takes isn't compared.
