@@ -146,7 +146,8 @@ sends what they return, is only tested.
 - Claiming, releasing or reporting a stretch leaves the others alone, except for that pacemaker's
   upcoming ones that a report lists as released.
 - A join keeps every stretch as it was. A withdrawal keeps the group's other workouts, and loses just
-  the stretches that go past the new finish. Neither moves a pace while a stretch is left.
+  the stretches that go past the new finish. Neither moves the start, the rest before a rep that
+  stays, or, while a stretch is left, such a rep's pace.
 - The manager, a stretch's coaches and nobody else may clear another's stretch or report their split.
 - Unless you pass `since`, a group with a stretch still to be run is never too old to be listed.
 - One stretch's pay follows the rule above, and is never over its fee.

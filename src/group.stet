@@ -68,10 +68,7 @@ pub fn Group.new(take first: Workout) -> Group {
 pub fn Group.joined_by(self, workout: Workout) -> Group? {
   proved require workout.wanted.is_within_limits()
   claim if result is some(joined) { joined.workouts == @workouts + [workout] }
-  claim if result is some(joined) and has_leaders(@lineups) {
-    every i, rep in @plan.reps { joined.plan.reps.get(i)?.pace == some(rep.pace) }
-  }
-
+  claim if result is some(joined) { joined.keeps_plan_of(self) }
   claim if result is some(joined) {
     every duty: Duty { joined.has_duty(duty) == @has_duty(duty) }
   }
@@ -94,9 +91,7 @@ pub fn Group.without(self, workout_id: Str) -> Group? {
     left.workouts == @workouts.filter(workout => workout.id != workout_id)
   }
 
-  claim if result is some(left) and has_leaders(left.lineups) {
-    every i, rep in left.plan.reps { @plan.reps.get(i)?.pace == some(rep.pace) }
-  }
+  claim if result is some(left) { left.keeps_plan_of(self) }
 
   // Just the stretches that go past the new finish are lost, and the others are as they were.
   claim if result is some(left) {
@@ -115,6 +110,19 @@ pub fn Group.without(self, workout_id: Str) -> Group? {
   settled = with_shared_paces(plan, workouts) else panic("those who stay already share a pace")
   proof start_is_within_limits(settled, @plan)
   Group { plan: settled, workouts, lineups }
+}
+
+// Whether this group starts as the other does, with the same rest before each rep that both have.
+// If anyone has a stretch in it, those reps have the same paces too.
+spec fn Group.keeps_plan_of(self, was: Group) -> Bool {
+  shared = min(@plan.reps.size, was.plan.reps.size)
+  @plan.starts_at == was.plan.starts_at
+    and @plan.place == was.plan.place
+    and @plan.relief_every == was.plan.relief_every
+    and every i in 0..shared - 1 { @plan.reps[i].rest_seconds == was.plan.reps[i].rest_seconds }
+    and if has_leaders(@lineups) {
+      every i in 0..shared { @plan.reps[i].pace == was.plan.reps[i].pace }
+    }
 }
 
 // No member runs a meter that the longest of them doesn't.

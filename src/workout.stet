@@ -106,6 +106,7 @@ pub fn with_shared_paces(plan: Plan, workouts: [Workout]) -> Plan? {
   // Only the paces change.
   claim if result is some(agreed) {
     agreed.starts_at == plan.starts_at
+      and agreed.place == plan.place
       and agreed.relief_every == plan.relief_every
       and agreed.reps.size == plan.reps.size
       and every i, rep in agreed.reps {
