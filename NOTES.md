@@ -1,7 +1,10 @@
 # Notes
 
 ## Open questions
-None.
+- **Should a pacemaker see what a group costs?** The ticket shows costs wherever a group is shown,
+  but pacemakers read groups too, and a cost gives away a leader's rate and what their split paid.
+  That breaks rule 7, so the rule stands: a pacemaker gets no `cost`, for the group or its workouts,
+  while another pacemaker has a stretch in it. To show them anyway, the owner has to give up rule 7.
 
 ## What must always hold
 1. Every pace and rest that my athlete runs is within the leeway that I allowed.
@@ -20,6 +23,8 @@ None.
 9. Nobody is offered, or left holding, a meter that no athlete runs.
 10. Someone joining or leaving never changes the start, distance, pace or fee of a stretch that I
     still hold.
+11. The athletes' costs in a group add up to exactly what its stretches cost, to the shilling.
+12. My athlete is charged nothing for a stretch that they run none of.
 
 ## Other rules
 - One workout is a *start* of another if both have the same distances up to its finish, and that's
@@ -46,7 +51,12 @@ None.
 - Each pacemaker sets their own recovery. Travel isn't counted, between two places or between two
   relief points on a road.
 - The manager sets each pacemaker's rate, and the service adds up what they've earned. It moves no
-  money and doesn't divide the bill among athletes.
+  money.
+- A stretch costs its fee until it has a split, and then its pay. That's divided among the workouts
+  that run some of it, by the meters of it that each runs. Each share is rounded down, and the
+  shillings left over go one each to those workouts, starting with the one that was posted first.
+- Costs follow the group as it now stands, so a newcomer shares the stretches that were claimed
+  before it joined, and a withdrawn workout owes nothing.
 - Pacemakers may see who leads what, so they can infer something of someone's ability from a claim,
   or from a stretch that's released after a bad split.
 - Offers are alternatives, each as long as it can be. Any part of one between relief points can be
