@@ -30,6 +30,13 @@ pub fn may_see_person(state: State, caller: SignedIn<Text>, id: Str) -> Bool {
   caller.id == id or is_manager(caller) or state.role(caller.id) == some(:coach)
 }
 
+// A group's costs give away the rate and the pay of those who lead in it.
+pub fn may_see_costs(state: State, caller: SignedIn<Text>, group: Group) -> Bool {
+  group.lineups.all(lineup => {
+    lineup.stretches.all(stretch => may_see_person(state, caller, stretch.pacemaker))
+  })
+}
+
 pub fn require_may_see_pacemaker(state: State, caller: SignedIn<Text>, id: Str) {
   require_camp_member(state, caller)
   if not may_see_person(state, caller, id) {

@@ -58,11 +58,28 @@ pub proof fn record_is_private(
   claim identical(refusal_of(state, caller, get, id, now), refusal_of(other, caller, get, id, now))
 }
 
-// A group looks the same whatever anyone's rate, results, fees and splits are.
-pub proof fn groups_hide_pay(state: State, other: State, id: Str, a: Group, b: Group) {
+// To a pacemaker, a group looks the same whatever anyone else's rate, results, fees and splits are.
+pub proof fn groups_hide_pay(
+  state: State,
+  other: State,
+  caller: SignedIn<Text>,
+  id: Str,
+  a: Group,
+  b: Group,
+) {
+  require is_outsider(state, caller) and is_outsider(other, caller)
   require have_same_names(state, other) and a.plan == b.plan and a.workouts == b.workouts
   require every rep in 0..a.plan.reps.size { have_same_leaders(a.lineups[rep], b.lineups[rep]) }
-  claim if group_view(state, id, a) returns x and group_view(other, id, b) returns y { x == y }
+  require every rep, lineup in a.lineups {
+    every at, stretch in lineup.stretches {
+      if stretch.pacemaker == caller.id { b.lineups[rep].stretches.get(at) == some(stretch) }
+    }
+  }
+
+  claim if group_view(state, caller, id, a) returns x
+      and group_view(other, caller, id, b) returns y {
+    x == y
+  }
 
   prove every i in 0..a.plan.reps.size {
     if rep_view(state, a, i) returns x and rep_view(other, b, i) returns y { x == y }

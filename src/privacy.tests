@@ -94,3 +94,41 @@ test "other pacemakers can't tell that someone has a split, or what it paid" {
     _ = camp.tum.delete(lead_rep(camp.tum, camp.group, 2))
   })
 }
+
+test "a pacemaker sees a group's costs only while nobody else has a stretch in it" {
+  with_server(() => {
+    camp = new_camp()
+    expect camp.tum.get(camp.group).int_at("cost") == 0
+    _ = lead_rep(camp.tum, camp.group, 2)
+    expect camp.tum.get(camp.group).int_at("workouts.0.cost") == 100
+    expect not camp.kip.get(camp.group).contains(`"cost"`)
+
+    kips = lead_rep(camp.kip, camp.group, 1)
+    for path in [camp.group[..], "/groups"] {
+      for runner in [camp.kip, camp.tum] {
+        reply = runner.get(path)
+        expect reply.status() == 200 and not reply.contains(`"cost"`)
+      }
+    }
+
+    for client in [camp.ann, coach("bob"), camp.manager] {
+      expect client.get(camp.group).int_at("cost") == 200
+    }
+
+    expect camp.kip.delete(kips).status() == 204
+    expect camp.tum.get("/groups").int_at("items.0.cost") == 100
+  })
+}
+
+test "a pacemaker's pay stays out of the costs that others see after they've left the camp" {
+  with_server(() => {
+    camp = new_camp()
+    first = lead_rep(camp.kip, camp.group, 1)
+    wait(19h)
+    expect report(camp.ann, first, 190).status() == 200
+    expect camp.manager.delete("/people/{id_of(camp.kip)}").status() == 200
+    expect camp.ann.get(camp.group).int_at("cost") == 50
+    reply = camp.tum.get(camp.group)
+    expect reply.status() == 200 and not reply.contains(`"cost"`)
+  })
+}

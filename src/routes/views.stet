@@ -1,6 +1,9 @@
 // The replies that several routes share. They have types of their own, so that a field that's added
 // to a stored row isn't sent by accident.
 import json { Json }
+import server/http { SignedIn }
+import ../access
+import ../costs { costs_of }
 import ../group { Duty, Group }
 import ../lineup { Piece }
 import ../split { Verdict }
@@ -15,6 +18,7 @@ data WorkoutView is Json {
   meters: Int,
   claimed_meters: Int,
   uncovered_meters: Int,
+  cost: Int?,
 }
 
 pub data LeaderView is Json { stretch_id: Text, pacemaker: Text }
@@ -32,6 +36,7 @@ pub data RepView is Json {
   stretches: List<PieceView>,
 }
 
+// The costs are left out for a caller who may not see them.
 pub data GroupView is Json {
   id: Text,
   place: Text,
@@ -40,11 +45,12 @@ pub data GroupView is Json {
   meters: Int,
   claimed_meters: Int,
   uncovered_meters: Int,
+  cost: Int?,
   workouts: List<WorkoutView>,
   reps: List<RepView>,
 }
 
-pub fn group_view(state: State, id: Str, group: Group) -> GroupView {
+pub fn group_view(state: State, caller: SignedIn<Text>, id: Str, group: Group) -> GroupView {
   claim result.claimed_meters + result.uncovered_meters == result.meters
   claim result.claimed_meters == group.claimed_meters()
   claim result.reps.size == group.plan.reps.size
@@ -62,6 +68,7 @@ pub fn group_view(state: State, id: Str, group: Group) -> GroupView {
 
   plan = group.plan
   reps = List.filled_by(plan.reps.size, i => rep_view(state, group, i))
+  costs = if access.may_see_costs(state, caller, group) { some(costs_of(group)) } else { none }
   GroupView {
     id,
     place: plan.place,
@@ -70,12 +77,15 @@ pub fn group_view(state: State, id: Str, group: Group) -> GroupView {
     meters: plan.meters(),
     claimed_meters: reps.sum(rep => rep.claimed_meters),
     uncovered_meters: reps.sum(rep => rep.uncovered_meters),
-    workouts: group.workouts.map(workout => workout_view(state, group, workout)),
+    cost: costs.map(each_cost => each_cost.sum()),
+    workouts: List.filled_by(group.workouts.size, i => {
+      workout_view(state, group, group.workouts[i], costs.map(each_cost => each_cost[i]))
+    }),
     reps,
   }
 }
 
-fn workout_view(state: State, group: Group, workout: Workout) -> WorkoutView {
+fn workout_view(state: State, group: Group, workout: Workout, cost: Int?) -> WorkoutView {
   (meters, claimed_meters) = (workout.wanted.meters(), group.claimed_meters_of(workout.wanted))
   WorkoutView {
     id: workout.id,
@@ -84,6 +94,7 @@ fn workout_view(state: State, group: Group, workout: Workout) -> WorkoutView {
     meters,
     claimed_meters,
     uncovered_meters: meters - claimed_meters,
+    cost,
   }
 }
 

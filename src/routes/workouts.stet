@@ -46,7 +46,8 @@ fn post_workout(caller: SignedIn<Text>, request: Request, new: NewWorkout) -> Re
     id = tx.new_id()
     workout = Workout { id, coach: caller.id, athlete: new.athlete, wanted, leeway: new.leeway }
     group_id = board.post_workout(edit state, workout, tx.new_id(), tx.now)
-    Created(Posted { id, group: group_view(state, group_id, state.group(group_id)) }).respond()
+    Created(Posted { id, group: group_view(state, caller, group_id, state.group(group_id)) })
+      .respond()
   })
 }
 
@@ -68,7 +69,7 @@ fn list_groups(caller: SignedIn<Text>, request: Request, wanted: Wanted) -> List
     groups = state.groups.all_by(it => it.start).from(wanted.earliest_start(now))
     listing(groups.page(wanted.cursor, wanted.limit, (id, group) => {
       if not wanted.includes(group.plan, now) { return none }
-      group_view(state, id, group)
+      group_view(state, caller, id, group)
     }))
   })
 }
@@ -76,6 +77,6 @@ fn list_groups(caller: SignedIn<Text>, request: Request, wanted: Wanted) -> List
 fn show_group(caller: SignedIn<Text>, request: Request, id: Str) -> GroupView {
   database.read(request, state => {
     access.require_camp_member(state, caller)
-    group_view(state, id, state.group(id))
+    group_view(state, caller, id, state.group(id))
   })
 }
