@@ -293,6 +293,24 @@ pub fn Led.pay(self) -> Int? {
   if (millis - target).abs() * 50 <= target { @fee } else { (@fee + 1) / 2 }
 }
 
+pub fn Led.cost(self) -> Int { @pay() else @fee }
+
+// From the first of the athlete's own relief points in the stretch to the last.
+fn Workout.meters_of(self, led: Led) -> Int {
+  if not @wanted.runs(led.rep, led.from) { return 0 }
+  points = @wanted.points(led.rep).filter(point => led.from <= point <= led.to)
+  points[points.size - 1] - points[0]
+}
+
+// What this workout owes for one of its group's stretches.
+pub fn Group.share(self, workout: Workout, led: Led) -> Int {
+  sharers = @workouts.filter(one => one.meters_of(led) > 0)
+  turn = sharers.find(workout) else return 0
+  all_meters = sharers.sum(one => one.meters_of(led))
+  rounded = sharers.map(one => led.cost() * one.meters_of(led) / all_meters)
+  rounded[turn] + if turn < led.cost() - rounded.sum() { 1 } else { 0 }
+}
+
 // The times at which an answer changes with no request.
 pub fn Model.deadlines(self) -> List<Int> {
   var times = @runs().map(run => run.at + ninety_days)

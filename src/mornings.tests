@@ -344,13 +344,20 @@ data ShownRep is Json {
   stretches: List<Piece>,
 }
 
-data ShownWorkout is Json { id: Text, meters: Int, claimed_meters: Int, uncovered_meters: Int }
+data ShownWorkout is Json {
+  id: Text,
+  meters: Int,
+  claimed_meters: Int,
+  uncovered_meters: Int,
+  cost: Int,
+}
 
 data ShownGroup is Json {
   id: Text,
   starts_at: Moment,
   claimed_meters: Int,
   uncovered_meters: Int,
+  cost: Int,
   workouts: List<ShownWorkout>,
   reps: List<ShownRep>,
 }
@@ -386,7 +393,14 @@ fn shown_workout(model: Model, group: Group, workout: Workout) -> ShownWorkout {
     }
   }
 
-  ShownWorkout { id: workout.id, meters: workout.wanted.meters(), claimed_meters, uncovered_meters }
+  cost = model.led.filter(led => led.group == group.id).sum(led => group.share(workout, led))
+  ShownWorkout {
+    id: workout.id,
+    meters: workout.wanted.meters(),
+    claimed_meters,
+    uncovered_meters,
+    cost,
+  }
 }
 
 fn shown_group(model: Model, group: Group) -> ShownGroup {
@@ -409,6 +423,7 @@ fn shown_group(model: Model, group: Group) -> ShownGroup {
     starts_at: Moment.from_ms(group.plan.at),
     claimed_meters: reps.sum(rep => rep.claimed_meters),
     uncovered_meters: reps.sum(rep => rep.uncovered_meters),
+    cost: led.sum(stretch => stretch.cost()),
     workouts: group.workouts.map(workout => shown_workout(model, group, workout)),
     reps,
   }

@@ -24,7 +24,16 @@ data Workout is Json {
 }
 
 data Leg is Json { rep: Int, from: Int, to: Int }
-data Group is Json { id: Text, claimed_meters: Int, uncovered_meters: Int, workouts: List<Saved> }
+data Member is Json { id: Text, cost: Int }
+
+data Group is Json {
+  id: Text,
+  claimed_meters: Int,
+  uncovered_meters: Int,
+  cost: Int,
+  workouts: List<Member>,
+}
+
 data Posted is Json { group: Group }
 data Openings is Json { stretches: List<Leg> }
 data Offers is Json { items: List<Openings> }
@@ -74,7 +83,7 @@ fn fit_pacemaker(name: Str, manager: web.Client, coach: web.Client) -> web.Clien
   client
 }
 
-fn withdraw(coach: web.Client, workout: Saved) {
+fn withdraw(coach: web.Client, workout: Member) {
   _ = coach.request("/workouts/{workout.id}", web.Request { method: "DELETE" })
 }
 
@@ -110,6 +119,12 @@ fn main() {
     panic("the group isn't as it was saved")
   }
 
+  // Each stretch costs 10 shillings, which is less than one each, so they're all left over.
+  costs = group.workouts.map(member => member.cost)
+  if group.cost != 10_000 or costs != List.filled(10, 1_000) + List.filled(20, 0) {
+    panic("the first ten workouts should share the bill")
+  }
+
   withdraw(coach, group.workouts[0])
   short = Workout { ..workout, reps: [workout.reps[0]] }
   _ = coach.post_json<Posted>("/workouts", json.encode(short))
@@ -117,6 +132,10 @@ fn main() {
   left = coach.get_json<Group>("/groups/{id}")
   if left.workouts.size != 1 or left.claimed_meters != 1_000 or left.uncovered_meters != 0 {
     panic("the group should have just its first rep, and that rep's stretches")
+  }
+
+  if left.cost != 100 {
+    panic("the group should cost just what's left of its stretches")
   }
 
   if exec.stop(server, :term, 10s) is not :exited(0) { panic("the server didn't stop cleanly") }
