@@ -2,7 +2,7 @@
 import error
 import server/store
 import ./ability { Miss, Run }
-import ./lineup { Lineup, Stretch }
+import ./lineup { Lineup, no_meter_has_two_leaders, Stretch }
 import ./pacemaker { Pacemaker }
 import ./plan { Effort, Leg, Plan, Rep, shorter_start_is_within, start_is_within_limits }
 import ./split { fee_for, Shillings, Split }
@@ -324,8 +324,14 @@ pub fn Duty.pay(self) -> Shillings? {
 pub fn Group.duties(self) -> List<Duty> {
   claim every duty: Duty { result.has(duty) == @has_duty(duty) }
 
+  // None is listed twice, so a sum over them counts each stretch once.
+  claim every later in 0..result.size {
+    every earlier in 0..later { result[earlier] != result[later] }
+  }
+
   var duties = List<Duty>()
   for rep, lineup in @lineups {
+    proof no_meter_has_two_leaders(lineup)
     for at, stretch in lineup.stretches {
       invariant every duty: Duty {
         duties.has(duty)

@@ -2,6 +2,7 @@
 // are about them. Nothing calls this code. privacy.tests tries every route.
 import error
 import server/http { SignedIn }
+import ./access
 import ./group { claimed_over, Group }
 import ./lineup { Lineup, Piece, pieces_of, Stretch }
 import ./plan { Point, Rep }
@@ -70,12 +71,7 @@ pub proof fn groups_hide_pay(
   require is_outsider(state, caller) and is_outsider(other, caller)
   require have_same_names(state, other) and a.plan == b.plan and a.workouts == b.workouts
   require every rep in 0..a.plan.reps.size { have_same_leaders(a.lineups[rep], b.lineups[rep]) }
-  require every rep, lineup in a.lineups {
-    every at, stretch in lineup.stretches {
-      if stretch.pacemaker == caller.id { b.lineups[rep].stretches.get(at) == some(stretch) }
-    }
-  }
-
+  require keeps_stretches_of(caller.id, a, b)
   claim if group_view(state, caller, id, a) returns x
       and group_view(other, caller, id, b) returns y {
     x == y
@@ -92,6 +88,57 @@ pub proof fn groups_hide_pay(
   } by {
     totals_ignore_pay(a.lineups, b.lineups, workout.wanted.reps)
   }
+
+  costs_hide_pay(state, other, caller, a, b)
+}
+
+// If an outsider gets a group's costs, every stretch in it is their own.
+proof fn costs_hide_pay(state: State, other: State, caller: SignedIn<Text>, a: Group, b: Group) {
+  require is_outsider(state, caller) and is_outsider(other, caller)
+  require a.plan == b.plan and a.workouts == b.workouts
+  require every rep in 0..a.plan.reps.size { have_same_leaders(a.lineups[rep], b.lineups[rep]) }
+  require keeps_stretches_of(caller.id, a, b)
+  claim access.may_see_costs(state, caller, a) == access.may_see_costs(other, caller, b)
+  claim if access.may_see_costs(state, caller, a) { identical(a, b) }
+
+  prove every rep, lineup in a.lineups {
+    lineup.stretches.size == b.lineups[rep].stretches.size
+      and every at, stretch in lineup.stretches {
+        stretch.pacemaker == b.lineups[rep].stretches[at].pacemaker
+      }
+  }
+
+  prove if access.may_see_costs(state, caller, a) {
+    every rep, lineup in a.lineups { lineup.stretches == b.lineups[rep].stretches }
+  }
+}
+
+// Whether this pacemaker's stretches in one group are in the other too, with their fees and splits.
+spec fn keeps_stretches_of(id: Str, a: Group, b: Group) -> Bool {
+  every rep, lineup in a.lineups {
+    every at, stretch in lineup.stretches {
+      if stretch.pacemaker == id {
+        b.lineups.get(rep) is some(same) and same.stretches.get(at) == some(stretch)
+      }
+    }
+  }
+}
+
+// The manager and the coaches always get a group's costs, and so does a pacemaker if nobody else
+// has a stretch in it.
+pub proof fn costs_are_otherwise_shown(
+  state: State,
+  caller: SignedIn<Text>,
+  id: Str,
+  group: Group,
+) {
+  require caller.role >= 1
+    or state.role(caller.id) == some(:coach)
+    or every lineup in group.lineups {
+      every stretch in lineup.stretches { stretch.pacemaker == caller.id }
+    }
+
+  claim if group_view(state, caller, id, group) returns shown { shown.cost is not none }
 }
 
 proof fn totals_ignore_pay(a: [Lineup], b: [Lineup], reps: [Rep]) {

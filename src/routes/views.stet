@@ -3,7 +3,7 @@
 import json { Json }
 import server/http { SignedIn }
 import ../access
-import ../costs { costs_of }
+import ../costs { cost_of, costs_of, owed_for }
 import ../group { Duty, Group }
 import ../lineup { Piece }
 import ../split { Verdict }
@@ -64,6 +64,16 @@ pub fn group_view(state: State, caller: SignedIn<Text>, id: Str, group: Group) -
       and shown.meters == workout.wanted.reps.sum(rep => rep.meters)
       and shown.claimed_meters == group.claimed_meters_of(workout.wanted)
       and shown.claimed_meters + shown.uncovered_meters == shown.meters
+  }
+
+  // The athletes' costs add up to the group's, which is just what its stretches cost.
+  claim (result.cost is not none) == access.may_see_costs(state, caller, group)
+  claim if result.cost is some(total) {
+    total == group.duties().sum(duty => cost_of(duty))
+      and total == result.workouts.sum(shown => shown.cost else 0)
+      and every i, shown in result.workouts {
+        shown.cost is some(cost) and cost == group.duties().sum(duty => owed_for(group, duty, i))
+      }
   }
 
   plan = group.plan
