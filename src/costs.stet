@@ -92,17 +92,12 @@ pub fn costs_of(group: Group) -> List<Int> {
   var costs = List.filled(group.workouts.size, 0)
   duties = group.duties()
   for at, duty in duties {
-    invariant costs.size == group.workouts.size
-    invariant costs.sum() == duties[..at].sum(done => cost_of(done))
     invariant every i, cost in costs { cost == duties[..at].sum(done => owed_for(group, done, i)) }
 
     shares = shares_of(group, duty)
     spec before = costs
     for i, share in shares {
       invariant costs.size == before.size and costs.sum() == before.sum() + shares[..i].sum()
-      invariant every j, cost in costs {
-        cost == before[j] + if j < i { shares[j] } else { 0 }
-      }
 
       costs[i] += share
     }

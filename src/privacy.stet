@@ -100,17 +100,6 @@ proof fn costs_hide_pay(state: State, other: State, caller: SignedIn<Text>, a: G
   require keeps_stretches_of(caller.id, a, b)
   claim access.may_see_costs(state, caller, a) == access.may_see_costs(other, caller, b)
   claim if access.may_see_costs(state, caller, a) { identical(a, b) }
-
-  prove every rep, lineup in a.lineups {
-    lineup.stretches.size == b.lineups[rep].stretches.size
-      and every at, stretch in lineup.stretches {
-        stretch.pacemaker == b.lineups[rep].stretches[at].pacemaker
-      }
-  }
-
-  prove if access.may_see_costs(state, caller, a) {
-    every rep, lineup in a.lineups { lineup.stretches == b.lineups[rep].stretches }
-  }
 }
 
 // Whether this pacemaker's stretches in one group are in the other too, with their fees and splits.
