@@ -2,7 +2,8 @@
 
 A job board for one training camp, as an HTTP service that stores its data. Coaches post workouts,
 and those that are close enough share a group. Pacemakers claim the stretches that they can hold.
-Coaches report splits, which update each pacemaker's ability and pay, and see what has no leader.
+Coaches report splits, which update each pacemaker's ability and pay, and see what has no leader and
+what each athlete's pacing costs.
 
 ## Running it
 
@@ -57,7 +58,7 @@ a workout in its group that runs some of it.
 | `GET /people`, `/me` | the camp | Who is enrolled. A pacemaker sees only themselves |
 | `POST /workouts` | coach | `athlete`, `place`, `starts_at` and `reps`, and optionally `relief_every_meters` and `leeway` |
 | `DELETE /workouts/:id` | its coach, manager | Withdraw it, until its group starts |
-| `GET /groups`, `/groups/:id` | the camp | Each rep's pace, and its claimed and uncovered stretches. Each of the `workouts` has its own `meters`, `claimed_meters` and `uncovered_meters` |
+| `GET /groups`, `/groups/:id` | the camp | Each rep's pace, and its claimed and uncovered stretches. Each of the `workouts` has its own `meters`, `claimed_meters`, `uncovered_meters` and `cost`, and the group's `cost` is their sum |
 | `GET /uncovered` | coach | The stretches with no leader in your groups, as far as your longest workout in each goes |
 | `GET /offers` | pacemaker | The stretches that you could claim, with their fees |
 | `POST /groups/:id/stretches` | pacemaker | Claim `from` and `to` in a `rep`, counting reps from 1 |
@@ -104,6 +105,12 @@ header.
   stretches that no longer fit are uncovered, and the reply lists them as `released`.
 - **Pay.** The fee is the rate times the distance, fixed at the claim. A split within 2% of the target
   earns it all, one that's faster or slower earns half, and a drop-out earns nothing.
+- **Costs.** A stretch costs its fee until it has a split, and then its pay. That's divided among the
+  workouts that run some of it, by the meters of it that each runs. Each share is rounded down, and
+  the shillings left over go one each to those workouts, starting with the one that was posted first.
+  Costs follow the group as it now stands, and the service moves no money.
+- **Who sees costs.** Coaches and the manager always do. A pacemaker gets no `cost`, for the group or
+  its workouts, while another pacemaker has a stretch in it, since that would give away their pay.
 
 ## Limits
 
@@ -151,9 +158,12 @@ sends what they return, is only tested.
 - The manager, a stretch's coaches and nobody else may clear another's stretch or report their split.
 - Unless you pass `since`, a group with a stretch still to be run is never too old to be listed.
 - One stretch's pay follows the rule above, and is never over its fee.
+- The athletes' costs that a group shows add up to the group's, and that's exactly what its stretches
+  cost. Each is the sum of its shares by the rule above, and has nothing for a stretch that the athlete
+  runs none of. They're left out only for a pacemaker, where another has a stretch.
 - A pacemaker who asks for another's record, results or stretches is refused in words that depend on
-  nobody else's data, and finds only themselves in `GET /people`. A group looks the same whatever
-  anyone's rate, results, fees and splits are.
+  nobody else's data, and finds only themselves in `GET /people`. To them, a group looks the same
+  whatever anyone else's rate, results, fees and splits are.
 
 **Checked on every change, but not proved:** only its coach or the manager posts or withdraws a
 workout.
