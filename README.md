@@ -126,47 +126,50 @@ caller. Most say nothing of a request that panics, which saves nothing.
 
 **Proved of every route that saves,** including any that's added later:
 
-- Each upcoming stretch is one that its pacemaker's saved results and splits show they can hold, and
-  leaves their recovery whole on both sides, over all groups, counting from a late finish in another
-  group. A new camp starts that way, and no change or passing of time breaks it. Nothing checks it
-  as the server runs. It doesn't cover a pacemaker who still holds a stretch that only an earlier
-  version's rules allowed, or a stretch that's upcoming again because the clock is set back.
-- A stretch appears only when its pacemaker claims it, at their rate. Its leg, start, pace and fee
-  never change. They can't report its split themselves, and once it has one, it's never removed.
+- A pacemaker's saved results and splits show that they can hold each of their upcoming stretches.
+  Each leaves them their recovery, before and after, as the rule above counts it. This doesn't cover
+  someone who still has a stretch that only an earlier version allowed, or one that's upcoming again
+  because the clock is set back. Nothing checks for those as the server runs.
+- A stretch appears only when its pacemaker claims it, at their rate. Its meters, start, pace and
+  fee never change, though for every route that's proved only of other people's requests.
+- A pacemaker can't report their own split, and a stretch that has a split is never removed.
 - Only the manager enrolls people and sets rates, and never their own. Only a coach records or
   removes a result, and nobody changes role. These are also checked at each change.
-- Every athlete's workout is a start of their group's plan, and the start time and each pace and rest
-  that they run are within their leeway. Some athlete runs every meter of the plan, so nobody holds a
-  meter that no athlete runs. No meter has two leaders.
+- Every athlete runs the distances that their coach posted, and finishes at a relief point. The start
+  time, and each pace and rest that they run, are within their leeway.
+- Nobody holds a meter that no athlete runs, and no meter has two leaders.
 
 **Proved of the functions that the routes call.** That a route passes them the right things, and
-sends what they return, is only tested.
+saves and sends what they return, is only tested.
 
-- A pacemaker is loaded so that they're judged just as all of the saved data would judge them, and
-  they're offered nothing that they can't hold, aren't rested for, or that no athlete runs.
+- Going by all that's saved, a pacemaker is offered nothing that they can't hold, that they aren't
+  rested for, or that no athlete runs.
 - A stretch's start, length and pace follow the plan's timetable, and a split counts for and against
   ability as the rules above say. So after a drop-out, or a slow split that's no trifle, older runs
   don't get a pacemaker the same again.
-- The meters shown as uncovered in a group are exactly those with no leader, and in `GET /uncovered`,
-  those of them that one of the coach's athletes runs. Each workout's claimed meters are those that
-  are led before its finish, and with its uncovered ones they add up to the distance that was posted.
+- A group shows as uncovered exactly the meters that have no leader. `GET /uncovered` shows exactly
+  those of them that one of the coach's athletes runs.
+- A workout's claimed meters are those that are led before its finish. Its claimed and uncovered
+  meters add up to the distance that was posted.
 - Claiming, releasing or reporting a stretch leaves the others alone, except for that pacemaker's
   upcoming ones that a report lists as released.
 - A join keeps every stretch as it was. A withdrawal keeps the group's other workouts, and loses just
-  the stretches that go past the new finish. Neither moves the start, the rest before a rep that
-  stays, or, while a stretch is left, such a rep's pace.
-- The manager, a stretch's coaches and nobody else may clear another's stretch or report their split.
-- Unless you pass `since`, a group with a stretch still to be run is never too old to be listed.
+  the stretches that go past the new finish. Neither moves the start, or the rest before a rep that
+  stays. If the group still has a stretch, neither changes the pace of such a rep.
+- Only the manager and a stretch's coaches may clear another's stretch or report its split. That a
+  coach loses this right on leaving the camp isn't proved. And any coach can still cause a stretch to
+  be released, by removing the result that it relies on.
+- Unless you pass `since`, a group with a stretch yet to start is never too old to be listed.
 - One stretch's pay follows the rule above, and is never over its fee.
 - The athletes' costs that a group shows add up to the group's, and that's exactly what its stretches
-  cost. Each is the sum of its shares by the rule above, and has nothing for a stretch that the athlete
-  runs none of. They're left out only for a pacemaker, where another has a stretch.
-- A pacemaker who asks for another's record, results or stretches is refused in words that depend on
-  nobody else's data, and finds only themselves in `GET /people`. To them, a group looks the same
-  whatever anyone else's rate, results, fees and splits are.
+  cost. Each athlete's share follows the rule above, and is nothing for a stretch that they run none
+  of. Costs are hidden only from a pacemaker, and only if another has a stretch in the group.
+- A pacemaker is refused another's record, results and stretches, and the refusal gives nothing away.
+  They find only themselves in `GET /people`. A group shows them nothing of anyone else's rate,
+  results, fees or splits.
 
-**Checked on every change, but not proved:** only its coach or the manager posts or withdraws a
-workout.
+**Checked on every change, but not proved:** nobody but the manager can change or withdraw another
+coach's workout.
 
 **Only tested:**
 
@@ -176,11 +179,12 @@ workout.
   fits is released.
 - The totals of earnings and pending fees, so that each stretch is paid once, and the ability that's
   shown.
+- That a pacemaker can't give up a stretch once it has started.
 - That a replaced manager loses their rights.
 - Which groups a list has, the quotas, and who may use each route, beyond what's above.
-- That the other replies, to offers and to writes, tell nothing of another pacemaker's rate, results
-  or pay. The board does show who has claimed what, and when a stretch is released, so others can
-  infer something of a pacemaker's ability. How long a reply takes isn't compared.
+- That the other replies, such as to offers and writes, tell nothing of another pacemaker's rate,
+  results or pay. The board does show who has claimed what, and when a stretch is released, so others
+  can infer something of a pacemaker's ability. How long a reply takes isn't compared.
 
 The tests include a plain model of the rules, scenes that are played with and without a secret,
 callers who act at once, crashes and disk faults, and the largest group on the built server.
