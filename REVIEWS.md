@@ -56,3 +56,48 @@ I saw each of these happen. They follow the rules as written, but could hurt som
   leaves out question 4, and a coach who was removed. The server does refuse that coach a split or a
   clearing, but I found no claim or test that says so.
 - The proofs of joining, withdrawing and giving up a stretch stop short of saving the changed group.
+
+## 2027-01-09, at 2be01f6: no bug found
+
+This review looked where the one above didn't.
+
+### What I tried
+- **Time,** in scenes that run the real `main` on a simulated clock. A split that lapses at 90 days, to
+  the microsecond. The longest recovery after the slowest finish, to the second. Pay and costs after
+  two years, and a cursor that's held for 12 days. With the clock set back: a reported drop-out, and the
+  order of groups and results over a restart. Also a split on a full disk, and then a power cut.
+- **Upgrades,** on the built server, like all that follows. Data from the builds at ecfa104, e34cbe0,
+  b12274b and 8486742 opens with the same pay and ability, and its groups take longer and shorter
+  workouts. Once a group has mixed lengths, the first three refuse to start on it, and lose nothing.
+- **Lists and retries.** Each list in pages of 1, 7 and 50, with 60 groups at one start, and with the
+  cursor's group withdrawn. One `Idempotency-Key` for two coaches, for a removed coach, and for a reply
+  of 170 KB. Eight SIGTERMs among six writers lost and doubled nothing.
+- **Large changes.** Releasing 1,000 stretches from 1,000 of the largest groups took 0.4 s. Finding no
+  offer in those groups, for someone with 1,000 results, took 1.1 s.
+- **The rest.** README.md's example, misspelled fields, results from the year 1, `HOSTS`, a logout before
+  a kill, and a data folder that's copied or deleted while in use.
+
+### For the owner to decide
+I saw each of these happen. None breaks a written rule. Worst first, and numbered on from above.
+
+12. **Should a time that nobody could run count as ability?** Eli, whose best is 10,000 m in 1,800 s, leads
+    10,000 m at 180. Bob's athlete steps off at 4,800 m, and Bob reports that athlete's time, 864 s. It's
+    accepted as `too_fast`, and pays 500 of 1,000. Eli is then rated 90 s per km up to 10,000 m, and is
+    given 10,000 m at 150, which would be a world record. Correcting the split undoes it, if someone
+    notices. The only limit is 80 s per km, at any distance.
+13. **Who should notice a split that was never reported?** Two years on, the athlete still owed Kip's
+    100 shillings, and Kip still hadn't earned them. A group doesn't show which of its stretches lack a
+    split, so a coach has to go through each pacemaker's stretches, with `since`.
+14. **Should a claim hold to the offer that was seen?** Kip is offered 10,000 m at 200 for 1,000
+    shillings. A workout then joins and moves the pace, and the manager lowers his rate. His claim gets
+    201, at 170 for 100 shillings. It's within his ability and he can give it up, but only the numbers in
+    the reply tell him.
+15. **Should the same athletes get the leftover shillings of every stretch?** Thirty athletes run the same
+    25 x 400 m, led at 100 shillings per km. The first ten to be posted owe 50 each, and the others 25.
+    With twelve athletes it's 100 against 75. That's the ticket's rule, and it rewards posting last.
+16. **Should a place's punctuation keep workouts apart?** The same workout at "St Patrick's", at
+    "St Patrick’s" with a phone's curly apostrophe, and with a doubled space makes three groups, each of
+    which needs its own pacemakers.
+17. **Should README.md say that a retry is only safe for a day?** The same post under the same
+    `Idempotency-Key` added nothing after 23 hours. After 25 it put the athlete in the group twice, as
+    in question 7.
