@@ -50,3 +50,16 @@ pub spec fn keeps_reported(before: State, after: State) -> Bool {
     }
   }
 }
+
+// No new split shows someone running 100 m or more in under 80% of the time that they were judged
+// able to. One that's already saved may.
+pub spec fn adds_no_impossible_run(before: State, after: State) -> Bool {
+  every booking: Booking {
+    if after.has_booking(booking)
+        and not before.has_booking(booking)
+        and booking.duty.run() is some(run)
+        and run.meters >= 100 {
+      100 * run.millis >= 80 * run.meters * booking.duty.effort.pace
+    }
+  }
+}

@@ -287,6 +287,12 @@ pub fn Model.drop_unfit(edit self) -> List<Text> {
   dropped
 }
 
+// Whether the outcome is too fast to be true. No drawn time is outside the limits for a race,
+// unless it's this too.
+pub fn Led.is_slip(self, outcome: Outcome) -> Bool {
+  outcome is :took(millis) and @meters() >= 100 and millis * 5 < @meters() * @pace * 4
+}
+
 pub fn Led.pay(self) -> Int? {
   :took(millis) = try @outcome else return 0
   target = @meters() * @pace

@@ -227,6 +227,9 @@ fn Camp.report(edit self, at: Int, outcome: Outcome) {
   reply = @coach_of(led).put("{led.path()}/split", split_json(outcome))
   if led.at > now() {
     expect refusal(reply) == "409 not_started"
+  } else if led.is_slip(outcome) {
+    expect reply.status() == 400
+    @reached.add("a slip")
   } else {
     @model.led[at].outcome = outcome
     expect some(reply.int_at("stretch.pay")) == @model.led[at].pay()
@@ -248,7 +251,7 @@ fn Camp.time_next_stretch(edit self) {
   if @rng.below(5) == 0 {
     @report(at, :took(led.meters() * led.pace / 10 * 10 + @one_of([1_000, 1_010])))
   } else {
-    @report(at, led.outcome_at(@one_of([0, 90, 102, 103, 110, 111, 150, 400, 1_000])))
+    @report(at, led.outcome_at(@one_of([0, 60, 79, 80, 90, 102, 103, 110, 111, 150, 400, 1_000])))
   }
 }
 
@@ -567,6 +570,7 @@ test "a morning of splits reaches each kind of release" with scenarios {
   set_time_limit(5m)
   with_server(() => {
     reached = run_morning(1, 200, camp => camp.act_with_a_stopwatch())
+    expect reached.has("a slip")
     for cause in ["a drop-out", "a late finish", "a split"] {
       expect reached.has("released by {cause}")
     }

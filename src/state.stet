@@ -4,7 +4,7 @@ import server/saved_state { Tx }
 import server/store
 import ./ability { Run }
 import ./access
-import ./fairness { keeps_reported, only_claims_and_reports }
+import ./fairness { adds_no_impossible_run, keeps_reported, only_claims_and_reports }
 import ./fitness { is_fit, stays_fit }
 import ./group { Duty, Group }
 import ./lineup { Stretch }
@@ -179,6 +179,7 @@ pub State is saved_state.Stored {
     if not tx.skips_proof {
       proved require only_claims_and_reports(before, after, tx.user_id, tx.now)
       proved require keeps_reported(before, after)
+      proved require adds_no_impossible_run(before, after)
 
       // A route that forgets `claims.release_unfit` fails here.
       proof stays_fit(before, after, tx.now)
