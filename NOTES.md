@@ -81,8 +81,8 @@
   that a stretch starts counts as older than its split.
 - Of two stretches that a longer recovery puts too close, the earlier stays. Nobody is notified of a
   release: it shows in the reply, in the pacemaker's stretches and in the coach's uncovered list.
-- A result or a split outside 80 to 2,400 s per km is refused as a slip. A result can't be in the
-  future.
+- A result or a split outside 80 to 2,400 s per km is refused as a slip, and so is a split under 80%
+  of its target time, on a stretch of 100 m or more. A result can't be in the future.
 - Anyone can join under any free name, and the manager enrolls by name, so they have to ask the
   person whether the account is theirs. No password can be changed or reset.
 - Nobody changes role. The manager may be a coach too, but not a pacemaker. A pacemaker who is

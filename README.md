@@ -94,6 +94,8 @@ header.
 - **Ability.** A stretch takes a result or a split from the 90 days before it that was at least as
   long and as fast. After a slow split, older runs no longer count for that distance or more, at any
   pace faster than was run. After a drop-out, that goes for the target pace and faster.
+- **Slips.** On a stretch of 100 m or more, a split under 80% of its target time gets 400, and changes
+  nothing. One that an earlier version saved stays, and still counts.
 - **Trifles.** A slow split counts against nothing if it's at most 1 s over its target, or if its
   stretch is under 100 m. One that's at most 10% over doesn't count against a run that was at least
   30 s per km faster than the target pace. Its verdict and pay are the same, and it's still a run.
@@ -114,6 +116,8 @@ header.
 
 ## Limits
 
+- A smaller slip isn't caught. A mistyped split that's 80% of its target or more sets the pay and
+  counts as ability, until someone corrects it.
 - Recovery counts neither travel nor a delay by another pacemaker.
 - A stretch's coaches are trusted with it. They can clear it if it has no split, or change its split,
   at any time, and any coach can join a group before it starts.
@@ -133,6 +137,7 @@ caller. Most say nothing of a request that panics, which saves nothing.
 - A stretch appears only when its pacemaker claims it, at their rate. Its meters, start, pace and
   fee never change, though for every route that's proved only of other people's requests.
 - A pacemaker can't report their own split, and a stretch that has a split is never removed.
+- No new split on a stretch of 100 m or more is under 80% of its target time.
 - Only the manager enrolls people and sets rates, and never their own. Only a coach records or
   removes a result, and nobody changes role. These are also checked at each change.
 - Every athlete runs the distances that their coach posted, and finishes at a relief point. The start

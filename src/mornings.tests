@@ -569,7 +569,7 @@ test "the server agrees with the model on what splits lead to" (seed: u32) with 
 test "a morning of splits reaches each kind of release" with scenarios {
   set_time_limit(5m)
   with_server(() => {
-    reached = run_morning(1, 200, camp => camp.act_with_a_stopwatch())
+    reached = run_morning(4, 200, camp => camp.act_with_a_stopwatch())
     expect reached.has("a slip")
     for cause in ["a drop-out", "a late finish", "a split"] {
       expect reached.has("released by {cause}")

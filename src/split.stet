@@ -1,5 +1,5 @@
 // How a stretch went, and what that means for the pacemaker's pay and ability.
-import ./ability { Millis, Miss, Run }
+import ./ability { believable_run, Millis, Miss, Run }
 import ./plan { Effort, Meters, slowest_pace }
 
 pub type Split = timed(Millis) | dropped_out
@@ -20,6 +20,16 @@ const shortest_telling_meters = 100
 // A slow split that's this little over is a misjudged jog, to someone who has run this much faster.
 const misjudged_percent = 10
 const jog_margin = 30  // seconds per kilometer
+
+// A time under this much of the target was mistyped, unless the stretch is too short to tell.
+const fastest_believable_percent = 80
+
+pub fn believable_split(effort: Effort, millis: Int) -> Split? {
+  run = try believable_run(effort.starts_at, effort.meters, millis)
+  target = effort.meters * effort.pace
+  is_too_fast = run.millis * 100 < target * fastest_believable_percent
+  if is_too_fast and effort.meters >= shortest_telling_meters { none } else { :timed(run.millis) }
+}
 
 // Too fast is a fault too, since it spoils the athletes' workout.
 pub fn Split.verdict(self, effort: Effort) -> Verdict {

@@ -9,6 +9,19 @@ test "a split within 2% is paid in full, one outside it by half, and a drop-out 
   expect Split.dropped_out.pay(kilometer, 101) == 0
 }
 
+test "a time under 80% of the target is believed only on a stretch under 100 m" {
+  (short, shorter) = (Effort { ..kilometer, meters: 100 }, Effort { ..kilometer, meters: 99 })
+  expect believable_split(short, 14_400) == :timed(14_400)
+  expect believable_split(short, 14_390) is none
+  expect believable_split(shorter, 7_920) == :timed(7_920)
+}
+
+test "a split is held to the limits for a race too" {
+  expect believable_split(Effort { ..kilometer, meters: 99 }, 7_910) is none
+  expect believable_split(Effort { ..kilometer, pace: 90 }, 79_990) is none
+  expect believable_split(kilometer, 2_400_010) is none
+}
+
 expect fee_for(100, 400) == 40 and fee_for(100, 195) == 20 and fee_for(100, 194) == 19
 
 // What someone who had run 5 km at 180 s per km can hold on the day after this split.

@@ -8,7 +8,7 @@ import ../claims
 import ../plan { Effort, Leg, max_reps, Point, Span }
 import ../split { Split }
 import ../state { Booking, database }
-import ./times { Seconds, timed_run }
+import ./times { Seconds, timed_split }
 import ./views { stretch_view, stretch_views, StretchView }
 
 pub fn add_routes(edit router: http.Router<Text>) {
@@ -56,7 +56,7 @@ data Report is Json { seconds: Seconds? = none, dropped_out: Bool = false }
 
 fn Report.split(self, effort: Effort) -> Split {
   match (@seconds, @dropped_out) {
-    (some(seconds), false) => :timed(timed_run(effort.starts_at, effort.meters, seconds).millis)
+    (some(seconds), false) => timed_split(effort, seconds)
     (none, true) => :dropped_out
     else => fail error.bad_request("send either seconds or dropped_out")
   }
