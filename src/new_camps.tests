@@ -97,3 +97,28 @@ test "a split under 80% of its target is refused, and changes nothing" {
     expect record_of(eli) == Record { ability, earned: 1_000, pending: 0 }
   })
 }
+
+test "a started stretch is in the charge of those whose athletes run it to its end" {
+  in_new_camp(camp => {
+    Camp { manager, ann, bob, kip, tum, .. } = camp
+    group = post(ann, [10_000])
+    expect post(bob, [4_800]) == group
+    (kips, cleared) = (lead(kip, group, 400), lead(tum, group, to: 10_000, from: 400))
+    wait_until("05:00:00")
+    expect bob.delete(cleared).status() == 204
+    tums = lead(tum, group, to: 10_000, from: 400)
+
+    wait_until("06:31:00")
+    expect refusal(bob.delete(tums)) == "403 not_yours"
+    expect refusal(report(bob, tums, 1_728)) == "403 not_yours"
+    expect verdict_and_pay(report(ann, tums, 1_728)) == ("held", 1_200)
+    expect refusal(bob.put("{tums}/split", `{"dropped_out":true}`)) == "403 not_yours"
+    expect record_of(tum).earned == 1_200
+    expect verdict_and_pay(report(bob, kips, 72)) == ("held", 40)
+
+    expect manager.delete("/people/{id_of(ann)}").status() == 200
+    expect refusal(report(ann, tums, 1_730)) == "403 not_enrolled"
+    expect refusal(ann.delete(tums)) == "403 not_enrolled"
+    expect report(manager, tums, 1_730).status() == 200
+  })
+}
