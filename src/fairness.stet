@@ -1,5 +1,6 @@
 // What a change may do to the stretches on the board, and so to anyone's pay. Only claims use this,
 // and `State.rules` proves it of every route.
+import ./group { Duty }
 import ./split { fee_for }
 import ./state { Booking, State }
 
@@ -61,5 +62,28 @@ pub spec fn adds_no_impossible_run(before: State, after: State) -> Bool {
         and run.meters >= 100 {
       100 * run.millis >= 80 * run.meters * booking.duty.effort.pace
     }
+  }
+}
+
+// Each stretch that has started is as it was, and so is its pay, unless this user has an athlete
+// who runs every meter of it.
+pub spec fn changes_only_what_they_saw(
+  before: State,
+  after: State,
+  user_id: Str,
+  now: Moment,
+) -> Bool {
+  every booking: Booking {
+    if before.has_booking(booking) and booking.duty.effort.starts_at <= now {
+      after.has_booking(booking) or has_athlete_on_all_of(before, user_id, booking)
+    }
+  }
+}
+
+spec fn has_athlete_on_all_of(state: State, coach: Str, booking: Booking) -> Bool {
+  Duty { rep, stretch, .. } = booking.duty
+  state.groups.row(booking.group_id) is some(group) and any workout in group.workouts {
+    workout.coach == coach
+      and every meter in stretch.span.from..stretch.span.to { workout.runs(rep, meter) }
   }
 }

@@ -4,7 +4,9 @@ import server/saved_state { Tx }
 import server/store
 import ./ability { Run }
 import ./access
-import ./fairness { adds_no_impossible_run, keeps_reported, only_claims_and_reports }
+import ./fairness {
+  adds_no_impossible_run, changes_only_what_they_saw, keeps_reported, only_claims_and_reports,
+}
 import ./fitness { is_fit, stays_fit }
 import ./group { Duty, Group }
 import ./lineup { Stretch }
@@ -180,6 +182,7 @@ pub State is saved_state.Stored {
       proved require only_claims_and_reports(before, after, tx.user_id, tx.now)
       proved require keeps_reported(before, after)
       proved require adds_no_impossible_run(before, after)
+      proved require is_manager or changes_only_what_they_saw(before, after, tx.user_id, tx.now)
 
       // A route that forgets `claims.release_unfit` fails here.
       proof stays_fit(before, after, tx.now)
