@@ -25,6 +25,8 @@
     still hold.
 11. The athletes' costs in a group add up to exactly what its stretches cost, to the shilling.
 12. My athlete is charged nothing for a stretch that they run none of.
+13. Once my stretch has started, only the manager or a coach whose athlete runs all of it can change
+    my pay for it.
 
 ## Other rules
 - One workout is a *start* of another if both have the same distances up to its finish, and that's
@@ -65,12 +67,13 @@
 - Except for recovery, "started" and "ended" go by the plan's timetable and the server's clock, and
   not by the splits. If the clock is set back, a stretch with no split is upcoming again, and isn't
   judged afresh.
-- A stretch's coaches are those with a workout in its group that runs some of it.
-- A pacemaker can give up a stretch until it starts. Its coaches and the manager can clear it,
-  unpaid, until its split is reported, which is how a no-show is recorded.
+- A stretch's coaches are those with an athlete in its group who runs it to its end.
+- Until a stretch starts, its pacemaker can give it up, and a coach whose athlete runs any of it can
+  clear it. Its coaches and the manager can clear it, unpaid, until its split is reported, which is
+  how a no-show is recorded.
 - Any of a stretch's coaches may clear it if it has no split, even if it was run, or change its split
   to a drop-out, with no time limit. Any coach can become one of those before the start, by posting
-  a workout that joins the group.
+  a workout that joins the group and goes that far.
 - A split can be reported once its stretch has started, by its coaches or the manager. The last
   report stands. Correcting one moves the end that recovery counts from, but doesn't give back the
   stretches that it released.

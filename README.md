@@ -48,7 +48,7 @@ api $ann /uncovered
 
 Distances are in meters, paces in seconds per kilometer, pay in shillings, and times in RFC 3339.
 Anyone can join, but sees nothing until the manager enrolls them. A stretch's coaches are those with
-a workout in its group that runs some of it.
+an athlete in its group who runs it to its end.
 
 | Route | Who | What |
 |-|-|-|
@@ -62,7 +62,7 @@ a workout in its group that runs some of it.
 | `GET /uncovered` | coach | The stretches with no leader in your groups, as far as your longest workout in each goes |
 | `GET /offers` | pacemaker | The stretches that you could claim, with their fees |
 | `POST /groups/:id/stretches` | pacemaker | Claim `from` and `to` in a `rep`, counting reps from 1 |
-| `DELETE /groups/:id/stretches/:id` | its pacemaker, its coaches, manager | Uncover it |
+| `DELETE /groups/:id/stretches/:id` | its pacemaker, its coaches, manager | Uncover it. Until it starts, so may a coach whose athlete runs only some of it |
 | `PUT /groups/:id/stretches/:id/split` | its coaches, manager | `seconds`, or `"dropped_out": true`. Send it again to correct it |
 | `PUT /me/recovery` | pacemaker | `seconds_per_km` |
 | `POST /pacemakers/:id/results` | coach | A race or a time trial: `run_at`, `meters` and `seconds` |
@@ -138,6 +138,8 @@ caller. Most say nothing of a request that panics, which saves nothing.
   fee never change, though for every route that's proved only of other people's requests.
 - A pacemaker can't report their own split, and a stretch that has a split is never removed.
 - No new split on a stretch of 100 m or more is under 80% of its target time.
+- Once a stretch has started, only the manager or a coach whose athlete runs all of it can clear it
+  or change its pay. That a coach loses this right on leaving the camp is only tested.
 - Only the manager enrolls people and sets rates, and never their own. Only a coach records or
   removes a result, and nobody changes role. These are also checked at each change.
 - Every athlete runs the distances that their coach posted, and finishes at a relief point. The start
@@ -161,9 +163,9 @@ saves and sends what they return, is only tested.
 - A join keeps every stretch as it was. A withdrawal keeps the group's other workouts, and loses just
   the stretches that go past the new finish. Neither moves the start, or the rest before a rep that
   stays. If the group still has a stretch, neither changes the pace of such a rep.
-- Only the manager and a stretch's coaches may clear another's stretch or report its split. That a
-  coach loses this right on leaving the camp isn't proved. And any coach can still cause a stretch to
-  be released, by removing the result that it relies on.
+- Only the manager and a stretch's coaches may report its split. Only they may clear another's stretch,
+  and until it starts, so may a coach whose athlete runs some of it. But any coach can still cause an
+  upcoming stretch to be released, by removing the result that it relies on.
 - Unless you pass `since`, a group with a stretch yet to start is never too old to be listed.
 - One stretch's pay follows the rule above, and is never over its fee.
 - The athletes' costs that a group shows add up to the group's, and that's exactly what its stretches
@@ -184,7 +186,6 @@ coach's workout.
   fits is released.
 - The totals of earnings and pending fees, so that each stretch is paid once, and the ability that's
   shown.
-- That a pacemaker can't give up a stretch once it has started.
 - That a replaced manager loses their rights.
 - Which groups a list has, the quotas, and who may use each route, beyond what's above.
 - That the other replies, such as to offers and writes, tell nothing of another pacemaker's rate,

@@ -78,32 +78,38 @@ pub fn require_may_be_paid(tx: Tx, member: Member) {
   }
 }
 
-// A coach is in charge of a stretch if one of their athletes runs some of it.
-fn is_in_charge_of(tx: Tx, group: Group, duty: Duty) -> Bool {
+// The manager is in charge of every meter of a rep, and a coach of those that their athletes run.
+fn is_in_charge_of(tx: Tx, group: Group, rep: Size, meter: Int) -> Bool {
   tx.role >= manager_role or group.workouts.any(workout => {
-    workout.coach == tx.user_id and duty.stretch.span.from < workout.wanted.meters_in(duty.rep)
+    workout.coach == tx.user_id and meter < workout.wanted.meters_in(rep)
   })
 }
 
-// Athletes all set off together, so one who runs any of a stretch runs its first meter.
-spec fn has_athlete_on(coach: Str, group: Group, duty: Duty) -> Bool {
-  group.is_run_for(coach, duty.rep, duty.stretch.span.from)
-}
-
-// Once a stretch has started, its pacemaker can't take it back to avoid a bad split. A coach still
-// can, for someone who didn't turn up.
+// Until a stretch starts, any coach whose athlete runs some of it may clear it. After that, its
+// pacemaker can't take it back to avoid a bad split. A coach still can, for someone who didn't turn
+// up, but only if their athlete runs it to its end.
 pub fn require_may_release(tx: Tx, group: Group, duty: Duty) {
   claim if duty.stretch.pacemaker != tx.user_id {
-    succeeds == (tx.role >= manager_role or has_athlete_on(tx.user_id, group, duty))
+    succeeds
+      == (tx.role >= manager_role
+        or group.is_run_for(tx.user_id, duty.rep, duty.stretch.span.to - 1)
+        or (tx.now < duty.effort.starts_at
+          and group.is_run_for(tx.user_id, duty.rep, duty.stretch.span.from)))
   }
 
+  (span, has_started) = (duty.stretch.span, duty.effort.starts_at <= tx.now)
   if duty.stretch.pacemaker == tx.user_id {
-    if duty.effort.starts_at <= tx.now {
+    if has_started {
       fail error.conflict("that stretch has started", code: "started")
     }
-  } else if not is_in_charge_of(tx, group, duty) {
+  } else if not is_in_charge_of(tx, group, duty.rep, span.from) {
     fail error.forbidden(
       "that isn't your stretch, or one that your athletes run",
+      code: "not_yours",
+    )
+  } else if has_started and not is_in_charge_of(tx, group, duty.rep, span.to - 1) {
+    fail error.forbidden(
+      "that stretch has started, and none of your athletes runs it to its end",
       code: "not_yours",
     )
   }
@@ -112,9 +118,14 @@ pub fn require_may_release(tx: Tx, group: Group, duty: Duty) {
 pub fn require_may_report(tx: Tx, group: Group, duty: Duty) {
   claim succeeds
     == (tx.user_id != duty.stretch.pacemaker
-      and (tx.role >= manager_role or has_athlete_on(tx.user_id, group, duty)))
+      and (tx.role >= manager_role
+        or group.is_run_for(tx.user_id, duty.rep, duty.stretch.span.to - 1)))
 
-  if duty.stretch.pacemaker == tx.user_id or not is_in_charge_of(tx, group, duty) {
-    fail error.forbidden("a split is reported by a coach whose athlete ran it", code: "not_yours")
+  last_meter = duty.stretch.span.to - 1
+  if duty.stretch.pacemaker == tx.user_id or not is_in_charge_of(tx, group, duty.rep, last_meter) {
+    fail error.forbidden(
+      "a split is reported by a coach whose athlete ran the stretch to its end",
+      code: "not_yours",
+    )
   }
 }

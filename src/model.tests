@@ -174,9 +174,16 @@ pub fn Model.leader_at(self, group: Str, rep: Int, meter: Int) -> Led? {
   @led.first_where(led => led.group == group and led.rep == rep and led.from <= meter < led.to)
 }
 
-pub fn Model.coaches_of(self, led: Led) -> List<Int> {
+// The coaches with an athlete who runs that meter of the stretch's rep.
+fn Model.coaches_at(self, led: Led, meter: Int) -> List<Int> {
   group = @groups.first_where(group => group.id == led.group) else panic("it's on the board")
-  group.workouts.filter(workout => workout.wanted.runs(led.rep, led.from)).map(one => one.coach)
+  group.workouts.filter(workout => workout.wanted.runs(led.rep, meter)).map(one => one.coach)
+}
+
+pub fn Model.who_may_time(self, led: Led) -> List<Int> { @coaches_at(led, led.to - 1) }
+
+pub fn Model.who_may_clear(self, led: Led) -> List<Int> {
+  if led.at <= now() { @who_may_time(led) } else { @coaches_at(led, led.from) }
 }
 
 // Whether taking this long casts doubt on an older run.

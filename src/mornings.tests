@@ -164,16 +164,13 @@ fn Camp.take_stretch(edit self) {
   }
 }
 
-// One who may clear it or report its split, after checking that the others are refused.
-fn Camp.coach_of(self, led: Led) -> TestClient {
-  in_charge = @model.coaches_of(led)
+// Sends the request as one of the coaches who may, after checking that the others are refused.
+fn Camp.as_one_of(self, allowed: [Int], send: fn(TestClient) -> Reply) -> Reply {
   for coach, client in @coaches {
-    if in_charge.has(coach) { continue }
-    expect refusal(client.delete(led.path())) == "403 not_yours"
-    expect refusal(client.put("{led.path()}/split", split_json(:dropped_out))) == "403 not_yours"
+    if not allowed.has(coach) { expect refusal(send(client)) == "403 not_yours" }
   }
 
-  @coaches[in_charge.last() else panic("some athlete runs it")]
+  send(@coaches[allowed.last() else panic("some athlete runs all of it")])
 }
 
 fn Led.path(self) -> Text { "/groups/{@group}/stretches/{@id}" }
@@ -191,7 +188,7 @@ fn Camp.release_stretch(edit self) {
   reply = if is_own {
     @runners[led.runner].delete(led.path())
   } else {
-    @coach_of(led).delete(led.path())
+    @as_one_of(@model.who_may_clear(led), client => client.delete(led.path()))
   }
 
   if is_own and led.at <= now() {
@@ -224,7 +221,10 @@ fn Camp.report_split(edit self) {
 
 fn Camp.report(edit self, at: Int, outcome: Outcome) {
   led = @model.led[at]
-  reply = @coach_of(led).put("{led.path()}/split", split_json(outcome))
+  reply = @as_one_of(
+    @model.who_may_time(led),
+    client => client.put("{led.path()}/split", split_json(outcome)),
+  )
   if led.at > now() {
     expect refusal(reply) == "409 not_started"
   } else if led.is_slip(outcome) {

@@ -1,5 +1,5 @@
 import tasks
-import server/scenarios { wait }
+import server/scenarios { TestClient, wait }
 import ../scenes {
   claim_leg, coach, fit_pacemaker, group_at, id_of, lead_rep, log_in, pacemaker, post_at, refusal,
   report, with_server, workout_json,
@@ -162,17 +162,33 @@ test "a split comes from the group's coach or the manager, once the stretch has 
   })
 }
 
-test "a coach clears or times a stretch only if one of their athletes runs some of it" {
-  with_server(() => {
-    (ann, bo) = (coach("ann"), coach("bo"))
-    (kip, group) = (fit_pacemaker("kip", ann), group_at(bo, 180))
-    for meters in ["800", "400"] {
-      short = workout_json(180, reps: 1).replace("1000", meters)
-      expect "/groups/{ann.post("/workouts", short).text_at("group.id")}" == group
-    }
+// Kip leads a leg of Bo's 3 x 1000 m, and Ann's athletes step off at 400 and 800 m. Returns the
+// path of the stretch.
+fn lead_past_anns_athletes(ann: TestClient, rep: Int, from: Int, to: Int) -> Text {
+  (kip, group) = (fit_pacemaker("kip", ann), group_at(coach("bo"), 180))
+  for meters in ["800", "400"] {
+    short = workout_json(180, reps: 1).replace("1000", meters)
+    expect "/groups/{ann.post("/workouts", short).text_at("group.id")}" == group
+  }
 
-    (rep, from, is_anns) = each((1, 400, true), (1, 800, false), (2, 0, false))
-    stretch = "{group}/stretches/{claim_leg(kip, group, rep, from, 1_000).text_at("id")}"
+  "{group}/stretches/{claim_leg(kip, group, rep, from, to).text_at("id")}"
+}
+
+test "a coach clears an upcoming stretch only if one of their athletes runs some of it" {
+  with_server(() => {
+    ann = coach("ann")
+    (rep, from, status) = each((1, 400, 204), (1, 800, 403), (2, 0, 403))
+    expect ann.delete(lead_past_anns_athletes(ann, rep, from, 1_000)).status() == status
+  })
+}
+
+test "a coach clears or times a started stretch only if one of their athletes runs it to its end" {
+  with_server(() => {
+    ann = coach("ann")
+    (rep, from, to, is_anns) =
+      each((1, 0, 800, true), (1, 400, 1_000, false), (1, 800, 1_000, false), (2, 0, 1_000, false))
+
+    stretch = lead_past_anns_athletes(ann, rep, from, to)
     wait(19h)
     if not is_anns {
       expect refusal(ann.delete(stretch)) == "403 not_yours"
