@@ -122,3 +122,77 @@ test "a started stretch is in the charge of those whose athletes run it to its e
     expect report(manager, tums, 1_730).status() == 200
   })
 }
+
+// 400 m at a place of its own.
+fn lap_elsewhere(ann: TestClient, clock: Str) -> Text {
+  post(ann, [400], place: clock, clock: clock)
+}
+
+data Stretch is Json { id: Text, group: Text }
+
+// The paths of the stretches that a report released.
+fn released(reply: Reply) -> List<Text> {
+  json.decode<List<Stretch>>(reply.json_at("released"))
+    .map(stretch => "/groups/{stretch.group}/stretches/{stretch.id}")
+}
+
+data Offer is Json { rep: Int }
+data Offers is Json { group: Text, stretches: List<Offer> }
+
+fn offered_reps(runner: TestClient, group: Str) -> List<Int> {
+  json.decode<List<Offers>>(runner.get("/offers").json_at("items"))
+    .filter(offers => "/groups/{offers.group}" == group)
+    .flat_map(offers => offers.stretches.map(offer => offer.rep))
+}
+
+fn expect_rested_from(ann: TestClient, runner: TestClient, too_soon: Str, in_time: Str) {
+  (refused, given) = (lap_elsewhere(ann, too_soon), lap_elsewhere(ann, in_time))
+  expect offered_reps(runner, refused).is_empty() and offered_reps(runner, given) == [1]
+  expect refusal(claim_leg(runner, refused, 1, 0, 400)) == "409 needs_recovery"
+  expect claim_leg(runner, given, 1, 0, 400).status() == 201
+}
+
+test "a delay carries to the next rep, and releases what's then too close in another group" {
+  in_new_camp(camp => {
+    Camp { ann, kip, .. } = camp
+    group = post(ann, [1_000, 400], rest_seconds: 180)
+    (first, _) = (lead(kip, group, 1_000), lead(kip, group, 400, rep: 2))
+    elsewhere = lead(kip, lap_elsewhere(ann, "06:08:24"), 400)
+    wait_until("06:04:30")
+    expect released(report(ann, first, 240)) == [elsewhere]
+
+    kept = kip.get("/pacemakers/{id_of(kip)}/stretches")
+    expect kept.text_at("items.0.stretches.1.starts_at") == "2027-03-02T06:06:00.000Z"
+    expect_rested_from(ann, kip, "06:09:23", "06:09:24")
+  })
+}
+
+test "a delay carries to a rep that's claimed after the stretch in another group" {
+  in_new_camp(camp => {
+    Camp { ann, tum, .. } = camp
+    group = post(ann, [1_000, 400], rest_seconds: 180)
+    (first, _) = (lead(tum, group, 1_000), lead(tum, lap_elsewhere(ann, "06:08:24"), 400))
+    wait_until("06:04:30")
+    expect released(report(ann, first, 240)).is_empty()
+    expect offered_reps(tum, group).is_empty()
+    expect refusal(claim_leg(tum, group, 2, 0, 400)) == "409 needs_recovery"
+
+    expect report(ann, first, 180).status() == 200
+    expect offered_reps(tum, group) == [2]
+    expect claim_leg(tum, group, 2, 0, 400).status() == 201
+  })
+}
+
+test "delays add up, and a fast split takes nothing off" {
+  in_new_camp(camp => {
+    Camp { ann, kip, .. } = camp
+    group = post(ann, List.filled(4, 400), rest_seconds: 120)
+    laps = List.filled_by(4, i => lead(kip, group, 400, rep: i + 1))
+    wait_until("06:08:00")
+    for i, seconds in [73, 70, 73] { expect released(report(ann, laps[i], seconds)).is_empty() }
+
+    kept = kip.get("/pacemakers/{id_of(kip)}/stretches")
+    expect kept.text_at("items.0.stretches.3.starts_at") == "2027-03-02T06:09:36.000Z"
+    expect_rested_from(ann, kip, "06:12:01", "06:12:02")
+  })
+}
