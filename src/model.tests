@@ -225,20 +225,22 @@ pub fn Model.can_hold(self, wanted: Led) -> Bool {
   @is_able(wanted.runner, wanted.meters(), wanted.pace, wanted.at)
 }
 
-// When it's over, for the purpose of resting before `next`.
-fn Led.end_before(self, next: Led) -> Int {
-  due = @at + @meters() * @pace
-  if @group != next.group and @outcome is some(:took(millis)) {
-    max(due, @at + millis)
-  } else {
-    due
-  }
+fn Led.overrun(self) -> Int {
+  if @outcome is some(:took(millis)) { max(millis - @meters() * @pace, 0) } else { 0 }
+}
+
+// When a stretch is over, for the purpose of resting before `next`.
+fn Model.end_before(self, first: Led, next: Led) -> Int {
+  due = first.at + first.meters() * first.pace
+  if first.group == next.group { return due }
+  own = @led.filter(led => led.runner == first.runner and led.group == first.group)
+  due + own.filter(led => led.at <= first.at).sum(led => led.overrun())
 }
 
 fn Model.is_rested(self, wanted: Led, others: [Led]) -> Bool {
   others.filter(led => led.runner == wanted.runner).all(led => {
     (first, second) = if led.at < wanted.at { (led, wanted) } else { (wanted, led) }
-    first.end_before(second) + first.meters() * @runners[wanted.runner].recovery <= second.at
+    @end_before(first, second) + first.meters() * @runners[wanted.runner].recovery <= second.at
   })
 }
 
