@@ -10,8 +10,8 @@
 1. Every pace and rest that my athlete runs is within the leeway that I allowed.
 2. I'm never offered, or given, a stretch that my recent results don't show I can hold. A split
    that shows I really fell short keeps me from the same again.
-3. I'm never offered, or given, a stretch that cuts into my recovery, before it or after it, also
-   when my split shows that I finished late in another group.
+3. I'm never offered, given or left holding a stretch that cuts into my recovery, before it or after
+   it, counting the delays that my own splits show.
 4. My athlete's claimed and uncovered meters add up to exactly the distance that I posted, and no
    meter has two leaders.
 5. I'm paid once for a stretch, never above the fee that I claimed it for, and a reported stretch
@@ -75,15 +75,16 @@
   to a drop-out, with no time limit. Any coach can become one of those before the start, by posting
   a workout that joins the group and goes that far.
 - A split can be reported once its stretch has started, by its coaches or the manager. The last
-  report stands. Correcting one moves the end that recovery counts from, but doesn't give back the
+  report stands. Correcting one changes the delay that it carries, but doesn't give back the
   stretches that it released.
 - Splits that an earlier version saved count by today's rules, but an upgrade releases nothing. A
   stretch that no longer fits goes at its pacemaker's next split, removed result or new recovery.
 - A coach can lift what a slow split or a drop-out holds against someone, by recording a newer
   result. A drop-out leaves any distance open at 1 s per km slower. A result from the very moment
   that a stretch starts counts as older than its split.
-- Of two stretches that a longer recovery puts too close, the earlier stays. Nobody is notified of a
-  release: it shows in the reply, in the pacemaker's stretches and in the coach's uncovered list.
+- Nobody is notified of a release: it shows in the reply, in the pacemaker's stretches and in the
+  coach's uncovered list.
+- A long rest between reps doesn't absorb a delay, and a stretch that has no split yet adds none.
 - A result or a split outside 80 to 2,400 s per km is refused as a slip, and so is a split under 80%
   of its target time, on a stretch of 100 m or more. A result can't be in the future.
 - Anyone can join under any free name, and the manager enrolls by name, so they have to ask the

@@ -100,11 +100,14 @@ header.
   stretch is under 100 m. One that's at most 10% over doesn't count against a run that was at least
   30 s per km faster than the target pace. Its verdict and pay are the same, and it's still a run.
 - **Recovery.** After a stretch, a pacemaker rests for 180 s for each kilometer led, or for what they
-  set, from 30 to 3,600. That holds across groups. If their own split shows that they finished late,
-  whatever its verdict, the rest before a stretch in another group counts from then. Within one
-  group the timetable stands, as it does after a fast split, a drop-out or no split.
-- **Changes.** If ability falls, recovery grows or a split shows a late finish, the upcoming
-  stretches that no longer fit are uncovered, and the reply lists them as `released`.
+  set, from 30 to 3,600. That holds across groups, whichever stretch is claimed last.
+- **Delays.** For the rest before a stretch in another group, a stretch ends late by the sum of what
+  its pacemaker's own timed splits were over target, on it and on their earlier stretches in its
+  group, whatever their verdicts. A fast split or a drop-out adds nothing and takes nothing off.
+  Starts, and recovery within one group, go by the timetable.
+- **Changes.** If ability falls, recovery grows or a split shows a delay, the upcoming
+  stretches that no longer fit are uncovered, and the reply lists them as `released`. Of two that are
+  too close, the earlier stays.
 - **Pay.** The fee is the rate times the distance, fixed at the claim. A split within 2% of the target
   earns it all, one that's faster or slower earns half, and a drop-out earns nothing.
 - **Costs.** A stretch costs its fee until it has a split, and then its pay. That's divided among the
@@ -131,7 +134,7 @@ caller. Most say nothing of a request that panics, which saves nothing.
 **Proved of every route that saves,** including any that's added later:
 
 - A pacemaker's saved results and splits show that they can hold each of their upcoming stretches.
-  Each leaves them their recovery, before and after, as the rule above counts it. This doesn't cover
+  Each leaves them their recovery, before and after, as the rules above count it. This doesn't cover
   someone who still has a stretch that only an earlier version allowed, or one that's upcoming again
   because the clock is set back. Nothing checks for those as the server runs.
 - A stretch appears only when its pacemaker claims it, at their rate. Its meters, start, pace and

@@ -1,6 +1,6 @@
 // Giving a pacemaker stretches, and taking them away.
 import error
-import ./fitness { is_able, is_fit, is_rested, leads, stays_able }
+import ./fitness { commitment_of, is_able, is_fit, is_rested, leads, stays_able }
 import ./group { Duty, Refusal }
 import ./loading { bookings_from, load_pacemaker }
 import ./pacemaker { leaves_recovery }
@@ -26,7 +26,7 @@ pub fn claim_stretch(
       and (old state).terms(pacemaker_id) is some(terms)
       and stretch.fee == fee_for(terms.rate, effort.meters)
       and is_able(old state, pacemaker_id, effort)
-      and is_rested(old state, pacemaker_id, terms.recovery, result.commitment())
+      and is_rested(old state, pacemaker_id, terms.recovery, commitment_of(old state, result))
   }
 
   claim if succeeds {
@@ -112,7 +112,7 @@ pub fn release_unfit(edit state: State, id: Str, now: Moment) -> List<Booking> {
   var pacemaker = load_pacemaker(state, id, now), unfit = List<Booking>()
   held = bookings_from(state, id, now - longest_session)
   pacemaker.commitments =
-    held.filter(booking => not booking.is_upcoming(now)).map(booking => booking.commitment())
+    held.filter(booking => not booking.is_upcoming(now)).map(booking => state.commitment(booking))
   queue = upcoming(held, now)
   for at, booking in queue {
     // Each stretch that has been kept can be held, and leaves the recovery for all that have
@@ -120,7 +120,7 @@ pub fn release_unfit(edit state: State, id: Str, now: Moment) -> List<Booking> {
     invariant every gone in unfit { queue.has(gone) }
     invariant every kept in held {
       if not kept.is_upcoming(now) or (queue[..at].has(kept) and not unfit.has(kept)) {
-        pacemaker.commitments.has(kept.commitment())
+        pacemaker.commitments.has(commitment_of(state, kept))
       }
     }
 
@@ -130,14 +130,18 @@ pub fn release_unfit(edit state: State, id: Str, now: Moment) -> List<Booking> {
           if other != kept
               and (not other.is_upcoming(now)
                 or (queue[..at].has(other) and not unfit.has(other))) {
-            leaves_recovery(other.commitment(), kept.commitment(), pacemaker.recovery)
+            leaves_recovery(
+              commitment_of(state, other),
+              commitment_of(state, kept),
+              pacemaker.recovery,
+            )
           }
         })
     }
 
-    effort = booking.duty.effort
-    if pacemaker.form.can_hold(effort) and pacemaker.is_rested_for(booking.group_id, effort) {
-      pacemaker.commitments.push(booking.commitment())
+    commitment = state.commitment(booking)
+    if pacemaker.form.can_hold(commitment.effort) and pacemaker.is_rested_for(commitment) {
+      pacemaker.commitments.push(commitment)
     } else {
       unfit.push(booking)
     }

@@ -2,6 +2,7 @@
 // It looks at every result and every group, with no index and no cut-off date, so keep it apart
 // from the code that loads a pacemaker.
 import ./ability { Miss, Run }
+import ./delays { delay_of }
 import ./pacemaker { Commitment, leaves_recovery, Recovery }
 import ./plan { Effort }
 import ./state { Booking, State }
@@ -34,9 +35,19 @@ pub spec fn is_able(state: State, id: Str, effort: Effort) -> Bool {
   }
 }
 
+// A stretch, with the delay that its pacemaker's splits in its group add up to by its end.
+pub spec fn commitment_of(state: State, booking: Booking) -> Commitment {
+  Booking { group_id, duty } = booking
+  group = state.groups.row(group_id) else return Commitment { group_id, effort: duty.effort }
+  delay = delay_of(group, duty.stretch.pacemaker, duty.leg())
+  Commitment { group_id, effort: duty.effort, delay }
+}
+
 pub spec fn is_rested(state: State, id: Str, recovery: Recovery, wanted: Commitment) -> Bool {
   every booking: Booking {
-    if leads(state, id, booking) { leaves_recovery(booking.commitment(), wanted, recovery) }
+    if leads(state, id, booking) {
+      leaves_recovery(commitment_of(state, booking), wanted, recovery)
+    }
   }
 }
 
@@ -46,7 +57,7 @@ pub spec fn fits(state: State, id: Str, booking: Booking) -> Bool {
     and is_able(state, id, booking.duty.effort)
     and every other: Booking {
       if leads(state, id, other) and other != booking {
-        leaves_recovery(other.commitment(), booking.commitment(), terms.recovery)
+        leaves_recovery(commitment_of(state, other), commitment_of(state, booking), terms.recovery)
       }
     }
 }

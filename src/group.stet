@@ -2,8 +2,9 @@
 import error
 import server/store
 import ./ability { Miss, Run }
+import ./delays { delay_after, delay_of }
 import ./lineup { Lineup, no_meter_has_two_leaders, Stretch }
-import ./pacemaker { Pacemaker }
+import ./pacemaker { Commitment, Pacemaker }
 import ./plan { Effort, Leg, Plan, Rep, shorter_start_is_within, start_is_within_limits }
 import ./split { fee_for, Shillings, Split }
 import ./workout { longest, with_shared_paces, Workout }
@@ -154,6 +155,16 @@ pub fn Group.has_coach(self, id: Str) -> Bool { @workouts.any(workout => workout
 
 fn has_leaders(lineups: [Lineup]) -> Bool { lineups.any(lineup => not lineup.stretches.is_empty()) }
 
+// What leading this leg means for the pacemaker's recovery, whether or not they've claimed it.
+// `group_id` is this group's own.
+pub fn Group.commitment(self, group_id: Str, pacemaker_id: Str, leg: Leg) -> Commitment {
+  require leg.rep < @lineups.size
+  claim result.group_id == group_id and result.effort == @plan.effort(leg)
+  claim result.delay == delay_of(self, pacemaker_id, leg)
+
+  Commitment { group_id, effort: @plan.effort(leg), delay: delay_after(self, pacemaker_id, leg) }
+}
+
 pub type Refusal = not_at_relief_points | started | taken | beyond_ability | needs_recovery
 
 // Why this pacemaker can't have this leg, if they can't. Both offers and claims go by this.
@@ -164,7 +175,10 @@ pub fn Group.refusal(self, group_id: Str, pacemaker: Pacemaker, leg: Leg, now: M
   if effort.starts_at <= now { return :started }
   if not @lineups[leg.rep].has_room(leg.span) { return :taken }
   if not pacemaker.form.can_hold(effort) { return :beyond_ability }
-  if not pacemaker.is_rested_for(group_id, effort) { return :needs_recovery }
+  if not pacemaker.is_rested_for(@commitment(group_id, pacemaker.id, leg)) {
+    return :needs_recovery
+  }
+
   none
 }
 
@@ -183,7 +197,7 @@ pub fn Group.assign(
   claim if succeeds {
     @plan.has_leg(leg)
       and pacemaker.form.can_hold(@plan.effort(leg))
-      and pacemaker.is_rested_for(group_id, @plan.effort(leg))
+      and pacemaker.is_rested_for((old self).commitment(group_id, pacemaker.id, leg))
   }
 
   // What's added is the leg that was judged, for the pacemaker who was judged, at their rate.
@@ -291,6 +305,8 @@ pub proof fn every_led_meter_is_run(group: Group, duty: Duty) {
   require group.has_duty(duty)
   claim any workout in group.workouts { workout.runs(duty.rep, duty.stretch.span.to - 1) }
 }
+
+pub fn Duty.leg(self) -> Leg { Leg { rep: @rep, span: @stretch.span } }
 
 pub fn Duty.is_within(self, plan: Plan) -> Bool { @stretch.span.to <= plan.meters_in(@rep) }
 

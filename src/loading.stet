@@ -110,9 +110,8 @@ pub fn load_pacemaker(state: State, id: Str, now: Moment) -> Pacemaker {
 
   claim if succeeds {
     every wanted: Commitment {
-      if wanted.effort.starts_at >= now and wanted.split is none {
-        result.is_rested_for(wanted.group_id, wanted.effort)
-          == is_rested(state, id, result.recovery, wanted)
+      if wanted.effort.starts_at >= now {
+        result.is_rested_for(wanted) == is_rested(state, id, result.recovery, wanted)
       }
     }
   }
@@ -139,6 +138,6 @@ pub fn load_pacemaker(state: State, id: Str, now: Moment) -> Pacemaker {
     if has_miss(state, id, miss) and miss.at >= now - recent { form.misses.has(miss) }
   }
 
-  commitments = held.map(booking => booking.commitment())
+  commitments = held.map(booking => state.commitment(booking))
   Pacemaker { id, rate: terms.rate, form, recovery: terms.recovery, commitments }
 }

@@ -244,6 +244,13 @@ fn Model.is_rested(self, wanted: Led, others: [Led]) -> Bool {
   })
 }
 
+// Whether it's too close to another stretch only because of a delay that's carried from a third.
+pub fn Model.is_held_up(self, wanted: Led) -> Bool {
+  others = @led.filter(led => led != wanted)
+  not @is_rested(wanted, others)
+    and others.all(led => Model { led: [led], runners: @runners }.is_rested(wanted, [led]))
+}
+
 // The error code that a claim would get, if any.
 pub fn Model.refusal(self, wanted: Led) -> Text? {
   is_taken = @led.any(led => {

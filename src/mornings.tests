@@ -234,6 +234,10 @@ fn Camp.report(edit self, at: Int, outcome: Outcome) {
     @model.led[at].outcome = outcome
     expect some(reply.int_at("stretch.pay")) == @model.led[at].pay()
     released = released_by(reply)
+    if @model.led.any(other => released.has(other.id) and @model.is_held_up(other)) {
+      @reached.add("released by a carried delay")
+    }
+
     if @model.led.any(other => released.has(other.id) and @model.can_hold(other)) {
       @expect_releases(reply, "a late finish")
     } else {
@@ -569,9 +573,9 @@ test "the server agrees with the model on what splits lead to" (seed: u32) with 
 test "a morning of splits reaches each kind of release" with scenarios {
   set_time_limit(5m)
   with_server(() => {
-    reached = run_morning(4, 200, camp => camp.act_with_a_stopwatch())
+    reached = run_morning(21, 200, camp => camp.act_with_a_stopwatch())
     expect reached.has("a slip")
-    for cause in ["a drop-out", "a late finish", "a split"] {
+    for cause in ["a carried delay", "a drop-out", "a late finish", "a split"] {
       expect reached.has("released by {cause}")
     }
   })

@@ -9,7 +9,7 @@ pub fn offers(group_id: Str, group: Group, pacemaker: Pacemaker, now: Moment) ->
   claim every leg in result { group.refusal(group_id, pacemaker, leg, now) is none }
   claim every leg in result {
     pacemaker.form.can_hold(group.plan.effort(leg))
-      and pacemaker.is_rested_for(group_id, group.plan.effort(leg))
+      and pacemaker.is_rested_for(group.commitment(group_id, pacemaker.id, leg))
   }
 
   // Some athlete runs all of it.

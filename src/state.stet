@@ -7,7 +7,7 @@ import ./access
 import ./fairness {
   adds_no_impossible_run, changes_only_what_they_saw, keeps_reported, only_claims_and_reports,
 }
-import ./fitness { is_fit, stays_fit }
+import ./fitness { commitment_of, is_fit, stays_fit }
 import ./group { Duty, Group }
 import ./lineup { Stretch }
 import ./pacemaker { Commitment, Recovery }
@@ -90,11 +90,13 @@ pub fn Booking.is_upcoming(self, now: Moment) -> Bool {
   @duty.effort.starts_at > now and @duty.stretch.split is none
 }
 
-pub fn Booking.commitment(self) -> Commitment {
-  claim result.group_id == @group_id and result.effort == @duty.effort
-  claim result.split == @duty.stretch.split
+pub fn State.commitment(self, booking: Booking) -> Commitment {
+  proved require @has_booking(booking)
+  claim result == commitment_of(self, booking)
 
-  Commitment { group_id: @group_id, effort: @duty.effort, split: @duty.stretch.split }
+  Booking { group_id, duty } = booking
+  @groups.read(group_id, group => group.commitment(group_id, duty.stretch.pacemaker, duty.leg()))
+    else panic("a booking's group is on the board")
 }
 
 pub spec fn State.has_booking(self, booking: Booking) -> Bool {
