@@ -6,7 +6,7 @@ pub const recent = 90 * 24h
 
 // A time outside these paces is a slip of the finger. They leave room either side of any target.
 const fastest_believable_pace = 80
-const slowest_believable_pace = 2_400
+pub const slowest_believable_pace = 2_400
 
 pub type Millis = Int where 0 <= it <= slowest_believable_pace * max_meters
 

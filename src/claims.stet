@@ -1,10 +1,10 @@
 // Giving a pacemaker stretches, and taking them away.
 import error
-import ./fitness { commitment_of, is_able, is_fit, is_rested, leads, stays_able }
+import ./fitness { commitment_of, delays_stay, is_able, is_fit, is_rested, leads, stays_able }
 import ./group { Duty, Refusal }
 import ./loading { bookings_from, load_pacemaker }
-import ./pacemaker { leaves_recovery }
-import ./plan { Leg, longest_session }
+import ./pacemaker { leaves_recovery, longest_recovery }
+import ./plan { Leg }
 import ./split { fee_for, Split }
 import ./state { Booking, State }
 
@@ -49,6 +49,7 @@ pub fn claim_stretch(
 
   state.groups.put(group_id, group)
   proof stays_able(old state, state, pacemaker_id)
+  proof delays_stay(old state, state, pacemaker_id)
   Booking { group_id, duty }
 }
 
@@ -110,7 +111,7 @@ pub fn release_unfit(edit state: State, id: Str, now: Moment) -> List<Booking> {
   }
 
   var pacemaker = load_pacemaker(state, id, now), unfit = List<Booking>()
-  held = bookings_from(state, id, now - longest_session)
+  held = bookings_from(state, id, now - longest_recovery)
   pacemaker.commitments =
     held.filter(booking => not booking.is_upcoming(now)).map(booking => state.commitment(booking))
   queue = upcoming(held, now)
@@ -150,6 +151,7 @@ pub fn release_unfit(edit state: State, id: Str, now: Moment) -> List<Booking> {
   spec before = state
   release(edit state, unfit, now)
   proof stays_able(before, state, id)
+  proof delays_stay(before, state, id)
   unfit
 }
 

@@ -2,7 +2,8 @@
 // It looks at every result and every group, with no index and no cut-off date, so keep it apart
 // from the code that loads a pacemaker.
 import ./ability { Miss, Run }
-import ./delays { delay_of }
+import ./delays { delay_of, same_splits_same_delay }
+import ./group { Duty }
 import ./pacemaker { Commitment, leaves_recovery, Recovery }
 import ./plan { Effort }
 import ./state { Booking, State }
@@ -104,12 +105,41 @@ pub proof fn stays_able(before: State, after: State, id: Str) {
   }
 }
 
+pub proof fn delays_stay(before: State, after: State, id: Str) {
+  require every booking: Booking {
+    if booking.duty.stretch.split is not none {
+      leads(after, id, booking) == leads(before, id, booking)
+    }
+  }
+
+  claim every booking: Booking {
+    if leads(after, id, booking) and before.groups.row(booking.group_id) is not none {
+      commitment_of(after, booking) == commitment_of(before, booking)
+    }
+  } by {
+    if before.groups.row(booking.group_id) is some(was)
+        and after.groups.row(booking.group_id) is some(group) {
+      prove every duty: Duty {
+        if duty.stretch.pacemaker == id and duty.stretch.split is not none {
+          was.has_duty(duty) == group.has_duty(duty)
+        }
+      } by {
+        prove leads(after, id, Booking { ..booking, duty })
+          == leads(before, id, Booking { ..booking, duty })
+      }
+
+      same_splits_same_delay(was, group, id, booking.duty.rep + 1, booking.duty.leg())
+    }
+  }
+}
+
 // This settles the rule for everyone whom a change does no harm.
 pub proof fn stays_fit(before: State, after: State, now: Moment) {
   claim every id: Text {
     if is_no_worse_off(before, after, id) and is_fit(before, id, now) { is_fit(after, id, now) }
   } by {
     stays_able(before, after, id)
+    delays_stay(before, after, id)
   }
 }
 

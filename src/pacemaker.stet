@@ -7,6 +7,9 @@ import ./split { Rate }
 // that's beyond the pacemaker's ability.
 pub type Recovery = Int where 30 <= it <= 3_600
 
+// They've recovered this long after a stretch starts, even from the longest with the worst delay.
+pub const longest_recovery = 9 * 24h
+
 // All that a stretch has to do with its pacemaker's recovery. `delay` is how late their own
 // splits show that they end it.
 pub data Commitment { group_id: Text, effort: Effort, delay: Millis = 0 }
