@@ -196,3 +196,42 @@ test "delays add up, and a fast split takes nothing off" {
     expect_rested_from(ann, kip, "06:12:01", "06:12:02")
   })
 }
+
+data Share is Json { cost: Int }
+
+// What each athlete owes, in the order that they were posted.
+fn costs(coach: TestClient, group: Str) -> List<Int> {
+  json.decode<List<Share>>(coach.get(group).json_at("workouts")).map(share => share.cost)
+}
+
+test "thirty athletes who run the same laps owe the same, to within a shilling" {
+  in_new_camp(camp => {
+    Camp { ann, kip, .. } = camp
+    laps = List.filled(25, Meters(400))
+    group = post(ann, laps, rest_seconds: 90)
+    for _ in 1..30 { expect post(ann, laps, rest_seconds: 90) == group }
+    for rep in 1..=25 { _ = lead(kip, group, 400, rep: rep) }
+    expect ann.get(group).int_at("cost") == 1_000
+    expect costs(ann, group) == List.filled(10, 34) + List.filled(20, 33)
+  })
+}
+
+test "leftover shillings go round in running order, whatever order the stretches were claimed in" {
+  in_new_camp(camp => {
+    Camp { ann, bob, tum, .. } = camp
+    group = post(ann, [1_000, 1_000], rest_seconds: 180)
+    for client in [bob, ann] {
+      expect post(client, List.filled(4, 1_000), rest_seconds: 180) == group
+    }
+
+    for (rep, owed) in [
+      (4, [0, 63, 62]),
+      (3, [0, 125, 125]),
+      (2, [42, 167, 166]),
+      (1, [84, 208, 208]),
+    ] {
+      _ = lead(tum, group, 1_000, rep: rep)
+      expect costs(ann, group) == owed[..]
+    }
+  })
+}
