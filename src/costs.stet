@@ -83,11 +83,26 @@ fn shares_of(group: Group, duty: Duty) -> List<Int> {
   divide(duty.pay() else duty.stretch.fee, meters)
 }
 
+// Whether athletes who run the same distances owe the same, to within a shilling.
+pub spec fn is_even(group: Group, costs: [Int]) -> Bool {
+  costs.size == group.workouts.size and every i, one in group.workouts {
+    every j, other in group.workouts {
+      if have_same_distances(one, other) { costs[i] - costs[j] <= 1 }
+    }
+  }
+}
+
+spec fn have_same_distances(a: Workout, b: Workout) -> Bool {
+  a.wanted.reps.size == b.wanted.reps.size
+    and every i, rep in a.wanted.reps { rep.meters == b.wanted.reps[i].meters }
+}
+
 // What each workout owes in all. A group has its workouts in the order that they were posted.
 pub fn costs_of(group: Group) -> List<Int> {
   claim result.size == group.workouts.size
   claim result.sum() == group.duties().sum(duty => cost_of(duty))
   claim every i, cost in result { cost == group.duties().sum(duty => owed_for(group, duty, i)) }
+  claim is_even(group, result)
 
   var costs = List.filled(group.workouts.size, 0)
   duties = group.duties()

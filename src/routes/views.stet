@@ -3,7 +3,7 @@
 import json { Json }
 import server/http { SignedIn }
 import ../access
-import ../costs { cost_of, costs_of, owed_for }
+import ../costs { cost_of, costs_of, is_even, owed_for }
 import ../group { Duty, Group }
 import ../lineup { Piece }
 import ../split { Verdict }
@@ -74,6 +74,10 @@ pub fn group_view(state: State, caller: SignedIn<Text>, id: Str, group: Group) -
       and every i, shown in result.workouts {
         shown.cost is some(cost) and cost == group.duties().sum(duty => owed_for(group, duty, i))
       }
+  }
+
+  claim if result.cost is not none {
+    is_even(group, result.workouts.map(shown => shown.cost else 0))
   }
 
   plan = group.plan
