@@ -27,6 +27,7 @@
 12. My athlete is charged nothing for a stretch that they run none of.
 13. Once my stretch has started, only the manager or a coach whose athlete runs all of it can change
     my pay for it.
+14. Athletes who run the same distances in a group owe the same, to within a shilling.
 
 ## Other rules
 - One workout is a *start* of another if both have the same distances up to its finish, and that's
@@ -54,11 +55,9 @@
   relief points on a road.
 - The manager sets each pacemaker's rate, and the service adds up what they've earned. It moves no
   money.
-- A stretch costs its fee until it has a split, and then its pay. That's divided among the workouts
-  that run some of it, by the meters of it that each runs. Each share is rounded down, and the
-  shillings left over go one each to those workouts, starting with the one that was posted first.
 - Costs follow the group as it now stands, so a newcomer shares the stretches that were claimed
-  before it joined, and a withdrawn workout owes nothing.
+  before it joined, and a withdrawn workout owes nothing. The turns at the leftover shillings are
+  worked out afresh too, so a change to one stretch can move the shillings of later ones.
 - Pacemakers may see who leads what, so they can infer something of someone's ability from a claim,
   or from a stretch that's released after a bad split.
 - Offers are alternatives, each as long as it can be. Any part of one between relief points can be

@@ -112,8 +112,9 @@ header.
   earns it all, one that's faster or slower earns half, and a drop-out earns nothing.
 - **Costs.** A stretch costs its fee until it has a split, and then its pay. That's divided among the
   workouts that run some of it, by the meters of it that each runs. Each share is rounded down, and
-  the shillings left over go one each to those workouts, starting with the one that was posted first.
-  Costs follow the group as it now stands, and the service moves no money.
+  the shillings left over go one each to those of them that have been given the fewest, over the
+  group's earlier stretches in running order, and among equals to the first posted. Costs follow the
+  group as it now stands, and the service moves no money.
 - **Who sees costs.** Coaches and the manager always do. A pacemaker gets no `cost`, for the group or
   its workouts, while another pacemaker has a stretch in it, since that would give away their pay.
 
@@ -173,7 +174,8 @@ saves and sends what they return, is only tested.
 - One stretch's pay follows the rule above, and is never over its fee.
 - The athletes' costs that a group shows add up to the group's, and that's exactly what its stretches
   cost. Each athlete's share follows the rule above, and is nothing for a stretch that they run none
-  of. Costs are hidden only from a pacemaker, and only if another has a stretch in the group.
+  of. Athletes who run the same distances owe the same, to within a shilling. Costs are hidden only
+  from a pacemaker, and only if another has a stretch in the group.
 - A pacemaker is refused another's record, results and stretches, and the refusal gives nothing away.
   They find only themselves in `GET /people`. A group shows them nothing of anyone else's rate,
   results, fees or splits.

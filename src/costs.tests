@@ -3,20 +3,32 @@ import ./plan { Leg }
 import ./samples { leg, morning, runner, workout_over }
 import ./split { Rate, Split }
 
+// As for a group's first stretch.
+fn divide_first(amount: Shillings, meters: [Point]) -> List<Int> {
+  var given = List.filled(meters.size, 0)
+  divide(amount, meters, edit given)
+}
+
 test "an amount is divided by meters, and the shillings left over go to the first" {
-  expect divide(100, [1_000, 1_000]) == [50, 50]
-  expect divide(100, [1_000, 1_000, 1_000]) == [34, 33, 33]
-  expect divide(2, [400, 400, 400]) == [1, 1, 0]
-  expect divide(0, [400, 1_000]) == [0, 0]
+  expect divide_first(100, [1_000, 1_000]) == [50, 50]
+  expect divide_first(100, [1_000, 1_000, 1_000]) == [34, 33, 33]
+  expect divide_first(2, [400, 400, 400]) == [1, 1, 0]
+  expect divide_first(0, [400, 1_000]) == [0, 0]
 }
 
 test "a shilling left over goes to the first, even if its own share was exact" {
-  expect divide(125, [1_000, 400]) == [90, 35]
-  expect divide(10, [800, 400, 400]) == [6, 2, 2]
+  expect divide_first(125, [1_000, 400]) == [90, 35]
+  expect divide_first(10, [800, 400, 400]) == [6, 2, 2]
 }
 
 test "no shilling goes to someone with no meters" {
-  expect divide(101, [0, 400, 0, 400, 400]) == [0, 34, 0, 34, 33]
+  expect divide_first(101, [0, 400, 0, 400, 400]) == [0, 34, 0, 34, 33]
+}
+
+test "the shillings left over go one each to those who've been given the fewest" {
+  var given: List<Int> = [5, 0, 2, 0, 2]
+  expect divide(6, [400, 400, 400, 0, 400], edit given) == [1, 2, 2, 0, 1]
+  expect given == [5, 1, 3, 0, 2]
 }
 
 // 1000 and 400 m, then 3 x 1000 m, and then 1000 and 800 m.
@@ -43,10 +55,10 @@ test "a workout pays for just the meters of a stretch that it runs" {
   expect costs_of(group) == [0, 137, 24]
 }
 
-test "each stretch is rounded by itself" {
+test "each stretch is rounded by itself, and its leftover goes to the next in turn" {
   var group = mixed_group()
   for from in [0, 400] { _ = lead(edit group, leg(0, from, from + 400)) }
-  expect costs_of(group) == [28, 26, 26]
+  expect costs_of(group) == [27, 27, 26]
 }
 
 test "a stretch costs its pay once it has a split" {

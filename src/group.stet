@@ -336,13 +336,16 @@ pub fn Duty.pay(self) -> Shillings? {
   @stretch.split.map(split => split.pay(@effort, @stretch.fee))
 }
 
-// In running order.
+spec fn Duty.is_before(self, other: Duty) -> Bool {
+  @rep < other.rep or (@rep == other.rep and @stretch.span.to <= other.stretch.span.from)
+}
+
 pub fn Group.duties(self) -> List<Duty> {
   claim every duty: Duty { result.has(duty) == @has_duty(duty) }
 
-  // None is listed twice, so a sum over them counts each stretch once.
+  // They're in running order. So none is listed twice, and a sum over them counts each once.
   claim every later in 0..result.size {
-    every earlier in 0..later { result[earlier] != result[later] }
+    every earlier in 0..later { result[earlier].is_before(result[later]) }
   }
 
   var duties = List<Duty>()

@@ -324,13 +324,27 @@ fn Workout.meters_of(self, led: Led) -> Int {
   points[points.size - 1] - points[0]
 }
 
-// What this workout owes for one of its group's stretches.
-pub fn Group.share(self, workout: Workout, led: Led) -> Int {
-  sharers = @workouts.filter(one => one.meters_of(led) > 0)
-  turn = sharers.find(workout) else return 0
-  all_meters = sharers.sum(one => one.meters_of(led))
-  rounded = sharers.map(one => led.cost() * one.meters_of(led) / all_meters)
-  rounded[turn] + if turn < led.cost() - rounded.sum() { 1 } else { 0 }
+// What each of the group's workouts owes.
+pub fn Model.costs(self, group: Group) -> List<Int> {
+  var costs = List.filled(group.workouts.size, 0), leftovers = List.filled(group.workouts.size, 0)
+  for led in @led.filter(led => led.group == group.id).sorted_by(led => led.at) {
+    meters = group.workouts.map(workout => workout.meters_of(led))
+    rounded = meters.map(own => led.cost() * own / meters.sum())
+    var waiting = List<Int>()
+    for i, own in meters {
+      costs[i] += rounded[i]
+      if own > 0 { waiting.push(i) }
+    }
+
+    for _ in rounded.sum()..led.cost() {
+      next = waiting.min_by(i => (leftovers[i], i)) else panic("there are enough to go round")
+      costs[next] += 1
+      leftovers[next] += 1
+      waiting = waiting.filter(i => i != next)
+    }
+  }
+
+  costs
 }
 
 // The times at which an answer changes with no request.

@@ -389,7 +389,7 @@ fn pieces(model: Model, group: Group, rep: Int) -> List<Piece> {
 }
 
 // Goes through the athlete's own reps, from each relief point to the next.
-fn shown_workout(model: Model, group: Group, workout: Workout) -> ShownWorkout {
+fn shown_workout(model: Model, group: Group, workout: Workout, cost: Int) -> ShownWorkout {
   var claimed_meters = 0, uncovered_meters = 0
   for rep in 1..=workout.wanted.reps.size {
     points = workout.wanted.points(rep)
@@ -400,7 +400,6 @@ fn shown_workout(model: Model, group: Group, workout: Workout) -> ShownWorkout {
     }
   }
 
-  cost = model.led.filter(led => led.group == group.id).sum(led => group.share(workout, led))
   ShownWorkout {
     id: workout.id,
     meters: workout.wanted.meters(),
@@ -425,13 +424,17 @@ fn shown_group(model: Model, group: Group) -> ShownGroup {
     }
   })
 
+  costs = model.costs(group)
   ShownGroup {
     id: group.id,
     starts_at: Moment.from_ms(group.plan.at),
     claimed_meters: reps.sum(rep => rep.claimed_meters),
     uncovered_meters: reps.sum(rep => rep.uncovered_meters),
     cost: led.sum(stretch => stretch.cost()),
-    workouts: group.workouts.map(workout => shown_workout(model, group, workout)),
+    workouts: List.filled_by(
+      costs.size,
+      i => shown_workout(model, group, group.workouts[i], costs[i]),
+    ),
     reps,
   }
 }

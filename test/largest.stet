@@ -121,8 +121,8 @@ fn main() {
 
   // Each stretch costs 10 shillings, which is less than one each, so they're all left over.
   costs = group.workouts.map(member => member.cost)
-  if group.cost != 10_000 or costs != List.filled(10, 1_000) + List.filled(20, 0) {
-    panic("the first ten workouts should share the bill")
+  if group.cost != 10_000 or costs != List.filled(10, 334) + List.filled(20, 333) {
+    panic("the workouts should share the bill, to within a shilling")
   }
 
   withdraw(coach, group.workouts[0])

@@ -3,7 +3,7 @@
 import json { Json }
 import server/http { SignedIn }
 import ../access
-import ../costs { cost_of, costs_of, is_even, owed_for }
+import ../costs { cost_of, costs_of, is_even, owed }
 import ../group { Duty, Group }
 import ../lineup { Piece }
 import ../split { Verdict }
@@ -72,7 +72,7 @@ pub fn group_view(state: State, caller: SignedIn<Text>, id: Str, group: Group) -
     total == group.duties().sum(duty => cost_of(duty))
       and total == result.workouts.sum(shown => shown.cost else 0)
       and every i, shown in result.workouts {
-        shown.cost is some(cost) and cost == group.duties().sum(duty => owed_for(group, duty, i))
+        shown.cost is some(cost) and cost == owed(group, group.duties(), i)
       }
   }
 
