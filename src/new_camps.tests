@@ -235,3 +235,18 @@ test "leftover shillings go round in running order, whatever order the stretches
     }
   })
 }
+
+test "a curly apostrophe or extra white space doesn't make another place, but other punctuation does" {
+  in_new_camp(camp => {
+    Camp { ann, bob, .. } = camp
+    group = post(ann, [1_000], place: "St Patrick’s")
+    for place in ["St Patrick's", "ST  PATRICK'S", "St\u{a0}Patrick‘s"] {
+      expect post(bob, [1_000], place: place) == group
+    }
+
+    expect ann.get(group).int_at("workouts.size") == 4
+    expect ann.get(group).text_at("place") == "St Patrick’s"
+    for place in ["St. Patrick's", "StPatrick's"] { _ = post(bob, [1_000], place: place) }
+    expect ann.get("/groups").int_at("items.size") == 3
+  })
+}
