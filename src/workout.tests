@@ -19,6 +19,46 @@ test "a plan needs the same place and relief points, and one has to be a start o
   expect matches_after(plan => plan.reps.push(plan.reps[0]))
 }
 
+// Each list has ways to type one thing, and no two lists have the same thing.
+const typings: List<List<Text>> = [
+  [" ", "  ", "\t", "\r\n", "\u{a0}", " \u{202f}\u{2003}", "\u{3000}"],
+  ["'", "‘", "’"],
+  ["s", "S"],
+  ["é", "É", "e\u{301}"],
+  ["."],
+  ["-"],
+  ["`"],
+  ["”"],
+]
+
+// What's typed, and two ways to type it.
+type Keystroke = (u8, u8, u8)
+
+fn typed(keys: [Keystroke], way: fn(Keystroke) -> u8) -> Text {
+  inside = keys.map(key => {
+    ways = typings[key.0 % typings.size]
+    ways[way(key) % ways.size]
+  })
+
+  "a{inside.join("")}z"
+}
+
+fn are_one_place(a: Str, b: Str) -> Bool {
+  var workout = workout_at(180)
+  workout.wanted.place = a
+  workout.matches(Plan { ..workout.wanted, place: b })
+}
+
+test "a place is the same however it's typed, and another if anything is added" (
+  keys: List<Keystroke>,
+) {
+  (one, other) = (typed(keys, key => key.1), typed(keys, key => key.2))
+  expect are_one_place(one, other)
+  for ways in typings {
+    for added in ways { expect not are_one_place("a{one}", "a{added}{other}") }
+  }
+}
+
 test "the start and the rests may move by the leeway, and no further" {
   sign = each(-1, 1)
   expect matches_after(plan => plan.starts_at += 15m * sign)
