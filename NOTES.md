@@ -37,8 +37,8 @@
   that run the rep after it. While anyone has a stretch, the paces are fixed: a newcomer has to allow
   those that it would run, and the reps that it adds take its own targets.
 - A group keeps the start and the spelling of the place from its first workout, and the rest before
-  each rep from the workout that added that rep, even if they're withdrawn. A place's capitals don't
-  matter, and nor does the rest after the last rep.
+  each rep from the workout that added that rep, even if they're withdrawn. The rest after the last
+  rep doesn't matter.
 - A workout joins the group with which it would run the most meters in company. A tie goes to the
   nearest paces over the reps that they'd share, then the earlier start, then the older group.
   Groups never merge with each other, and nobody joins one that has started.

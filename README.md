@@ -83,6 +83,9 @@ header.
   A start has the same distances up to its finish, which is one of the other's relief points. They
   set off together, and each athlete steps off when they're done. A workout joins the group with
   which it would run the most meters in company, and then the one whose paces are nearest.
+- **Places.** Capitals don't matter, ‘ and ’ count as ', and any run of white space counts as one
+  space. Other punctuation still counts, so "St. Patrick's" isn't "St Patrick's". A group keeps its
+  first spelling. Groups that an earlier version kept apart stay apart, and a newcomer may join either.
 - **Paces and rests.** Each rep's pace is the mean of the targets of those who run some of it, or the
   nearest that they all allow. It's fixed while anyone has a stretch in the group, and once the group
   has started. A rest has to suit only those who run the rep after it. A newcomer that adds reps

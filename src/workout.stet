@@ -20,7 +20,7 @@ pub data Workout { id: Text, coach: Text, athlete: Text, wanted: Plan, leeway: L
 pub fn Workout.matches(self, plan: Plan) -> Bool {
   claim if result { @wanted.is_start_of(plan) or plan.is_start_of(@wanted) }
 
-  if unicode.name_key(plan.place) != unicode.name_key(@wanted.place) { return false }
+  if place_key(plan.place) != place_key(@wanted.place) { return false }
   if plan.relief_every != @wanted.relief_every { return false }
   if (plan.starts_at - @wanted.starts_at).abs() > @leeway.start_minutes * 1m { return false }
   if not (@wanted.is_start_of(plan) or plan.is_start_of(@wanted)) { return false }
@@ -29,6 +29,11 @@ pub fn Workout.matches(self, plan: Plan) -> Bool {
   every i in 0..@shared_reps(plan) - 1 {
     (plan.reps[i].rest_seconds - @wanted.reps[i].rest_seconds).abs() <= @leeway.rest_seconds
   }
+}
+
+// Two spellings of one place have the same key. Phones curl apostrophes, and double spaces.
+fn place_key(place: Str) -> Text {
+  unicode.name_key(unicode.words(place).join(" ").replace("‘", "'").replace("’", "'"))
 }
 
 pub spec fn Workout.runs(self, rep: Int, meter: Int) -> Bool {
