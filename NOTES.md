@@ -1,10 +1,7 @@
 # Notes
 
 ## Open questions
-- **Should a pacemaker see what a group costs?** The ticket shows costs wherever a group is shown,
-  but pacemakers read groups too, and a cost gives away a leader's rate and what their split paid.
-  That breaks rule 7, so the rule stands: a pacemaker gets no `cost`, for the group or its workouts,
-  while another pacemaker has a stretch in it. To show them anyway, the owner has to give up rule 7.
+None.
 
 ## What must always hold
 1. Every pace and rest that my athlete runs is within the leeway that I allowed.
@@ -18,7 +15,8 @@
    never drops out of my pay.
 6. Nobody vouches for themselves: a pacemaker can't record their own results or splits, or set
    their own rate.
-7. Other pacemakers aren't told my rate, my results, my splits or my pay.
+7. Other pacemakers aren't told my rate, my results, my splits or my pay. So a pacemaker gets no
+   `cost` while another has a stretch in the group.
 8. Once a manager is replaced, they can do and see nothing as manager.
 9. Nobody is offered, or left holding, a meter that no athlete runs.
 10. Someone joining or leaving never changes the start, distance, pace or fee of a stretch that I

@@ -73,7 +73,7 @@ an athlete in its group who runs it to its end.
 A list has `items` and `next`, and takes `limit` and `cursor`. A group is listed until six hours
 after it ends, or if you pass `since`, if it starts then or later. A refusal has an `error` code, such
 as `beyond_ability`, `needs_recovery` or `taken`. To retry a write safely, send an `Idempotency-Key`
-header.
+header. A key is remembered for 24 hours, and after that the same request is done again.
 
 ## The rules
 

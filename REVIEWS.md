@@ -1,5 +1,8 @@
 # Reviews
 
+The owner has settled all the questions below. The program was changed for 1, 2, 12, 15 and 16, and
+README.md answers 17. The others stay as built.
+
 ## 2027-01-09, at edeeb28: no bug found
 
 ### What I tried, on the built server

@@ -29,6 +29,18 @@ test "whatever fails, an acknowledged claim is kept and a retry gets the same st
   })
 }
 
+test "an idempotency key is remembered for a day" {
+  with_server(() => {
+    ann = coach("ann").with_header("idempotency-key", "faith")
+    workout = workout_json(180).replace("03-02", "03-09")
+    first = ann.post("/workouts", workout)
+    wait(24h - 1m)
+    expect ann.post("/workouts", workout).body == first.body
+    wait(2m)
+    expect ann.post("/workouts", workout).int_at("group.workouts.size") == 2
+  })
+}
+
 test "whatever fails, a slow split and the release that it causes are saved together" {
   with_server(() => {
     ann = coach("ann")
