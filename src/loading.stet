@@ -1,8 +1,8 @@
 // Finding a pacemaker's stretches and results in the store.
 import ./ability { Form, Miss, recent, Run }
-import ./fitness { has_miss, has_result, has_run, is_able, is_rested, leads }
+import ./fitness { commitment_of, has_miss, has_result, has_run, is_able, is_rested, leads }
 import ./group { Group }
-import ./pacemaker { Commitment, Pacemaker }
+import ./pacemaker { Commitment, longest_recovery, Pacemaker }
 import ./plan { Effort, Leg, longest_session, starts_within_the_session }
 import ./state { Booking, State, Terms }
 
@@ -138,6 +138,14 @@ pub fn load_pacemaker(state: State, id: Str, now: Moment) -> Pacemaker {
     if has_miss(state, id, miss) and miss.at >= now - recent { form.misses.has(miss) }
   }
 
-  commitments = held.map(booking => state.commitment(booking))
+  // They've recovered from the older stretches, so those delays aren't worked out.
+  latest = held.filter(booking => booking.duty.effort.starts_at >= now - longest_recovery)
+  commitments = latest.map(booking => state.commitment(booking))
+  prove every booking: Booking {
+    if leads(state, id, booking) and booking.duty.effort.starts_at >= now - longest_recovery {
+      latest.has(booking) and commitments.has(commitment_of(state, booking))
+    }
+  }
+
   Pacemaker { id, rate: terms.rate, form, recovery: terms.recovery, commitments }
 }
