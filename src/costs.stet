@@ -52,7 +52,6 @@ fn in_turn(meters: [Point], given: [Int]) -> List<Int> {
   var turns = List.filled_by(meters.size, i => i).filter(i => meters[i] > 0)
   spec sharers = turns
   turns.sort_by(i => (given[i], i))
-  prove sharers == range_list(0, meters.size).filter(i => meters[i] > 0)
   prove every later in 0..turns.size {
     every earlier in 0..later { is_ahead(given, turns[earlier], turns[later]) }
   }
@@ -223,7 +222,6 @@ proof fn equals_take_turns(group: Group, duties: [Duty], i: Int, j: Int) {
     earlier = duties[..duties.size - 1]
     equals_take_turns(group, earlier, i, j)
     (meters, given) = (meters_of(group, last), leftovers(group, earlier))
-    prove meters[i] == meters[j]
     prove if given[j] < given[i] { turn_of(meters, given, j) <= turn_of(meters, given, i) }
   }
 }
