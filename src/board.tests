@@ -27,6 +27,20 @@ test "a coach may be in 1,000 upcoming groups" {
   expect post_at(edit state, morning + 90m, now: morning + 61m) succeeds
 }
 
+test "groups that were saved under two spellings stay apart, and a newcomer joins the older" {
+  var state = State {}
+  for (id, place) in [("1", "St  Patrick’s"), ("2", "St Patrick‘s")] {
+    var saved = workout_at(180, id: id)
+    saved.wanted.place = place
+    state.groups.put(id, Group(saved))
+  }
+
+  var workout = workout_at(180)
+  workout.wanted.place = "St Patrick's"
+  expect post_workout(edit state, workout, "3", night) == "1"
+  expect state.group("1").workouts.size == 2 and state.group("2").workouts.size == 1
+}
+
 type Slot = Int where 0 <= it <= 4
 
 // Workouts share a group just if they're for the same hour.

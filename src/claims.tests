@@ -34,3 +34,12 @@ test "a pacemaker may have 1,000 upcoming stretches" {
 
   expect claim_stretch(edit state, "kip", "10", leg(0, 0, 100), "more", morning) succeeds
 }
+
+test "a saved split counts, though it's under 80% of its target" {
+  var state = camp(), group = Group(workout_at(180))
+  duty = group.assign("group", runner("kip", 5_000, 180), leg(0, 0, 1_000), "first", night)
+  group.report(duty, :timed(108_000))
+  state.groups.put("group", group)
+  expect load_pacemaker(state, "kip", morning + 1h).form.best_pace(1_000, morning + 1h) == 108
+  expect group.duty("first").pay() == 50
+}

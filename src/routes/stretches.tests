@@ -89,6 +89,26 @@ test "a claim that races the longest workout's withdrawal leaves nobody past the
   })
 }
 
+test "a claim that races a late split never leaves a rep that the delay puts too close" {
+  with_server(() => {
+    ann = coach("ann")
+    (kip, group) = (fit_pacemaker("kip", ann), group_at(ann, 180))
+
+    // The first lap of rep 3 ends at 03:40:12, and needs 72 s.
+    elsewhere =
+      workout_json(180, reps: 1).replace("03:30:00", "03:41:24").replace("Kamariny", "Moiben")
+    first = lead_rep(kip, group, 1)
+    _ = lead_rep(kip, "/groups/{ann.post("/workouts", elsewhere).text_at("group.id")}", 1)
+    wait(18h + 34m)
+    replies = simulate(only: [], () => tasks.map_index(2, i => {
+      if i == 0 { report(ann, first, 183) } else { claim_leg(kip, group, 3, 0, 400) }
+    }))
+
+    outcome = (replies[0].int_at("released.size"), replies[1].status())
+    expect outcome == (0, 409) or outcome == (1, 201)
+  })
+}
+
 test "a pacemaker may give up a stretch until it starts, and its coach may clear it after" {
   with_server(() => {
     (ann, bo) = (coach("ann"), coach("bo"))
