@@ -188,13 +188,13 @@ coach's workout.
 
 **Only tested:**
 
-- That a valid request is accepted, that a group's members have the same place and relief points,
-  and which group a workout joins, at what paces and with what rests.
-- That each lap a pacemaker could claim is in one of their offers, and that no stretch which still
-  fits is released.
+- That a valid request is accepted, which spellings are one place, that a group's members have the
+  same place and relief points, and which group a workout joins, at what paces and with what rests.
+- That each lap a pacemaker could claim is in one of their offers, that no stretch which still
+  fits is released, and that it's the earlier of two that stays.
 - The totals of earnings and pending fees, so that each stretch is paid once, and the ability that's
   shown.
-- That a replaced manager loses their rights.
+- That a replaced manager loses their rights, and how long an `Idempotency-Key` is remembered.
 - Which groups a list has, the quotas, and who may use each route, beyond what's above.
 - That the other replies, such as to offers and writes, tell nothing of another pacemaker's rate,
   results or pay. The board does show who has claimed what, and when a stretch is released, so others

@@ -35,6 +35,7 @@ pub fn delay_after(group: Group, pacemaker_id: Str, leg: Leg) -> Millis {
   total
 }
 
+// The same sum, for claims. Reps after the leg's, and stretches after it in its own, are left out.
 pub spec fn delay_of(group: Group, pacemaker_id: Str, leg: Leg) -> Millis {
   proof delay_is_bounded(group, pacemaker_id, leg.rep + 1, leg)
 

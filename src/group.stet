@@ -306,7 +306,11 @@ pub proof fn every_led_meter_is_run(group: Group, duty: Duty) {
   claim any workout in group.workouts { workout.runs(duty.rep, duty.stretch.span.to - 1) }
 }
 
-pub fn Duty.leg(self) -> Leg { Leg { rep: @rep, span: @stretch.span } }
+pub fn Duty.leg(self) -> Leg {
+  claim result.rep == @rep and result.span == @stretch.span
+
+  Leg { rep: @rep, span: @stretch.span }
+}
 
 pub fn Duty.is_within(self, plan: Plan) -> Bool { @stretch.span.to <= plan.meters_in(@rep) }
 
