@@ -1,8 +1,8 @@
 import server/scenarios { kill, run_command, TestClient, wait }
 import ./main
 import ./scenes {
-  coach, fit_pacemaker, group_at, id_of, lead_rep, log_in, manager_settings, post_at, record_race,
-  refusal, report, restart_as, with_server,
+  coach, fit_pacemaker, group_at, id_of, lead_rep, log_in, manager_settings, pacemaker, post_at,
+  record_race, refusal, report, restart_as, set_rate, with_server,
 }
 import ./state { Person, Terms }
 
@@ -73,6 +73,23 @@ test "after any starts, the last account that one made is the only manager" (sta
       }
 
       expect camp.ann.post("/people", `{"name":"ann","role":"coach"}`).status() == 403
+    }
+  })
+}
+
+// What they get when they set Kip's rate, and when they read his pay.
+fn statuses(client: TestClient, kip: TestClient) -> (Int, Int) {
+  (set_rate(client, "kip", 1).status(), client.get("/pacemakers/{id_of(kip)}").status())
+}
+
+test "a replaced manager stays replaced, after a start with their name or with none" {
+  with_server(() => {
+    (kip, old_token) = (pacemaker("kip"), log_in("manager"))
+    for name in ["grace", "manager", ""] {
+      restart_as(name)
+      expect statuses(old_token, kip) == (403, 403)
+      expect statuses(log_in("manager"), kip) == (403, 403)
+      expect statuses(log_in("grace"), kip) == (200, 200)
     }
   })
 }

@@ -1,9 +1,9 @@
 // A pacemaker's late splits put off their recovery before a stretch in another group.
 import server/scenarios { TestClient }
-import ../replies { offered, released, stretches_of }
+import ../replies { offered, released, show, stretches_of, verdict_and_pay }
 import ../scenes {
-  at, Camp, claim_leg, group_elsewhere, lead, lead_rep, new_camp, over, post, refusal, report,
-  wait_until, with_server,
+  at, Camp, claim_leg, coach, fit_pacemaker, group_elsewhere, kilometers, lead, lead_rep, new_camp,
+  over, post, refusal, report, wait_until, with_server,
 }
 
 with scenarios
@@ -59,5 +59,68 @@ test "delays add up, and a fast split takes nothing off" {
 
     expect stretches_of(kip).text_at("items.0.stretches.3.starts_at") == "2027-03-02T06:09:36.000Z"
     expect_rested_from(ann, kip, "06:12:01", "06:12:02")
+  })
+}
+
+fn kilometer_elsewhere(ann: TestClient, clock: Str) -> Text {
+  group_elsewhere(ann, kilometers(1, 200), at(clock))
+}
+
+// The run is due to end at 07:06:40, and its recovery takes an hour. Returns the stretch's path.
+fn lead_long_run(ann: TestClient, kip: TestClient) -> Text {
+  lead(kip, post(ann, over([20_000], 200)).group(), 1, 0, 20_000)
+}
+
+test "a late finish moves the recovery by as much" {
+  with_server(() => {
+    ann = coach("ann")
+    kip = fit_pacemaker("kip", ann, 21_000, 3_990)
+    long = lead_long_run(ann, kip)
+    next = lead_rep(kip, kilometer_elsewhere(ann, "08:06:40"), 1)
+    wait_until("07:20")
+    late = report(ann, long, 4_600)
+    expect verdict_and_pay(late) == ("too_slow", 1_000) and released(late) == [next]
+
+    too_soon = kilometer_elsewhere(ann, "08:16:39")
+    in_time = kilometer_elsewhere(ann, "08:16:40")
+    expect offered(kip, too_soon) == [(1, 400, 1_000)]
+    expect refusal(claim_leg(kip, too_soon, 1, 0, 1_000)) == "409 needs_recovery"
+    expect offered(kip, in_time) == [(1, 0, 1_000)]
+    expect claim_leg(kip, in_time, 1, 0, 1_000).status() == 201
+  })
+}
+
+test "correcting a late finish takes away its delay, but gives back no stretch" {
+  with_server(() => {
+    ann = coach("ann")
+    kip = fit_pacemaker("kip", ann, 21_000, 3_990)
+    (long, next) = (lead_long_run(ann, kip), kilometer_elsewhere(ann, "08:06:40"))
+    _ = lead_rep(kip, next, 1)
+    wait_until("07:20")
+    expect released(report(ann, long, 4_600)).size == 1
+    _ = lead_rep(kip, kilometer_elsewhere(ann, "08:16:40"), 1)
+
+    wait_until("07:30")
+    corrected = report(ann, long, 3_950)
+    expect verdict_and_pay(corrected) == ("held", 2_000) and released(corrected).is_empty()
+    expect show(ann, next).uncovered_meters == 1_000
+    expect offered(kip, next) == [(1, 0, 1_000)]
+
+    // Finishing early doesn't bring the recovery forward.
+    expect offered(kip, kilometer_elsewhere(ann, "08:06:39")) == [(1, 400, 1_000)]
+  })
+}
+
+test "recovery within one group goes by the timetable, despite a delay" {
+  with_server(() => {
+    ann = coach("ann")
+    tum = fit_pacemaker("tum", ann, 10_000, 1_710)
+    group = post(ann, kilometers(2, rest_seconds: 180)).group()
+    first = lead_rep(tum, group, 1)
+    expect claim_leg(tum, group, 2, 0, 1_000).text_at("starts_at") == "2027-03-02T06:06:00.000Z"
+    wait_until("06:04")
+    late = report(ann, first, 183)
+    expect verdict_and_pay(late) == ("held", 100) and released(late).is_empty()
+    expect show(ann, group).claimed_meters == 2_000
   })
 }
