@@ -66,6 +66,10 @@ pub fn offered(runner: TestClient, group: Str) -> List<(Int, Int, Int)> {
   legs(openings_in(runner, "/offers", group))
 }
 
+pub fn uncovered(coach: TestClient, group: Str) -> List<(Int, Int, Int)> {
+  legs(openings_in(coach, "/uncovered", group))
+}
+
 pub data Ability is Json { meters: Int, pace: Int }
 pub data Record is Json { ability: List<Ability>, earned: Int, pending: Int }
 

@@ -176,6 +176,17 @@ pub fn group_elsewhere(coach: TestClient, reps: [Rep], starts_at: Moment) -> Tex
   post(coach, reps, starts_at, place: "The track for {starts_at}").group()
 }
 
+pub fn post_long_run(coach: TestClient, meters: Int, athlete: Str = "Faith") -> Posted {
+  post(coach, over([meters], 210), athlete: athlete, relief_every_meters: 5_000)
+}
+
+// Posts 8 x 1,000 m at 180, and 12 x 1,000 m at 184 with longer rests. Returns their group's path.
+pub fn eight_and_twelve_kilometers(eight: TestClient, twelve: TestClient) -> Text {
+  group = post(eight, kilometers(8, 180)).group()
+  expect post(twelve, kilometers(12, 184, rest_seconds: 100), athlete: "Joy").group() == group
+  group
+}
+
 // Posts a workout, and returns the path of its group.
 pub fn group_at(coach: TestClient, pace: Int) -> Text {
   "/groups/{post_at(coach, pace).text_at("group.id")}"

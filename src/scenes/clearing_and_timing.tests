@@ -2,8 +2,8 @@
 import server/scenarios
 import ../replies { record_of, verdict_and_pay }
 import ../scenes {
-  Camp, id_of, lead, new_camp, over, post, refusal, report, report_drop_out, wait_until,
-  with_server,
+  Camp, eight_and_twelve_kilometers, id_of, kilometers, lead, lead_rep, new_camp, over, post,
+  refusal, report, report_drop_out, wait_until, with_server,
 }
 
 with scenarios
@@ -30,5 +30,22 @@ test "a started stretch is in the charge of those whose athletes run it to its e
     expect refusal(report(ann, tums, 1_730)) == "403 not_enrolled"
     expect refusal(ann.delete(tums)) == "403 not_enrolled"
     expect report(manager, tums, 1_730).status() == 200
+  })
+}
+
+test "a coach has no say in a rep that comes after their athletes have stepped off" {
+  with_server(() => {
+    Camp { ann, bob, kip, tum, .. } = new_camp()
+    group = eight_and_twelve_kilometers(ann, bob)
+    ninth = lead_rep(tum, group, 9)
+    expect refusal(ann.delete(ninth)) == "403 not_yours"
+    expect post(ann, kilometers(14, 183)).group() == group
+    thirteenth = lead_rep(kip, group, 13)
+
+    wait_until("07:00")
+    expect refusal(report(bob, thirteenth, 183)) == "403 not_yours"
+    reported = report(ann, thirteenth, 183)
+    expect reported.status() == 200 and verdict_and_pay(reported) == ("held", 100)
+    expect report(bob, ninth, 184).status() == 200
   })
 }
