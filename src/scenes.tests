@@ -2,7 +2,7 @@
 // and clock. replies.tests reads what they're told, and scenes/ has a file of scenes for each rule.
 import json { Json }
 import time
-import server/scenarios { Reply, TestClient, anonymous, as_user, start, wait }
+import server/scenarios { Reply, TestClient, anonymous, as_user, move_clock, start, wait }
 import ./main
 
 // The server starts on Monday 2027-03-01, just after 09:00 UTC.
@@ -17,6 +17,11 @@ pub fn at(clock: Str, date: Str = tomorrow) -> Moment {
 pub fn wait_until(clock: Str, date: Str = tomorrow) {
   expect Clock.now() <= at(clock, date)
   wait(at(clock, date) - Clock.now())
+}
+
+pub fn set_clock_back_to(clock: Str) {
+  expect at(clock) < Clock.now()
+  move_clock(at(clock) - Clock.now())
 }
 
 pub fn with_server(scene: fn()) { with_server_as("manager", scene) }

@@ -1,12 +1,79 @@
 // Which workouts share a group, and which group a workout joins.
+import tasks
 import server/scenarios
 import ../replies { show }
 import ../scenes {
-  Camp, eight_and_twelve_kilometers, kilometers, lead_rep, new_camp, over, post, post_long_run,
-  with_server,
+  at, Camp, coach, eight_and_twelve_kilometers, kilometers, lead_rep, new_camp, over, post,
+  post_long_run, wait_until, with_server,
 }
 
 with scenarios
+
+test "close workouts share a group and a pace, and a distant one gets its own" {
+  with_server(() => {
+    (ann, bob) = (coach("ann"), coach("bob"))
+    first = post(ann, kilometers(3))
+    expect first.reply.int_at("group.meters") == 3_000
+      and first.reply.int_at("group.reps.0.pace") == 180
+
+    second = post(bob, kilometers(3, 184))
+    expect second.group() == first.group()
+    expect post(bob, kilometers(3, 187)).group() != first.group()
+
+    group = ann.get(first.group())
+    expect group.int_at("workouts.size") == 2 and group.text_at("workouts.1.coach") == "bob"
+    expect group.int_at("reps.2.pace") == 182
+  })
+}
+
+test "a workout joins the group whose pace is nearest" {
+  with_server(() => {
+    ann = coach("ann")
+    (_, slower) = (post(ann, kilometers(3)), post(ann, kilometers(3, 188)))
+    expect post(ann, kilometers(3, 185)).group() == slower.group()
+  })
+}
+
+test "company counts before pace, and meters that only the group would run don't count" {
+  with_server(() => {
+    ann = coach("ann")
+    (short, long) = (post(ann, kilometers(2)).group(), post(ann, kilometers(4, 187)).group())
+    (reps, winner) = each((2, short), (3, long), (5, long))
+    expect short != long and post(ann, kilometers(reps, 182)).group() == winner
+  })
+}
+
+test "of two groups that are as near, a workout joins the earlier, and then the older" {
+  with_server(() => {
+    (ann, start) = (coach("ann"), each("06:00", "05:55"))
+    (older, newer) = (post(ann, kilometers(3, 176)), post(ann, kilometers(3, 184), at(start)))
+    expect older.group() != newer.group()
+    winner = if start == "05:55" { newer } else { older }
+    expect post(ann, kilometers(3)).group() == winner.group()
+  })
+}
+
+test "nobody joins a group that has started" {
+  with_server(() => {
+    ann = coach("ann")
+    first = post(ann, kilometers(3))
+    wait_until("06:01")
+    late = post(ann, kilometers(3), at("06:10"))
+    expect late.group() != first.group()
+  })
+}
+
+test "workouts that are posted at once end up within every range" {
+  with_server(() => {
+    (ann, paces) = (coach("ann"), [176, 180, 184])
+    posts = simulate(only: [], () => tasks.map_index(3, i => post(ann, kilometers(3, paces[i]))))
+    groups = posts.map(posted => posted.group())
+    expect Set.of(groups).size == 2
+    for i, group in groups {
+      expect (ann.get(group).int_at("reps.0.pace") - paces[i]).abs() <= 3
+    }
+  })
+}
 
 test "a workout joins a led group for its company, though another's paces are nearer" {
   with_server(() => {

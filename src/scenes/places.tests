@@ -1,8 +1,18 @@
 // Which spellings are one place.
 import server/scenarios
-import ../scenes { Camp, kilometers, new_camp, post, with_server }
+import ../scenes { at, Camp, coach, kilometers, new_camp, post, with_server }
 
 with scenarios
+
+test "a place is the same however it's capitalized, and the group keeps its start" {
+  with_server(() => {
+    ann = coach("ann")
+    first = post(ann, kilometers(3))
+    second = post(ann, kilometers(3), at("06:15"), place: " KAMARINY")
+    expect second.group() == first.group()
+    expect second.reply.text_at("group.starts_at") == "2027-03-02T06:00:00.000Z"
+  })
+}
 
 test "a curly apostrophe or extra white space doesn't make another place, but other punctuation does" {
   with_server(() => {

@@ -2,11 +2,55 @@
 import server/scenarios
 import ../replies { openings_in, show, ShownGroup, uncovered }
 import ../scenes {
-  Camp, eight_and_twelve_kilometers, kilometers, lead, lead_rep, new_camp, over, post,
-  post_long_run, with_server,
+  Camp, claim_leg, coach, eight_and_twelve_kilometers, fit_pacemaker, kilometers, lead, lead_rep,
+  new_camp, over, post, post_long_run, with_server,
 }
 
 with scenarios
+
+test "a new group is all uncovered" {
+  with_server(() => {
+    posted = post(coach("ann"), kilometers(3)).reply
+    expect posted.int_at("group.claimed_meters") == 0
+      and posted.int_at("group.uncovered_meters") == 3_000
+    expect posted.json_at("group.reps.1.stretches") == `[{"from":0,"to":1000,"leader":null}]`
+  })
+}
+
+test "a coach sees what's uncovered in their own groups, until it's all claimed" {
+  with_server(() => {
+    (ann, bob) = (coach("ann"), coach("bob"))
+    (kip, tum) = (fit_pacemaker("kip", ann), fit_pacemaker("tum", ann))
+    group = post(ann, kilometers(3)).group()
+    _ = (post(ann, kilometers(3)), post(bob, kilometers(3, 240)))
+    _ = claim_leg(kip, group, 1, 0, 1_000)
+    _ = claim_leg(kip, group, 3, 0, 1_000)
+    list = ann.get("/uncovered")
+    expect list.int_at("items.size") == 1
+    expect list.json_at("items.0.stretches")
+      == `[{"rep":2,"from":0,"to":1000,"pace":180,"starts_at":"2027-03-02T06:04:30.000Z"}]`
+
+    _ = claim_leg(tum, group, 2, 0, 1_000)
+    expect ann.get("/uncovered").int_at("items.size") == 0
+    expect bob.get("/uncovered").int_at("items.size") == 1
+  })
+}
+
+test "a coach's uncovered list stops where their longest workout does" {
+  with_server(() => {
+    (ann, bob) = (coach("ann"), coach("bob"))
+    (kip, tum) = (fit_pacemaker("kip", ann), fit_pacemaker("tum", ann))
+    group = post(bob, kilometers(3)).group()
+    for reps in [1, 2, 1] { _ = post(ann, kilometers(reps)) }
+    _ = claim_leg(kip, group, 1, 0, 1_000)
+    expect ann.get("/uncovered").json_at("items.0.stretches")
+      == `[{"rep":2,"from":0,"to":1000,"pace":180,"starts_at":"2027-03-02T06:04:30.000Z"}]`
+
+    _ = claim_leg(tum, group, 2, 0, 1_000)
+    expect ann.get("/uncovered").int_at("items.size") == 0
+    expect bob.get("/uncovered").int_at("items.0.stretches.0.rep") == 3
+  })
+}
 
 // Each workout's meters in all, claimed and uncovered.
 fn totals(group: ShownGroup) -> List<(Int, Int, Int)> {

@@ -2,11 +2,60 @@
 import server/scenarios
 import ../replies { offered, record_of, show, stretches_of }
 import ../scenes {
-  at, Camp, group_elsewhere, kilometers, lead, lead_rep, new_camp, over, post, post_long_run,
-  set_rate, with_server,
+  at, Camp, coach, fit_pacemaker, group_elsewhere, kilometers, lead, lead_rep, new_camp, over, post,
+  post_long_run, refusal, report, set_clock_back_to, set_rate, wait_until, with_server,
 }
 
 with scenarios
+
+test "a withdrawal gives the others their pace back, and the last one ends the group" {
+  with_server(() => {
+    (ann, bob) = (coach("ann"), coach("bob"))
+    (first, second) = (post(ann, kilometers(3)), post(bob, kilometers(3, 184)))
+    path = first.group()
+    expect refusal(bob.delete(first.workout())) == "403 not_yours"
+    expect ann.delete(first.workout()).status() == 204
+    expect ann.get(path).int_at("reps.0.pace") == 184
+    expect bob.delete(second.workout()).status() == 204
+    expect ann.get(path).status() == 404
+  })
+}
+
+test "a workout can't be withdrawn once its group has started" {
+  with_server(() => {
+    ann = coach("ann")
+    workout = post(ann, kilometers(3)).workout()
+    wait_until("06:30")
+    expect refusal(ann.delete(workout)) == "409 started"
+  })
+}
+
+test "a withdrawal can't take a reported stretch with it, even if the clock is set back" {
+  with_server(() => {
+    ann = coach("ann")
+    posted = post(ann, kilometers(3))
+    stretch = lead_rep(fit_pacemaker("kip", ann), posted.group(), 1)
+    wait_until("06:30")
+    expect report(ann, stretch, 180).status() == 200
+    set_clock_back_to("05:30")
+    expect refusal(ann.delete(posted.workout())) == "409 reported"
+  })
+}
+
+test "nor can a withdrawal shrink its group past a reported stretch" {
+  with_server(() => {
+    ann = coach("ann")
+    (long, short) = (post(ann, kilometers(3)), post(ann, kilometers(2)))
+    (group, rep) = (short.group(), each(2, 3))
+    stretch = lead_rep(fit_pacemaker("kip", ann), group, rep)
+    wait_until("06:30")
+    expect report(ann, stretch, 180).status() == 200
+    set_clock_back_to("05:30")
+    reply = ann.delete(long.workout())
+    if rep == 3 { expect refusal(reply) == "409 reported" } else { expect reply.status() == 204 }
+    expect ann.get(group).int_at("claimed_meters") == 1_000
+  })
+}
 
 test "a long run shrinks, and the stretch that goes past its new finish is removed unpaid" {
   with_server(() => {
