@@ -1,4 +1,5 @@
 // A pacemaker's late splits put off their recovery before a stretch in another group.
+import tasks
 import server/scenarios { TestClient }
 import ../replies { offered, released, show, stretches_of, verdict_and_pay }
 import ../scenes {
@@ -122,5 +123,24 @@ test "recovery within one group goes by the timetable, despite a delay" {
     late = report(ann, first, 183)
     expect verdict_and_pay(late) == ("held", 100) and released(late).is_empty()
     expect show(ann, group).claimed_meters == 2_000
+  })
+}
+
+test "a claim that races a late split never leaves a rep that the delay puts too close" {
+  with_server(() => {
+    ann = coach("ann")
+    (kip, group) = (fit_pacemaker("kip", ann), post(ann, kilometers(3)).group())
+
+    // The first lap of rep 3 ends at 06:10:12, and needs 72 s.
+    elsewhere = group_elsewhere(ann, kilometers(1), at("06:11:24"))
+    first = lead_rep(kip, group, 1)
+    _ = lead_rep(kip, elsewhere, 1)
+    wait_until("06:04")
+    replies = simulate(only: [], () => tasks.map_index(2, i => {
+      if i == 0 { report(ann, first, 183) } else { claim_leg(kip, group, 3, 0, 400) }
+    }))
+
+    outcome = (replies[0].int_at("released.size"), replies[1].status())
+    expect outcome == (0, 409) or outcome == (1, 201)
   })
 }

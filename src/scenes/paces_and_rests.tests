@@ -2,8 +2,8 @@
 import server/scenarios
 import ../replies { openings_in, show, ShownGroup, stretches_of }
 import ../scenes {
-  at, Camp, claim_leg, eight_and_twelve_kilometers, kilometers, lead_rep, new_camp, over, post,
-  with_server,
+  at, Camp, claim_leg, coach, eight_and_twelve_kilometers, fit_pacemaker, id_of, kilometers,
+  lead_rep, log_in, new_camp, over, post, with_server,
 }
 
 with scenarios
@@ -44,5 +44,27 @@ test "an athlete who steps off within a rep has a say in its pace" {
     group = post(ann, over([1_000, 800], 170, 60)).group()
     expect post(bob, kilometers(3, 174, 60)).group() == group
     expect paces(show(ann, group)) == [172, 172, 174]
+  })
+}
+
+test "a group that loses its last leader goes back to its members' own pace" {
+  with_server(() => {
+    (ann, bob) = (coach("ann"), coach("bob"))
+    (kip, first) = (fit_pacemaker("kip", ann), post(ann, kilometers(3)))
+    group = first.group()
+    stretch = lead_rep(kip, group, 1)
+    expect post(bob, kilometers(3, 183)).group() == group
+    expect ann.delete(first.workout()).status() == 204
+    expect bob.get(group).int_at("reps.0.pace") == 180
+
+    is_given_up = each(true, false)
+    _ = if is_given_up {
+      kip.delete(stretch)
+    } else {
+      log_in("manager").delete("/people/{id_of(kip)}")
+    }
+
+    expect bob.get(group).int_at("claimed_meters") == 0
+    expect bob.get(group).int_at("reps.0.pace") == 183
   })
 }

@@ -1,9 +1,10 @@
 // Withdrawing a workout, and what that does to its group.
+import tasks
 import server/scenarios
 import ../replies { offered, record_of, show, stretches_of }
 import ../scenes {
-  at, Camp, coach, fit_pacemaker, group_elsewhere, kilometers, lead, lead_rep, new_camp, over, post,
-  post_long_run, refusal, report, set_clock_back_to, set_rate, wait_until, with_server,
+  at, Camp, claim_leg, coach, fit_pacemaker, group_elsewhere, kilometers, lead, lead_rep, new_camp,
+  over, post, post_long_run, refusal, report, set_clock_back_to, set_rate, wait_until, with_server,
 }
 
 with scenarios
@@ -88,5 +89,22 @@ test "a group that shrinks past its only stretch has the plan of the workout tha
     expect shown.reps.map(rep => (rep.meters, rep.pace, rep.rest_seconds))
       == [(1_000, 170, 60), (800, 170, 60)]
     expect shown.uncovered_meters == 1_800
+  })
+}
+
+test "a claim that races the longest workout's withdrawal leaves nobody past the finish" {
+  with_server(() => {
+    (ann, bob) = (coach("ann"), coach("bob"))
+    (kip, long) = (fit_pacemaker("kip", ann), post(bob, kilometers(3)))
+    group = post(ann, kilometers(2)).group()
+    statuses = simulate(only: [], () => tasks.map_index(3, i => match i {
+      0 => bob.delete(long.workout()).status()
+      1 => claim_leg(kip, group, 1, 0, 1_000).status()
+      else => claim_leg(kip, group, 3, 0, 400).status()
+    }))
+
+    expect statuses == [204, 201, 201] or statuses == [204, 201, 400]
+    expect ann.get(group).int_at("meters") == 2_000
+    expect record_of(kip).pending == 100
   })
 }
