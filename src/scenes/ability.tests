@@ -1,8 +1,8 @@
 // What a pacemaker's results and splits show that they can hold. trifles.tests has the exceptions.
 import server/scenarios
 import ../scenes {
-  at, claim_leg, coach, fit_pacemaker, kilometers, lead_rep, post, refusal, report, wait_until,
-  with_server,
+  at, claim_leg, coach, fit_pacemaker, id_of, kilometers, lead_rep, log_in, post, refusal, report,
+  wait_until, with_server,
 }
 
 with scenarios
@@ -40,5 +40,27 @@ test "a slow split uncovers the later stretches that are now too hard, even in t
     expect reported.int_at("released.size") == 1 and reported.int_at("released.0.rep") == 3
     expect ann.get(group).int_at("claimed_meters") == 1_000
     expect ann.get(easy).int_at("claimed_meters") == 1_000
+  })
+}
+
+test "ability follows the splits and then lapses, while earnings stay" {
+  with_server(() => {
+    ann = coach("ann")
+    kip = fit_pacemaker("kip", ann)
+    stretch = lead_rep(kip, post(ann, kilometers(3)).group(), 1)
+    path = "/pacemakers/{id_of(kip)}"
+    expect kip.get(path).int_at("ability.size") == 5
+    expect kip.get(path).json_at("ability.4") == `{"meters":5000,"pace":180}`
+
+    wait_until("06:30")
+    _ = report(ann, stretch, 190)
+    expect kip.get(path).json_at("ability.1") == `{"meters":400,"pace":180}`
+    expect kip.get(path).json_at("ability.2") == `{"meters":1000,"pace":190}`
+
+    wait_until("06:30", "2027-05-30")  // The race has lapsed, and the split is 89 days old.
+    expect log_in("kip").get(path).json_at("ability.1") == `{"meters":400,"pace":190}`
+    wait_until("06:30", "2027-06-29")
+    later = log_in("kip").get(path)
+    expect later.int_at("ability.size") == 0 and later.int_at("earned") == 50
   })
 }

@@ -1,7 +1,9 @@
+// Recording and removing races and time trials.
 import tasks
 import server/scenarios
 import ../scenes {
-  claim_leg, coach, group_at, id_of, lead_rep, pacemaker, record_race, refusal, with_server,
+  at, claim_leg, coach, id_of, kilometers, lead_rep, pacemaker, post, record_race, refusal,
+  with_server,
 }
 
 with scenarios
@@ -25,8 +27,7 @@ test "a result has to be a pacemaker's, in the past, and believable" {
     (ann, kip) = (coach("ann"), pacemaker("kip"))
     expect record_race(ann, ann, 1_000, 180).status() == 404
     expect record_race(ann, kip, 1_000, 18).text_at("field") == "seconds"
-    future = `{"run_at":"2027-03-02T07:00:00Z","meters":1000,"seconds":180}`
-    expect ann.post("/pacemakers/{id_of(kip)}/results", future).text_at("field") == "run_at"
+    expect record_race(ann, kip, 1_000, 180, run_at: at("07:00")).text_at("field") == "run_at"
   })
 }
 
@@ -41,7 +42,8 @@ test "a pacemaker can't record results, or read another's" {
 test "removing a result uncovers the stretches that rested on it" {
   with_server(() => {
     (ann, kip) = (coach("ann"), pacemaker("kip"))
-    (result, group) = (record_race(ann, kip, 1_000, 180).text_at("id"), group_at(ann, 180))
+    result = record_race(ann, kip, 1_000, 180).text_at("id")
+    group = post(ann, kilometers(3)).group()
     _ = (lead_rep(kip, group, 1), lead_rep(kip, group, 3))
     expect ann.delete("/pacemakers/{id_of(kip)}/results/{result}").int_at("released.size") == 2
     expect ann.get(group).int_at("uncovered_meters") == 3_000
@@ -51,7 +53,8 @@ test "removing a result uncovers the stretches that rested on it" {
 test "a claim doesn't outlast a result that's removed at the same time" {
   with_server(() => {
     (ann, kip) = (coach("ann"), pacemaker("kip"))
-    (result, group) = (record_race(ann, kip, 1_000, 180).text_at("id"), group_at(ann, 180))
+    result = record_race(ann, kip, 1_000, 180).text_at("id")
+    group = post(ann, kilometers(3)).group()
     path = "/pacemakers/{id_of(kip)}/results/{result}"
     (claimed, removed) = simulate(
       only: [],
