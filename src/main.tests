@@ -4,8 +4,8 @@ import server/access_test { Customer }
 import server/request_search
 import server/scenarios { Reply, TestClient, wait }
 import ./scenes {
-  claim_leg, coach, fit_pacemaker, group_at, id_of, join, lead_rep, log_in, pacemaker, post_at,
-  record_race, report, restart_as, with_server, with_server_as, workout_json,
+  at, claim_leg, coach, fit_pacemaker, id_of, join, kilometers, lead_rep, log_in, pacemaker, post,
+  record_race, report, report_drop_out, restart_as, wait_until, with_server, with_server_as,
 }
 
 with scenarios
@@ -18,7 +18,7 @@ fn claim_once(runner: TestClient, group: Str, rep: Int) -> Reply {
 test "whatever fails, an acknowledged claim is kept and a retry gets the same stretch" {
   with_server(() => {
     ann = coach("ann")
-    (kip, group) = (fit_pacemaker("kip", ann), group_at(ann, 180))
+    (kip, group) = (fit_pacemaker("kip", ann), post(ann, kilometers(3)).group())
     replies = simulate(() => tasks.map_index(3, i => claim_once(kip, group, i + 1)))
     for i, reply in replies {
       if reply.end is :status(201) { expect ann.get(group).contains(reply.text_at("id")) }
@@ -32,22 +32,22 @@ test "whatever fails, an acknowledged claim is kept and a retry gets the same st
 test "an idempotency key is remembered for a day" {
   with_server(() => {
     ann = coach("ann").with_header("idempotency-key", "faith")
-    workout = workout_json(180).replace("03-02", "03-09")
-    first = ann.post("/workouts", workout)
+    next_week = at("06:00", "2027-03-09")
+    first = post(ann, kilometers(3), next_week).reply
     wait(24h - 1m)
-    expect ann.post("/workouts", workout).body == first.body
+    expect post(ann, kilometers(3), next_week).reply.body == first.body
     wait(2m)
-    expect ann.post("/workouts", workout).int_at("group.workouts.size") == 2
+    expect post(ann, kilometers(3), next_week).reply.int_at("group.workouts.size") == 2
   })
 }
 
 test "whatever fails, a slow split and the release that it causes are saved together" {
   with_server(() => {
     ann = coach("ann")
-    (kip, group) = (fit_pacemaker("kip", ann), group_at(ann, 180))
+    (kip, group) = (fit_pacemaker("kip", ann), post(ann, kilometers(3)).group())
     (first, _, path) =
       (lead_rep(kip, group, 1), lead_rep(kip, group, 3), "/pacemakers/{id_of(kip)}")
-    wait(18h + 31m)
+    wait_until("06:01")
     reply = simulate(() => report(ann, first, 190))
     pay = (ann.get(path).int_at("earned"), ann.get(path).int_at("pending"))
     expect pay == (50, 0) or (pay == (0, 200) and reply.end is not :status(200))
@@ -67,24 +67,21 @@ fn set_up(name: Str) -> Customer {
   (manager, boss) = (log_in("manager"), coach("{name}-coach"))
   (runner, spare) = (fit_pacemaker("{name}-runner", boss), pacemaker("{name}-spare"))
   _ = runner.put("/me/recovery", `{"seconds_per_km":60}`)
-  _ = boss.delete("/workouts/{post_at(boss, 240).text_at("id")}")
+  _ = boss.delete(post(boss, kilometers(3, 240)).workout())
   _ = boss.delete(
     "/pacemakers/{id_of(runner)}/results/{record_race(boss, runner, 400, 60).text_at("id")}"
   )
 
-  starts_at = Clock.now() + 10s
-  workout =
-    workout_json(180).replace("2027-03-02T03:30:00Z", "{starts_at}").replace("Kamariny", name)
-  group = "/groups/{boss.post("/workouts", workout).text_at("group.id")}"
+  group = post(boss, kilometers(3), Clock.now() + 10s, place: name).group()
   _ = runner.delete(lead_rep(runner, group, 2))
   (first, _) = (lead_rep(runner, group, 1), lead_rep(runner, group, 3))
   wait(20s)
   expect boss.put("{first}/split", `{"seconds":180,"dropped_out":false}`).status() == 200
-  expect boss.put("{first}/split", `{"dropped_out":true}`).status() == 200
+  expect report_drop_out(boss, first).status() == 200
   _ = record_race(boss, spare, 5_000, 900)
   _ = lead_rep(spare, group, 2)
-  tomorrow = boss.post("/workouts", workout_json(200).replace("Kamariny", name))
-  _ = lead_rep(runner, "/groups/{tomorrow.text_at("group.id")}", 1)
+  tomorrow = post(boss, kilometers(3, 200), place: name)
+  _ = lead_rep(runner, tomorrow.group(), 1)
   expect manager.delete("/people/{id_of(spare)}").status() == 200
   Customer {
     people: [boss, runner],

@@ -1,31 +1,31 @@
-import server/scenarios { kill, run_command, TestClient, wait }
+import server/scenarios { kill, run_command, TestClient }
 import ./main
 import ./scenes {
-  coach, fit_pacemaker, group_at, id_of, lead_rep, log_in, manager_settings, pacemaker, post_at,
-  record_race, refusal, report, restart_as, set_rate, with_server,
+  coach, enroll_coach, fit_pacemaker, id_of, kilometers, lead_rep, log_in, manager_settings,
+  pacemaker, post, record_race, refusal, report, restart_as, set_rate, wait_until, with_server,
 }
 import ./state { Person, Terms }
 
 with scenarios
 
-// Ann's workout has started, and Kip leads its first rep.
-data Camp { ann: TestClient, record: Text, workout: Text, stretch: Text }
+// What a manager has rights over: the paths of Kip's record, of Ann's workout, which has started,
+// and of his stretch in it.
+data Board { ann: TestClient, record: Text, workout: Text, stretch: Text }
 
-fn new_camp() -> Camp {
+fn started_board() -> Board {
   ann = coach("ann")
-  (kip, posted) = (fit_pacemaker("kip", ann), post_at(ann, 180))
-  stretch = lead_rep(kip, "/groups/{posted.text_at("group.id")}", 1)
-  wait(19h)
-  workout = "/workouts/{posted.text_at("id")}"
-  Camp { ann, record: "/pacemakers/{id_of(kip)}", workout, stretch }
+  (kip, posted) = (fit_pacemaker("kip", ann), post(ann, kilometers(3)))
+  stretch = lead_rep(kip, posted.group(), 1)
+  wait_until("06:30")
+  Board { ann, record: "/pacemakers/{id_of(kip)}", workout: posted.workout(), stretch }
 }
 
 // The statuses for what a coach may do too, and then for what only a manager may.
-fn Camp.rights(self, client: TestClient) -> List<Int> {
+fn Board.rights(self, client: TestClient) -> List<Int> {
   [
     client.get("/groups").status(),
     client.get(@record).status(),
-    client.post("/people", `{"name":"kip","role":"pacemaker","shillings_per_km":1}`).status(),
+    set_rate(client, "kip", 1).status(),
     report(client, @stretch, 180).status(),
     client.delete(@stretch).status(),
     client.delete(@workout).status(),
@@ -43,14 +43,13 @@ type Starts = List<Start> where it.size <= 8
 
 test "after any starts, the last account that one made is the only manager" (starts: Starts) {
   with_server(() => {
-    camp = new_camp()
+    board = started_board()
     var managers: List<(Text, TestClient)> = [("manager", log_in("manager"))]
     var coaches = Set<Text>()
     for Start { name: at, enrolls_manager_as_coach } in starts {
       (last, last_client) = managers[managers.size - 1]
       if enrolls_manager_as_coach {
-        enrollment = `{"name":"NAME","role":"coach"}`.replace("NAME", last)
-        expect last_client.post("/people", enrollment).status() == 200
+        expect enroll_coach(last_client, last).status() == 200
         coaches.add(last)
       }
 
@@ -69,10 +68,10 @@ test "after any starts, the last account that one made is the only manager" (sta
           no_rights
         }
 
-        expect camp.rights(old_token) == rights and camp.rights(log_in(had)) == rights
+        expect board.rights(old_token) == rights and board.rights(log_in(had)) == rights
       }
 
-      expect camp.ann.post("/people", `{"name":"ann","role":"coach"}`).status() == 403
+      expect enroll_coach(board.ann, "ann").status() == 403
     }
   })
 }
@@ -96,20 +95,21 @@ test "a replaced manager stays replaced, after a start with their name or with n
 
 test "what a replaced manager did stands, but they can't have its reply again" {
   with_server(() => {
-    (camp, repeating) = (new_camp(), log_in("manager").with_header("idempotency-key", "split"))
-    expect report(repeating, camp.stretch, 180).int_at("stretch.pay") == 100
+    (board, repeating) =
+      (started_board(), log_in("manager").with_header("idempotency-key", "split"))
+    expect report(repeating, board.stretch, 180).int_at("stretch.pay") == 100
     restart_as("grace")
-    expect not report(repeating, camp.stretch, 180).contains("pay")
-    expect camp.ann.get(camp.record).int_at("earned") == 100
+    expect not report(repeating, board.stretch, 180).contains("pay")
+    expect board.ann.get(board.record).int_at("earned") == 100
   })
 }
 
 test "whatever fails in a start, the camp has one manager" {
   with_server(() => {
-    (camp, old_token) = (new_camp(), log_in("manager"))
+    (board, old_token) = (started_board(), log_in("manager"))
     simulate(() => restart_as("grace"))
     restart_as("grace")
-    expect camp.rights(old_token) == no_rights and camp.rights(log_in("grace")) == manager_rights
+    expect board.rights(old_token) == no_rights and board.rights(log_in("grace")) == manager_rights
   })
 }
 
@@ -145,9 +145,9 @@ test "every manager of an early version is replaced, and one who paced leaves th
     restart_as("")
     (ann, first) = (coach("ann"), log_in("manager"))
     _ = record_race(ann, first, 5_000, 900)
-    group = group_at(ann, 180)
+    group = post(ann, kilometers(3)).group()
     (led, _) = (lead_rep(first, group, 1), lead_rep(first, group, 3))
-    wait(18h + 34m)
+    wait_until("06:04")
     expect report(log_in("second"), led, 180).status() == 200
 
     restart_as("grace")

@@ -1,52 +1,27 @@
 // Plays each scene twice, with only one of Kip's private facts changed, and compares everything
 // that another pacemaker, one who has left and a stranger can get from any route.
-import json
-import server/scenarios { anonymous, Reply, TestClient, wait }
+import server/scenarios { anonymous, TestClient }
 import server/two_worlds
 import ./scenes {
-  claim_leg, coach, fit_pacemaker, group_at, id_of, join, lead_rep, log_in, record_race, report,
-  with_server,
+  Camp, claim_leg, id_of, join, kilometers, lead_rep, new_camp, post, record_race, report, set_rate,
+  wait_until, with_server,
 }
 
 with scenarios
 
-data Camp {
-  manager: TestClient,
-  ann: TestClient,
-  kip: TestClient,
-  tum: TestClient,
-  outsiders: List<TestClient>,
-  group: Text,
-}
-
-fn new_camp() -> Camp {
-  (manager, ann) = (log_in("manager"), coach("ann"))
-  (kip, tum, gone) =
-    (fit_pacemaker("kip", ann), fit_pacemaker("tum", ann), fit_pacemaker("gone", ann))
-  expect manager.delete("/people/{id_of(gone)}").status() == 200
-  Camp {
-    manager,
-    ann,
-    kip,
-    tum,
-    outsiders: [tum, gone, join("stranger"), anonymous()],
-    group: group_at(ann, 180),
-  }
-}
-
-fn Camp.set_rate(self, rate: Int) -> Reply {
-  enrollment =
-    json.object().put("name", "kip").put("role", "pacemaker").put("shillings_per_km", rate)
-  @manager.post("/people", enrollment.finish())
+// Eli leaves the camp, so that he's one of them.
+fn gather_outsiders(camp: Camp) -> List<TestClient> {
+  expect camp.manager.delete("/people/{id_of(camp.eli)}").status() == 200
+  [camp.tum, camp.eli, join("stranger"), anonymous()]
 }
 
 // What the outsiders are told when they try this is compared too.
-fn Camp.meddle_with(self, stretch: Str) {
-  for outsider in @outsiders {
+fn meddle(outsiders: [TestClient], group: Str, stretch: Str) {
+  for outsider in outsiders {
     _ = (
       outsider.delete(stretch),
       report(outsider, stretch, 180),
-      claim_leg(outsider, @group, 1, 0, 400),
+      claim_leg(outsider, group, 1, 0, 400),
     )
   }
 }
@@ -55,14 +30,15 @@ test "other pacemakers can't tell someone's rate, or the fees that come from it"
   set_time_limit(5m)
   two_worlds.run(with_server, worlds => {
     camp = new_camp()
+    (outsiders, group) = (gather_outsiders(camp), post(camp.ann, kilometers(3)).group())
     _ = worlds.secretly_either(
       camp.kip,
-      camp.outsiders,
-      () => camp.set_rate(70),
-      () => camp.set_rate(9_000),
+      outsiders,
+      () => set_rate(camp.manager, "kip", 70),
+      () => set_rate(camp.manager, "kip", 9_000),
     )
-    camp.meddle_with(lead_rep(camp.kip, camp.group, 1))
-    _ = camp.tum.delete(lead_rep(camp.tum, camp.group, 2))
+    meddle(outsiders, group, lead_rep(camp.kip, group, 1))
+    _ = camp.tum.delete(lead_rep(camp.tum, group, 2))
     worlds.also_get(["/people?limit=1"])
   })
 }
@@ -71,14 +47,12 @@ test "other pacemakers can't tell that someone has a result" {
   set_time_limit(5m)
   two_worlds.run(with_server, worlds => {
     camp = new_camp()
-    result = worlds.secretly(
-      camp.kip,
-      camp.outsiders,
-      () => record_race(camp.ann, camp.kip, 10_000, 1_700),
-    )
+    (outsiders, group) = (gather_outsiders(camp), post(camp.ann, kilometers(3)).group())
+    result =
+      worlds.secretly(camp.kip, outsiders, () => record_race(camp.ann, camp.kip, 30_000, 4_950))
     _ = camp.tum.delete("/pacemakers/{id_of(camp.kip)}/results/{result.text_at("id")}")
-    camp.meddle_with(lead_rep(camp.kip, camp.group, 1))
-    _ = camp.tum.delete(lead_rep(camp.tum, camp.group, 2))
+    meddle(outsiders, group, lead_rep(camp.kip, group, 1))
+    _ = camp.tum.delete(lead_rep(camp.tum, group, 2))
   })
 }
 
@@ -87,48 +61,49 @@ test "other pacemakers can't tell that someone has a split, or what it paid" {
   set_time_limit(5m)
   two_worlds.run(with_server, worlds => {
     camp = new_camp()
-    first = lead_rep(camp.kip, camp.group, 1)
-    wait(18h + 34m)
-    _ = worlds.secretly(camp.kip, camp.outsiders, () => report(camp.ann, first, 190))
-    camp.meddle_with(first)
-    _ = camp.tum.delete(lead_rep(camp.tum, camp.group, 2))
+    (outsiders, group) = (gather_outsiders(camp), post(camp.ann, kilometers(3)).group())
+    first = lead_rep(camp.kip, group, 1)
+    wait_until("06:04")
+    _ = worlds.secretly(camp.kip, outsiders, () => report(camp.ann, first, 190))
+    meddle(outsiders, group, first)
+    _ = camp.tum.delete(lead_rep(camp.tum, group, 2))
   })
 }
 
 test "a pacemaker sees a group's costs only while nobody else has a stretch in it" {
   with_server(() => {
-    camp = new_camp()
-    expect camp.tum.get(camp.group).int_at("cost") == 0
-    _ = lead_rep(camp.tum, camp.group, 2)
-    expect camp.tum.get(camp.group).int_at("workouts.0.cost") == 100
-    expect not camp.kip.get(camp.group).contains(`"cost"`)
+    Camp { manager, ann, bob, kip, tum, .. } = new_camp()
+    group = post(ann, kilometers(3)).group()
+    expect tum.get(group).int_at("cost") == 0
+    _ = lead_rep(tum, group, 2)
+    expect tum.get(group).int_at("workouts.0.cost") == 125
+    expect not kip.get(group).contains(`"cost"`)
 
-    kips = lead_rep(camp.kip, camp.group, 1)
-    for path in [camp.group[..], "/groups"] {
-      for runner in [camp.kip, camp.tum] {
+    kips = lead_rep(kip, group, 1)
+    for path in [group[..], "/groups"] {
+      for runner in [kip, tum] {
         reply = runner.get(path)
         expect reply.status() == 200 and not reply.contains(`"cost"`)
       }
     }
 
-    for client in [camp.ann, coach("bob"), camp.manager] {
-      expect client.get(camp.group).int_at("cost") == 200
-    }
+    for client in [ann, bob, manager] { expect client.get(group).int_at("cost") == 225 }
 
-    expect camp.kip.delete(kips).status() == 204
-    expect camp.tum.get("/groups").int_at("items.0.cost") == 100
+    expect kip.delete(kips).status() == 204
+    expect tum.get("/groups").int_at("items.0.cost") == 125
   })
 }
 
 test "a pacemaker's pay stays out of the costs that others see after they've left the camp" {
   with_server(() => {
-    camp = new_camp()
-    first = lead_rep(camp.kip, camp.group, 1)
-    wait(19h)
-    expect report(camp.ann, first, 190).status() == 200
-    expect camp.manager.delete("/people/{id_of(camp.kip)}").status() == 200
-    expect camp.ann.get(camp.group).int_at("cost") == 50
-    reply = camp.tum.get(camp.group)
+    Camp { manager, ann, kip, tum, .. } = new_camp()
+    group = post(ann, kilometers(3)).group()
+    first = lead_rep(kip, group, 1)
+    wait_until("06:30")
+    expect report(ann, first, 190).status() == 200
+    expect manager.delete("/people/{id_of(kip)}").status() == 200
+    expect ann.get(group).int_at("cost") == 50
+    reply = tum.get(group)
     expect reply.status() == 200 and not reply.contains(`"cost"`)
   })
 }

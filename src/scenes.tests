@@ -70,18 +70,6 @@ pub fn pacemaker(name: Str, rate: Int = 100) -> TestClient {
   client
 }
 
-// Reps of 1000 m with 90 s of rest, on the day after the server starts. `start` is in UTC.
-pub fn workout_json(pace: Int, start: Str = "03:30", reps: Size = 3) -> Text {
-  rep = json.object().put("meters", 1_000).put("pace", pace).put("rest_seconds", 90).finish()
-  `{"athlete":"Faith","place":"Kamariny","starts_at":"2027-03-02TSTART:00Z","reps":[REPS]}`
-    .replace("START", start)
-    .replace("REPS", List.filled(reps, rep).join(","))
-}
-
-pub fn post_at(coach: TestClient, pace: Int) -> Reply {
-  coach.post("/workouts", workout_json(pace))
-}
-
 pub fn id_of(client: TestClient) -> Text { client.get("/me").text_at("id") }
 
 const last_week = at("07:00", "2027-02-22")
@@ -190,11 +178,6 @@ pub fn eight_and_twelve_kilometers(eight: TestClient, twelve: TestClient) -> Tex
   group = post(eight, kilometers(8, 180)).group()
   expect post(twelve, kilometers(12, 184, rest_seconds: 100), athlete: "Joy").group() == group
   group
-}
-
-// Posts a workout, and returns the path of its group.
-pub fn group_at(coach: TestClient, pace: Int) -> Text {
-  "/groups/{post_at(coach, pace).text_at("group.id")}"
 }
 
 pub fn claim_leg(runner: TestClient, group: Str, rep: Int, from: Int, to: Int) -> Reply {
