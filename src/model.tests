@@ -1,9 +1,8 @@
 // A plain model of README.md's rules, which mornings.tests holds the server to. It uses none of the
 // server's code, and counts time in milliseconds.
-import json { Json }
 
-pub data Rep is Json { meters: Int, pace: Int, rest_seconds: Int }
-pub data Leeway is Json { pace: Int, rest_seconds: Int, start_minutes: Int }
+pub data Rep { meters: Int, pace: Int, rest_seconds: Int }
+pub data Leeway { pace: Int, rest_seconds: Int, start_minutes: Int }
 pub data Plan { place: Text, at: Int, relief_every: Int, reps: List<Rep> }
 pub data Workout { id: Text = "", coach: Int, wanted: Plan, leeway: Leeway }
 pub data Group { id: Text, plan: Plan, workouts: List<Workout> }

@@ -3,13 +3,19 @@ import json { Json }
 import random
 import server/scenarios { kill, move_clock, Reply, start, TestClient, wait }
 import ./model { Group, Led, Leeway, Model, ninety_days, now, Outcome, Plan, Rep, Timed, Workout }
-import ./scenes { claim_leg, coach, id_of, log_in, pacemaker, refusal, with_server }
+import ./replies {
+  Ability, items, Leader, Opening, Openings, Piece, record_of, released_ids, ShownGroup, ShownRep,
+  ShownWorkout,
+}
+import ./scenes {
+  claim_leg, coach, id_of, log_in, pacemaker, post, record_race, refusal, set_rate, with_server,
+}
 
 const coach_names: List<Text> = ["ann", "bo"]
 const runner_names: List<Text> = ["kip", "tum"]
 
 // `reached` names the outcomes that have come up.
-data Camp {
+data Morning {
   manager: TestClient,
   coaches: List<TestClient>,
   runners: List<TestClient>,
@@ -18,13 +24,13 @@ data Camp {
   reached: Set<Text> = Set(),
 }
 
-fn Camp.one_of(edit self, choices: [Int]) -> Int { choices[@rng.below(choices.size)] }
+fn Morning.one_of(edit self, choices: [Int]) -> Int { choices[@rng.below(choices.size)] }
 
 // Sessions start on the five minutes, so that starts often tie, or are just a leeway apart.
 fn mark(count: Int) -> Int { (now() / 300_000 + count) * 300_000 }
 
 // Mostly alike, so that each thing that can keep two workouts apart often does so alone.
-fn Camp.draw_workout(edit self) -> Workout {
+fn Morning.draw_workout(edit self) -> Workout {
   distances: List<Int> = match @rng.below(8) {
     0 => [1_000, 1_000]
     1 => [1_000, 1_205, 800]
@@ -57,16 +63,31 @@ fn Camp.draw_workout(edit self) -> Workout {
   Workout { coach: @rng.below(2), wanted: Plan { place, at, relief_every, reps }, leeway }
 }
 
-fn Camp.post(edit self) {
+fn send_workout(client: TestClient, workout: Workout) -> Reply {
+  (wanted, leeway) = (workout.wanted, workout.leeway)
+  posted = post(
+    client,
+    wanted.reps.map(rep => scenes.Rep {
+      meters: rep.meters,
+      pace: rep.pace,
+      rest_seconds: rep.rest_seconds,
+    }),
+    Moment.from_ms(wanted.at),
+    wanted.place,
+    relief_every_meters: wanted.relief_every,
+    leeway: scenes.Leeway {
+      pace: leeway.pace,
+      rest_seconds: leeway.rest_seconds,
+      start_minutes: leeway.start_minutes,
+    },
+  )
+
+  posted.reply
+}
+
+fn Morning.post(edit self) {
   workout = @draw_workout()
-  body = json.object()
-    .put("athlete", "Faith")
-    .put("place", workout.wanted.place)
-    .put("starts_at", Moment.from_ms(workout.wanted.at))
-    .put("relief_every_meters", workout.wanted.relief_every)
-    .put("reps", workout.wanted.reps)
-    .put("leeway", workout.leeway)
-  reply = @coaches[workout.coach].post("/workouts", body.finish())
+  reply = send_workout(@coaches[workout.coach], workout)
   group_id = reply.text_at("group.id")
   joined = @model.groups.first_where(group => group.id == group_id)
   is_merged = joined is not none
@@ -88,9 +109,9 @@ fn Camp.post(edit self) {
 }
 
 // The index of one of the latest in a list, since most of the others no longer matter.
-fn Camp.draw_recent(edit self, size: Int) -> Int { size - 1 - @rng.below(min(size, 4)) }
+fn Morning.draw_recent(edit self, size: Int) -> Int { size - 1 - @rng.below(min(size, 4)) }
 
-fn Camp.withdraw(edit self) {
+fn Morning.withdraw(edit self) {
   if @model.groups.is_empty() { return }
   age = @draw_recent(@model.groups.size)
   group = @model.groups[age]
@@ -105,43 +126,34 @@ fn Camp.withdraw(edit self) {
   }
 }
 
-fn Camp.results_path(self, runner: Int) -> Text { "/pacemakers/{id_of(@runners[runner])}/results" }
-
-fn Camp.race(edit self, runner: Int, meters: Int, pace: Int, at: Int) {
+fn Morning.race(edit self, runner: Int, meters: Int, pace: Int, at: Int) {
   seconds = meters * pace / 1_000
-  body =
-    json.object().put("run_at", Moment.from_ms(at)).put("meters", meters).put("seconds", seconds)
-  id = @coaches[0].post(@results_path(runner), body.finish()).text_at("id")
+  id = record_race(@coaches[0], @runners[runner], meters, seconds, Moment.from_ms(at)).text_at("id")
   @model.races.push(Timed { id, runner, at, meters, millis: seconds * 1_000 })
 }
 
 // It's from just now, from yesterday, or 90 days old at the start of one of the next sessions.
-fn Camp.draw_race(edit self) {
+fn Morning.draw_race(edit self) {
   (runner, meters) = (@rng.below(2), @one_of([400, 600, 1_000, 1_400, 1_400]))
   pace = @one_of([165, 170, 175, 180])
   lapsing = mark(@one_of([1, 2, 3, 4])) - ninety_days
   @race(runner, meters, pace, @one_of([mark(0), mark(-288), lapsing, lapsing]))
 }
 
-data Identified is Json { id: Text }
-
-fn released_by(reply: Reply) -> List<Text> {
-  json.decode<List<Identified>>(reply.json_at("released")).map(stretch => stretch.id)
-}
-
-fn Camp.expect_releases(edit self, reply: Reply, cause: Str) {
+fn Morning.expect_releases(edit self, reply: Reply, cause: Str) {
   dropped = @model.drop_unfit()
-  expect released_by(reply) == dropped
+  expect released_ids(reply) == dropped
   if not dropped.is_empty() { @reached.add("released by {cause}") }
 }
 
-fn Camp.remove_result(edit self) {
+fn Morning.remove_result(edit self) {
   if @model.races.size < 3 { return @draw_race() }
   race = @model.races.remove(@draw_recent(@model.races.size))
-  @expect_releases(@coaches[1].delete("{@results_path(race.runner)}/{race.id}"), "a removed result")
+  path = "/pacemakers/{id_of(@runners[race.runner])}/results/{race.id}"
+  @expect_releases(@coaches[1].delete(path), "a removed result")
 }
 
-fn Camp.take_stretch(edit self) {
+fn Morning.take_stretch(edit self) {
   current = @model.groups.filter(group => group.plan.at > now() - 480_000)
   if current.is_empty() { return @post() }
   group = current[@rng.below(current.size)]
@@ -165,7 +177,7 @@ fn Camp.take_stretch(edit self) {
 }
 
 // Sends the request as one of the coaches who may, after checking that the others are refused.
-fn Camp.as_one_of(self, allowed: [Int], send: fn(TestClient) -> Reply) -> Reply {
+fn Morning.as_one_of(self, allowed: [Int], send: fn(TestClient) -> Reply) -> Reply {
   for coach, client in @coaches {
     if not allowed.has(coach) { expect refusal(send(client)) == "403 not_yours" }
   }
@@ -176,12 +188,12 @@ fn Camp.as_one_of(self, allowed: [Int], send: fn(TestClient) -> Reply) -> Reply 
 fn Led.path(self) -> Text { "/groups/{@group}/stretches/{@id}" }
 
 // The model keeps them in running order, so this is one of the last to start, or the next.
-fn Camp.draw_stretch(edit self) -> Int {
+fn Morning.draw_stretch(edit self) -> Int {
   @draw_recent(min(@model.led.count(led => led.at <= now()) + 1, @model.led.size))
 }
 
 // Its pacemaker gives it up, or its coach clears it.
-fn Camp.release_stretch(edit self) {
+fn Morning.release_stretch(edit self) {
   if @model.led.is_empty() { return }
   (at, is_own) = (@draw_stretch(), @rng.below(2) == 0)
   led = @model.led[at]
@@ -212,14 +224,14 @@ fn Led.outcome_at(self, percent: Int) -> Outcome {
   if percent == 0 { :dropped_out } else { :took(@meters() * @pace * percent / 1_000 * 10) }
 }
 
-fn Camp.report_split(edit self) {
+fn Morning.report_split(edit self) {
   if @model.led.is_empty() { return }
   at = @draw_stretch()
   percent = @one_of([0, 0, 97, 98, 100, 102, 103, 105, 110])
   @report(at, @model.led[at].outcome_at(percent))
 }
 
-fn Camp.report(edit self, at: Int, outcome: Outcome) {
+fn Morning.report(edit self, at: Int, outcome: Outcome) {
   led = @model.led[at]
   reply = @as_one_of(
     @model.who_may_time(led),
@@ -233,12 +245,12 @@ fn Camp.report(edit self, at: Int, outcome: Outcome) {
   } else {
     @model.led[at].outcome = outcome
     expect some(reply.int_at("stretch.pay")) == @model.led[at].pay()
-    released = released_by(reply)
-    if @model.led.any(other => released.has(other.id) and @model.is_held_up(other)) {
+    lost = released_ids(reply)
+    if @model.led.any(other => lost.has(other.id) and @model.is_held_up(other)) {
       @reached.add("released by a carried delay")
     }
 
-    if @model.led.any(other => released.has(other.id) and @model.can_hold(other)) {
+    if @model.led.any(other => lost.has(other.id) and @model.can_hold(other)) {
       @expect_releases(reply, "a late finish")
     } else {
       @expect_releases(reply, if outcome is :dropped_out { "a drop-out" } else { "a split" })
@@ -247,7 +259,7 @@ fn Camp.report(edit self, at: Int, outcome: Outcome) {
 }
 
 // Waits for the next stretch that has no split, and reports anything from fast to very late.
-fn Camp.time_next_stretch(edit self) {
+fn Morning.time_next_stretch(edit self) {
   at = @model.led.find_where(led => led.outcome is none) else return @take_stretch()
   wait(Duration.from_ms(max(@model.led[at].at + 1 - now(), 0)))
   @wait_out_close_deadlines()
@@ -259,7 +271,7 @@ fn Camp.time_next_stretch(edit self) {
   }
 }
 
-fn Camp.set_recovery(edit self) {
+fn Morning.change_recovery(edit self) {
   (runner, recovery) = (@rng.below(2), @one_of([30, 30, 60, 180, 330, 830]))
   body = json.object().put("seconds_per_km", recovery).finish()
   @model.runners[runner].recovery = recovery
@@ -267,27 +279,23 @@ fn Camp.set_recovery(edit self) {
 }
 
 // Sometimes they leave the camp first, and this brings them back.
-fn Camp.set_rate(edit self) {
+fn Morning.change_rate(edit self) {
   (runner, rate) = (@rng.below(2), @one_of([0, 7, 100, 333]))
   if @rng.below(3) == 0 {
     lost =
       @model.led.filter(led => led.runner == runner and led.at > now()).sorted_by(led => led.at)
-    expect released_by(@manager.delete("/people/{id_of(@runners[runner])}"))
+    expect released_ids(@manager.delete("/people/{id_of(@runners[runner])}"))
       == lost.map(led => led.id)
     @model.led.retain(led => not lost.has(led))
     if not lost.is_empty() { @reached.add("released by leaving") }
   }
 
-  body = json.object()
-    .put("name", runner_names[runner])
-    .put("role", "pacemaker")
-    .put("shillings_per_km", rate)
-  expect @manager.post("/people", body.finish()).status() == 200
+  expect set_rate(@manager, runner_names[runner], rate).status() == 200
   @model.runners[runner].rate = rate
 }
 
 // The last morning's runs then lapse in the course of this one. Sessions don't last that long.
-fn Camp.skip_three_months(edit self) {
+fn Morning.skip_three_months(edit self) {
   move_clock(90 * 24h - 30m)
   @manager = log_in("manager")
   @coaches = coach_names.map(name => log_in(name))
@@ -296,7 +304,7 @@ fn Camp.skip_three_months(edit self) {
 }
 
 // Mostly claims and splits, since those are what the rules are about.
-fn Camp.act(edit self) {
+fn Morning.act(edit self) {
   match @rng.below(100) {
     0..=13 => @post()
     14..=16 => @withdraw()
@@ -305,8 +313,8 @@ fn Camp.act(edit self) {
     29..=58 => @take_stretch()
     59..=62 => @release_stretch()
     63..=78 => @report_split()
-    79..=84 => @set_recovery()
-    85..=87 => @set_rate()
+    79..=84 => @change_recovery()
+    85..=87 => @change_rate()
     88..=97 => wait(1m * @one_of([1, 2, 3, 5]))
     98 => @skip_three_months()
     else => {
@@ -318,7 +326,7 @@ fn Camp.act(edit self) {
 
 // Here every stretch gets a split, so that they bear on each other far more often. Many races are
 // about 30 s per km faster than the workouts.
-fn Camp.act_with_a_stopwatch(edit self) {
+fn Morning.act_with_a_stopwatch(edit self) {
   match @rng.below(20) {
     0..=2 => @post()
     3..=4 => @race(@rng.below(2), 1_400, @one_of([145, 150, 155, 175]), now())
@@ -329,7 +337,7 @@ fn Camp.act_with_a_stopwatch(edit self) {
 }
 
 // Here workouts come and go all the time, so that groups grow and shrink around their stretches.
-fn Camp.act_with_second_thoughts(edit self) {
+fn Morning.act_with_second_thoughts(edit self) {
   match @rng.below(20) {
     0..=7 => @post()
     8..=12 => @withdraw()
@@ -338,39 +346,6 @@ fn Camp.act_with_second_thoughts(edit self) {
     else => @report_split()
   }
 }
-
-data Leader is Json { stretch_id: Text, pacemaker: Text }
-data Piece is Json { from: Int, to: Int, leader: Leader? }
-
-data ShownRep is Json {
-  meters: Int,
-  pace: Int,
-  rest_seconds: Int,
-  claimed_meters: Int,
-  uncovered_meters: Int,
-  stretches: List<Piece>,
-}
-
-data ShownWorkout is Json {
-  id: Text,
-  meters: Int,
-  claimed_meters: Int,
-  uncovered_meters: Int,
-  cost: Int,
-}
-
-data ShownGroup is Json {
-  id: Text,
-  starts_at: Moment,
-  claimed_meters: Int,
-  uncovered_meters: Int,
-  cost: Int,
-  workouts: List<ShownWorkout>,
-  reps: List<ShownRep>,
-}
-
-data Opening is Json { rep: Int, from: Int, to: Int, pace: Int, starts_at: Moment, fee: Int? }
-data Openings is Json { group: Text, stretches: List<Opening> }
 
 fn pieces(model: Model, group: Group, rep: Int) -> List<Piece> {
   var found = List<Piece>()
@@ -402,6 +377,7 @@ fn shown_workout(model: Model, group: Group, workout: Workout, cost: Int) -> Sho
 
   ShownWorkout {
     id: workout.id,
+    athlete: "Faith",
     meters: workout.wanted.meters(),
     claimed_meters,
     uncovered_meters,
@@ -428,6 +404,7 @@ fn shown_group(model: Model, group: Group) -> ShownGroup {
   ShownGroup {
     id: group.id,
     starts_at: Moment.from_ms(group.plan.at),
+    meters: group.plan.meters(),
     claimed_meters: reps.sum(rep => rep.claimed_meters),
     uncovered_meters: reps.sum(rep => rep.uncovered_meters),
     cost: led.sum(stretch => stretch.cost()),
@@ -444,7 +421,7 @@ fn Led.opening(self, fee: Int?) -> Opening {
 }
 
 // The meters with no leader that any of the coach's athletes runs.
-fn uncovered(model: Model, group: Group, coach: Int) -> List<Opening> {
+fn gaps(model: Model, group: Group, coach: Int) -> List<Opening> {
   own = group.workouts.filter(workout => workout.coach == coach)
   var found = List<Opening>()
   for rep in 1..=group.plan.reps.size {
@@ -468,15 +445,11 @@ fn openings(groups: [Group], find: fn(Group) -> List<Opening>) -> List<Openings>
 }
 
 fn listed<T: Json + Owned>(client: TestClient, path: Str) -> List<T> {
-  json.decode<List<T>>(client.get("{path}?limit=50&since=2027-01-01T00:00:00Z").json_at("items"))
+  items<T>(client.get("{path}?limit=50&since=2027-01-01T00:00:00Z"))
 }
 
-data Ability is Json { meters: Int, pace: Int }
-data Record is Json { ability: List<Ability>, earned: Int, pending: Int }
-
-fn Camp.compare_record(self, runner: Int) {
-  client = @runners[runner]
-  record = json.decode<Record>(client.get("/pacemakers/{id_of(client)}").body)
+fn Morning.compare_record(self, runner: Int) {
+  record = record_of(@runners[runner])
   own = @model.led.filter(led => led.runner == runner)
   expect record.earned == own.sum(led => led.pay() else 0)
   expect record.pending == own.filter(led => led.outcome is none).sum(led => led.fee)
@@ -488,13 +461,13 @@ fn Camp.compare_record(self, runner: Int) {
   }
 }
 
-fn Camp.compare(self) {
+fn Morning.compare(self) {
   groups = @model.groups.sorted_by(group => group.plan.at)
   expect listed<ShownGroup>(@coaches[0], "/groups")
     == groups.map(group => shown_group(@model, group))
   for coach, client in @coaches {
     expect listed<Openings>(client, "/uncovered")
-      == openings(groups, group => uncovered(@model, group, coach))
+      == openings(groups, group => gaps(@model, group, coach))
   }
 
   for runner, client in @runners {
@@ -506,44 +479,44 @@ fn Camp.compare(self) {
 }
 
 // A request takes a little time, so the model couldn't say which side of a deadline it fell on.
-fn Camp.wait_out_close_deadlines(self) {
+fn Morning.wait_out_close_deadlines(self) {
   deadlines = @model.deadlines()
   while deadlines.any(deadline => now() <= deadline <= now() + 1_000) { wait(1s) }
 }
 
 // Returns the outcomes that it reached.
-fn run_morning(seed: u32, steps: Int, act: fn(edit Camp)) -> Set<Text> {
-  var camp = Camp {
+fn run_morning(seed: u32, steps: Int, act: fn(edit Morning)) -> Set<Text> {
+  var morning = Morning {
     manager: log_in("manager"),
     coaches: coach_names.map(name => coach(name)),
     runners: runner_names.map(name => pacemaker(name)),
     rng: random.new(seed),
   }
 
-  camp.race(0, 1_400, 175, mark(-288))
-  camp.race(1, 1_000, 175, mark(-288))
+  morning.race(0, 1_400, 175, mark(-288))
+  morning.race(1, 1_000, 175, mark(-288))
   for _ in 0..steps {
-    camp.wait_out_close_deadlines()
-    act(edit camp)
-    if camp.model.settle_paces() { camp.reached.add("pace freed") }
-    expect camp.model.drop_unfit().is_empty()
-    camp.wait_out_close_deadlines()
-    camp.compare()
+    morning.wait_out_close_deadlines()
+    act(edit morning)
+    if morning.model.settle_paces() { morning.reached.add("pace freed") }
+    expect morning.model.drop_unfit().is_empty()
+    morning.wait_out_close_deadlines()
+    morning.compare()
   }
 
-  camp.reached
+  morning.reached
 }
 
 test "the server agrees with a plain model of the rules" (seed: u32) with scenarios {
   set_time_limit(5m)
-  with_server(() => { _ = run_morning(seed, 120, camp => camp.act()) })
+  with_server(() => { _ = run_morning(seed, 120, morning => morning.act()) })
 }
 
 // If a change to the steps fails this, try another seed before you shorten the list.
 test "a long morning reaches every outcome" with scenarios {
   set_time_limit(5m)
   with_server(() => {
-    expect run_morning(2, 400, camp => camp.act()).keys().sorted() == [
+    expect run_morning(2, 400, morning => morning.act()).keys().sorted() == [
       "beyond_ability",
       "given up",
       "joined a led group",
@@ -569,14 +542,14 @@ test "a long morning reaches every outcome" with scenarios {
 test "the server agrees with the model on what splits lead to" (seed: u32) with scenarios {
   set_time_limit(5m)
   with_server(() => {
-    _ = run_morning(seed, 80, camp => camp.act_with_a_stopwatch())
+    _ = run_morning(seed, 80, morning => morning.act_with_a_stopwatch())
   })
 }
 
 test "a morning of splits reaches each kind of release" with scenarios {
   set_time_limit(5m)
   with_server(() => {
-    reached = run_morning(21, 200, camp => camp.act_with_a_stopwatch())
+    reached = run_morning(21, 200, morning => morning.act_with_a_stopwatch())
     expect reached.has("a slip")
     for cause in ["a carried delay", "a drop-out", "a late finish", "a split"] {
       expect reached.has("released by {cause}")
@@ -587,14 +560,14 @@ test "a morning of splits reaches each kind of release" with scenarios {
 test "the server agrees with the model as groups grow and shrink" (seed: u32) with scenarios {
   set_time_limit(5m)
   with_server(() => {
-    _ = run_morning(seed, 60, camp => camp.act_with_second_thoughts())
+    _ = run_morning(seed, 60, morning => morning.act_with_second_thoughts())
   })
 }
 
 test "a morning of second thoughts reaches each way to grow and shrink" with scenarios {
   set_time_limit(5m)
   with_server(() => {
-    reached = run_morning(1, 200, camp => camp.act_with_second_thoughts())
+    reached = run_morning(1, 200, morning => morning.act_with_second_thoughts())
     expect reached.has("shrunk past a stretch")
     for length in ["longer", "shorter"] {
       for state in ["a led", "an unled"] { expect reached.has("{length} joined {state} group") }

@@ -87,7 +87,12 @@ pub fn verdict_and_pay(reported: Reply) -> (Text, Int) {
 
 data Released is Json { id: Text, group: Text }
 
-pub fn released(reply: Reply) -> List<Text> {
+fn released_in(reply: Reply) -> List<Released> {
   json.decode<List<Released>>(reply.json_at("released"))
-    .map(stretch => "/groups/{stretch.group}/stretches/{stretch.id}")
 }
+
+pub fn released(reply: Reply) -> List<Text> {
+  released_in(reply).map(stretch => "/groups/{stretch.group}/stretches/{stretch.id}")
+}
+
+pub fn released_ids(reply: Reply) -> List<Text> { released_in(reply).map(stretch => stretch.id) }
