@@ -8,6 +8,16 @@ pub fn items<T: Json + Owned>(page: Reply) -> List<T> {
   json.decode<List<T>>(page.json_at("items"))
 }
 
+// Follows `next` to the end of a list whose path has a query, such as "/groups?limit=2".
+pub fn pages<T: Json + Owned>(client: TestClient, list: Str) -> List<List<T>> {
+  var found = List<List<T>>(), page = client.get(list)
+  loop {
+    found.push(items<T>(page))
+    if page.json_at("next") == "null" { return found }
+    page = client.get("{list}&cursor={page.text_at("next")}")
+  }
+}
+
 pub data Leader is Json { stretch_id: Text, pacemaker: Text }
 pub data Piece is Json { from: Int, to: Int, leader: Leader? }
 

@@ -2,7 +2,8 @@
 import tasks
 import server/scenarios
 import ../scenes {
-  claim_leg, coach, fit_pacemaker, kilometers, pacemaker, post, refusal, wait_until, with_server,
+  Camp, claim_leg, coach, fit_pacemaker, kilometers, lead, new_camp, over, pacemaker, post, refusal,
+  wait_until, with_server,
 }
 
 with scenarios
@@ -51,5 +52,22 @@ test "of two pacemakers who claim the same lap at once, one gets it" {
     )
     expect statuses.sorted() == [201, 409]
     expect ann.get(group).int_at("claimed_meters") == 400
+  })
+}
+
+test "a claim that breaks several rules is refused for the first of them" {
+  with_server(() => {
+    Camp { ann, kip, eli, .. } = new_camp()
+    long = post(ann, over([12_000])).group()
+    _ = lead(eli, post(ann, over([400]), place: "Moiben").group(), 1, 0, 400)
+    _ = lead(kip, long, 1, 11_600, 12_000)
+    expect refusal(claim_leg(eli, long, 1, 0, 11_900)) == "400 not_at_relief_points"
+    expect refusal(claim_leg(eli, long, 1, 0, 12_000)) == "409 taken"
+    expect refusal(claim_leg(eli, long, 1, 0, 11_600)) == "409 beyond_ability"
+    expect refusal(claim_leg(eli, long, 1, 0, 10_000)) == "409 needs_recovery"
+
+    wait_until("06:00:01")
+    expect refusal(claim_leg(eli, long, 1, 0, 11_900)) == "400 not_at_relief_points"
+    expect refusal(claim_leg(eli, long, 1, 0, 12_000)) == "409 started"
   })
 }

@@ -110,3 +110,17 @@ test "only a workout's last rep may be shorter than the group's, and it ends at 
     expect second != group and third != group and third != second
   })
 }
+
+test "a full group starts another, and takes a workout again once it has room" {
+  with_server(() => {
+    Camp { ann, bob, .. } = new_camp()
+    posts = List.filled_by(31, i => post(ann, kilometers(1), athlete: "Athlete {i + 1}"))
+    (older, newer) = (posts[0].group(), posts[30].group())
+    expect posts[..30].all(posted => posted.group() == older) and newer != older
+
+    expect ann.delete(posts[0].workout()).status() == 204
+    expect show(ann, older).workouts.size == 29 and show(ann, newer).workouts.size == 1
+    expect post(bob, kilometers(1)).group() == older
+    expect post(bob, kilometers(1)).group() == newer
+  })
+}

@@ -1,7 +1,10 @@
 // How lists are paged, and how long a group stays in them.
-import server/scenarios
+import json { Json }
+import server/scenarios { TestClient }
+import ../replies { pages }
 import ../scenes {
-  at, claim_leg, coach, fit_pacemaker, id_of, kilometers, over, post, wait_until, with_server,
+  at, Camp, claim_leg, coach, fit_pacemaker, id_of, kilometers, lead_rep, new_camp, over, pacemaker,
+  post, wait_until, with_server,
 }
 
 with scenarios
@@ -46,5 +49,34 @@ test "a long session stays in every list, until six hours after it ends" {
     expect ann.get("/groups").contains(id)
     wait_until("19:31")
     for (client, path) in lists { expect not client.get(path).contains(id) }
+  })
+}
+
+data Session is Json { starts_at: Moment }
+
+fn expect_pages(client: TestClient, list: Str, clocks: List<List<Text>>) {
+  expect pages<Session>(client, list).map(page => page.map(session => session.starts_at))
+    == clocks.map(page => page.map(clock => at(clock)))
+}
+
+test "a page is filled from the groups that belong in its list, and skips the others" {
+  with_server(() => {
+    Camp { ann, kip, tum, .. } = new_camp()
+    for clock in ["06:00", "07:00", "08:00", "09:00", "10:00"] {
+      group = post(ann, kilometers(1, if clock == "07:00" { 160 } else { 180 }), at(clock)).group()
+      if clock is "08:00" | "10:00" { _ = lead_rep(tum, group, 1) }
+    }
+
+    expect_pages(kip, "/offers?limit=1", [["06:00"], ["09:00"]])
+    expect_pages(tum, "/pacemakers/{id_of(tum)}/stretches?limit=1", [["08:00"], ["10:00"]])
+    expect_pages(ann, "/uncovered?limit=2", [["06:00", "07:00"], ["09:00"]])
+  })
+}
+
+test "a page's limit is from 1 to 50" {
+  with_server(() => {
+    kip = pacemaker("kip")
+    expect kip.get("/offers?limit=50").status() == 200
+    for limit in [0, 51] { expect kip.get("/offers?limit={limit}").status() == 400 }
   })
 }

@@ -1,8 +1,9 @@
 // Enrolling people, and removing them from the camp.
 import server/scenarios
+import ../replies { released, show, verdict_and_pay }
 import ../scenes {
-  coach, enroll_coach, fit_pacemaker, id_of, join, kilometers, lead_rep, log_in, pacemaker, post,
-  refusal, report, set_rate, wait_until, with_server,
+  Camp, coach, enroll_coach, fit_pacemaker, id_of, join, kilometers, lead_rep, log_in, new_camp,
+  pacemaker, post, refusal, report, set_rate, wait_until, with_server,
 }
 
 with scenarios
@@ -80,5 +81,22 @@ test "a coach who leaves loses their groups, and the manager can withdraw their 
     expect manager.delete("/people/{id_of(ann)}").status() == 200
     expect refusal(ann.delete(workout)) == "403 not_enrolled"
     expect manager.delete(workout).status() == 204
+  })
+}
+
+test "a coach who leaves keeps their workout, and may time it once they're enrolled again" {
+  with_server(() => {
+    Camp { manager, ann, bob, tum, .. } = new_camp()
+    group = post(ann, kilometers(1)).group()
+    stretch = lead_rep(tum, group, 1)
+    expect released(manager.delete("/people/{id_of(ann)}")).is_empty()
+    expect ann.get("/me").json_at("has_left") == "true"
+    expect bob.get(group).text_at("workouts.0.coach") == "ann" and show(bob, group).cost == 125
+
+    wait_until("06:04")
+    expect refusal(report(ann, stretch, 190)) == "403 not_enrolled"
+    expect enroll_coach(manager, "ann").status() == 200
+    reported = report(ann, stretch, 190)
+    expect reported.status() == 200 and verdict_and_pay(reported) == ("too_slow", 63)
   })
 }

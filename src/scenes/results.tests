@@ -1,9 +1,11 @@
 // Recording and removing races and time trials.
+import json { Json }
 import tasks
-import server/scenarios
+import server/scenarios { TestClient }
+import ../replies { pages, record_of }
 import ../scenes {
-  at, claim_leg, coach, id_of, kilometers, lead_rep, pacemaker, post, record_race, refusal,
-  with_server,
+  at, Camp, claim_leg, coach, id_of, kilometers, lead_rep, new_camp, pacemaker, post, record_race,
+  refusal, with_server,
 }
 
 with scenarios
@@ -71,5 +73,31 @@ test "a pacemaker may have 1,000 results" {
     for _ in 0..1_000 { expect record_race(ann, kip, 1_000, 180).status() == 201 }
     expect refusal(record_race(ann, kip, 1_000, 180)) == "409 over_quota"
     expect record_race(ann, tum, 1_000, 180).status() == 201
+  })
+}
+
+data Race is Json { meters: Int }
+
+fn distances_by_page(runner: TestClient, query: Str) -> List<List<Int>> {
+  pages<Race>(runner, "/pacemakers/{id_of(runner)}/results?{query}")
+    .map(page => page.map(race => race.meters))
+}
+
+test "the last result to be recorded is listed first, and each counts up to its own distance" {
+  with_server(() => {
+    Camp { ann, kip, .. } = new_camp()
+    expect record_race(ann, kip, 5_000, 840, Clock.now() - 2 * 24h).status() == 201
+    expect record_race(ann, kip, 1_500, 230, Clock.now() - 10 * 24h).status() == 201
+    expect distances_by_page(kip, "limit=2") == [[1_500, 5_000], [21_000]]
+    expect distances_by_page(kip, "since={Clock.now() - 8 * 24h}") == [[5_000, 21_000]]
+    expect record_of(kip).ability.map(best => (best.meters, best.pace)) == [
+      (200, 154),
+      (400, 154),
+      (1_000, 154),
+      (2_000, 168),
+      (5_000, 168),
+      (10_000, 170),
+      (20_000, 170),
+    ]
   })
 }
