@@ -6,8 +6,9 @@ import error
 import server/http { SignedIn }
 import server/members { Member, NewMember }
 import server/saved_state { Tx }
-import ./group { Duty, Group }
+import ./group { Group }
 import ./state { State }
+import ./stretch { Duty }
 
 // The account role of the camp's manager. Coaches and pacemakers are in `State.people`.
 pub const manager_role = 1

@@ -1,8 +1,9 @@
 // The changes that coaches make to the board. These take a plain State and the time, so that tests
 // can call them with no server.
 import error
-import ./group { Duty, Group }
-import ./state { Booking, State }
+import ./group { Group }
+import ./state { State }
+import ./stretch { Booking, Duty }
 import ./workout { Workout }
 
 const booking_horizon = 366 * 24h

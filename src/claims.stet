@@ -1,12 +1,13 @@
 // Giving a pacemaker stretches, and taking them away.
 import error
 import ./fitness { commitment_of, delays_stay, is_able, is_fit, is_rested, leads, stays_able }
-import ./group { Duty, Refusal }
+import ./group { Refusal }
 import ./loading { bookings_from, load_pacemaker }
 import ./pacemaker { leaves_recovery, longest_recovery }
 import ./plan { Leg }
 import ./split { fee_for, Split }
-import ./state { Booking, State }
+import ./state { State }
+import ./stretch { Booking, Duty }
 
 const max_upcoming_stretches = 1_000  // for each pacemaker
 

@@ -1,8 +1,9 @@
 // How the athletes in a group share their pacemakers' bill. Costs are worked out from the group
 // each time, and never stored.
-import ./group { Duty, Group }
+import ./group { Group }
 import ./plan { Point }
 import ./split { Shillings }
+import ./stretch { Duty }
 import ./workout { Workout }
 
 // Divides an amount in proportion to the meters. Each share is rounded down, and what's left over

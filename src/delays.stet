@@ -1,8 +1,9 @@
 // How late a pacemaker's own splits show them to be running in a group.
 import ./ability { Millis, slowest_believable_pace }
-import ./group { Duty, Group }
-import ./lineup { no_meter_has_two_leaders, Stretch }
+import ./group { Group }
+import ./lineup { no_meter_has_two_leaders }
 import ./plan { Leg, max_meters, Pace, Point }
+import ./stretch { Duty, Stretch }
 
 // How late they end this leg: the sum of what their timed splits were over target, on it and on
 // their earlier stretches in the group. It needn't have been claimed yet.
@@ -98,7 +99,7 @@ proof fn overruns_are_bounded(
   leg: Leg,
   end: Point,
 ) {
-  require every stretch in stretches { stretch.is_within_limits() }
+  require every stretch in stretches { stretch.is_no_slower_than_believable() }
   require every i in 1..stretches.size { stretches[i - 1].span.to <= stretches[i].span.from }
   require if stretches.last() is some(last) { last.span.to <= end }
   claim 0 <= overruns(stretches, pacemaker_id, pace, rep, leg) <= slowest_believable_pace * end

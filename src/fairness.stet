@@ -1,8 +1,8 @@
 // What a change may do to the stretches on the board, and so to anyone's pay. Only claims use this,
 // and `State.rules` proves it of every route.
-import ./group { Duty }
 import ./split { fee_for }
-import ./state { Booking, State }
+import ./state { State }
+import ./stretch { Booking, Duty }
 
 // Whether these have the same pacemaker, group, leg, start, pace and fee.
 spec fn is_same_but_for_split(a: Booking, b: Booking) -> Bool {

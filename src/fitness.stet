@@ -3,10 +3,10 @@
 // from the code that loads a pacemaker.
 import ./ability { Miss, Run }
 import ./delays { delay_of, same_splits_same_delay }
-import ./group { Duty }
-import ./pacemaker { Commitment, leaves_recovery, Recovery }
+import ./pacemaker { leaves_recovery, Recovery }
 import ./plan { Effort }
-import ./state { Booking, State }
+import ./state { State }
+import ./stretch { Booking, Commitment, Duty }
 
 pub spec fn leads(state: State, id: Str, booking: Booking) -> Bool {
   state.has_booking(booking) and booking.duty.stretch.pacemaker == id

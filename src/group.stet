@@ -1,12 +1,12 @@
 // Workouts that are run together, to one plan.
 import error
 import server/store
-import ./ability { Miss, Run }
 import ./delays { delay_after, delay_of }
-import ./lineup { Lineup, no_meter_has_two_leaders, Stretch }
-import ./pacemaker { Commitment, Pacemaker }
-import ./plan { Effort, Leg, Plan, Rep, shorter_start_is_within, start_is_within_limits }
-import ./split { fee_for, Shillings, Split }
+import ./lineup { Lineup, no_meter_has_two_leaders }
+import ./pacemaker { Pacemaker }
+import ./plan { Leg, Plan, Rep, shorter_start_is_within, start_is_within_limits }
+import ./split { fee_for, Split }
+import ./stretch { Commitment, Duty, Stretch }
 import ./workout { longest, with_shared_paces, Workout }
 
 pub const max_workouts = 30
@@ -291,9 +291,6 @@ pub spec fn Group.is_run_for(self, coach: Str, rep: Int, meter: Int) -> Bool {
   any workout in @workouts { workout.coach == coach and workout.runs(rep, meter) }
 }
 
-// A claimed stretch, with its place in the plan.
-pub data Duty { rep: Size, stretch: Stretch, effort: Effort }
-
 // Whether this is one of the group's stretches, at the time and the pace that its plan gives it.
 pub spec fn Group.has_duty(self, duty: Duty) -> Bool {
   duty.rep < @lineups.size
@@ -304,44 +301,6 @@ pub spec fn Group.has_duty(self, duty: Duty) -> Bool {
 pub proof fn every_led_meter_is_run(group: Group, duty: Duty) {
   require group.has_duty(duty)
   claim any workout in group.workouts { workout.runs(duty.rep, duty.stretch.span.to - 1) }
-}
-
-pub fn Duty.leg(self) -> Leg {
-  claim result.rep == @rep and result.span == @stretch.span
-
-  Leg { rep: @rep, span: @stretch.span }
-}
-
-pub fn Duty.is_within(self, plan: Plan) -> Bool { @stretch.span.to <= plan.meters_in(@rep) }
-
-pub fn Duty.with_split(self, split: Split?) -> Duty {
-  Duty { ..self, stretch: Stretch { ..@stretch, split } }
-}
-
-pub fn Duty.run(self) -> Run? {
-  claim result == if @stretch.split is some(split) { split.run(@effort) } else { none }
-
-  (try @stretch.split).run(@effort)
-}
-
-pub fn Duty.miss(self) -> Miss? {
-  claim result == if @stretch.split is some(split) { split.miss(@effort) } else { none }
-
-  (try @stretch.split).miss(@effort)
-}
-
-// None until a split is reported. Pay is worked out from the split each time and never stored, so
-// a corrected split can't be paid twice.
-pub fn Duty.pay(self) -> Shillings? {
-  claim result
-    == if @stretch.split is some(split) { some(split.pay(@effort, @stretch.fee)) } else { none }
-  claim if result is some(pay) { pay <= @stretch.fee }
-
-  @stretch.split.map(split => split.pay(@effort, @stretch.fee))
-}
-
-spec fn Duty.is_before(self, other: Duty) -> Bool {
-  @rep < other.rep or (@rep == other.rep and @stretch.span.to <= other.stretch.span.from)
 }
 
 pub fn Group.duties(self) -> List<Duty> {

@@ -1,4 +1,3 @@
-import ./pacemaker { Commitment }
 import ./samples { leg, morning, runner, workout_at, workout_over }
 
 const night = morning - 8h

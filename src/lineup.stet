@@ -1,15 +1,8 @@
 // Who leads which part of one rep.
 import server/store
-import ./ability { slowest_believable_pace }
 import ./plan { Meters, Point, Span }
-import ./split { Shillings, Split }
-
-// The fee is fixed when the stretch is claimed.
-pub data Stretch { id: Text, pacemaker: Text, span: Span, fee: Shillings, split: Split? = none }
-
-pub fn Stretch.is_within_limits(self) -> Bool {
-  not (@split is some(:timed(millis)) and millis > @span.meters() * slowest_believable_pace)
-}
+import ./split { Split }
+import ./stretch { Stretch }
 
 pub type Lineup { pub readonly meters: Meters, pub readonly stretches: List<Stretch> = [] }
   // The stretches are inside the rep and in running order, and no meter has two leaders.
@@ -17,7 +10,7 @@ pub type Lineup { pub readonly meters: Meters, pub readonly stretches: List<Stre
   claim every i in 1..@stretches.size { @stretches[i - 1].span.to <= @stretches[i].span.from }
 
   // This limits how long a delay can be.
-  claim every stretch in @stretches { stretch.is_within_limits() }
+  claim every stretch in @stretches { stretch.is_no_slower_than_believable() }
 
 pub Lineup is store.Row, Equal
 
@@ -29,7 +22,7 @@ pub fn Lineup.has_room(self, span: Span) -> Bool {
 }
 
 pub fn Lineup.add(edit self, take stretch: Stretch) {
-  require @has_room(stretch.span) and stretch.is_within_limits()
+  require @has_room(stretch.span) and stretch.is_no_slower_than_believable()
   claim @meters == old @meters
   claim @stretches.size == old @stretches.size + 1
   claim every other: Stretch {
@@ -50,7 +43,7 @@ pub fn Lineup.remove(edit self, stretch: Stretch) {
 }
 
 pub fn Lineup.report(edit self, stretch: Stretch, split: Split) {
-  require Stretch { ..stretch, split }.is_within_limits()
+  require Stretch { ..stretch, split }.is_no_slower_than_believable()
   claim @meters == old @meters
   claim every other: Stretch {
     @stretches.has(other)

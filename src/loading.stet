@@ -2,9 +2,10 @@
 import ./ability { Form, Miss, recent, Run }
 import ./fitness { commitment_of, has_miss, has_result, has_run, is_able, is_rested, leads }
 import ./group { Group }
-import ./pacemaker { Commitment, longest_recovery, Pacemaker }
+import ./pacemaker { longest_recovery, Pacemaker }
 import ./plan { Effort, Leg, longest_session, starts_within_the_session }
-import ./state { Booking, State, Terms }
+import ./state { State, Terms }
+import ./stretch { Booking, Commitment }
 
 // The groups that start at `since` or later, and in which the pacemaker has a stretch.
 fn groups_led(state: State, id: Text, since: Moment) -> List<(Text, Group)> {

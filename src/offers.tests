@@ -1,5 +1,5 @@
-import ./pacemaker { Commitment }
 import ./samples { leg, morning, runner, workout_at }
+import ./stretch { Commitment }
 
 const night = morning - 8h
 

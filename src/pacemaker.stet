@@ -1,7 +1,8 @@
-// All that decides whether one pacemaker may take on an effort.
-import ./ability { Form, Millis }
+// All that decides whether one pacemaker may take on a stretch.
+import ./ability { Form }
 import ./plan { Effort }
 import ./split { Rate }
+import ./stretch { Commitment }
 
 // Seconds of rest for each kilometer led. It's never 0, or stretches could be chained into one
 // that's beyond the pacemaker's ability.
@@ -9,10 +10,6 @@ pub type Recovery = Int where 30 <= it <= 3_600
 
 // They've recovered this long after a stretch starts, even from the longest with the worst delay.
 pub const longest_recovery = 9 * 24h
-
-// All that a stretch has to do with its pacemaker's recovery. `delay` is how late their own
-// splits show that they end it.
-pub data Commitment { group_id: Text, effort: Effort, delay: Millis = 0 }
 
 // `commitments` are the stretches that they've already claimed, in any group and in any order.
 pub data Pacemaker {

@@ -1,3 +1,4 @@
+import ./ability { Millis }
 import ./samples { morning }
 
 // He leads a kilometer from `morning` for 180 s, and then needs 120 s.
@@ -18,13 +19,13 @@ fn lap(group_id: Str, after: Duration, delay: Millis = 0) -> Commitment {
   Commitment { group_id, effort, delay }
 }
 
-test "an effort waits for the recovery from an earlier duty" {
+test "a commitment waits for the recovery from an earlier one" {
   group_id = each("first", "second")
   expect kip().is_rested_for(lap(group_id, 300s))
   expect not kip().is_rested_for(lap(group_id, each(0s, 60s, 180s, 300s - 1ms)))
 }
 
-test "an effort leaves its own recovery before a later duty" {
+test "a commitment leaves its own recovery before a later one" {
   group_id = each("first", "second")
   expect kip().is_rested_for(lap(group_id, -108s))
   expect not kip().is_rested_for(lap(group_id, each(-107s, -60s, -1s)))

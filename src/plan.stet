@@ -1,4 +1,5 @@
-// A session as it's to be run: where, when, and each rep's distance, pace and rest.
+// A session as it's to be run: where, when, and each rep's distance, pace and rest. stretch.stet
+// says how its Span, Leg and Effort relate to the stretches that pacemakers claim.
 import json { Json }
 
 pub const max_meters = 100_000

@@ -4,13 +4,14 @@ import error
 import server/http { SignedIn }
 import ./access
 import ./group { claimed_over, Group }
-import ./lineup { Lineup, Piece, pieces_of, Stretch }
+import ./lineup { Lineup, Piece, pieces_of }
 import ./plan { Point, Rep }
 import ./routes/pacemakers
 import ./routes/paging { Wanted }
 import ./routes/results
 import ./routes/views { group_view, rep_view }
 import ./state { State }
+import ./stretch { Stretch }
 
 // Neither a coach nor the manager. This doesn't call access.stet, or a mistake there would change
 // the rule along with the code.

@@ -8,10 +8,10 @@ import ./fairness {
   adds_no_impossible_run, changes_only_what_they_saw, keeps_reported, only_claims_and_reports,
 }
 import ./fitness { commitment_of, is_fit, stays_fit }
-import ./group { Duty, Group }
-import ./lineup { Stretch }
-import ./pacemaker { Commitment, Recovery }
+import ./group { Group }
+import ./pacemaker { Recovery }
 import ./split { Rate }
+import ./stretch { Booking, Commitment, Duty, Stretch }
 import ./workout { Workout }
 
 pub data Terms { rate: Rate, recovery: Recovery = 180 }
@@ -79,15 +79,6 @@ pub fn State.terms_of(self, id: Str) -> Terms {
 
 pub fn State.group(self, id: Str) -> Group {
   @groups.get(id) else fail error.not_found("there's no such group")
-}
-
-pub data Booking { group_id: Text, duty: Duty }
-
-// A reported stretch has been run, whatever the clock says.
-pub fn Booking.is_upcoming(self, now: Moment) -> Bool {
-  claim result == not (@duty.effort.starts_at <= now or @duty.stretch.split is not none)
-
-  @duty.effort.starts_at > now and @duty.stretch.split is none
 }
 
 pub fn State.commitment(self, booking: Booking) -> Commitment {

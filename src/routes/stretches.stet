@@ -7,7 +7,8 @@ import ../access
 import ../claims
 import ../plan { Effort, Leg, max_reps, Point, Span }
 import ../split { Split }
-import ../state { Booking, database }
+import ../state { database }
+import ../stretch { Booking }
 import ./times { Seconds, timed_split }
 import ./views { stretch_view, stretch_views, StretchView }
 

@@ -4,10 +4,11 @@ import json { Json }
 import server/http { SignedIn }
 import ../access
 import ../costs { cost_of, costs_of, is_even, owed }
-import ../group { Duty, Group }
+import ../group { Group }
 import ../lineup { Piece }
 import ../split { Verdict }
-import ../state { Booking, State }
+import ../state { State }
+import ../stretch { Booking, Duty }
 import ../workout { Workout }
 import ./times { Seconds, seconds_of }
 
