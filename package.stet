@@ -6,4 +6,6 @@ limits src/main.stet
   may read $BACKUP_SENT
   // `including` lets an operator link a subfolder to another disk, which they name in MORE_DATA.
   may edit ($DATA or data) including $MORE_DATA
+  // Nobody gets a stretch without being judged.
+  only src/judging may use src/group.Group.add
   nobody may use saved_state.Tx.skip_proof

@@ -1,7 +1,7 @@
 // Giving a pacemaker stretches, and taking them away.
 import error
 import ./fitness { commitment_of, delays_stay, is_able, is_fit, is_rested, leads, stays_able }
-import ./group { Refusal }
+import ./judging { Assigned, Refusal }
 import ./loading { bookings_from, load_pacemaker }
 import ./pacemaker { leaves_recovery, longest_recovery }
 import ./plan { Leg }
@@ -43,10 +43,9 @@ pub fn claim_stretch(
     fail error.conflict("you have too many upcoming stretches", code: "over_quota")
   }
 
-  var group = state.group(group_id)
-  duty = group.assign(group_id, pacemaker, leg, stretch_id, now) catch reason {
-    fail error_for(reason)
-  }
+  Assigned { group, duty } = take state.read_group(group_id, row => {
+    row.assign(pacemaker, leg, stretch_id, now) catch reason { fail error_for(reason) }
+  })
 
   state.groups.put(group_id, group)
   proof stays_able(old state, state, pacemaker_id)

@@ -1,6 +1,6 @@
 import ./ability { Run }
 import ./group { Group }
-import ./samples { intervals, leg, morning, runner, workout_at }
+import ./samples { assign, intervals, leg, morning, runner, workout_at }
 import ./state { Person, Terms }
 import ./workout { Workout }
 
@@ -21,7 +21,7 @@ test "a pacemaker may have 1,000 upcoming stretches" {
     workout.wanted.starts_at += 24h * day
     var group = Group(workout)
     for rep in 0..if day < 10 { 100 } else { 0 } {
-      _ = group.assign("{day}", runner("kip", 5_000, 180), leg(rep, 0, 100), "{day} {rep}", night)
+      _ = assign(edit group, runner("kip", 5_000, 180), leg(rep, 0, 100), "{day} {rep}", night)
     }
 
     state.groups.put("{day}", group)
@@ -37,7 +37,7 @@ test "a pacemaker may have 1,000 upcoming stretches" {
 
 test "a saved split counts, though it's under 80% of its target" {
   var state = camp(), group = Group(workout_at(180))
-  duty = group.assign("group", runner("kip", 5_000, 180), leg(0, 0, 1_000), "first", night)
+  duty = assign(edit group, runner("kip", 5_000, 180), leg(0, 0, 1_000), "first", night)
   group.report(duty, :timed(108_000))
   state.groups.put("group", group)
   expect load_pacemaker(state, "kip", morning + 1h).form.best_pace(1_000, morning + 1h) == 108

@@ -1,6 +1,6 @@
 import ./pacemaker { Pacemaker }
 import ./plan { Leg }
-import ./samples { leg, morning, runner, workout_over }
+import ./samples { assign, leg, morning, runner, workout_over }
 import ./split { Rate, Split }
 
 // As for a group's first stretch.
@@ -41,7 +41,7 @@ fn mixed_group() -> Group {
 
 fn lead(edit group: Group, wanted: Leg, rate: Rate = 100) -> Duty {
   kip = Pacemaker { ..runner("kip", 100_000, 180), rate }
-  group.assign("group", kip, wanted, "{group.duties().size}", morning - 8h)
+  assign(edit group, kip, wanted, "{group.duties().size}", morning - 8h)
 }
 
 test "a workout pays for just the meters of a stretch that it runs" {

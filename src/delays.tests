@@ -1,11 +1,11 @@
-import ./samples { leg, morning, runner, workout_at }
+import ./samples { assign, leg, morning, runner, workout_at }
 import ./split { Split }
 
 // 3 x 1000 m at 180 s per km, with these pacemakers' splits.
 fn timed_group(splits: [(Str, Leg, Split)]) -> Group {
   var group = Group(workout_at(180))
   for i, (name, led, split) in splits {
-    duty = group.assign("group", runner(name, 5_000, 180), led, "{i}", morning - 8h)
+    duty = assign(edit group, runner(name, 5_000, 180), led, "{i}", morning - 8h)
     group.report(duty, split)
   }
 

@@ -1,12 +1,10 @@
 // Workouts that are run together, to one plan.
 import error
 import server/store
-import ./delays { delay_after, delay_of }
 import ./lineup { Lineup, no_meter_has_two_leaders }
-import ./pacemaker { Pacemaker }
 import ./plan { Leg, Plan, Rep, shorter_start_is_within, start_is_within_limits }
-import ./split { fee_for, Split }
-import ./stretch { Commitment, Duty, Stretch }
+import ./split { Split }
+import ./stretch { Duty }
 import ./workout { longest, with_shared_paces, Workout }
 
 pub const max_workouts = 30
@@ -155,72 +153,6 @@ pub fn Group.has_coach(self, id: Str) -> Bool { @workouts.any(workout => workout
 
 fn has_leaders(lineups: [Lineup]) -> Bool { lineups.any(lineup => not lineup.stretches.is_empty()) }
 
-// What leading this leg means for the pacemaker's recovery, whether or not they've claimed it.
-// `group_id` is this group's own.
-pub fn Group.commitment(self, group_id: Str, pacemaker_id: Str, leg: Leg) -> Commitment {
-  require leg.rep < @lineups.size
-  claim result.group_id == group_id and result.effort == @plan.effort(leg)
-  claim result.delay == delay_of(self, pacemaker_id, leg)
-
-  Commitment { group_id, effort: @plan.effort(leg), delay: delay_after(self, pacemaker_id, leg) }
-}
-
-pub type Refusal = not_at_relief_points | started | taken | beyond_ability | needs_recovery
-
-// Why this pacemaker can't have this leg, if they can't. Both offers and claims go by this.
-// `group_id` is this group's own.
-pub fn Group.refusal(self, group_id: Str, pacemaker: Pacemaker, leg: Leg, now: Moment) -> Refusal? {
-  if not @plan.has_leg(leg) { return :not_at_relief_points }
-  effort = @plan.effort(leg)
-  if effort.starts_at <= now { return :started }
-  if not @lineups[leg.rep].has_room(leg.span) { return :taken }
-  if not pacemaker.form.can_hold(effort) { return :beyond_ability }
-  if not pacemaker.is_rested_for(@commitment(group_id, pacemaker.id, leg)) {
-    return :needs_recovery
-  }
-
-  none
-}
-
-// This is the only way that anyone gets a stretch.
-pub fn Group.assign(
-  edit self,
-  group_id: Str,
-  pacemaker: Pacemaker,
-  leg: Leg,
-  id: Str,
-  now: Moment,
-) -> Duty {
-  claim @plan == old @plan and @workouts == old @workouts
-  claim succeeds == ((old self).refusal(group_id, pacemaker, leg, now) is none)
-  claim if fails { self == old self }
-  claim if succeeds {
-    @plan.has_leg(leg)
-      and pacemaker.form.can_hold(@plan.effort(leg))
-      and pacemaker.is_rested_for((old self).commitment(group_id, pacemaker.id, leg))
-  }
-
-  // What's added is the leg that was judged, for the pacemaker who was judged, at their rate.
-  claim if succeeds {
-    fee = fee_for(pacemaker.rate, leg.span.to - leg.span.from)
-    result.rep == leg.rep
-      and result.stretch == Stretch { id, pacemaker: pacemaker.id, span: leg.span, fee }
-      and result.effort == @plan.effort(leg)
-  }
-
-  claim if succeeds {
-    every duty: Duty {
-      @has_duty(duty) == (duty == result or (old self).has_duty(duty))
-    }
-  }
-
-  if @refusal(group_id, pacemaker, leg, now) is some(reason) { fail reason }
-  fee = fee_for(pacemaker.rate, leg.span.meters())
-  stretch = Stretch { id, pacemaker: pacemaker.id, span: leg.span, fee }
-  @lineups[leg.rep].add(stretch)
-  Duty { rep: leg.rep, stretch, effort: @plan.effort(leg) }
-}
-
 pub spec fn Group.claimed_meters(self) -> Int { @lineups.sum(lineup => lineup.claimed_meters()) }
 
 // How much of a member's workout has a leader.
@@ -347,6 +279,19 @@ pub fn Group.duty(self, stretch_id: Str) -> Duty {
   duties = @duties()
   duties.first_where(duty => duty.stretch.id == stretch_id)
     else fail error.not_found("there's no such stretch")
+}
+
+// The group gains that stretch, and nothing else changes. This doesn't judge the pacemaker, so
+// package.stet lets only judging.stet call it.
+pub fn Group.add(edit self, duty: Duty) {
+  proved require duty.rep < @lineups.size and duty.effort == @plan.effort(duty.leg())
+  proved require @lineups[duty.rep].has_room(duty.stretch.span) and duty.stretch.split is none
+  claim @plan == old @plan and @workouts == old @workouts
+  claim every other: Duty {
+    @has_duty(other) == (other == duty or (old self).has_duty(other))
+  }
+
+  @lineups[duty.rep].add(duty.stretch)
 }
 
 // That stretch goes. If it was the last, and the group is yet to start, its paces are free to move

@@ -1,26 +1,12 @@
-import ./samples { leg, morning, runner, workout_at, workout_over }
+import ./samples { assign, leg, morning, runner, workout_at, workout_over }
 
 const night = morning - 8h
 
 // Kip leads the first lap.
 fn led_group() -> Group {
   var group = Group(workout_at(180))
-  _ = group.assign("group", runner("kip", 5_000, 180), leg(0, 0, 400), "first", night)
+  _ = assign(edit group, runner("kip", 5_000, 180), leg(0, 0, 400), "first", night)
   group
-}
-
-test "each refusal names its reason" {
-  (group, tum) = (led_group(), runner("tum", 600, 180))
-  expect group.refusal("group", tum, leg(0, 400, 1_000), night) is none
-  expect group.refusal("group", tum, leg(0, 400, 900), night) == :not_at_relief_points
-  expect group.refusal("group", tum, leg(0, 0, 400), night) == :taken
-  expect group.refusal("group", tum, leg(1, 0, 800), night) == :beyond_ability
-  expect group.refusal("group", tum, leg(0, 400, 800), morning + 72s) == :started
-  expect group.refusal("group", tum, leg(0, 400, 800), morning + 71s) is none
-
-  lap = Commitment { group_id: "group", effort: group.plan.effort(leg(0, 0, 400)) }
-  tired = Pacemaker { ..tum, commitments: [lap] }
-  expect group.refusal("group", tired, leg(0, 400, 800), night) == :needs_recovery
 }
 
 test "once a stretch is claimed, a workout joins at the group's pace or not at all" {
@@ -45,7 +31,7 @@ test "a group holds 30 workouts" {
 
 test "the pace stays while anyone has a stretch, and once the group has started" {
   var group = led_group().joined_by(workout_at(182, id: "second")) else panic("it fits")
-  second = group.assign("group", runner("tum", 5_000, 180), leg(1, 0, 400), "second", night)
+  second = assign(edit group, runner("tum", 5_000, 180), leg(1, 0, 400), "second", night)
   group.release(group.duty("first"), night)
   expect group.plan == led_group().plan
 
@@ -60,7 +46,7 @@ test "a shorter workout has to allow only the fixed paces that it would run" {
   var finisher = workout_at(180)
   finisher.wanted.reps[2].pace = 160
   var group = Group(finisher)
-  _ = group.assign("group", runner("kip", 5_000, 180), leg(0, 0, 400), "first", night)
+  _ = assign(edit group, runner("kip", 5_000, 180), leg(0, 0, 400), "first", night)
   expect group.joined_by(workout_over([1_000, 1_000], 183))?.plan == some(group.plan)
   expect group.joined_by(workout_over([1_000, 1_000, 400], 183)) is none
 }
@@ -70,7 +56,7 @@ fn mixed_group(legs: [Leg]) -> Group {
   var group =
     Group(workout_at(184, id: "long")).joined_by(workout_over([1_000, 800])) else panic("it fits")
   for i, wanted in legs {
-    _ = group.assign("group", runner("kip", 5_000, 180), wanted, "{i}", night)
+    _ = assign(edit group, runner("kip", 5_000, 180), wanted, "{i}", night)
   }
 
   group

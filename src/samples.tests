@@ -1,7 +1,10 @@
 // Values for the tests that need no server.
 import ./ability { Form, Run }
+import ./group { Group }
+import ./judging { GroupRow }
 import ./pacemaker { Pacemaker }
 import ./plan { Leg, Meters, Pace, Plan, Point, Rep, Span }
+import ./stretch { Duty }
 import ./workout { Leeway, PaceLeeway, Workout }
 
 pub const morning = Moment.from_seconds(1_800_000_000)
@@ -34,4 +37,19 @@ pub fn leg(rep: Size, from: Point, to: Point) -> Leg { Leg { rep, span: Span { f
 pub fn runner(id: Str, meters: Meters, pace: Pace) -> Pacemaker {
   run = Run { at: morning - 48h, meters, millis: meters * pace }
   Pacemaker { id, rate: 100, form: Form { runs: [run] }, recovery: 180 }
+}
+
+pub fn row(group: Group) -> GroupRow { GroupRow { id: "group", group } }
+
+// Gives the pacemaker the leg, or fails with the refusal.
+pub fn assign(
+  edit group: Group,
+  pacemaker: Pacemaker,
+  wanted: Leg,
+  stretch_id: Str,
+  now: Moment,
+) -> Duty {
+  assigned = row(group).assign(pacemaker, wanted, stretch_id, now)
+  group = assigned.group
+  assigned.duty
 }

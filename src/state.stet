@@ -9,6 +9,7 @@ import ./fairness {
 }
 import ./fitness { commitment_of, is_fit, stays_fit }
 import ./group { Group }
+import ./judging { GroupRow }
 import ./pacemaker { Recovery }
 import ./split { Rate }
 import ./stretch { Booking, Commitment, Duty, Stretch }
@@ -77,16 +78,25 @@ pub fn State.terms_of(self, id: Str) -> Terms {
   @terms(id) else fail error.not_found("there's no such pacemaker")
 }
 
-pub fn State.group(self, id: Str) -> Group {
-  @groups.get(id) else fail error.not_found("there's no such group")
+// Lends a group without copying it.
+pub inline fn State.read_group<R: Owned>(
+  self,
+  id: Str,
+  use_row: fn(GroupRow) -> R fails error.Error,
+) -> R {
+  @groups.read(id, group => use_row(GroupRow { id, group })) else fail no_such_group()
 }
+
+pub fn State.group(self, id: Str) -> Group { @groups.get(id) else fail no_such_group() }
+
+fn no_such_group() -> error.Error { error.not_found("there's no such group") }
 
 pub fn State.commitment(self, booking: Booking) -> Commitment {
   proved require @has_booking(booking)
   claim result == commitment_of(self, booking)
 
-  Booking { group_id, duty } = booking
-  @groups.read(group_id, group => group.commitment(group_id, duty.stretch.pacemaker, duty.leg()))
+  Booking { group_id: id, duty } = booking
+  @groups.read(id, group => GroupRow { id, group }.commitment(duty.stretch.pacemaker, duty.leg()))
     else panic("a booking's group is on the board")
 }
 

@@ -1,7 +1,7 @@
 // These tests break each rule in `State.rules` on purpose. The routes never do, so nothing else
 // would notice if a rule were weakened or removed.
 
-import ./samples { leg, morning, runner, workout_at }
+import ./samples { assign, leg, morning, runner, workout_at }
 
 fn camp() -> State {
   var state = State {}
@@ -60,7 +60,7 @@ test "only a coach records or removes a result" {
 
 fn give_kip_a_lap(edit state: State) {
   var group = state.group("group")
-  _ = group.assign("group", runner("kip", 5_000, 180), leg(1, 0, 400), "lap", morning)
+  _ = assign(edit group, runner("kip", 5_000, 180), leg(1, 0, 400), "lap", morning)
   state.groups.put("group", group)
 }
 

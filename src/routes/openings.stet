@@ -3,6 +3,7 @@ import json { Json }
 import server/http { Request, SignedIn }
 import server/verbs { Verbs }
 import ../access
+import ../judging { GroupRow }
 import ../loading
 import ../offers { offers }
 import ../plan { Effort, Leg, Plan }
@@ -61,7 +62,7 @@ fn list_offers(caller: SignedIn<Text>, request: Request, wanted: Wanted) -> List
     groups = state.groups.all_by(it => it.start).from(wanted.earliest_start(now))
     listing(groups.page(wanted.cursor, wanted.limit, (id, group) => {
       if not wanted.includes(group.plan, now) { return none }
-      openings(id, group.plan, offers(id, group, pacemaker, now), pacemaker.rate)
+      openings(id, group.plan, offers(GroupRow { id, group }, pacemaker, now), pacemaker.rate)
     }))
   })
 }
