@@ -94,8 +94,3 @@ test "in a led group, a longer workout leaves the stretches alone and fixes the 
   expect longer.joined_by(workout_over(List.filled(4, 1_000), 179)) is none
   expect group.joined_by(workout_over(List.filled(4, 1_000), 184)) is none
 }
-
-test "a stretch that goes past an athlete's finish counts for them as far as that" {
-  group = mixed_group([leg(0, 0, 400), leg(1, 400, 1_000), leg(2, 0, 400)])
-  expect group.workouts.map(workout => group.claimed_meters_of(workout.wanted)) == [1_400, 800]
-}

@@ -3,7 +3,8 @@
 import error
 import server/http { SignedIn }
 import ./access
-import ./group { claimed_over, Group }
+import ./coverage { claimed_over }
+import ./group { Group }
 import ./lineup { Lineup, Piece, pieces_of }
 import ./plan { Point, Rep }
 import ./routes/pacemakers

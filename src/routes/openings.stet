@@ -3,13 +3,14 @@ import json { Json }
 import server/http { Request, SignedIn }
 import server/verbs { Verbs }
 import ../access
+import ../coverage { uncovered_for }
 import ../judging { GroupRow }
 import ../loading
 import ../offers { offers }
 import ../plan { Effort, Leg, Plan }
 import ../split { fee_for, Rate }
 import ../state { database }
-import ./paging { listing, Listing, Wanted }
+import ./paging { Listing, listing, Wanted }
 
 pub fn add_routes(edit router: http.Router<Text>) {
   router.read("GET /offers", list_offers)
@@ -76,7 +77,7 @@ fn list_uncovered(caller: SignedIn<Text>, request: Request, wanted: Wanted) -> L
     groups = state.groups.all_by(it => it.coach).under(caller.id).from((caller.id, since))
     listing(groups.page(wanted.cursor, wanted.limit, (id, group) => {
       if not wanted.includes(group.plan, now) { return none }
-      openings(id, group.plan, group.uncovered_for(caller.id))
+      openings(id, group.plan, uncovered_for(group, caller.id))
     }))
   })
 }

@@ -4,6 +4,7 @@ import json { Json }
 import server/http { SignedIn }
 import ../access
 import ../costs { cost_of, costs_of, is_even, owed }
+import ../coverage { claimed_in, claimed_meters_of }
 import ../group { Group }
 import ../lineup { Piece }
 import ../split { Verdict }
@@ -53,7 +54,7 @@ pub data GroupView is Json {
 
 pub fn group_view(state: State, caller: SignedIn<Text>, id: Str, group: Group) -> GroupView {
   claim result.claimed_meters + result.uncovered_meters == result.meters
-  claim result.claimed_meters == group.claimed_meters()
+  claim result.claimed_meters == claimed_in(group)
   claim result.reps.size == group.plan.reps.size
   claim every i, rep in result.reps { rep == rep_view(state, group, i) }
   claim result.meters == group.plan.meters()
@@ -63,7 +64,7 @@ pub fn group_view(state: State, caller: SignedIn<Text>, id: Str, group: Group) -
     shown = result.workouts[i]
     shown.id == workout.id
       and shown.meters == workout.wanted.reps.sum(rep => rep.meters)
-      and shown.claimed_meters == group.claimed_meters_of(workout.wanted)
+      and shown.claimed_meters == claimed_meters_of(group, workout.wanted)
       and shown.claimed_meters + shown.uncovered_meters == shown.meters
   }
 
@@ -101,7 +102,7 @@ pub fn group_view(state: State, caller: SignedIn<Text>, id: Str, group: Group) -
 }
 
 fn workout_view(state: State, group: Group, workout: Workout, cost: Int?) -> WorkoutView {
-  (meters, claimed_meters) = (workout.wanted.meters(), group.claimed_meters_of(workout.wanted))
+  (meters, claimed_meters) = (workout.wanted.meters(), claimed_meters_of(group, workout.wanted))
   WorkoutView {
     id: workout.id,
     athlete: workout.athlete,
