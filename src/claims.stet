@@ -2,7 +2,7 @@
 import error
 import ./fitness { commitment_of, delays_stay, is_able, is_fit, is_rested, leads, stays_able }
 import ./judging { Assigned, Refusal }
-import ./loading { bookings_from, load_pacemaker }
+import ./loading { bookings_starting_from, load_pacemaker }
 import ./pacemaker { leaves_recovery, longest_recovery }
 import ./plan { Leg }
 import ./split { fee_for, Split }
@@ -111,7 +111,7 @@ pub fn release_unfit(edit state: State, id: Str, now: Moment) -> List<Booking> {
   }
 
   var pacemaker = load_pacemaker(state, id, now), unfit = List<Booking>()
-  held = bookings_from(state, id, now - longest_recovery)
+  held = bookings_starting_from(state, id, now - longest_recovery)
   pacemaker.commitments =
     held.filter(booking => not booking.is_upcoming(now)).map(booking => state.commitment(booking))
   queue = upcoming(held, now)
@@ -172,7 +172,7 @@ fn release_upcoming(edit state: State, id: Str, now: Moment) -> List<Booking> {
     }
   }
 
-  released = upcoming(bookings_from(state, id, now), now)
+  released = upcoming(bookings_starting_from(state, id, now), now)
   release(edit state, released, now)
   released
 }

@@ -7,19 +7,19 @@ import ./plan { Effort, Leg, longest_session, starts_within_the_session }
 import ./state { State, Terms }
 import ./stretch { Booking, Commitment }
 
-// The groups that start at `since` or later, and in which the pacemaker has a stretch.
-fn groups_led(state: State, id: Text, since: Moment) -> List<(Text, Group)> {
+// The groups that start at `group_start` or later, and in which the pacemaker has a stretch.
+fn groups_led(state: State, id: Text, group_start: Moment) -> List<(Text, Group)> {
   claim every (group_id, group) in result { state.groups.row(group_id) == some(group) }
   claim every booking: Booking {
     if leads(state, id, booking)
         and state.groups.row(booking.group_id) is some(group)
-        and group.plan.starts_at >= since {
+        and group.plan.starts_at >= group_start {
       result.any(row => row.0 == booking.group_id)
     }
   }
 
   // The index has each such group under the pacemaker and its start, and the walk misses no entry.
-  walk = state.groups.all_by(it => it.leader).under(id).from((id, since))
+  walk = state.groups.all_by(it => it.leader).under(id).from((id, group_start))
   prove every booking: Booking {
     if leads(state, id, booking) and state.groups.row(booking.group_id) is some(group) {
       state.groups.rows_with(it => it.leader, (id, group.plan.starts_at)).has(booking.group_id)
@@ -29,7 +29,7 @@ fn groups_led(state: State, id: Text, since: Moment) -> List<(Text, Group)> {
   rows = walk.to_list()
   prove every group_id: Text {
     if state.groups.row(group_id) is some(group)
-        and group.plan.starts_at >= since
+        and group.plan.starts_at >= group_start
         and state.groups.rows_with(it => it.leader, (id, group.plan.starts_at)).has(group_id) {
       rows.any(row => row.0 == group_id)
     }
@@ -38,19 +38,19 @@ fn groups_led(state: State, id: Text, since: Moment) -> List<(Text, Group)> {
   rows
 }
 
-// The pacemaker's stretches in the groups that start at `since` or later.
-pub fn bookings(state: State, id: Str, since: Moment) -> List<Booking> {
+// The pacemaker's stretches in the groups that start at `group_start` or later.
+pub fn bookings_in_groups_from(state: State, id: Str, group_start: Moment) -> List<Booking> {
   claim every booking in result { leads(state, id, booking) }
   claim every booking: Booking {
     if leads(state, id, booking)
         and state.groups.row(booking.group_id) is some(group)
-        and group.plan.starts_at >= since {
+        and group.plan.starts_at >= group_start {
       result.has(booking)
     }
   }
 
   var found = List<Booking>()
-  rows = groups_led(state, id, since)
+  rows = groups_led(state, id, group_start)
   for at, (group_id, group) in rows {
     invariant every booking in found { leads(state, id, booking) }
     invariant every booking: Booking {
@@ -65,11 +65,13 @@ pub fn bookings(state: State, id: Str, since: Moment) -> List<Booking> {
   found
 }
 
-// The pacemaker's stretches that start at `since` or later, and perhaps a few from before.
-pub fn bookings_from(state: State, id: Str, since: Moment) -> List<Booking> {
+// The pacemaker's stretches that start at `stretch_start` or later, and perhaps a few from before.
+pub fn bookings_starting_from(state: State, id: Str, stretch_start: Moment) -> List<Booking> {
   claim every booking in result { leads(state, id, booking) }
   claim every booking: Booking {
-    if leads(state, id, booking) and booking.duty.effort.starts_at >= since { result.has(booking) }
+    if leads(state, id, booking) and booking.duty.effort.starts_at >= stretch_start {
+      result.has(booking)
+    }
   }
 
   prove every booking: Booking {
@@ -85,7 +87,7 @@ pub fn bookings_from(state: State, id: Str, since: Moment) -> List<Booking> {
     }
   }
 
-  bookings(state, id, since - longest_session)
+  bookings_in_groups_from(state, id, stretch_start - longest_session)
 }
 
 fn results_of(state: State, id: Str) -> List<Run> {
@@ -118,7 +120,7 @@ pub fn load_pacemaker(state: State, id: Str, now: Moment) -> Pacemaker {
   }
 
   terms = state.terms_of(id)
-  held = bookings_from(state, id, now - recent)
+  held = bookings_starting_from(state, id, now - recent)
   form = Form {
     runs: results_of(state, id) + held.filter_map(booking => booking.duty.run()),
     misses: held.filter_map(booking => booking.duty.miss()),

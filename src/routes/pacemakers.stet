@@ -30,7 +30,7 @@ pub fn summary(state: State, caller: SignedIn<Text>, id: Str, now: Moment) -> Pa
   access.require_may_see_pacemaker(state, caller, id)
   form = loading.load_pacemaker(state, id, now).form
   var earned = 0, pending = 0
-  for booking in loading.bookings(state, id, since: Moment.epoch()) {
+  for booking in loading.bookings_in_groups_from(state, id, Moment.epoch()) {
     match booking.duty.pay() {
       some(pay) => earned += pay
       none => pending += booking.duty.stretch.fee
