@@ -2,8 +2,8 @@
 import server/members
 import server/saved_state { Draft }
 import ./access { manager_role }
-import ./claims
 import ./fitness { is_no_worse_off }
+import ./leaving
 import ./state { database }
 
 // If MANAGER_NAME is a new name, this makes its account, and in the same change makes every earlier
@@ -25,7 +25,7 @@ pub fn appoint_from_env() {
 
         // An early version let the manager enroll as a pacemaker, at a rate of their own choosing.
         if state.role(member.id) is some(:pacemaker(_)) {
-          _ = claims.remove_from_camp(edit state, member.id, tx.now)
+          _ = leaving.remove_from_camp(edit state, member.id, tx.now)
         }
       }
     },

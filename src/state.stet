@@ -187,7 +187,7 @@ pub State is saved_state.Stored {
       proved require adds_no_impossible_run(before, after)
       proved require is_manager or changes_only_what_they_saw(before, after, tx.user_id, tx.now)
 
-      // A route that forgets `claims.release_unfit` fails here.
+      // A route that forgets `releases.release_unfit` fails here.
       proof stays_fit(before, after, tx.now)
       proved require every id: Text {
         if is_fit(before, id, tx.now) { is_fit(after, id, tx.now) }

@@ -4,12 +4,13 @@ import json { Json }
 import server/http { Request, Response, SignedIn, Staff }
 import server/verbs { Verbs }
 import ../access
-import ../claims
+import ../leaving
 import ../pacemaker { Recovery }
 import ../privacy { is_outsider }
+import ../releases
 import ../split { Rate }
 import ../state { database, Person, Role, State, Terms }
-import ./paging { listing, Listing, Wanted }
+import ./paging { Listing, listing, Wanted }
 import ./views { Released, stretch_views }
 
 pub fn add_routes(edit router: http.Router<Text>) {
@@ -76,7 +77,7 @@ fn set_recovery(caller: SignedIn<Text>, request: Request, new: NewRecovery) -> R
     access.require_pacemaker(state, tx.user_id)
     terms = Terms { ..state.terms_of(tx.user_id), recovery: new.seconds_per_km }
     _ = state.people.update(tx.user_id, person => { person.role = :pacemaker(terms) })
-    released = stretch_views(claims.release_unfit(edit state, tx.user_id, tx.now))
+    released = stretch_views(releases.release_unfit(edit state, tx.user_id, tx.now))
     http.json_of(200, Released { released })
   })
 }
@@ -119,7 +120,7 @@ fn Enrollment.rate(self) -> Rate {
 fn dismiss(manager: Staff<Text>, request: Request, id: Str) -> Response {
   database.write(request, manager, (state, tx) => {
     access.require_manager(tx)
-    released = stretch_views(claims.remove_from_camp(edit state, id, tx.now))
+    released = stretch_views(leaving.remove_from_camp(edit state, id, tx.now))
     tx.withhold_stored_responses(id)
     http.json_of(200, Released { released })
   })

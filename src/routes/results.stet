@@ -5,10 +5,10 @@ import server/http { Created, Reply, Request, Response, SignedIn }
 import server/verbs { Verbs }
 import ../ability { Run }
 import ../access
-import ../claims
 import ../plan { Meters }
+import ../releases
 import ../state { database, State }
-import ./paging { listing, Listing, Wanted }
+import ./paging { Listing, listing, Wanted }
 import ./times { Seconds, seconds_of, timed_run }
 import ./views { Released, stretch_views }
 
@@ -71,7 +71,7 @@ fn remove(caller: SignedIn<Text>, request: Request, id: Str, result_id: Str) -> 
     access.require_coach(state, tx.user_id)
     if not state.results.has((id, result_id)) { fail error.not_found("there's no such result") }
     state.results.remove((id, result_id))
-    released = stretch_views(claims.release_unfit(edit state, id, tx.now))
+    released = stretch_views(releases.release_unfit(edit state, id, tx.now))
     http.json_of(200, Released { released })
   })
 }

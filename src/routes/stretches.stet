@@ -4,11 +4,11 @@ import json { Json }
 import server/http { Created, Reply, Request, Response, SignedIn }
 import server/verbs { Verbs }
 import ../access
-import ../claims
 import ../plan { Effort, Leg, max_reps, Point, Span }
 import ../split { Split }
 import ../state { database }
 import ../stretch { Booking }
+import ../stretch_changes
 import ./times { Seconds, timed_split }
 import ./views { stretch_view, stretch_views, StretchView }
 
@@ -32,7 +32,7 @@ fn claim_stretch(caller: SignedIn<Text>, request: Request, id: Str, new: NewStre
 
     leg = Leg { rep: new.rep - 1, span: Span { from: new.from, to: new.to } }
     stretch_id = tx.new_id()
-    booking = claims.claim_stretch(edit state, tx.user_id, id, leg, stretch_id, tx.now)
+    booking = stretch_changes.claim_stretch(edit state, tx.user_id, id, leg, stretch_id, tx.now)
     Created(stretch_view(id, booking.duty)).respond()
   })
 }
@@ -83,7 +83,8 @@ fn report_split(
     }
 
     split = report.split(duty.effort)
-    released = claims.report_split(edit state, Booking { group_id: id, duty }, split, tx.now)
+    released =
+      stretch_changes.report_split(edit state, Booking { group_id: id, duty }, split, tx.now)
     stretch = stretch_view(id, duty.with_split(split))
     http.json_of(200, Reported { stretch, released: stretch_views(released) })
   })
