@@ -94,7 +94,8 @@ pub spec fn lacks_only(state: State, was: State, released: [Booking]) -> Bool {
     }
 }
 
-fn release(edit state: State, released: [Booking], now: Moment) {
+// Uncovers just these stretches, whoever holds them.
+pub fn release(edit state: State, released: [Booking], now: Moment) {
   proved require every booking in released { state.has_booking(booking) }
   claim if succeeds { lacks_only(state, old state, released) }
 

@@ -5,7 +5,7 @@ import ./fitness { commitment_of, delays_stay, is_able, is_fit, is_rested, leads
 import ./judging { Assigned, Refusal }
 import ./loading { load_pacemaker }
 import ./plan { Leg }
-import ./releases { release_unfit }
+import ./releases { lacks_only, release, release_unfit }
 import ./split { fee_for, Split }
 import ./state { State }
 import ./stretch { Booking, Duty }
@@ -69,6 +69,18 @@ fn error_for(reason: Refusal) -> error.Error {
     :needs_recovery =>
       error.conflict("that's too close to another of your stretches", code: "needs_recovery")
   }
+}
+
+// Uncovers a stretch that's given up or cleared. One that has a split stays, along with its pay.
+pub fn release_stretch(edit state: State, booking: Booking, now: Moment) {
+  proved require state.has_booking(booking)
+  claim if succeeds { lacks_only(state, old state, [booking]) }
+
+  if booking.duty.stretch.split is not none {
+    fail error.conflict("its split has been reported", code: "reported")
+  }
+
+  release(edit state, [booking], now)
 }
 
 // Saves the split, and returns the stretches that its pacemaker loses because of it.

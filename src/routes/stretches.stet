@@ -14,7 +14,7 @@ import ./views { stretch_view, stretch_views, StretchView }
 
 pub fn add_routes(edit router: http.Router<Text>) {
   router.write("POST /groups/:id/stretches", claim_stretch)
-  router.write("DELETE /groups/:id/stretches/:stretch_id", release)
+  router.write("DELETE /groups/:id/stretches/:stretch_id", release_stretch)
   router.write("PUT /groups/:id/stretches/:stretch_id/split", report_split)
 }
 
@@ -37,18 +37,16 @@ fn claim_stretch(caller: SignedIn<Text>, request: Request, id: Str, new: NewStre
   })
 }
 
-fn release(caller: SignedIn<Text>, request: Request, id: Str, stretch_id: Str) -> Response {
+fn release_stretch(caller: SignedIn<Text>, request: Request, id: Str, stretch_id: Str) -> Response {
   database.write(request, caller, (state, tx) => {
     access.require_camp_member(state, caller)
-    var group = state.group(id)
-    duty = group.duty(stretch_id)
-    access.require_may_release(tx, group, duty)
-    if duty.stretch.split is not none {
-      fail error.conflict("its split has been reported", code: "reported")
-    }
+    booking = state.read_group(id, row => {
+      duty = row.group.duty(stretch_id)
+      access.require_may_release(tx, row.group, duty)
+      Booking { group_id: id, duty }
+    })
 
-    group.release(duty, tx.now)
-    state.groups.put(id, group)
+    stretch_changes.release_stretch(edit state, booking, tx.now)
     http.empty(204)
   })
 }
