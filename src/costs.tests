@@ -46,19 +46,19 @@ fn lead(edit group: Group, wanted: Leg, rate: Rate = 100) -> Duty {
 
 test "a workout pays for just the meters of a stretch that it runs" {
   var group = mixed_group()
-  expect costs_of(group) == [0, 0, 0]
+  expect divide_bill(group) == [0, 0, 0]
   _ = lead(edit group, leg(2, 0, 1_000))
-  expect costs_of(group) == [0, 100, 0]
+  expect divide_bill(group) == [0, 100, 0]
 
   // The first athlete steps off where this stretch begins.
   _ = lead(edit group, leg(1, 400, 1_000), rate: 101)
-  expect costs_of(group) == [0, 137, 24]
+  expect divide_bill(group) == [0, 137, 24]
 }
 
 test "each stretch is rounded by itself, and its leftover goes to the next in turn" {
   var group = mixed_group()
   for from in [0, 400] { _ = lead(edit group, leg(0, from, from + 400)) }
-  expect costs_of(group) == [27, 27, 26]
+  expect divide_bill(group) == [27, 27, 26]
 }
 
 test "a stretch costs its pay once it has a split" {
@@ -72,7 +72,7 @@ test "a stretch costs its pay once it has a split" {
   )
 
   group.report(duty, split)
-  expect costs_of(group) == costs[..]
+  expect divide_bill(group) == costs[..]
 }
 
 test "the dearest stretch is divided among a full group" {
@@ -81,5 +81,5 @@ test "the dearest stretch is divided among a full group" {
   for _ in 1..30 { group = group.joined_by(workout) else panic("there's room") }
 
   _ = lead(edit group, leg(0, 0, 100_000), rate: 100_000)
-  expect costs_of(group) == List.filled(10, 333_334) + List.filled(20, 333_333)
+  expect divide_bill(group) == List.filled(10, 333_334) + List.filled(20, 333_333)
 }

@@ -3,7 +3,8 @@
 import json { Json }
 import server/http { SignedIn }
 import ../access
-import ../costs { cost_of, costs_of, is_even, owed }
+import ../costs { divide_bill }
+import ../costs_spec
 import ../coverage { claimed_in, claimed_meters_of }
 import ../group { Group }
 import ../lineup { Piece }
@@ -71,20 +72,20 @@ pub fn group_view(state: State, caller: SignedIn<Text>, id: Str, group: Group) -
   // The athletes' costs add up to the group's, which is just what its stretches cost.
   claim (result.cost is not none) == access.may_see_costs(state, caller, group)
   claim if result.cost is some(total) {
-    total == group.duties().sum(duty => cost_of(duty))
+    total == group.duties().sum(duty => costs_spec.stretch_cost(duty))
       and total == result.workouts.sum(shown => shown.cost else 0)
       and every i, shown in result.workouts {
-        shown.cost is some(cost) and cost == owed(group, group.duties(), i)
+        shown.cost is some(cost) and cost == costs_spec.owed_in_all(group, group.duties(), i)
       }
   }
 
   claim if result.cost is not none {
-    is_even(group, result.workouts.map(shown => shown.cost else 0))
+    costs_spec.is_even(group, result.workouts.map(shown => shown.cost else 0))
   }
 
   plan = group.plan
   reps = List.filled_by(plan.reps.size, i => rep_view(state, group, i))
-  costs = if access.may_see_costs(state, caller, group) { some(costs_of(group)) } else { none }
+  costs = if access.may_see_costs(state, caller, group) { some(divide_bill(group)) } else { none }
   GroupView {
     id,
     place: plan.place,
