@@ -15,9 +15,9 @@ fn timed_group(splits: [(Str, Leg, Split)]) -> Group {
 test "a split delays its own stretch and the later ones, even if it held the pace" {
   millis: Millis = each(72_010, 73_440, 960_000)
   group = timed_group([("kip", leg(1, 400, 800), :timed(millis))])
-  expect delay_after(group, "kip", each(leg(0, 800, 1_000), leg(1, 0, 400))) == 0
+  expect add_up_delay(group, "kip", each(leg(0, 800, 1_000), leg(1, 0, 400))) == 0
   for later in [leg(1, 400, 800), leg(1, 800, 1_000), leg(2, 0, 400)] {
-    expect delay_after(group, "kip", later) == millis - 72_000
+    expect add_up_delay(group, "kip", later) == millis - 72_000
   }
 }
 
@@ -30,6 +30,6 @@ test "a fast split, a drop-out and another pacemaker's delay neither add nor tak
     ("kip", leg(2, 800, 1_000), :timed(38_000)),
   ])
 
-  expect delay_after(group, "kip", each(leg(1, 0, 1_000), leg(2, 0, 400))) == 3_000
-  expect delay_after(group, "kip", leg(2, 800, 1_000)) == 5_000
+  expect add_up_delay(group, "kip", each(leg(1, 0, 1_000), leg(2, 0, 400))) == 3_000
+  expect add_up_delay(group, "kip", leg(2, 800, 1_000)) == 5_000
 }

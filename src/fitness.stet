@@ -2,7 +2,7 @@
 // It looks at every result and every group, with no index and no cut-off date, so keep it apart
 // from the code that loads a pacemaker.
 import ./ability { Miss, Run }
-import ./delays { delay_of, same_splits_same_delay }
+import ./delays_spec
 import ./pacemaker { leaves_recovery, Recovery }
 import ./plan { Effort }
 import ./state { State }
@@ -40,7 +40,7 @@ pub spec fn is_able(state: State, id: Str, effort: Effort) -> Bool {
 pub spec fn commitment_of(state: State, booking: Booking) -> Commitment {
   Booking { group_id, duty } = booking
   group = state.groups.row(group_id) else return Commitment { group_id, effort: duty.effort }
-  delay = delay_of(group, duty.stretch.pacemaker, duty.leg())
+  delay = delays_spec.delay_at_end(group, duty.stretch.pacemaker, duty.leg())
   Commitment { group_id, effort: duty.effort, delay }
 }
 
@@ -128,7 +128,7 @@ pub proof fn delays_stay(before: State, after: State, id: Str) {
           == leads(before, id, Booking { ..booking, duty })
       }
 
-      same_splits_same_delay(was, group, id, booking.duty.rep + 1, booking.duty.leg())
+      delays_spec.same_splits_same_delay(was, group, id, booking.duty.rep + 1, booking.duty.leg())
     }
   }
 }

@@ -1,5 +1,6 @@
 // Whether a pacemaker may have a leg of a group, and giving it to them if so.
-import ./delays { delay_after, delay_of }
+import ./delays { add_up_delay }
+import ./delays_spec
 import ./group { Group }
 import ./pacemaker { Pacemaker }
 import ./plan { Leg }
@@ -14,9 +15,9 @@ pub data GroupRow { id: Str, group: read Group }
 pub fn GroupRow.commitment(self, pacemaker_id: Str, leg: Leg) -> Commitment {
   require leg.rep < @group.lineups.size
   claim result.group_id == @id and result.effort == @group.plan.effort(leg)
-  claim result.delay == delay_of(@group, pacemaker_id, leg)
+  claim result.delay == delays_spec.delay_at_end(@group, pacemaker_id, leg)
 
-  delay = delay_after(@group, pacemaker_id, leg)
+  delay = add_up_delay(@group, pacemaker_id, leg)
   Commitment { group_id: @id, effort: @group.plan.effort(leg), delay }
 }
 
