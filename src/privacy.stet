@@ -8,7 +8,7 @@ import ./group { Group }
 import ./lineup { Lineup, Piece, pieces_of }
 import ./plan { Point, Rep }
 import ./routes/pacemakers
-import ./routes/paging { Wanted }
+import ./routes/paging { ListQuery }
 import ./routes/results
 import ./routes/views { group_view, rep_view }
 import ./state { State }
@@ -24,7 +24,7 @@ pub spec fn is_outsider(state: State, caller: SignedIn<Text>) -> Bool {
 }
 
 // The routes under /pacemakers/:id.
-pub type Get = summary | sessions(Wanted) | results(Wanted)
+pub type Get = summary | sessions(ListQuery) | results(ListQuery)
 
 fn refusal_of(
   state: State,
@@ -36,8 +36,8 @@ fn refusal_of(
   {
     match get {
       :summary => { _ = pacemakers.summary(state, caller, id, now) }
-      :sessions(wanted) => { _ = pacemakers.sessions(state, caller, id, wanted, now) }
-      :results(wanted) => { _ = results.recorded(state, caller, id, wanted) }
+      :sessions(query) => { _ = pacemakers.sessions(state, caller, id, query, now) }
+      :results(query) => { _ = results.recorded(state, caller, id, query) }
     }
   } catch refusal {
     return refusal

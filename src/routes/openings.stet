@@ -4,13 +4,12 @@ import server/http { Request, SignedIn }
 import server/verbs { Verbs }
 import ../access
 import ../coverage { uncovered_for }
-import ../judging { GroupRow }
 import ../loading
 import ../offers { offers }
 import ../plan { Effort, Leg, Plan }
 import ../split { fee_for, Rate }
 import ../state { database }
-import ./paging { Listing, listing, Wanted }
+import ./paging { Listing, listing_by_group, ListQuery }
 
 pub fn add_routes(edit router: http.Router<Text>) {
   router.read("GET /offers", list_offers)
@@ -55,29 +54,24 @@ fn openings(group_id: Str, plan: Plan, legs: [Leg], rate: Rate? = none) -> Openi
   }
 }
 
-fn list_offers(caller: SignedIn<Text>, request: Request, wanted: Wanted) -> Listing<Openings> {
+fn list_offers(caller: SignedIn<Text>, request: Request, query: ListQuery) -> Listing<Openings> {
   now = Clock.now()
   database.read(request, state => {
     access.require_pacemaker(state, caller.id)
     pacemaker = loading.load_pacemaker(state, caller.id, now)
-    groups = state.groups.all_by(it => it.start).from(wanted.earliest_start(now))
-    listing(groups.page(wanted.cursor, wanted.limit, (id, group) => {
-      if not wanted.includes(group.plan, now) { return none }
-      openings(id, group.plan, offers(GroupRow { id, group }, pacemaker, now), pacemaker.rate)
-    }))
+    listing_by_group(state, :all, query, now, row => {
+      openings(row.id, row.group.plan, offers(row, pacemaker, now), pacemaker.rate)
+    })
   })
 }
 
 // Lists the groups that the coach has a workout in, as far as their athletes run.
-fn list_uncovered(caller: SignedIn<Text>, request: Request, wanted: Wanted) -> Listing<Openings> {
+fn list_uncovered(caller: SignedIn<Text>, request: Request, query: ListQuery) -> Listing<Openings> {
   now = Clock.now()
   database.read(request, state => {
     access.require_coach(state, caller.id)
-    since = wanted.earliest_start(now)
-    groups = state.groups.all_by(it => it.coach).under(caller.id).from((caller.id, since))
-    listing(groups.page(wanted.cursor, wanted.limit, (id, group) => {
-      if not wanted.includes(group.plan, now) { return none }
-      openings(id, group.plan, uncovered_for(group, caller.id))
-    }))
+    listing_by_group(state, :coached_by(caller.id), query, now, row => {
+      openings(row.id, row.group.plan, uncovered_for(row.group, caller.id))
+    })
   })
 }

@@ -6,7 +6,7 @@ import ../access
 import ../loading
 import ../plan { Meters }
 import ../state { database, State }
-import ./paging { listing, Listing, Wanted }
+import ./paging { Listing, listing_by_group, ListQuery }
 import ./views { stretch_view, StretchView }
 
 pub fn add_routes(edit router: http.Router<Text>) {
@@ -56,25 +56,24 @@ fn list_stretches(
   caller: SignedIn<Text>,
   request: Request,
   id: Str,
-  wanted: Wanted,
+  query: ListQuery,
 ) -> Listing<Session> {
   now = Clock.now()
-  database.read(request, state => sessions(state, caller, id, wanted, now))
+  database.read(request, state => sessions(state, caller, id, query, now))
 }
 
 pub fn sessions(
   state: State,
   caller: SignedIn<Text>,
   id: Str,
-  wanted: Wanted,
+  query: ListQuery,
   now: Moment,
 ) -> Listing<Session> {
   access.require_may_see_pacemaker(state, caller, id)
   _ = state.terms_of(id)
-  groups = state.groups.all_by(it => it.leader).under(id).from((id, wanted.earliest_start(now)))
-  listing(groups.page(wanted.cursor, wanted.limit, (group_id, group) => {
-    if not wanted.includes(group.plan, now) { return none }
-    stretches = group.duties_of(id).map(duty => stretch_view(group_id, duty))
-    Session { group: group_id, place: group.plan.place, starts_at: group.plan.starts_at, stretches }
-  }))
+  listing_by_group(state, :led_by(id), query, now, row => {
+    plan = row.group.plan
+    stretches = row.group.duties_of(id).map(duty => stretch_view(row.id, duty))
+    Session { group: row.id, place: plan.place, starts_at: plan.starts_at, stretches }
+  })
 }

@@ -10,7 +10,7 @@ import ../privacy { is_outsider }
 import ../releases
 import ../split { Rate }
 import ../state { database, Person, Role, State, Terms }
-import ./paging { Listing, listing, Wanted }
+import ./paging { listing, Listing, ListQuery }
 import ./views { Released, stretch_views }
 
 pub fn add_routes(edit router: http.Router<Text>) {
@@ -45,11 +45,11 @@ fn person_view(id: Str, person: Person) -> PersonView {
   }
 }
 
-fn list(caller: SignedIn<Text>, request: Request, wanted: Wanted) -> Listing<PersonView> {
-  database.read(request, state => visible_people(state, caller, wanted))
+fn list(caller: SignedIn<Text>, request: Request, query: ListQuery) -> Listing<PersonView> {
+  database.read(request, state => visible_people(state, caller, query))
 }
 
-fn visible_people(state: State, caller: SignedIn<Text>, wanted: Wanted) -> Listing<PersonView> {
+fn visible_people(state: State, caller: SignedIn<Text>, query: ListQuery) -> Listing<PersonView> {
   // A pacemaker finds only themselves here.
   claim if succeeds and is_outsider(state, caller) {
     every shown in result.items {
@@ -58,7 +58,7 @@ fn visible_people(state: State, caller: SignedIn<Text>, wanted: Wanted) -> Listi
   }
 
   access.require_camp_member(state, caller)
-  listing(state.people.all().page(wanted.cursor, wanted.limit, (id, person) => {
+  listing(state.people.all().page(query.cursor, query.limit, (id, person) => {
     if access.may_see_person(state, caller, id) { person_view(id, person) } else { none }
   }))
 }

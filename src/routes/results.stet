@@ -8,7 +8,7 @@ import ../access
 import ../plan { Meters }
 import ../releases
 import ../state { database, State }
-import ./paging { Listing, listing, Wanted }
+import ./paging { listing, Listing, ListQuery }
 import ./times { Seconds, seconds_of, timed_run }
 import ./views { Released, stretch_views }
 
@@ -46,8 +46,13 @@ fn record(caller: SignedIn<Text>, request: Request, id: Str, new: NewResult) -> 
   })
 }
 
-fn list(caller: SignedIn<Text>, request: Request, id: Str, wanted: Wanted) -> Listing<ResultView> {
-  database.read(request, state => recorded(state, caller, id, wanted))
+fn list(
+  caller: SignedIn<Text>,
+  request: Request,
+  id: Str,
+  query: ListQuery,
+) -> Listing<ResultView> {
+  database.read(request, state => recorded(state, caller, id, query))
 }
 
 // The last to be recorded comes first.
@@ -55,13 +60,13 @@ pub fn recorded(
   state: State,
   caller: SignedIn<Text>,
   id: Str,
-  wanted: Wanted,
+  query: ListQuery,
 ) -> Listing<ResultView> {
   access.require_may_see_pacemaker(state, caller, id)
   _ = state.terms_of(id)
   results = state.results.all().under(id).reversed()
-  listing(results.page(wanted.cursor, wanted.limit, ((_, result_id), run) => {
-    if wanted.since is some(since) and run.at < since { return none }
+  listing(results.page(query.cursor, query.limit, ((_, result_id), run) => {
+    if query.since is some(since) and run.at < since { return none }
     result_view(result_id, run)
   }))
 }

@@ -9,7 +9,7 @@ import ../board
 import ../plan { Plan, ReliefSpacing, Reps }
 import ../state { database }
 import ../workout { Leeway, Workout }
-import ./paging { listing, Listing, Wanted }
+import ./paging { Listing, listing_by_group, ListQuery }
 import ./views { group_view, GroupView }
 
 pub fn add_routes(edit router: http.Router<Text>) {
@@ -62,15 +62,11 @@ fn withdraw_workout(caller: SignedIn<Text>, request: Request, id: Str) -> Respon
   })
 }
 
-fn list_groups(caller: SignedIn<Text>, request: Request, wanted: Wanted) -> Listing<GroupView> {
+fn list_groups(caller: SignedIn<Text>, request: Request, query: ListQuery) -> Listing<GroupView> {
   now = Clock.now()
   database.read(request, state => {
     access.require_camp_member(state, caller)
-    groups = state.groups.all_by(it => it.start).from(wanted.earliest_start(now))
-    listing(groups.page(wanted.cursor, wanted.limit, (id, group) => {
-      if not wanted.includes(group.plan, now) { return none }
-      group_view(state, caller, id, group)
-    }))
+    listing_by_group(state, :all, query, now, row => group_view(state, caller, row.id, row.group))
   })
 }
 
