@@ -74,9 +74,14 @@ pub fn State.terms(self, id: Str) -> Terms? {
   if @people.get(id)?.role is some(:pacemaker(terms)) { terms } else { none }
 }
 
-pub fn State.terms_of(self, id: Str) -> Terms {
-  @terms(id) else fail error.not_found("there's no such pacemaker")
+pub fn State.terms_of(self, id: Str) -> Terms { @terms(id) else fail no_such_pacemaker() }
+
+// Fails with 404 unless they're a pacemaker, or were one when they left.
+pub fn State.require_pacemaker_exists(self, id: Str) {
+  if @terms(id) is none { fail no_such_pacemaker() }
 }
+
+fn no_such_pacemaker() -> error.Error { error.not_found("there's no such pacemaker") }
 
 // Lends a group without copying it.
 pub inline fn State.read_group<R: Owned>(

@@ -70,7 +70,7 @@ pub fn sessions(
   now: Moment,
 ) -> Listing<Session> {
   access.require_may_see_pacemaker(state, caller, id)
-  _ = state.terms_of(id)
+  state.require_pacemaker_exists(id)
   listing_by_group(state, :led_by(id), query, now, row => {
     plan = row.group.plan
     stretches = row.group.duties_of(id).map(duty => stretch_view(row.id, duty))

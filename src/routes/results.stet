@@ -30,7 +30,7 @@ fn result_view(id: Str, run: Run) -> ResultView {
 fn record(caller: SignedIn<Text>, request: Request, id: Str, new: NewResult) -> Response {
   database.write(request, caller, (state, tx) => {
     access.require_coach(state, tx.user_id)
-    _ = state.terms_of(id)
+    state.require_pacemaker_exists(id)
     if new.run_at > tx.now {
       fail error.with_field(error.bad_request("is in the future"), "run_at")
     }
@@ -63,7 +63,7 @@ pub fn recorded(
   query: ListQuery,
 ) -> Listing<ResultView> {
   access.require_may_see_pacemaker(state, caller, id)
-  _ = state.terms_of(id)
+  state.require_pacemaker_exists(id)
   results = state.results.all().under(id).reversed()
   listing(results.page(query.cursor, query.limit, ((_, result_id), run) => {
     if query.since is some(since) and run.at < since { return none }
