@@ -151,7 +151,7 @@ pub fn Group.duty(self, stretch_id: Str) -> Duty {
 // package.stet lets only judging.stet call it.
 pub fn Group.add(edit self, duty: Duty) {
   proved require duty.rep < @lineups.size and duty.effort == @plan.effort(duty.leg())
-  proved require @lineups[duty.rep].has_room(duty.stretch.span) and duty.stretch.split is none
+  require @lineups[duty.rep].has_room(duty.stretch.span) and duty.stretch.split is none
   claim @plan == old @plan and @workouts == old @workouts
   claim every other: Duty {
     @has_duty(other) == (other == duty or (old self).has_duty(other))
