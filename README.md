@@ -1,47 +1,106 @@
 # Pacemakers for the Morning
 
-A job board for one training camp, as an HTTP service that stores its data. Coaches post workouts,
-and those that are close enough share a group. Pacemakers claim the stretches that they can hold.
-Coaches report splits, which update each pacemaker's ability and pay, and see what has no leader and
-what each athlete's pacing costs.
+Athletes at a training camp hire pacemakers, who lead them at a steady speed for part of a session.
+This is a job board for one such camp, as an HTTP service that stores its data.
+
+Coaches post workouts, and those that are close enough share a group. Pacemakers claim stretches of
+it, but only those that their recent results show they can hold, and that leave them time to recover.
+A coach then reports each stretch's time, or *split*, which sets the pacemaker's pay and updates their
+ability. Coaches see what has no leader yet, and what each athlete's pacing costs. A manager enrolls
+everyone, and sets the rates.
+
+The main rules are proved, and the others are tested. The last section says which are which.
 
 ## Running it
 
     stet build
     MANAGER_NAME=manager MANAGER_PASSWORD='a long password' tmp/main
 
-It listens on 127.0.0.1:8080 and saves to data/. `HOST`, `PORT` and `DATA` change those, and `HOSTS`
-lists the names that it answers to.
+The server listens on 127.0.0.1:8080 and saves to data/. `HOST`, `PORT` and `DATA` change those, and
+`HOSTS` lists the names that it answers to. The two `MANAGER_` settings make the manager's account.
 
-The two `MANAGER_` settings make the manager's account, if nobody has that name. To replace the
-manager, start with a new name. Every earlier manager is then an ordinary account for good, also on
-the tokens that they hold: a coach if they're enrolled as one, and otherwise not enrolled. What they
-did before stands. A start with no name, or with one that's taken, changes nothing.
+## A first morning
 
-An upgrade takes nobody's rights. If an earlier version left your camp with two managers, start once
-with a `MANAGER_NAME` that the camp has never had, and both lose theirs to the new account.
+Run this in another shell, against a new server. It needs bash, curl, python3 and GNU date. Distances
+are in meters, paces in seconds per kilometer, and pay in shillings. The replies below are wrapped,
+and have `…` for the ids and times, since yours will differ.
 
-In another shell, with curl, python3 and GNU date:
+Ann and Kip join, and the manager enrolls Ann as a coach and Kip as a pacemaker. Ann records that Kip
+ran 800 m in 2:20 yesterday.
 
 ```sh
-api() { curl -s "127.0.0.1:8080$2" -H "Authorization: Bearer $1" ${3:+--json "$3"}; echo; }
+api() { curl -s -X "$2" "127.0.0.1:8080$3" -H "Authorization: Bearer $1" ${4:+--json "$4"}; echo; }
 field() { python3 -c "import json, sys; print(json.load(sys.stdin)$1)"; }
 token() { curl -s "127.0.0.1:8080$1" -d "name=$2&password=a+long+password" | field '["token"]'; }
 
 manager=$(token /login manager); ann=$(token /join ann); kip=$(token /join kip)
-api $manager /people '{"name": "ann", "role": "coach"}'
-id=$(api $manager /people '{"name": "kip", "role": "pacemaker", "shillings_per_km": 100}' | field '["id"]')
+api $manager POST /people '{"name": "ann", "role": "coach"}'
+kip_id=$(api $manager POST /people '{"name": "kip", "role": "pacemaker", "shillings_per_km": 100}' |
+  field '["id"]')
+api $ann POST /pacemakers/$kip_id/results \
+  '{"run_at": "'$(date -Is -d yesterday)'", "meters": 800, "seconds": 140}'
+```
+```json
+{"id":"…","name":"ann","role":"coach","has_left":false}
+{"id":"…","run_at":"…","meters":800,"seconds":140.00}
+```
 
-# Kip ran 800 m in 2:20 yesterday, and Faith wants 2 x 1000 m at 3:00 per km tomorrow.
-api $ann /pacemakers/$id/results '{"run_at": "'$(date -Is -d yesterday)'", "meters": 800, "seconds": 140}'
-group=$(api $ann /workouts '{"athlete": "Faith", "place": "Kamariny",
-  "starts_at": "'$(date -Is -d tomorrow)'",
-  "reps": [{"meters": 1000, "pace": 180, "rest_seconds": 90}, {"meters": 1000, "pace": 180}]}' |
-  field '["group"]["id"]')
+Ann posts 1,000 m at 178 for Faith and 400 m at 182 for Joy, and they share a group at 180. Kip is
+offered no more than 800 m at a time. He claims the first 800 m, and Ann sees that the last 200 m have
+no leader. Paste this block whole, since the workouts start in 20 seconds.
 
-api $kip /offers
-api $kip /groups/$group/stretches '{"rep": 1, "from": 0, "to": 800}'
-api $ann /uncovered
+```sh
+start=$(date -Is -d '20 seconds')
+workout() {
+  api $ann POST /workouts '{"athlete": "'$1'", "place": "Kamariny", "starts_at": "'$start'",
+    "reps": [{"meters": '$2', "pace": '$3'}]}' | field '["group"]["id"]'
+}
+group=$(workout Faith 1000 178); workout Joy 400 182 > /dev/null
+
+api $kip GET /offers
+stretch=$(api $kip POST /groups/$group/stretches '{"rep": 1, "from": 0, "to": 800}' | field '["id"]')
+api $ann GET /uncovered
+```
+```json
+{"items":[{"group":"…","place":"Kamariny","starts_at":"…","relief_every_meters":400,"stretches":[
+  {"rep":1,"from":0,"to":800,"pace":180,"starts_at":"…","fee":80},
+  {"rep":1,"from":800,"to":1000,"pace":180,"starts_at":"…","fee":20}]}],"next":null}
+{"items":[{"group":"…","place":"Kamariny","starts_at":"…","relief_every_meters":400,"stretches":[
+  {"rep":1,"from":800,"to":1000,"pace":180,"starts_at":"…"}]}],"next":null}
+```
+
+Once the stretch has started, Ann reports its split. Kip's 145 s is within 2% of the target of 144, so
+he earns his whole fee.
+
+```sh
+sleep 20
+api $ann PUT /groups/$group/stretches/$stretch/split '{"seconds": 145}'
+api $kip GET /pacemakers/$kip_id
+```
+```json
+{"stretch":{"id":"…","group":"…","rep":1,"from":0,"to":800,"pace":180,"starts_at":"…","fee":80,
+  "verdict":"held","seconds":145.00,"pay":80},"released":[]}
+{"name":"kip","ability":[{"meters":200,"pace":175},{"meters":400,"pace":175}],"earned":80,"pending":0}
+```
+
+The group shows the bill. Faith ran twice as much of Kip's stretch as Joy did, so she owes 54 of the
+80 shillings, and Joy owes 26.
+
+```sh
+api $ann GET /groups/$group
+```
+```json
+{"id":"…","place":"Kamariny","starts_at":"…","relief_every_meters":400,
+  "meters":1000,"claimed_meters":800,"uncovered_meters":200,"cost":80,
+  "workouts":[
+    {"id":"…","athlete":"Faith","coach":"ann",
+      "meters":1000,"claimed_meters":800,"uncovered_meters":200,"cost":54},
+    {"id":"…","athlete":"Joy","coach":"ann",
+      "meters":400,"claimed_meters":400,"uncovered_meters":0,"cost":26}],
+  "reps":[{"rep":1,"meters":1000,"pace":180,"rest_seconds":0,
+    "claimed_meters":800,"uncovered_meters":200,"stretches":[
+      {"from":0,"to":800,"leader":{"stretch_id":"…","pacemaker":"kip"}},
+      {"from":800,"to":1000,"leader":null}]}]}
 ```
 
 ## Routes
@@ -106,8 +165,8 @@ header. A key is remembered for 24 hours, and after that the same request is don
   set, from 30 to 3,600. That holds across groups, whichever stretch is claimed last.
 - **Delays.** For the rest before a stretch in another group, a stretch ends late by the sum of what
   its pacemaker's own timed splits were over target, on it and on their earlier stretches in its
-  group, whatever their verdicts. A fast split or a drop-out adds nothing and takes nothing off.
-  Starts, and recovery within one group, go by the timetable.
+  group, whatever their verdicts. A fast split or a drop-out adds nothing and takes nothing off, and
+  neither does a long rest. Starts, and recovery within one group, go by the timetable.
 - **Changes.** If ability falls, recovery grows or a split shows a delay, the upcoming
   stretches that no longer fit are uncovered, and the reply lists them as `released`. Of two that are
   too close, the earlier stays.
@@ -121,21 +180,48 @@ header. A key is remembered for 24 hours, and after that the same request is don
 - **Who sees costs.** Coaches and the manager always do. A pacemaker gets no `cost`, for the group or
   its workouts, while another pacemaker has a stretch in it, since that would give away their pay.
 
+## Replacing the manager, and upgrading
+
+To replace the manager, start the server with a `MANAGER_NAME` that nobody has. Every earlier manager
+is then an ordinary account for good, also on the tokens that they hold. They're a coach if they're
+enrolled as one, and otherwise they aren't enrolled. What they did before stands. A start with no
+name, or with one that's taken, changes nothing.
+
+An upgrade takes nobody's rights. If an earlier version left your camp with two managers, start once
+with a `MANAGER_NAME` that the camp has never had, and both lose theirs to the new account.
+
 ## Limits
 
-- A smaller slip isn't caught. A mistyped split that's 80% of its target or more sets the pay and
-  counts as ability, until someone corrects it.
+- A mistyped split that's 80% of its target or more isn't caught. It sets the pay and counts as
+  ability, until someone corrects it. A split is also accepted before it could have been run, as soon
+  as its stretch has started.
+- Nothing points out a split that was never reported. Its fee stays pending, and the athletes still owe
+  it. To find one, go through each pacemaker's stretches, with `since`.
 - Recovery counts neither travel nor a delay by another pacemaker.
 - A stretch's coaches are trusted with it. They can clear it if it has no split, or change its split,
   at any time, and any coach can join a group before it starts.
-- Passwords can't be changed.
+- Nobody is notified when a stretch is released. It shows in the pacemaker's stretches and in the
+  coach's uncovered list. A withdrawal can take another athlete's leader away, and its reply doesn't
+  say so.
+- An offer isn't a promise. A claim gets the group's pace and the pacemaker's rate as they are then,
+  so check the pace and the fee in its reply.
+- Athletes aren't told apart by name. A workout that's posted twice is in its group twice, and pays
+  two shares, so send an `Idempotency-Key` if you might retry.
+- A pacemaker who is removed keeps their earnings, but can no longer see them. The coaches and the
+  manager can.
+- Anyone can join under any free name, even one that looks just like another. The manager enrolls by
+  name, so they should ask the person whether the account is theirs. No password can be changed or
+  reset.
+- If the new manager's name is taken, or their password is under 8 characters, the server still starts
+  and the old manager keeps every right. The only sign is a warning in the log.
 
 ## What's proved, and what isn't
 
 The proofs take the store's word for how it saves and finds rows, and trust sign-in to name the
-caller. Most say nothing of a request that panics, which saves nothing.
+caller. Most say nothing of a request that panics, which saves nothing. `stet prove` checks the proofs,
+and `stet test --scripts` runs the tests.
 
-**Proved of every route that saves,** including any that's added later:
+**These are proved of every route that saves,** including any that's added later:
 
 - A pacemaker's saved results and splits show that they can hold each of their upcoming stretches.
   Each leaves them their recovery, before and after, as the rules above count it. This doesn't cover
@@ -153,8 +239,8 @@ caller. Most say nothing of a request that panics, which saves nothing.
   time, and each pace and rest that they run, are within their leeway.
 - Nobody holds a meter that no athlete runs, and no meter has two leaders.
 
-**Proved of the functions that the routes call.** That a route passes them the right things, and
-saves and sends what they return, is only tested.
+**These are proved of the functions that the routes call.** That a route passes them the right things,
+and saves and sends what they return, is only tested.
 
 - Going by all that's saved, a pacemaker is offered nothing that they can't hold, that they aren't
   rested for, or that no athlete runs.
@@ -183,22 +269,23 @@ saves and sends what they return, is only tested.
   They find only themselves in `GET /people`. A group shows them nothing of anyone else's rate,
   results, fees or splits.
 
-**Checked on every change, but not proved:** nobody but the manager can change or withdraw another
-coach's workout.
+**One rule is checked on every change, but isn't proved.** Nobody but the manager can change or
+withdraw another coach's workout.
 
-**Only tested:**
+**These are only tested:**
 
-- That a valid request is accepted, which spellings are one place, that a group's members have the
-  same place and relief points, and which group a workout joins, at what paces and with what rests.
-- That each lap a pacemaker could claim is in one of their offers, that no stretch which still
-  fits is released, and that it's the earlier of two that stays.
-- The totals of earnings and pending fees, so that each stretch is paid once, and the ability that's
-  shown.
-- That a replaced manager loses their rights, and how long an `Idempotency-Key` is remembered.
-- Which groups a list has, the quotas, and who may use each route, beyond what's above.
-- That the other replies, such as to offers and writes, tell nothing of another pacemaker's rate,
-  results or pay. The board does show who has claimed what, and when a stretch is released, so others
-  can infer something of a pacemaker's ability. How long a reply takes isn't compared.
+- A valid request is accepted. Places are compared as the rules say, and a group's members have the
+  same place and relief points. A workout joins the right group, at the right paces and rests.
+- Each lap that a pacemaker could claim is in one of their offers. No stretch that still fits is
+  released, and it's the earlier of two that stays.
+- The totals of earnings and pending fees count each stretch once, and the ability that's shown is
+  right.
+- A replaced manager loses their rights, and an `Idempotency-Key` is remembered for a day.
+- Each list has the right groups, the quotas hold, and each route refuses those it isn't for, beyond
+  what's proved above.
+- The other replies, such as to offers and writes, tell nothing of another pacemaker's rate, results
+  or pay. The board does show who has claimed what, and when a stretch is released, so others can
+  infer something of a pacemaker's ability. How long a reply takes isn't compared.
 
 The tests include a plain model of the rules, scenes that are played with and without a secret,
 callers who act at once, crashes and disk faults, and the largest group on the built server.
