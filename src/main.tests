@@ -98,7 +98,7 @@ fn set_up(name: Str) -> Customer {
   }
 }
 
-// The camp shares one board, so this is about roles and strangers. The tests beside each route say
+// The camp shares one board, so this is about roles and strangers. The tests in scenes/ say
 // what one coach or pacemaker may do to another.
 test "each route refuses the roles that it isn't for" {
   set_time_limit(5m)

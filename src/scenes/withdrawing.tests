@@ -43,7 +43,7 @@ test "a withdrawal can't take a reported stretch with it, even if the clock is s
   })
 }
 
-test "nor can a withdrawal shrink its group past a reported stretch" {
+test "a withdrawal can't shrink its group past a reported stretch, even if the clock is set back" {
   with_server(() => {
     ann = coach("ann")
     (long, short) = (post(ann, kilometers(3)), post(ann, kilometers(2)))
