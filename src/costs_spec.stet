@@ -96,11 +96,8 @@ pub proof fn sorted_turns_count_up(meters: [Point], given: [Int], sharers: [Int]
 
   claim every at, i in turns { turn(meters, given, i) == at } by {
     prove turn(meters, given, i) == sharers.count(j => is_ahead(given, j, i))
-    prove turns.count(j => is_ahead(given, j, i)) == sharers.count(j => is_ahead(given, j, i))
     prove turns[..at].count(j => is_ahead(given, j, i)) == at
-    prove every k in at..turns.size { not is_ahead(given, turns[k], i) }
     count_range(turns[at..], j => is_ahead(given, j, i))
-    count_join(turns[..at], turns[at..], j => is_ahead(given, j, i))
   }
 }
 

@@ -20,7 +20,6 @@ pub fn add_up_delay(group: Group, pacemaker_id: Str, leg: Leg) -> Millis {
     stretches = group.lineups[rep].stretches
 
     spec earlier = total
-    proof delays_spec.delay_is_bounded(group, pacemaker_id, rep, leg)
     proof delays_spec.delay_is_bounded(group, pacemaker_id, rep + 1, leg)
 
     for at, stretch in stretches {
